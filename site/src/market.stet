@@ -1,0 +1,82 @@
+// What local buyers pay for logs, and what it costs to get the logs to them.
+import json { Json }
+import ./trunk { Diameter }
+
+pub const max_rupiah = 10_000_000_000
+pub const max_grades = 6
+pub const longest_log = 40
+
+// An amount that someone has entered.
+pub type Rupiah = Int where 0 <= it <= max_rupiah
+pub type Percent = Int where 0 <= it <= 100
+
+// The length of a log, in tenths of a metre.
+pub type LogLength = Int where 5 <= it <= longest_log
+
+// A size grade takes logs whose narrow end is at least `from`. Its price is for a cubic metre.
+pub data Grade { name: Text, from: Diameter, price: Rupiah }
+
+// The size grades, from the smallest up.
+pub type Grades { pub readonly all: List<Grade> }
+  claim 1 <= @all.size <= max_grades
+  // allow(slow-guard): There are at most six grades.
+  claim every larger in 0..@all.size {
+    every smaller in 0..larger { @all[smaller].from < @all[larger].from }
+  }
+
+pub Grades is Json
+
+// Returns none unless each grade starts above the one before it.
+pub fn Grades.of(take all: List<Grade>) -> Grades? {
+  if not (1 <= all.size <= max_grades) { return none }
+  for larger in 1..all.size {
+    if all[larger - 1].from >= all[larger].from { return none }
+  }
+
+  Grades { all }
+}
+
+// Returns the position of the largest grade that this diameter reaches.
+pub fn Grades.rank_of(self, diameter: Diameter) -> Size? {
+  claim (result is none) == (diameter < @all[0].from)
+  claim if result is some(rank) {
+    rank < @all.size
+      and @all[rank].from <= diameter
+      and every larger in rank + 1..@all.size { diameter < @all[larger].from }
+  }
+
+  @all.find_last_where(grade => grade.from <= diameter)
+}
+
+pub data Market {
+  grades: Grades,
+  shortest_log: LogLength,
+  // A log that's shorter than this loses `short_discount`.
+  full_log: LogLength,
+  short_discount: Percent,
+  blemish_discount: Percent,
+  felling_per_tree: Rupiah,
+  hauling_per_cubic_metre: Rupiah,
+}
+
+pub Market is Json
+
+// Made-up prices of a likely size, which stand until the family enters its own.
+pub fn Market.example() -> Market {
+  grades = Grades.of([
+    Grade { name: "A1", from: 13, price: 1_800_000 },
+    Grade { name: "A2", from: 20, price: 3_200_000 },
+    Grade { name: "A3", from: 30, price: 5_500_000 },
+    Grade { name: "A4", from: 40, price: 8_000_000 },
+  ]) else panic("the example's grades are out of order")
+
+  Market {
+    grades,
+    shortest_log: 10,
+    full_log: 20,
+    short_discount: 25,
+    blemish_discount: 30,
+    felling_per_tree: 100_000,
+    hauling_per_cubic_metre: 300_000,
+  }
+}

@@ -1,0 +1,53 @@
+// The shape of a trunk: how wide its wood is at each height, and where it's faulty.
+import json { Json }
+
+pub const max_height = 300
+
+// A height above the ground, or a length along the trunk, in tenths of a metre.
+pub type Height = Int where 0 <= it <= max_height
+
+// The width of the wood under the bark, in whole centimetres.
+pub type Diameter = Int where 0 <= it <= 200
+
+// The saw can't go lower than this.
+pub const stump_height = 2
+
+// Girth is taken at chest height. The flare below that isn't counted.
+pub const chest_height = 13
+
+pub const bark_mm = 20
+pub const taper_mm_per_metre = 12
+
+// No log may include a fault that spoils the wood. The others only lower its price.
+pub table FaultKind | spoils_wood: Bool {
+  rot               | true
+  bend              | true
+  knots             | false
+  holes             | false
+}
+
+// A bend is at one height, so its `from` and `to` are the same.
+pub data Fault { kind: FaultKind, from: Height, to: Height } where from <= to
+pub Fault is Json
+
+// Whether the stretch includes any of the fault. Ending right at its edge doesn't count.
+pub fn Fault.is_within(self, from: Height, to: Height) -> Bool { from < @to and @from < to }
+
+// A girth in centimetres, with room for what a tree will have grown to.
+pub type TrunkGirth = Int where 0 <= it <= 600
+
+// `height` is where the straight, usable part ends.
+pub data Trunk { girth: TrunkGirth, height: Height, faults: List<Fault> = [] }
+
+// Rounds down, as a buyer does.
+pub fn Trunk.diameter_at(self, height: Height) -> Diameter {
+  over_bark_mm = @girth * 100_000 / 31_416
+  taper_mm = max(height - chest_height, 0) * taper_mm_per_metre / 10
+  max(over_bark_mm - bark_mm - taper_mm, 0) / 10
+}
+
+// This is why a log's narrow end is always its top.
+pub proof fn narrows_upward(trunk: Trunk, low: Height, high: Height) {
+  require low <= high
+  claim trunk.diameter_at(high) <= trunk.diameter_at(low)
+}
