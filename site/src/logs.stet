@@ -1,0 +1,89 @@
+// One log: whether a buyer would take it, and what he'd pay.
+import ./market { Market, longest_log }
+import ./trunk { Diameter, Height, Trunk, stump_height }
+
+type Litres = Int where 0 <= it <= 10_000
+
+pub data Log {
+  from: Height,
+  to: Height,
+  narrow_end: Diameter,
+  // The position of its grade among the market's.
+  rank: Size,
+  litres: Int,
+  is_short: Bool,
+  is_blemished: Bool,
+  price: Int,
+  hauling: Int,
+}
+
+pub fn Log.net(self) -> Int { @price - @hauling }
+
+// The log is a length that buyers take, from the usable trunk, with no rot or bend in it.
+pub spec fn is_sound(trunk: Trunk, market: Market, from: Height, to: Height) -> Bool {
+  stump_height <= from
+    and to <= trunk.height
+    and market.shortest_log <= to - from <= longest_log
+    and every fault in trunk.faults {
+      if fault.kind is :rot | :bend { to <= fault.from or fault.to <= from }
+    }
+}
+
+// The log is nowhere thinner than its narrow end, and has the largest grade which that reaches.
+pub spec fn is_graded_by_narrow_end(log: Log, trunk: Trunk, market: Market) -> Bool {
+  grades = market.grades.all
+  log.narrow_end == trunk.diameter_at(log.to)
+    and (every height: Height {
+      if height <= log.to { log.narrow_end <= trunk.diameter_at(height) }
+    })
+    and log.rank < grades.size
+    and grades[log.rank].from <= log.narrow_end
+    and every larger in log.rank + 1..grades.size { log.narrow_end < grades[larger].from }
+}
+
+// Returns the log between two heights, or none if no buyer would take it.
+pub fn log_between(trunk: Trunk, market: Market, from: Height, to: Height) -> Log? {
+  claim (result is not none)
+    == (is_sound(trunk, market, from, to) and trunk.diameter_at(to) >= market.grades.all[0].from)
+  claim if result is some(log) {
+    log.from == from and log.to == to and is_graded_by_narrow_end(log, trunk, market)
+  }
+
+  // Nobody is led to expect more than the grade's price for the wood.
+  claim if result is some(log) {
+    0 <= log.price * 1000 <= log.litres * market.grades.all[log.rank].price
+  }
+
+  if from < stump_height or to > trunk.height { return none }
+  if not (market.shortest_log <= to - from <= longest_log) { return none }
+  if trunk.faults.any(fault => fault.kind.spoils_wood and fault.is_within(from, to)) { return none }
+
+  narrow_end = trunk.diameter_at(to)
+  rank = try market.grades.rank_of(narrow_end)
+  litres = volume(narrow_end, to - from)
+  is_short = to - from < market.full_log
+  is_blemished = trunk.faults.any(fault => fault.is_within(from, to))
+
+  var price = litres * market.grades.all[rank].price / 1000
+  if is_short { price = price * (100 - market.short_discount) / 100 }
+  if is_blemished { price = price * (100 - market.blemish_discount) / 100 }
+  hauling = (litres * market.hauling_per_cubic_metre).ceil_div(1000)
+
+  // Nobody deals in less than a thousand rupiah, and it's safer to round against the seller.
+  Log {
+    from,
+    to,
+    narrow_end,
+    rank,
+    litres,
+    is_short,
+    is_blemished,
+    price: price / 1000 * 1000,
+    hauling: hauling.ceil_div(1000) * 1000,
+  }
+}
+
+// The whole litres in a cylinder that's as wide as the log's narrow end.
+fn volume(narrow_end: Diameter, length: Height) -> Litres {
+  narrow_end * narrow_end * length * 7854 / 1_000_000
+}

@@ -1,0 +1,54 @@
+import ./trunk { Fault }
+
+const example = Market.example()
+
+fn trunk_with(faults: List<Fault>) -> Trunk { Trunk { girth: 110, height: 80, faults } }
+
+test "a full log is priced and hauled by the cylinder at its narrow end" {
+  // 32 cm by 2 m is 160 litres, at Rp 5,500 a litre, and Rp 300 a litre to haul.
+  log = log_between(trunk_with([]), example, 2, 22) else panic("no log")
+  expect (log.narrow_end, log.rank, log.litres) == (32, 2, 160)
+  expect (log.price, log.hauling, log.net()) == (880_000, 48_000, 832_000)
+}
+
+test "a log whose butt is of one grade and whose top is of a lower one gets the lower" {
+  trunk = trunk_with([])
+  expect trunk.diameter_at(30) == 31 and trunk.diameter_at(50) == 28
+  expect log_between(trunk, example, 30, 50)?.rank == 1
+}
+
+test "a short log and a knotty log lose their discounts, one after the other" {
+  knotty = trunk_with([Fault { kind: :knots, from: 5, to: 8 }])
+
+  // 33 cm by 1 m is 85 litres, or Rp 467,500.
+  expect log_between(trunk_with([]), example, 2, 12)?.price == 350_000
+  expect log_between(knotty, example, 2, 12)?.price == 245_000
+  expect log_between(knotty, example, 2, 22)?.price == 616_000
+  expect log_between(knotty, example, 8, 28)?.is_blemished == false
+}
+
+test "hauling is rounded up" {
+  expect log_between(trunk_with([]), example, 2, 12)?.hauling == 26_000
+}
+
+test "there's no log in the stump, above the straight trunk, or of a length that nobody buys" {
+  trunk = trunk_with([])
+  expect log_between(trunk, example, 1, 21) is none
+  expect log_between(trunk, example, 60, 80) is not none
+  expect log_between(trunk, example, 61, 81) is none
+  expect log_between(trunk, example, 2, 11) is none
+  expect log_between(trunk, example, 2, 42) is not none
+  expect log_between(trunk, example, 2, 43) is none
+}
+
+test "there's no log with rot or a bend in it" {
+  trunk =
+    trunk_with([Fault { kind: :rot, from: 0, to: 10 }, Fault { kind: :bend, from: 40, to: 40 }])
+  expect log_between(trunk, example, 9, 30) is none
+  expect log_between(trunk, example, 10, 40) is not none
+  expect log_between(trunk, example, 10, 41) is none
+}
+
+test "there's no log that's thinner than the smallest grade" {
+  expect log_between(Trunk { girth: 45, height: 50 }, example, 2, 22) is none
+}
