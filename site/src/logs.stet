@@ -1,8 +1,6 @@
 // One log: whether a buyer would take it, and what he'd pay.
-import ./market { Market, longest_log }
+import ./market { LogLength, Market, longest_log }
 import ./trunk { Diameter, Height, Trunk, stump_height }
-
-type Litres = Int where 0 <= it <= 10_000
 
 pub data Log {
   from: Height,
@@ -43,6 +41,7 @@ pub spec fn is_graded_by_narrow_end(log: Log, trunk: Trunk, market: Market) -> B
 
 // Returns the log between two heights, or none if no buyer would take it.
 pub fn log_between(trunk: Trunk, market: Market, from: Height, to: Height) -> Log? {
+  claim never panics
   claim (result is not none)
     == (is_sound(trunk, market, from, to) and trunk.diameter_at(to) >= market.grades.all[0].from)
   claim if result is some(log) {
@@ -83,7 +82,8 @@ pub fn log_between(trunk: Trunk, market: Market, from: Height, to: Height) -> Lo
   }
 }
 
-// The whole litres in a cylinder that's as wide as the log's narrow end.
-fn volume(narrow_end: Diameter, length: Height) -> Litres {
+// The whole litres in a cylinder that's as wide as the log's narrow end. Timber tables take a
+// quarter of pi to be 0.7854.
+fn volume(narrow_end: Diameter, length: LogLength) -> Int {
   narrow_end * narrow_end * length * 7854 / 1_000_000
 }

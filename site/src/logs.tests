@@ -52,3 +52,7 @@ test "there's no log with rot or a bend in it" {
 test "there's no log that's thinner than the smallest grade" {
   expect log_between(Trunk { girth: 45, height: 50 }, example, 2, 22) is none
 }
+
+test "the longest log of the stoutest trunk has a volume" {
+  expect log_between(Trunk { girth: 581, height: 44 }, example, 4, 44)?.litres == 10_066
+}

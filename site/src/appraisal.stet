@@ -1,0 +1,72 @@
+// What one tree would bring today, and what it would gain by standing.
+import ./cutting { Cutting, cut }
+import ./logs { Log }
+import ./market { Market }
+import ./tree { Tree, Years }
+
+// A tree is close to a better grade if it gets there within this many years.
+pub const close_years = 3
+
+// The first year in which a tree gives a log of a better grade than it can today, with its girth
+// then and what it will have gained.
+pub data Upgrade { years: Years, rank: Size, girth: Int, gain: Int }
+
+pub data Appraisal {
+  tree: Tree,
+  logs: List<Log>,
+  // What a buyer would pay for the logs.
+  price: Int,
+  // Felling and hauling.
+  costs: Int,
+  // What felling it today would give up.
+  growth: Int,
+  upgrade: Upgrade?,
+} where growth >= 0
+
+// What the family is left with. It's negative for a tree that doesn't pay for its felling.
+pub fn Appraisal.net(self) -> Int { @price - @costs }
+
+pub fn Appraisal.worth(self) -> Int { max(@net(), 0) }
+
+// `horizon` is how many years of growth count.
+pub fn appraise(tree: Tree, market: Market, horizon: Years) -> Appraisal {
+  spec today = cut(tree.trunk_after(0), market)
+  claim result.tree == tree and result.logs == today.logs
+  claim result.price == today.logs.sum(log => log.price)
+  claim result.costs == market.felling_per_tree + today.logs.sum(log => log.hauling)
+  spec grown = cut(tree.trunk_after(horizon), market)
+  claim result.growth
+    == max(grown.net - market.felling_per_tree - max(result.price - result.costs, 0), 0)
+
+  now = cut(tree.trunk_after(0), market)
+  later = cut(tree.trunk_after(horizon), market)
+  Appraisal {
+    tree,
+    logs: now.logs,
+    price: now.logs.sum(log => log.price),
+    costs: market.felling_per_tree + now.logs.sum(log => log.hauling),
+    // A tree can only lose value if a larger grade has been given a lower price.
+    growth: max(worth_of(later, market) - worth_of(now, market), 0),
+    upgrade: find_upgrade(tree, market, now),
+  }
+}
+
+// Nobody has to fell a tree at a loss, so it's never worth less than nothing.
+fn worth_of(cutting: Cutting, market: Market) -> Int {
+  max(cutting.net - market.felling_per_tree, 0)
+}
+
+fn best_rank(cutting: Cutting) -> Size? { cutting.logs.map(log => log.rank).max() }
+
+fn find_upgrade(tree: Tree, market: Market, now: Cutting) -> Upgrade? {
+  for years in 1..=close_years {
+    trunk = tree.trunk_after(years)
+    then = cut(trunk, market)
+    rank = best_rank(then) else continue
+    gain = worth_of(then, market) - worth_of(now, market)
+    if best_rank(now) is some(rank_now) and rank <= rank_now { continue }
+    if gain > 0 { return Upgrade { years, rank, girth: trunk.girth, gain } }
+  }
+
+  none
+}

@@ -1,0 +1,55 @@
+import ./market { Grade, Grades }
+import ./tree { Girth, Pace }
+
+const example = Market.example()
+
+// Buyers take nothing under 2 m here, so a trunk of 2.2 m is exactly one log.
+const whole_logs = Market { ..example, shortest_log: 20 }
+
+fn stub(girth: Girth, pace: Pace = :usual) -> Tree {
+  Tree { id: 1, name: "", girth, height: 22, pace }
+}
+
+test "a tree brings its logs' price, less felling and hauling" {
+  // The log is 28 cm wide and has 123 litres, at Rp 3,200 a litre.
+  found = appraise(stub(98), whole_logs, 5)
+  expect (found.price, found.costs, found.net()) == (393_000, 137_000, 256_000)
+}
+
+test "growth is what the tree will be worth at the horizon, less what it's worth now" {
+  // At 113 cm round, the log is 32 cm wide, and brings 880,000 - 48,000 - 100,000.
+  expect appraise(stub(98), whole_logs, 5).growth == 732_000 - 256_000
+  expect appraise(stub(98), whole_logs, 0).growth == 0
+}
+
+test "a tree is close to a better grade if it gets there within three years" {
+  // It takes 104 cm of girth for 30 cm at the log's top, and that log brings 775,000 - 43,000.
+  expect appraise(stub(98), whole_logs, 5).upgrade
+    == Upgrade { years: 2, rank: 2, girth: 104, gain: 632_000 - 256_000 }
+  expect appraise(stub(95), whole_logs, 5).upgrade?.years == 3
+  expect appraise(stub(94), whole_logs, 5).upgrade is none
+  expect appraise(stub(98, pace: :slow), whole_logs, 5).upgrade is none
+  expect appraise(stub(99, pace: :fast), whole_logs, 5).upgrade?.years == 1
+}
+
+test "a tree of the top grade has no better one to wait for" {
+  expect appraise(stub(200), whole_logs, 5).upgrade is none
+}
+
+test "a sapling is worth nothing, and its first grade only counts if that pays for felling it" {
+  found = appraise(stub(48), whole_logs, 3)
+  expect found.logs == [] and found.worth() == 0 and found.growth == 0
+  expect found.upgrade is none
+
+  free_felling = Market { ..whole_logs, felling_per_tree: 0 }
+  expect appraise(stub(48), free_felling, 3).upgrade?.rank == 0
+}
+
+test "growing into a grade that pays less is neither a gain nor worth waiting for" {
+  grades = Grades.of([
+    Grade { name: "small", from: 10, price: 3_000_000 },
+    Grade { name: "large", from: 30, price: 500_000 },
+  ]) else panic("out of order")
+  found = appraise(stub(98), Market { ..whole_logs, grades }, 5)
+  expect found.growth == 0 and found.upgrade is none
+}

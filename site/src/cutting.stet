@@ -1,0 +1,88 @@
+// Divides a trunk into the logs that bring the most after hauling.
+import ./logs { Log, is_graded_by_narrow_end, is_sound, log_between }
+import ./market { Market, longest_log }
+import ./trunk { Height, Trunk, stump_height }
+
+// The logs from the ground up, and what they bring in all after hauling.
+pub data Cutting { logs: List<Log> = [], net: Int = 0 }
+
+pub fn cut(trunk: Trunk, market: Market) -> Cutting {
+  claim is_best_below(trunk.height, result, trunk, market)
+  claim every log in result.logs {
+    stump_height <= log.from < log.to <= trunk.height
+      and is_sound(trunk, market, log.from, log.to)
+      and is_graded_by_narrow_end(log, trunk, market)
+  }
+
+  // No piece of wood is sold twice.
+  claim every upper in 0..result.logs.size {
+    every lower in 0..upper { result.logs[lower].to <= result.logs[upper].from }
+  }
+
+  var best: List<Cutting> = [Cutting {}]
+  for top in 1..trunk.height + 1 {
+    invariant best.size == top
+    invariant every height in 0..top { is_best_below(height, best[height], trunk, market) }
+
+    best.push(best_below(top, best, trunk, market))
+  }
+
+  best[trunk.height]
+}
+
+// The best cutting below `top` either has a log that ends there, or is the best of those that end
+// lower. `best` has the answer for each lower height.
+fn best_below(top: Height, best: [Cutting], trunk: Trunk, market: Market) -> Cutting {
+  proved require best.size == top > 0
+  proved require every height in 0..top { is_best_below(height, best[height], trunk, market) }
+  claim is_best_below(top, result, trunk, market)
+
+  var found = best[top - 1]
+  for from in max(top - longest_log, 0)..top {
+    invariant can_be_sawn_below(top, found.logs, trunk, market) and found.net == net_of(found.logs)
+    invariant found.net >= best[top - 1].net
+    invariant every tried in 0..from {
+      if log_between(trunk, market, tried, top) is some(log) {
+        best[tried].net + log.price - log.hauling <= found.net
+      }
+    }
+
+    log = log_between(trunk, market, from, top) else continue
+    net = best[from].net + log.net()
+    if net > found.net { found = Cutting { logs: best[from].logs + [log], net } }
+  }
+
+  prove every other: List<Log> {
+    if can_be_sawn_below(top, other, trunk, market) { net_of(other) <= found.net }
+  } by {
+    if other.last() is some(last) and last.to == top {
+      prove can_be_sawn_below(last.from, other[..other.size - 1], trunk, market)
+      prove net_of(other[..other.size - 1]) <= best[last.from].net
+    } else {
+      prove can_be_sawn_below(top - 1, other, trunk, market)
+    }
+  }
+
+  found
+}
+
+// The cutting can be sawn from the wood below `top`, and no other that can brings more.
+pub spec fn is_best_below(top: Int, cutting: Cutting, trunk: Trunk, market: Market) -> Bool {
+  can_be_sawn_below(top, cutting.logs, trunk, market)
+    and cutting.net == net_of(cutting.logs)
+    and every other: List<Log> {
+      if can_be_sawn_below(top, other, trunk, market) { net_of(other) <= cutting.net }
+    }
+}
+
+// Each log is one that a buyer would take from this trunk, and starts above the one before it.
+spec fn can_be_sawn_below(top: Int, logs: [Log], trunk: Trunk, market: Market) -> Bool {
+  (every log in logs {
+    log.from < log.to <= top and log_between(trunk, market, log.from, log.to) == log
+  })
+    and every upper in 0..logs.size {
+      every lower in 0..upper { logs[lower].to <= logs[upper].from }
+    }
+}
+
+spec fn net_of(logs: [Log]) -> Int { logs.sum(log => log.price - log.hauling) }

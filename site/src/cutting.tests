@@ -1,0 +1,61 @@
+import ./trunk { Fault, FaultKind }
+
+const example = Market.example()
+
+fn spans(trunk: Trunk, market: Market = example) -> List<(Int, Int)> {
+  cut(trunk, market).logs.map(log => (Int(log.from), Int(log.to)))
+}
+
+test "the butt log is made as long as its grade allows" {
+  // The wood is 30 cm wide up to 3.8 m, and the 2 m above that make a full log of the next grade.
+  cutting = cut(Trunk { girth: 110, height: 58 }, example)
+  expect cutting.logs.map(log => (log.to, log.rank)) == [(38, 2), (58, 1)]
+}
+
+test "logs stop at a bend, and leave out rot" {
+  faults = [Fault { kind: :rot, from: 0, to: 10 }, Fault { kind: :bend, from: 30, to: 30 }]
+  expect spans(Trunk { girth: 90, height: 50, faults }) == [(10, 30), (30, 50)]
+}
+
+test "a trunk that's too short, too thin or all rotten has no logs" {
+  expect spans(Trunk { girth: 120, height: 0 }) == []
+  expect spans(Trunk { girth: 120, height: 11 }) == []
+  expect spans(Trunk { girth: 120, height: 12 }) == [(2, 12)]
+  expect spans(Trunk { girth: 40, height: 80 }) == []
+  expect spans(Trunk { girth: 120, height: 80, faults: [Fault { kind: :rot, from: 0, to: 80 }] })
+    == []
+}
+
+test "wood that costs more to haul than it brings is left" {
+  costly = Market { ..example, hauling_per_cubic_metre: 2_000_000 }
+  trunk = Trunk { girth: 80, height: 90 }
+  expect cut(trunk, example).logs.any(log => log.rank == 0)
+  expect cut(trunk, costly).logs.map(log => log.rank) == [1, 1]
+}
+
+// Tries every way to saw the wood above `from`.
+fn most_by_trying_all(trunk: Trunk, market: Market, from: Int) -> Int {
+  var most = 0
+  for start in from..=trunk.height {
+    for end in start..=trunk.height {
+      log = log_between(trunk, market, start, end) else continue
+      most = max(most, log.net() + most_by_trying_all(trunk, market, end))
+    }
+  }
+
+  most
+}
+
+type SmallHeight = Int where 0 <= it <= 36
+type SmallGirth = Int where 40 <= it <= 140
+
+test "no other way of sawing brings more" (
+  girth: SmallGirth,
+  height: SmallHeight,
+  kind: FaultKind,
+  a: SmallHeight,
+  b: SmallHeight,
+) {
+  trunk = Trunk { girth, height, faults: [Fault { kind, from: min(a, b), to: max(a, b) }] }
+  expect cut(trunk, example).net == most_by_trying_all(trunk, example, 0)
+}

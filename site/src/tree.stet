@@ -1,0 +1,33 @@
+// A tree, as the family has measured it.
+import json { Json }
+import ./trunk { Fault, Height, Trunk }
+
+pub const min_girth = 20
+pub const max_girth = 500
+
+// In centimetres, at chest height.
+pub type Girth = Int where min_girth <= it <= max_girth
+pub type Years = Int where 0 <= it <= 10
+
+pub table Pace | girth_a_year: Int {
+  slow         | 1
+  usual        | 3
+  fast         | 5
+}
+
+pub data Tree {
+  key id: Int,
+  name: Text,
+  girth: Girth,
+  height: Height,
+  faults: List<Fault> = [],
+  pace: Pace = :usual,
+  is_kept: Bool = false,
+}
+
+pub Tree is Json
+
+// A trunk only thickens. Its straight part gets no longer, and its faults stay where they are.
+pub fn Tree.trunk_after(self, years: Years) -> Trunk {
+  Trunk { girth: @girth + years * @pace.girth_a_year, height: @height, faults: @faults }
+}
