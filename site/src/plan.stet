@@ -142,3 +142,5 @@ pub fn Plan.fate_of(self, id: Int) -> Fate {
   if @wait.any(found => found.tree.id == id) { return :wait }
   if @keep.any(found => found.tree.id == id) { :keep } else { :stand }
 }
+
+pub fn Grove.most_raised(self) -> Int { @choices.map(choice => choice.raised).max() else 0 }

@@ -23,6 +23,8 @@ pub data Tree {
   faults: List<Fault> = [],
   pace: Pace = :usual,
   is_kept: Bool = false,
+  // It came with the page, and the family has never saved it as its own.
+  is_example: Bool = false,
 }
 
 pub Tree is Json

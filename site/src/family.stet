@@ -1,0 +1,18 @@
+// The page's state: what's saved, and the advice that follows from it.
+import storage
+import ./appraisal { appraise }
+import ./market { Rupiah }
+import ./plan { Grove }
+import ./plot { Plot }
+
+live store = storage.slot("plot", Plot.example())
+
+pub live need = @store.value.need
+pub live trees = @store.value.trees
+pub live market = @store.value.market
+pub live horizon = @store.value.horizon
+
+pub live grove = Grove.of(@trees.map(tree => appraise(tree, @market, @horizon)))
+pub live plan = @grove.plan(@need)
+
+pub fn set_need(sum: Rupiah) { @store.change(plot => plot.need = sum) }

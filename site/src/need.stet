@@ -1,0 +1,98 @@
+// The first question, and the short answer to it.
+import locale
+import messages
+import ./entry { read_rupiah }
+import ./family
+import ./figures { rupiah }
+import ./market { Rupiah, max_rupiah }
+
+table Say                                        | text: Literal? {
+  question                                       | `How much do you need?`
+  slider                                         | `Slide to try another sum`
+  unreadable                                     | `Write a sum in rupiah, such as 4,500,000 or 4.5 juta.`
+  no_sum                                         | `Start with the sum`
+  no_sum_detail                                  | `Say what the fees come to, and measure a few trees that look promising.`
+  no_trees                                       | `Now measure your trees`
+  no_trees_detail                                | `Add each one that you might sell. The more you add, the better the choice.`
+  fell(count: Int)                               | `{count, plural, one {Fell # tree} other {Fell # trees}}`
+  covered(names: Text, raised: Text, need: Text) | `{names}: {raised} after cutting costs, which covers {need}.`
+  short(amount: Text)                            | `You are {amount} short`
+  short_detail(count: Int, raised: Text)         | `{count, plural, =0 {None of the trees that you would sell pays for its own cutting.} one {The one tree that can be sold brings {raised} after cutting costs.} other {All # trees that can be sold bring {raised} after cutting costs.}}`
+}
+
+Say is translated
+
+const slider_step = 100_000
+
+pub view Question() {
+  // What's in the field while it's being edited, or while it isn't a sum.
+  var typed: Text? = none
+
+  live is_unreadable = @typed is some(text) and not text.is_blank() and read_rupiah(text) is none
+  live shown = @typed else if family.need == 0 { "" } else { locale.number(family.need) }
+
+  // The slider goes a little past all that the trees could raise.
+  live most = min((family.grove.most_raised() / slider_step + 10) * slider_step, max_rupiah)
+
+  // Advice for the part that was readable would mislead, so unreadable text counts as no sum.
+  fn enter(text: Str) {
+    @typed = text
+    family.set_need(read_rupiah(text) else 0)
+  }
+
+  fn slide(sum: Int) {
+    @typed = none
+    family.set_need(Rupiah.of(sum) else return)
+  }
+
+  <div class="question">
+    <label for="need">{say(:question)}</label>
+    <div class="input">
+      <span>"Rp"</span>
+      <input
+        id="need"
+        inputmode="decimal"
+        autocomplete="off"
+        aria-invalid={@is_unreadable}
+        aria-describedby="need-problem"
+        value={@shown}
+        on.input={enter(value)}
+        on.blur={if not @is_unreadable { @typed = none }}
+      />
+    </div>
+    <input
+      type="range"
+      aria-label={say(:slider)}
+      aria-valuetext={rupiah(family.need)}
+      min="0"
+      max={@most}
+      step={slider_step}
+      value={Int(family.need)}
+      on.input={slide(value)}
+    />
+    <small id="need-problem" class="field-error">
+      if @is_unreadable { {say(:unreadable)} }
+    </small>
+  </div>
+}
+
+pub view Verdict() {
+  live plan = family.plan
+  live names = locale.list(@plan.fell.map(found => found.tree.name))
+
+  <div class="verdict" role="status">
+    if @plan.need == 0 {
+      <h2>{say(:no_sum)}</h2>
+      <p>{say(:no_sum_detail)}</p>
+    } else if family.trees.is_empty() {
+      <h2>{say(:no_trees)}</h2>
+      <p>{say(:no_trees_detail)}</p>
+    } else if @plan.shortfall > 0 {
+      <h2 class="danger">{say(:short(rupiah(@plan.shortfall)))}</h2>
+      <p>{say(:short_detail(@plan.fell.size, rupiah(@plan.raised)))}</p>
+    } else {
+      <h2>{say(:fell(@plan.fell.size))}</h2>
+      <p>{say(:covered(@names, rupiah(@plan.raised), rupiah(@plan.need)))}</p>
+    }
+  </div>
+}

@@ -1,0 +1,35 @@
+// What the page tests share.
+import json
+import test_tabs { BrowserTab, css, open_blank_tab }
+import ./market { Market, Rupiah }
+import ./plot { Plot }
+import ./tree { Tree }
+
+// Buyers here take nothing under 2 m, so each of these trees is one log, and can be worked by hand.
+//
+//            log now          price   costs       net   net in 5 years   growth
+//   Asem     28 cm, A2      393,000  137,000   256,000         732,000  476,000
+//   Beji     35 cm, A3    1,056,000  158,000   898,000       1,017,000  119,000
+//   Cagak    24 cm, A2      288,000  127,000   161,000         183,000   22,000
+//   Dukuh    44 cm, A4    2,432,000  192,000 2,240,000       2,456,000  216,000   kept
+pub fn small_plot(need: Rupiah) -> Plot {
+  trees: List<Tree> = [
+    Tree { id: 1, name: "Asem", girth: 98, height: 22 },
+    Tree { id: 2, name: "Beji", girth: 122, height: 22, pace: :slow },
+    Tree { id: 3, name: "Cagak", girth: 86, height: 22, pace: :slow },
+    Tree { id: 4, name: "Dukuh", girth: 149, height: 22, pace: :slow, is_kept: true },
+  ]
+  Plot { need, trees, market: Market { ..Market.example(), shortest_log: 20 }, horizon: 5 }
+}
+
+pub fn open_with(plot: Plot) -> BrowserTab {
+  tab = open_blank_tab()
+  tab.store(:local, "plot", json.encode(plot))
+  tab.visit("/")
+  tab
+}
+
+// The text of each element that matches, with ordinary spaces.
+pub fn read(tab: BrowserTab, selector: Str) -> List<Text> {
+  tab.texts(css(selector)).map(text => text.replace("\u{a0}", " "))
+}

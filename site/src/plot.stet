@@ -1,0 +1,39 @@
+// All that the family has entered, which is what the browser saves.
+import json { Json }
+import ./market { Market, Rupiah }
+import ./tree { Tree, Years }
+import ./trunk { Fault }
+
+pub data Plot {
+  // It's 0 until a sum has been given.
+  need: Rupiah,
+  trees: List<Tree>,
+  market: Market,
+  horizon: Years,
+}
+
+pub Plot is Json
+
+// The first visit shows a made-up family's trees, so that there's something to try.
+pub fn Plot.example() -> Plot {
+  hollow_foot = Fault { kind: :rot, from: 0, to: 12 }
+  bend = Fault { kind: :bend, from: 35, to: 35 }
+  knots = Fault { kind: :knots, from: 45, to: 65 }
+  trees: List<Tree> = [
+    Tree { id: 1, name: "Sumur", girth: 98, height: 70 },
+    Tree { id: 2, name: "Kandang", girth: 122, height: 75, faults: [hollow_foot], pace: :slow },
+    Tree { id: 3, name: "Pagar", girth: 66, height: 55, pace: :fast },
+    Tree { id: 4, name: "Simbah", girth: 165, height: 90, pace: :slow, is_kept: true },
+    Tree { id: 5, name: "Lereng", girth: 88, height: 65, faults: [bend], pace: :slow },
+    Tree { id: 6, name: "Kali", girth: 128, height: 85, pace: :fast },
+    Tree { id: 7, name: "Tegal", girth: 114, height: 80, faults: [knots] },
+    Tree { id: 8, name: "Pojok", girth: 79, height: 60 },
+  ]
+
+  Plot {
+    need: 4_500_000,
+    trees: trees.map(tree => Tree { ..tree, is_example: true }),
+    market: Market.example(),
+    horizon: 5,
+  }
+}
