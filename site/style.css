@@ -9,9 +9,19 @@
 
   --paper: light-dark(#f8f2e6, #17130f);
   --sheet: light-dark(#fffdf8, #221c16);
+  --bark: light-dark(#7d6650, #8d765e);
 }
 
-body { background: var(--paper) }
+/* Each size grade has a color, which darkens like heartwood as the logs get larger. */
+[data-rank="0"] { --grade: #f6e2b3; --on-grade: #3d2410 }
+[data-rank="1"] { --grade: #e8b45f; --on-grade: #3d2410 }
+[data-rank="2"] { --grade: #b35f17; --on-grade: white }
+[data-rank="3"] { --grade: #8a3414; --on-grade: white }
+[data-rank="4"] { --grade: #631f1c; --on-grade: white }
+[data-rank="5"] { --grade: #431530; --on-grade: white }
+
+html, body { background: var(--paper) }
+h2, h3 { font-family: var(--font-heading); font-weight: 700 }
 
 .page {
   display: grid;

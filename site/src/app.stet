@@ -2,6 +2,7 @@
 import icons { Icon }
 import messages
 import site
+import ./grove_view { GroveView }
 import ./need { Question, Verdict }
 
 const config = site.Config { base: "./" }
@@ -16,7 +17,7 @@ Say is translated
 view Page() {
   <main class="page">
     <header class="masthead">
-      <Icon name={icons.trees}/>
+      <Icon name={icons.tree_deciduous}/>
       <hgroup>
         <h1>{say(:title)}</h1>
         <p>{say(:tagline)}</p>
@@ -27,6 +28,7 @@ view Page() {
         <Question/>
         <Verdict/>
       </div>
+      <GroveView/>
     </section>
   </main>
 }
