@@ -49,3 +49,23 @@ h2, h3 { font-family: var(--font-heading); font-weight: 700 }
   gap: 0.5rem 3rem;
   padding: clamp(1rem, 3vw, 1.75rem) clamp(1rem, 3vw, 1.75rem) 0.5rem;
 }
+
+h2 { font-size: 1.5rem }
+h3 { font-size: 1.25rem }
+
+.sheet {
+  display: grid;
+  grid-template-columns: minmax(0, 1fr);
+  gap: 0.75rem;
+  align-content: start;
+  padding: clamp(0.8rem, 2.5vw, 1.25rem);
+  border: 1px solid var(--border);
+  border-radius: 14px;
+  background: var(--sheet);
+}
+.sheet > * { margin-block: 0 }
+
+/* A tree's logs are few, so their table is set close, to fit a phone. */
+.log-table { font-size: 0.875rem }
+.log-table :is(th, td) { height: auto; padding: 0.4rem 0.5rem }
+.log-table th { white-space: normal }

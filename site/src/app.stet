@@ -2,6 +2,7 @@
 import icons { Icon }
 import messages
 import site
+import ./advice { Advice }
 import ./grove_view { GroveView }
 import ./need { Question, Verdict }
 
@@ -30,5 +31,6 @@ view Page() {
       </div>
       <GroveView/>
     </section>
+    <Advice/>
   </main>
 }

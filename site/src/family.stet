@@ -16,3 +16,5 @@ pub live grove = Grove.of(@trees.map(tree => appraise(tree, @market, @horizon)))
 pub live plan = @grove.plan(@need)
 
 pub fn set_need(sum: Rupiah) { @store.change(plot => plot.need = sum) }
+
+pub fn grade_name(rank: Size) -> Text { @market.grades.all.get(rank)?.name else "" }

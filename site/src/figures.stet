@@ -3,3 +3,9 @@ import locale
 
 // The space doesn't break, so a line never ends in "Rp".
 pub fn rupiah(amount: Int) -> Text { "Rp\u{a0}{locale.number(amount)}" }
+
+// Takes tenths of a metre, and leaves off the unit.
+pub fn metres(tenths: Int) -> Text { locale.number(F64(tenths) / 10.0, decimals: 1) }
+
+// Takes litres, and leaves off the unit.
+pub fn cubic_metres(litres: Int) -> Text { locale.number(F64(litres) / 1000.0, decimals: 3) }

@@ -1,0 +1,54 @@
+// The advice in full: the trees to fell, and those that are better left.
+import messages
+import ./appraisal { Appraisal }
+import ./family
+import ./figures { rupiah }
+import ./sawing_view { Sawing }
+
+table Say                                | text: Literal? {
+  to_fell                                | `To fell`
+  none_to_fell                           | `There's no tree to fell.`
+  least_growth(growth: Text, years: Int) | `These would have gained {growth} in {years} years. No other choice covers your sum and gives up less.`
+  all_there_is(growth: Text, years: Int) | `These don't cover your sum, and would have gained {growth} in {years} years.`
+  gives_up(growth: Text)                 | `Gives up {growth} of growth`
+}
+
+Say is translated
+
+pub view Advice() {
+  <div class="advice">
+    <ToFell/>
+  </div>
+}
+
+view ToFell() {
+  live plan = family.plan
+
+  <section class="to-fell">
+    <hgroup>
+      <h2>{say(:to_fell)}</h2>
+      <p>
+        if @plan.fell.is_empty() {
+          {say(:none_to_fell)}
+        } else if @plan.shortfall > 0 {
+          {say(:all_there_is(rupiah(@plan.growth), family.horizon))}
+        } else {
+          {say(:least_growth(rupiah(@plan.growth), family.horizon))}
+        }
+      </p>
+    </hgroup>
+    for found in @plan.fell key found.tree.id { <FelledTree found={found}/> }
+  </section>
+}
+
+view FelledTree(found: Appraisal) {
+  <article class="sheet">
+    <header>
+      <hgroup>
+        <h3>{found.tree.name}</h3>
+        <p>{say(:gives_up(rupiah(found.growth)))}</p>
+      </hgroup>
+    </header>
+    <Sawing found={found}/>
+  </article>
+}

@@ -1,0 +1,72 @@
+// How one tree is sawn, and what that leaves the family with.
+import fields
+import messages
+import extra/data_table { Query }
+import ./appraisal { Appraisal }
+import ./family
+import ./figures { cubic_metres, metres, rupiah }
+import ./logs { Log }
+import ./trunk_view { TrunkView }
+
+table Say                | text: Literal? {
+  logs_of(name: Text)    | `Logs of {name}`
+  span                   | `From the ground`
+  narrow_end             | `Narrow end`
+  grade                  | `Grade`
+  price                  | `Price`
+  short(grade: Text)     | `{grade}, short`
+  blemished(grade: Text) | `{grade}, blemished`
+  no_logs                | `No part of this trunk makes a log that pays for its hauling.`
+  logs                   | `Logs`
+  costs                  | `Cutting costs`
+  net                    | `Left for you`
+}
+
+Say is translated
+
+data LogRow { span: Text, narrow_end: Text, grade: Text, volume: Text, price: Text }
+LogRow is fields.Fields
+
+fn LogRow.of(log: Log) -> LogRow {
+  var grade = family.grade_name(log.rank)
+  if log.is_short { grade = say(:short(grade)) }
+  if log.is_blemished { grade = say(:blemished(grade)) }
+  LogRow {
+    span: "{metres(log.from)}–{metres(log.to)} m",
+    narrow_end: "{log.narrow_end} cm",
+    grade,
+    volume: cubic_metres(log.litres),
+    price: rupiah(log.price),
+  }
+}
+
+pub view Sawing(found: Appraisal) {
+  live columns = [
+    data_table.column("span", say(:span), sortable: false),
+    data_table.column("narrow_end", say(:narrow_end), sortable: false),
+    data_table.column("grade", say(:grade), sortable: false, cell_class: "wrap"),
+    data_table.column("volume", "m³", sortable: false, numeric: true, cell_class: "wide-only"),
+    data_table.column("price", say(:price), sortable: false, numeric: true),
+  ]
+  live table =
+    data_table.table(found.logs.map(LogRow.of), row => row.span, @columns, Query { page_size: 100 })
+
+  <div class="sawing">
+    <TrunkView trunk={found.tree.trunk_after(0)} logs={found.logs}/>
+    if found.logs.is_empty() {
+      <p class="muted">{say(:no_logs)}</p>
+    } else {
+      <data_table.Table
+        table={@table}
+        label={say(:logs_of(found.tree.name))}
+        cards={false}
+        class="log-table"
+      />
+      <dl class="sums">
+        <div><dt>{say(:logs)}</dt><dd>{rupiah(found.price)}</dd></div>
+        <div><dt>{say(:costs)}</dt><dd>{rupiah(found.costs)}</dd></div>
+        <div><dt>{say(:net)}</dt><dd>{rupiah(found.net())}</dd></div>
+      </dl>
+    }
+  </div>
+}
