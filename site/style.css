@@ -53,6 +53,9 @@ h2, h3 { font-family: var(--font-heading); font-weight: 700 }
 h2 { font-size: 1.5rem }
 h3 { font-size: 1.25rem }
 
+.part { display: grid; grid-template-columns: minmax(0, 1fr); gap: 0.9rem; align-content: start }
+.part > * { margin-block: 0 }
+
 .sheet {
   display: grid;
   grid-template-columns: minmax(0, 1fr);

@@ -1,4 +1,7 @@
-.advice { display: grid; gap: 2rem; align-items: start }
-section { display: grid; grid-template-columns: minmax(0, 1fr); gap: 0.9rem }
+.advice { display: grid; grid-template-columns: minmax(0, 1fr); gap: 2rem; align-items: start }
+
+@media (min-width: 56rem) {
+  .advice { grid-template-columns: minmax(0, 8fr) minmax(0, 5fr) }
+}
 
 article > header { display: flex; align-items: start; justify-content: space-between; gap: 0.5rem }

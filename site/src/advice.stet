@@ -4,6 +4,7 @@ import ./appraisal { Appraisal }
 import ./family
 import ./figures { rupiah }
 import ./sawing_view { Sawing }
+import ./waiting { Waiting, describe_upgrade }
 
 table Say                                | text: Literal? {
   to_fell                                | `To fell`
@@ -11,6 +12,7 @@ table Say                                | text: Literal? {
   least_growth(growth: Text, years: Int) | `These would have gained {growth} in {years} years. No other choice covers your sum and gives up less.`
   all_there_is(growth: Text, years: Int) | `These don't cover your sum, and would have gained {growth} in {years} years.`
   gives_up(growth: Text)                 | `Gives up {growth} of growth`
+  if_it_stood                            | `This one is close to a better price.`
 }
 
 Say is translated
@@ -18,13 +20,14 @@ Say is translated
 pub view Advice() {
   <div class="advice">
     <ToFell/>
+    <Waiting/>
   </div>
 }
 
 view ToFell() {
   live plan = family.plan
 
-  <section class="to-fell">
+  <section class="to-fell part">
     <hgroup>
       <h2>{say(:to_fell)}</h2>
       <p>
@@ -49,6 +52,9 @@ view FelledTree(found: Appraisal) {
         <p>{say(:gives_up(rupiah(found.growth)))}</p>
       </hgroup>
     </header>
+    if found.upgrade is some(upgrade) {
+      <p class="alert warning">"{say(:if_it_stood)} {describe_upgrade(found, upgrade)}"</p>
+    }
     <Sawing found={found}/>
   </article>
 }
