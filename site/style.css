@@ -70,5 +70,5 @@ h3 { font-size: 1.25rem }
 
 /* A tree's logs are few, so their table is set close, to fit a phone. */
 .log-table { font-size: 0.875rem }
-.log-table :is(th, td) { height: auto; padding: 0.4rem 0.5rem }
+.log-table :is(th, td) { min-width: 0; height: auto; padding: 0.4rem 0.5rem }
 .log-table th { white-space: normal }

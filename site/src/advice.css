@@ -1,4 +1,4 @@
-.advice { display: grid; grid-template-columns: minmax(0, 1fr); gap: 2rem; align-items: start }
+.advice, .beside { display: grid; grid-template-columns: minmax(0, 1fr); gap: 2rem; align-items: start }
 
 @media (min-width: 56rem) {
   .advice { grid-template-columns: minmax(0, 8fr) minmax(0, 5fr) }

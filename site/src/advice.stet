@@ -1,6 +1,7 @@
 // The advice in full: the trees to fell, and those that are better left.
 import messages
 import ./appraisal { Appraisal }
+import ./asking_view { Asking }
 import ./family
 import ./figures { rupiah }
 import ./sawing_view { Sawing }
@@ -20,7 +21,10 @@ Say is translated
 pub view Advice() {
   <div class="advice">
     <ToFell/>
-    <Waiting/>
+    <div class="beside">
+      if not family.plan.fell.is_empty() { <Asking/> }
+      <Waiting/>
+    </div>
   </div>
 }
 

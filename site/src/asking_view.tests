@@ -1,0 +1,39 @@
+import test_tabs { css }
+import ./page { open_with, read, small_plot }
+
+with test_tabs
+
+const offer_field = "Had an offer? Try it here"
+
+test "the price depends on who does the cutting" {
+  tab = open_with(small_plot(1_000_000))
+  expect read(tab, ".asking strong, .asking dd") == ["Rp 1,200,000", "Rp 1,059,000"]
+  tab.click("I cut and haul")
+  expect read(tab, ".asking strong, .asking dd")
+    == ["Rp 1,500,000", "Rp 1,344,000", "Rp 285,000", "Rp 1,059,000"]
+}
+
+test "an offer is held against the fair price and against the sum" {
+  tab = open_with(small_plot(1_000_000))
+  expect read(tab, ".offer p") == []
+  tab.type(offer_field, "1.059.000")
+  expect read(tab, ".offer .success") == ["That's a fair offer. It covers your sum."]
+  tab.type(offer_field, "1 juta")
+  expect read(tab, ".offer .warning")
+    == ["That's Rp 59,000 below the fair price. It covers your sum."]
+  tab.click("I cut and haul")
+  expect read(tab, ".offer .danger")
+    == ["That's Rp 344,000 below the fair price. It leaves you Rp 285,000 short."]
+  tab.type(offer_field, "lots")
+  expect read(tab, ".offer p") == ["Write the offer in rupiah, such as 4,000,000 or 4 juta."]
+}
+
+test "a fair offer may still leave the family short" {
+  tab = open_with(small_plot(2_000_000))
+  tab.type(offer_field, "1,4 juta")
+  expect read(tab, ".offer .warning") == ["That's a fair offer. It leaves you Rp 600,000 short."]
+}
+
+test "there's no asking price while there's nothing to sell" {
+  expect open_with(small_plot(0)).count(css(".asking")) == 0
+}
