@@ -8,7 +8,7 @@ import ./plot { Plot }
 live store = storage.slot("plot", Plot.example())
 
 pub live need = @store.value.need
-pub live trees = @store.value.trees
+pub live trees = @store.value.trees.all
 pub live market = @store.value.market
 pub live horizon = @store.value.horizon
 

@@ -1,6 +1,7 @@
 import test_tabs { open_tab }
 import ./page { open_with, read, small_plot }
 import ./plot { Plot }
+import ./trees { Trees }
 
 with test_tabs
 
@@ -52,6 +53,6 @@ test "the sum is written out once the field is left, and is there after a reload
 }
 
 test "with a sum and no trees, the page asks for trees" {
-  tab = open_with(Plot { ..small_plot(150_000), trees: [] })
+  tab = open_with(Plot { ..small_plot(150_000), trees: Trees.of([]) })
   expect read(tab, ".verdict h2") == ["Now measure your trees"]
 }

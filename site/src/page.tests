@@ -4,6 +4,7 @@ import test_tabs { BrowserTab, css, open_blank_tab }
 import ./market { Market, Rupiah }
 import ./plot { Plot }
 import ./tree { Tree }
+import ./trees { Trees }
 
 // Buyers here take nothing under 2 m, so each of these trees is one log, and can be worked by hand.
 //
@@ -19,7 +20,12 @@ pub fn small_plot(need: Rupiah) -> Plot {
     Tree { id: 3, name: "Cagak", girth: 86, height: 22, pace: :slow },
     Tree { id: 4, name: "Dukuh", girth: 149, height: 22, pace: :slow, is_kept: true },
   ]
-  Plot { need, trees, market: Market { ..Market.example(), shortest_log: 20 }, horizon: 5 }
+  Plot {
+    need,
+    trees: Trees.of(trees),
+    market: Market { ..Market.example(), shortest_log: 20 },
+    horizon: 5,
+  }
 }
 
 pub fn open_with(plot: Plot) -> BrowserTab {

@@ -2,12 +2,13 @@
 import json { Json }
 import ./market { Market, Rupiah }
 import ./tree { Tree, Years }
+import ./trees { Trees }
 import ./trunk { Fault }
 
 pub data Plot {
   // It's 0 until a sum has been given.
   need: Rupiah,
-  trees: List<Tree>,
+  trees: Trees,
   market: Market,
   horizon: Years,
 }
@@ -32,7 +33,7 @@ pub fn Plot.example() -> Plot {
 
   Plot {
     need: 4_500_000,
-    trees: trees.map(tree => Tree { ..tree, is_example: true }),
+    trees: Trees.of(trees.map(tree => Tree { ..tree, is_example: true })),
     market: Market.example(),
     horizon: 5,
   }

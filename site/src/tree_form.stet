@@ -1,0 +1,89 @@
+// A tree's measurements as they're being typed, and what's wrong with them.
+import unicode
+import ./entry { read_metres, read_whole }
+import ./tree { Girth, Pace, Tree }
+import ./trunk { Fault, FaultKind, Height, max_height }
+
+pub data FaultForm { key row: Int, kind: FaultKind = :rot, from: Text = "", to: Text = "" }
+
+pub data TreeForm {
+  id: Int,
+  name: Text,
+  girth: Text = "",
+  height: Text = "",
+  faults: List<FaultForm> = [],
+  pace: Pace = :usual,
+  is_kept: Bool = false,
+}
+
+pub type NameProblem = missing | taken
+pub type FaultProblem = unreadable | upside_down | above_trunk
+
+// `show_metres` writes tenths of a metre in the reader's way.
+pub fn TreeForm.of(tree: Tree, show_metres: fn(Int) -> Text) -> TreeForm {
+  var faults = List<FaultForm>()
+  for row, fault in tree.faults {
+    to = if fault.kind is :bend { "" } else { show_metres(fault.to) }
+    faults.push(FaultForm { row, kind: fault.kind, from: show_metres(fault.from), to })
+  }
+
+  TreeForm {
+    id: tree.id,
+    name: tree.name,
+    girth: "{tree.girth}",
+    height: show_metres(tree.height),
+    faults,
+    pace: tree.pace,
+    is_kept: tree.is_kept,
+  }
+}
+
+// Two trees with one name could get the wrong one felled.
+pub fn TreeForm.name_problem(self, trees: [Tree]) -> NameProblem? {
+  if unicode.trim(@name).is_empty() { return :missing }
+  name = unicode.name_key(@name)
+  if trees.any(tree => tree.id != @id and unicode.name_key(tree.name) == name) {
+    :taken
+  } else {
+    none
+  }
+}
+
+pub fn TreeForm.read_girth(self) -> Girth? { Girth.of(try read_whole(@girth)) }
+
+pub fn TreeForm.read_height(self) -> Height? {
+  height = try read_metres(@height)
+  if height == 0 { none } else { Height.of(height) }
+}
+
+fn FaultForm.read(self, trunk_height: Height?) -> Fault fails FaultProblem {
+  from = read_metres(@from) else fail FaultProblem.unreadable
+  to = if @kind is :bend { from } else { read_metres(@to) else fail FaultProblem.unreadable }
+  if @kind is not :bend and to <= from { fail FaultProblem.upside_down }
+  if to > (trunk_height else max_height) { fail FaultProblem.above_trunk }
+  Fault { kind: @kind, from, to }
+}
+
+pub fn TreeForm.fault_problem(self, fault: FaultForm) -> FaultProblem? {
+  _ = fault.read(@read_height()) catch problem { return problem }
+  none
+}
+
+// Returns none until every measurement can be read. It doesn't mind about the name.
+pub fn TreeForm.read(self) -> Tree? {
+  height = try @read_height()
+  var faults = List<Fault>()
+  for fault in @faults {
+    faults.push(fault.read(height) catch _ { return none })
+  }
+
+  Tree {
+    id: @id,
+    name: unicode.trim(@name),
+    girth: try @read_girth(),
+    height,
+    faults,
+    pace: @pace,
+    is_kept: @is_kept,
+  }
+}

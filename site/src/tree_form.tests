@@ -1,0 +1,59 @@
+import ./plot { Plot }
+
+fn filled() -> TreeForm {
+  TreeForm { id: 1, name: " Elo ", girth: "110", height: "6,5" }
+}
+
+fn problem_with(kind: FaultKind, from: Str, to: Str) -> FaultProblem? {
+  filled().fault_problem(FaultForm { row: 0, kind, from, to })
+}
+
+test "a filled form is read as a tree" {
+  form = TreeForm {
+    ..filled(),
+    faults: [FaultForm { row: 0, kind: :bend, from: "3", to: "left over" }],
+  }
+
+  expect form.read() == Tree {
+    id: 1,
+    name: "Elo",
+    girth: 110,
+    height: 65,
+    faults: [Fault { kind: :bend, from: 30, to: 30 }],
+  }
+}
+
+test "a tree that's opened and saved stays as it was, and becomes the family's own" {
+  for tree in Plot.example().trees.all {
+    form = TreeForm.of(tree, tenths => "{tenths / 10}.{tenths % 10}")
+    expect form.read() == Tree { ..tree, is_example: false }
+  }
+}
+
+test "a girth in metres, or one that no teak has, isn't read" {
+  expect TreeForm { ..filled(), girth: each("", "1.1", "19", "501") }.read() is none
+}
+
+test "a height in centimetres, or of nothing, isn't read" {
+  expect TreeForm { ..filled(), height: each("", "650", "30.1", "0") }.read() is none
+}
+
+test "a fault has to be a stretch of the straight trunk" {
+  expect problem_with(:rot, "0", "6.5") is none
+  expect problem_with(:rot, "1", "") == :unreadable and problem_with(:bend, "", "2") == :unreadable
+  expect problem_with(:knots, "2", "2") == :upside_down
+    and problem_with(:rot, "3", "2") == :upside_down
+  expect problem_with(:holes, "6", "6.6") == :above_trunk
+    and problem_with(:bend, "350", "") == :above_trunk
+}
+
+test "a half-entered fault isn't dropped in silence" {
+  expect TreeForm { ..filled(), faults: [FaultForm { row: 0, from: "1" }] }.read() is none
+}
+
+test "a tree needs a name that no other has" {
+  elo = Tree { id: 1, name: "elo", girth: 50, height: 50 }
+  expect filled().name_problem([elo]) is none
+  expect filled().name_problem([Tree { ..elo, id: 2 }]) == :taken
+  expect TreeForm { ..filled(), name: " " }.name_problem([]) == :missing
+}
