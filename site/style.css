@@ -68,7 +68,12 @@ h3 { font-size: 1.25rem }
 }
 .sheet > * { margin-block: 0 }
 
-/* A tree's logs are few, so their table is set close, to fit a phone. */
+/* A tree's logs are few, so their table is set close. On a phone it leaves out their volumes. */
 .log-table { font-size: 0.875rem }
 .log-table :is(th, td) { min-width: 0; height: auto; padding: 0.4rem 0.5rem }
 .log-table th { white-space: normal }
+
+@media (max-width: 30rem) {
+  .log-table :is(th, td) { padding-inline: 0.3rem }
+  .log-table :is(th, td):nth-child(4) { display: none }
+}

@@ -2,15 +2,18 @@
 import icons { Icon }
 import messages
 import site
+import widgets/dialog
 import ./advice { Advice }
+import ./editor { Editor, add_tree }
 import ./grove_view { GroveView }
 import ./need { Question, Verdict }
 
 const config = site.Config { base: "./" }
 
-table Say | text: Literal? {
-  title   | `Which Teak to Cut`
-  tagline | `Raise the money, and keep the trees with the most growing left to do.`
+table Say  | text: Literal? {
+  title    | `Which Teak to Cut`
+  tagline  | `Raise the money, and keep the trees with the most growing left to do.`
+  add_tree | `Add a tree`
 }
 
 Say is translated
@@ -31,6 +34,9 @@ view Page() {
       </div>
       <GroveView/>
     </section>
+    <button class="primary" on.click={add_tree()}><Icon name={icons.plus}/>{say(:add_tree)}</button>
     <Advice/>
+    <Editor/>
+    <dialog.ConfirmDialog/>
   </main>
 }

@@ -4,6 +4,7 @@ import ./appraisal { appraise }
 import ./market { Rupiah }
 import ./plan { Grove }
 import ./plot { Plot }
+import ./tree { Tree }
 
 live store = storage.slot("plot", Plot.example())
 
@@ -18,3 +19,7 @@ pub live plan = @grove.plan(@need)
 pub fn set_need(sum: Rupiah) { @store.change(plot => plot.need = sum) }
 
 pub fn grade_name(rank: Size) -> Text { @market.grades.all.get(rank)?.name else "" }
+
+pub fn find_tree(id: Int) -> Tree? { @trees.first_where(tree => tree.id == id) }
+
+pub fn save_tree(tree: Tree) { @store.change(plot => plot.trees.put(tree)) }

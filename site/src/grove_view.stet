@@ -1,6 +1,7 @@
 // The picture of the family's trees, each marked with what's to become of it.
 import messages
 import ./appraisal { Appraisal }
+import ./editor { edit_tree }
 import ./family
 import ./plan { Fate }
 import ./trunk { Height, Trunk }
@@ -63,11 +64,15 @@ pub view GroveView() {
       for found in family.grove.trees key found.tree.id {
         fate = family.plan.fate_of(found.tree.id)
         <li data-fate={fate}>
-          <div class="standing">
+          <button
+            class="standing plain"
+            aria-label="{found.tree.name}: {fate_name(fate)}"
+            on.click={edit_tree(found.tree)}
+          >
             <StandingTree found={found} scale={@scale} fate={fate}/>
             <span class="name">{found.tree.name}</span>
             <FateBadge fate={fate}/>
-          </div>
+          </button>
         </li>
       }
     </ul>

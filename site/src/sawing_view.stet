@@ -45,7 +45,7 @@ pub view Sawing(found: Appraisal) {
     data_table.column("span", say(:span), sortable: false),
     data_table.column("narrow_end", say(:narrow_end), sortable: false),
     data_table.column("grade", say(:grade), sortable: false, cell_class: "wrap"),
-    data_table.column("volume", "m³", sortable: false, numeric: true, cell_class: "wide-only"),
+    data_table.column("volume", "m³", sortable: false, numeric: true),
     data_table.column("price", say(:price), sortable: false, numeric: true),
   ]
   live table =

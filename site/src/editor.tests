@@ -1,0 +1,114 @@
+import test_tabs { BrowserTab, css, open_tab }
+import ./page { open_with, read, small_plot }
+
+with test_tabs
+
+fn measure(tab: BrowserTab, girth: Str, height: Str) {
+  tab.type("Girth", girth)
+  tab.type("Straight height", height)
+}
+
+fn is_open(tab: BrowserTab) -> Bool { tab.count(css("dialog.editor")) == 1 }
+
+test "a new tree is shown in logs as it's typed, and joins the advice once it's saved" {
+  tab = open_with(small_plot(2_000_000))
+  tab.click("Add a tree")
+  expect tab.is_focused("Girth") and read(tab, ".preview td") == []
+  measure(tab, "98", "2,2")
+  expect read(tab, ".preview td") == ["0.2–2.2 m", "28 cm", "A2", "0.123", "Rp 393,000"]
+  expect read(tab, ".preview > p") == ["Left standing, it gains about Rp 476,000 in 5 years."]
+  tab.click("Save")
+  tab.reload()
+  expect read(tab, ".grove .name") == ["Asem", "Beji", "Cagak", "Dukuh", "Tree 5"]
+  expect read(tab, ".verdict h2") == ["You are Rp 429,000 short"]
+}
+
+test "a form with mistakes says what each is, and saves nothing" {
+  tab = open_with(small_plot(0))
+  tab.click("Add a tree")
+  tab.type("Name or painted number", " asem")
+  measure(tab, "1.1", "650")
+  tab.click("Add a fault")
+  expect read(tab, ".editor .field-error") == []
+  tab.click("Save")
+  expect read(tab, ".editor .field-error") == [
+    "Another tree has this name.",
+    "Give whole centimetres, from 20 to 500.",
+    "Give metres, such as 6.5, up to 30.",
+    "Give its height in metres, such as 1.5, or remove it.",
+  ]
+  expect tab.is_focused("Name or painted number")
+
+  measure(tab, "110", "6.5")
+  tab.click("Remove fault 1")
+  tab.click("Save")
+  expect read(tab, ".editor .field-error") == ["Another tree has this name."]
+  tab.click("Cancel")
+  expect not is_open(tab) and tab.count(css(".grove li")) == 4
+}
+
+test "finding rot in a tree takes it off the list to fell" {
+  tab = open_with(small_plot(150_000))
+  tab.click("Cagak: Fell")
+  expect (tab.value("Girth"), tab.value("Straight height")) == ("86", "2.2")
+  tab.click("Add a fault")
+  tab.type("From", "0")
+  tab.type("To", "1")
+  expect tab.is_visible("No part of this trunk makes a log that pays for its hauling.")
+  tab.press_in("To", "enter")
+  expect read(tab, ".grove .fate") == ["Wait", "Fell", "Leave", "Keep"]
+}
+
+test "a bend has only one height" {
+  tab = open_with(small_plot(0))
+  tab.click("Add a tree")
+  measure(tab, "110", "4.2")
+  tab.click("Add a fault")
+  tab.type(css(".faults select"), "bend")
+  tab.type("At", "2.2")
+  expect read(tab, ".preview figcaption span") == ["Bend or fork at 2.2 m"]
+  expect read(tab, ".preview td:first-child") == ["0.2–2.2 m", "2.2–4.2 m"]
+}
+
+test "trees can be added one after another, and a second press doesn't add one twice" {
+  tab = open_with(small_plot(0))
+  tab.click("Add a tree")
+  measure(tab, "98", "5")
+  tab.click("Save and add another")
+  expect (tab.value("Name or painted number"), tab.value("Girth")) == ("Tree 6", "")
+  expect tab.is_focused("Girth")
+  tab.click("Save and add another")
+  expect is_open(tab) and tab.count(css(".grove li")) == 5
+}
+
+test "Escape asks before it throws away what's been typed" {
+  tab = open_with(small_plot(0))
+  tab.click("Add a tree")
+  tab.press("escape")
+  expect not is_open(tab)
+
+  tab.click("Add a tree")
+  tab.type("Girth", "98")
+  tab.press("escape")
+  tab.click("Go back")
+  expect tab.value("Girth") == "98"
+  tab.press("escape")
+  tab.click("Throw it away")
+  expect not is_open(tab) and tab.count(css(".grove li")) == 4
+}
+
+test "a tree that's marked to keep in one tab stays kept when another saves its girth" {
+  first = open_with(small_plot(150_000))
+  second = open_tab("/")
+  first.click("Cagak: Fell")
+  first.type("Girth", "87")
+
+  second.click("Cagak: Fell")
+  second.click("Keep this tree, whatever it's worth")
+  second.click("Save")
+
+  first.click("Save")
+  expect read(first, ".grove .fate") == ["Wait", "Fell", "Keep", "Keep"]
+  second.click("Cagak: Keep")
+  expect second.value("Girth") == "87"
+}
