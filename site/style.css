@@ -57,6 +57,7 @@ h3 { font-size: 1.25rem }
 .part > * { margin-block: 0 }
 
 .sheet {
+  --background: var(--sheet);
   display: grid;
   grid-template-columns: minmax(0, 1fr);
   gap: 0.75rem;
@@ -77,3 +78,20 @@ h3 { font-size: 1.25rem }
   .log-table :is(th, td) { padding-inline: 0.3rem }
   .log-table :is(th, td):nth-child(4) { display: none }
 }
+
+.steps { counter-reset: step }
+.steps [role=tab] { height: 3rem; font-size: 1.05rem; font-weight: 600 }
+.steps [role=tab]::before {
+  display: grid;
+  place-content: center;
+  width: 1.5rem;
+  height: 1.5rem;
+  border-radius: 50%;
+  background: var(--border);
+  content: counter(step) / "";
+  counter-increment: step;
+  font-size: 0.8rem;
+}
+.steps [aria-selected=true]::before { background: var(--primary); color: var(--primary-foreground) }
+
+.part > header { display: flex; flex-wrap: wrap; align-items: center; justify-content: space-between; gap: 0.5rem 1rem }

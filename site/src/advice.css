@@ -5,3 +5,4 @@
 }
 
 article > header { display: flex; align-items: start; justify-content: space-between; gap: 0.5rem }
+.to-fell { outline: none }

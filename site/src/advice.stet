@@ -1,10 +1,13 @@
 // The advice in full: the trees to fell, and those that are better left.
+import icons { Icon }
 import messages
+import widgets/toasts
 import ./appraisal { Appraisal }
 import ./asking_view { Asking }
 import ./family
 import ./figures { rupiah }
 import ./sawing_view { Sawing }
+import ./tree { Tree }
 import ./waiting { Waiting, describe_upgrade }
 
 table Say                                | text: Literal? {
@@ -14,6 +17,10 @@ table Say                                | text: Literal? {
   all_there_is(growth: Text, years: Int) | `These don't cover your sum, and would have gained {growth} in {years} years.`
   gives_up(growth: Text)                 | `Gives up {growth} of growth`
   if_it_stood                            | `This one is close to a better price.`
+  keep_instead                           | `Keep it instead`
+  keep_instead_of(name: Text)            | `Keep it instead: {name}`
+  kept(name: Text)                       | `{name} is marked to keep.`
+  undo                                   | `Undo`
 }
 
 Say is translated
@@ -31,7 +38,7 @@ pub view Advice() {
 view ToFell() {
   live plan = family.plan
 
-  <section class="to-fell part">
+  <section class="to-fell part" tabindex="-1">
     <hgroup>
       <h2>{say(:to_fell)}</h2>
       <p>
@@ -48,6 +55,15 @@ view ToFell() {
   </section>
 }
 
+action keep_instead(take tree: Tree) {
+  overlap if running
+
+  family.set_kept(tree.id, true)
+  if await toasts.show_with_button(say(:kept(tree.name)), say(:undo)) {
+    family.set_kept(tree.id, false)
+  }
+}
+
 view FelledTree(found: Appraisal) {
   <article class="sheet">
     <header>
@@ -55,6 +71,13 @@ view FelledTree(found: Appraisal) {
         <h3>{found.tree.name}</h3>
         <p>{say(:gives_up(rupiah(found.growth)))}</p>
       </hgroup>
+      <button
+        class="small screen-only"
+        aria-label={say(:keep_instead_of(found.tree.name))}
+        on.click={keep_instead(found.tree)}
+      >
+        <Icon name={icons.ribbon}/>{say(:keep_instead)}
+      </button>
     </header>
     if found.upgrade is some(upgrade) {
       <p class="alert warning">"{say(:if_it_stood)} {describe_upgrade(found, upgrade)}"</p>

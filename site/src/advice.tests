@@ -53,3 +53,11 @@ test "a trunk is drawn with its logs and its faults where they are" {
   expect read(tab, "figcaption span")
     == ["Rot or hollow from 0.0 to 1.0 m", "Bend or fork at 3.0 m", "Big knots from 3.2 to 3.8 m"]
 }
+
+test "keeping a proposed tree brings other advice, and Undo brings the first back" {
+  tab = open_with(small_plot(150_000))
+  tab.click("Keep it instead: Cagak")
+  expect read(tab, ".to-fell h3") == ["Beji"]
+  tab.click("Undo")
+  expect read(tab, ".to-fell h3") == ["Cagak"]
+}

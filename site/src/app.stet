@@ -3,30 +3,39 @@ import icons { Icon }
 import messages
 import site
 import widgets/dialog
+import widgets/tabs
+import widgets/toasts
 import ./advice { Advice }
-import ./editor { Editor, add_tree }
+import ./editor { Editor }
+import ./family
 import ./grove_view { GroveView }
 import ./need { Question, Verdict }
+import ./tree_list { TreeList }
 
 const config = site.Config { base: "./" }
 
-table Say  | text: Literal? {
-  title    | `Which Teak to Cut`
-  tagline  | `Raise the money, and keep the trees with the most growing left to do.`
-  add_tree | `Add a tree`
+table Say | text: Literal? {
+  title   | `Which Teak to Cut`
+  tagline | `Raise the money, and keep the trees with the most growing left to do.`
+  steps   | `Steps`
+  trees   | `Trees`
+  advice  | `Advice`
 }
 
 Say is translated
 
+type Step = trees | advice
+
+table step_name(step: Step) -> Text {
+  :trees  => say(:trees)
+  :advice => say(:advice)
+}
+
 view Page() {
+  var step = if family.trees.is_empty() { Step.trees } else { Step.advice }
+
   <main class="page">
-    <header class="masthead">
-      <Icon name={icons.tree_deciduous}/>
-      <hgroup>
-        <h1>{say(:title)}</h1>
-        <p>{say(:tagline)}</p>
-      </hgroup>
-    </header>
+    <Masthead/>
     <section class="hero">
       <div class="hero-words">
         <Question/>
@@ -34,9 +43,34 @@ view Page() {
       </div>
       <GroveView/>
     </section>
-    <button class="primary" on.click={add_tree()}><Icon name={icons.plus}/>{say(:add_tree)}</button>
-    <Advice/>
+    <tabs.Tabs
+      id="steps"
+      class="steps screen-only"
+      aria-label={say(:steps)}
+      items={Step.all}
+      selected={@step}
+      on.select={@step = value}
+    >
+      view label(each_step) { {step_name(each_step)} }
+    </tabs.Tabs>
+    <tabs.Panel id="steps">
+      match @step {
+        :trees => <TreeList/>
+        :advice => <Advice/>
+      }
+    </tabs.Panel>
     <Editor/>
     <dialog.ConfirmDialog/>
+    <toasts.ToastList/>
   </main>
+}
+
+view Masthead() {
+  <header class="masthead">
+    <Icon name={icons.tree_deciduous}/>
+    <hgroup>
+      <h1>{say(:title)}</h1>
+      <p>{say(:tagline)}</p>
+    </hgroup>
+  </header>
 }

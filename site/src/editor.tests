@@ -3,6 +3,11 @@ import ./page { open_with, read, small_plot }
 
 with test_tabs
 
+fn start_adding(tab: BrowserTab) {
+  tab.click("Trees")
+  tab.click("Add a tree")
+}
+
 fn measure(tab: BrowserTab, girth: Str, height: Str) {
   tab.type("Girth", girth)
   tab.type("Straight height", height)
@@ -12,7 +17,7 @@ fn is_open(tab: BrowserTab) -> Bool { tab.count(css("dialog.editor")) == 1 }
 
 test "a new tree is shown in logs as it's typed, and joins the advice once it's saved" {
   tab = open_with(small_plot(2_000_000))
-  tab.click("Add a tree")
+  start_adding(tab)
   expect tab.is_focused("Girth") and read(tab, ".preview td") == []
   measure(tab, "98", "2,2")
   expect read(tab, ".preview td") == ["0.2–2.2 m", "28 cm", "A2", "0.123", "Rp 393,000"]
@@ -25,7 +30,7 @@ test "a new tree is shown in logs as it's typed, and joins the advice once it's 
 
 test "a form with mistakes says what each is, and saves nothing" {
   tab = open_with(small_plot(0))
-  tab.click("Add a tree")
+  start_adding(tab)
   tab.type("Name or painted number", " asem")
   measure(tab, "1.1", "650")
   tab.click("Add a fault")
@@ -61,7 +66,7 @@ test "finding rot in a tree takes it off the list to fell" {
 
 test "a bend has only one height" {
   tab = open_with(small_plot(0))
-  tab.click("Add a tree")
+  start_adding(tab)
   measure(tab, "110", "4.2")
   tab.click("Add a fault")
   tab.type(css(".faults select"), "bend")
@@ -72,7 +77,7 @@ test "a bend has only one height" {
 
 test "trees can be added one after another, and a second press doesn't add one twice" {
   tab = open_with(small_plot(0))
-  tab.click("Add a tree")
+  start_adding(tab)
   measure(tab, "98", "5")
   tab.click("Save and add another")
   expect (tab.value("Name or painted number"), tab.value("Girth")) == ("Tree 6", "")
@@ -83,11 +88,11 @@ test "trees can be added one after another, and a second press doesn't add one t
 
 test "Escape asks before it throws away what's been typed" {
   tab = open_with(small_plot(0))
-  tab.click("Add a tree")
+  start_adding(tab)
   tab.press("escape")
   expect not is_open(tab)
 
-  tab.click("Add a tree")
+  start_adding(tab)
   tab.type("Girth", "98")
   tab.press("escape")
   tab.click("Go back")

@@ -23,3 +23,17 @@ pub fn grade_name(rank: Size) -> Text { @market.grades.all.get(rank)?.name else 
 pub fn find_tree(id: Int) -> Tree? { @trees.first_where(tree => tree.id == id) }
 
 pub fn save_tree(tree: Tree) { @store.change(plot => plot.trees.put(tree)) }
+
+pub fn set_kept(id: Int, is_kept: Bool) { @store.change(plot => plot.trees.set_kept(id, is_kept)) }
+
+pub fn remove_trees(gone: [Tree]) {
+  @store.change(plot => {
+    for tree in gone { plot.trees.remove(tree.id) }
+  })
+}
+
+pub fn restore_trees(removed: [Tree]) {
+  @store.change(plot => {
+    for tree in removed { plot.trees.put(tree) }
+  })
+}

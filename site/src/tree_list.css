@@ -1,0 +1,2 @@
+.tree-list { outline: none }
+.row-buttons { display: flex; justify-content: end }

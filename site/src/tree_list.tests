@@ -1,0 +1,73 @@
+import test_tabs { BrowserTab, css, open_tab }
+import ./page { open_with, read, small_plot }
+import ./plot { Plot }
+import ./trees { Trees }
+
+with test_tabs
+
+fn open_list(need: Int) -> BrowserTab {
+  tab = open_with(small_plot(need))
+  tab.click("Trees")
+  tab
+}
+
+fn column(tab: BrowserTab, number: Int) -> List<Text> {
+  read(tab, ".tree-list td:nth-child({number})")
+}
+
+test "each tree is listed with its measurements, its worth and its growth" {
+  tab = open_list(150_000)
+  expect column(tab, 1) == ["Asem", "Beji", "Cagak", "Dukuh"]
+  expect column(tab, 2) == ["Wait", "Leave", "Fell", "Keep"]
+  expect column(tab, 3) == ["98 cm", "122 cm", "86 cm", "149 cm"]
+  expect column(tab, 4) == ["2.2 m", "2.2 m", "2.2 m", "2.2 m"]
+  expect column(tab, 5) == ["Rp 256,000", "Rp 898,000", "Rp 161,000", "Rp 2,240,000"]
+  expect column(tab, 6) == ["Rp 476,000", "Rp 119,000", "Rp 22,000", "Rp 216,000"]
+  expect read(tab, ".total") == ["4 trees, worth Rp 3,555,000 in all after cutting costs."]
+}
+
+test "the list sorts by an amount, and not by how that's written" {
+  tab = open_list(0)
+  tab.click("Worth now")
+  expect column(tab, 1) == ["Cagak", "Asem", "Beji", "Dukuh"]
+}
+
+test "a tree is proposed only while it isn't marked to keep" {
+  tab = open_list(2_000_000)
+  expect tab.is_checked("Keep Dukuh") and column(tab, 2) == ["Fell", "Fell", "Fell", "Keep"]
+  tab.click("Keep Dukuh")
+  expect column(tab, 2) == ["Wait", "Leave", "Leave", "Fell"]
+  tab.click("Keep Dukuh")
+  tab.click("Keep Beji")
+  expect read(tab, ".verdict h2") == ["You are Rp 1,583,000 short"]
+}
+
+test "a removed tree comes back as it was" {
+  tab = open_list(0)
+  tab.click("Remove Dukuh")
+  expect column(tab, 1) == ["Asem", "Beji", "Cagak"]
+  tab.click("Undo")
+  expect tab.is_checked("Keep Dukuh")
+  tab.click("Change Dukuh")
+  expect tab.value("Girth") == "149"
+}
+
+test "a double click removes only one tree" {
+  tab = open_list(0)
+  tab.double_click("Remove Asem")
+  expect column(tab, 1) == ["Beji", "Cagak", "Dukuh"]
+}
+
+test "changes from two tabs are both saved" {
+  first = open_list(0)
+  second = open_tab("/")
+  second.click("Trees")
+  first.click("Remove Asem")
+  second.click("Keep Beji")
+  expect column(second, 1) == ["Beji", "Cagak", "Dukuh"] and first.is_checked("Keep Beji")
+}
+
+test "a family with no trees starts at the list, which says how to measure" {
+  tab = open_with(Plot { ..small_plot(0), trees: Trees.of([]) })
+  expect tab.has_text(css(".empty"), "Take a tape") and tab.is_visible("Add a tree")
+}
