@@ -10,6 +10,7 @@ import ./editor { Editor }
 import ./family
 import ./grove_view { GroveView }
 import ./need { Question, Verdict }
+import ./prices { Prices }
 import ./tree_list { TreeList }
 
 const config = site.Config { base: "./" }
@@ -19,15 +20,17 @@ table Say | text: Literal? {
   tagline | `Raise the money, and keep the trees with the most growing left to do.`
   steps   | `Steps`
   trees   | `Trees`
+  prices  | `Prices`
   advice  | `Advice`
 }
 
 Say is translated
 
-type Step = trees | advice
+type Step = trees | prices | advice
 
 table step_name(step: Step) -> Text {
   :trees  => say(:trees)
+  :prices => say(:prices)
   :advice => say(:advice)
 }
 
@@ -56,6 +59,7 @@ view Page() {
     <tabs.Panel id="steps">
       match @step {
         :trees => <TreeList/>
+        :prices => <Prices/>
         :advice => <Advice/>
       }
     </tabs.Panel>

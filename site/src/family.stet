@@ -1,7 +1,7 @@
 // The page's state: what's saved, and the advice that follows from it.
 import storage
 import ./appraisal { appraise }
-import ./market { Rupiah }
+import ./market { Grade, Market, Rupiah }
 import ./plan { Grove }
 import ./plot { Plot }
 import ./tree { Tree }
@@ -36,4 +36,12 @@ pub fn restore_trees(removed: [Tree]) {
   @store.change(plot => {
     for tree in removed { plot.trees.put(tree) }
   })
+}
+
+pub fn change_market(make_change: pure fn(edit Market)) {
+  @store.change(plot => make_change(edit plot.market))
+}
+
+pub fn change_grade(rank: Size, make_change: pure fn(edit Grade)) {
+  change_market(it => it.grades.change(rank, make_change))
 }

@@ -1,9 +1,10 @@
 // What local buyers pay for logs, and what it costs to get the logs to them.
 import json { Json }
-import ./trunk { Diameter }
+import ./trunk { Diameter, max_diameter }
 
 pub const max_rupiah = 10_000_000_000
 pub const max_grades = 6
+pub const shortest_allowed = 5
 pub const longest_log = 40
 
 // An amount that someone has entered.
@@ -11,7 +12,7 @@ pub type Rupiah = Int where 0 <= it <= max_rupiah
 pub type Percent = Int where 0 <= it <= 100
 
 // The length of a log, in tenths of a metre.
-pub type LogLength = Int where 5 <= it <= longest_log
+pub type LogLength = Int where shortest_allowed <= it <= longest_log
 
 // A size grade takes logs whose narrow end is at least `from`. Its price is for a cubic metre.
 pub data Grade { name: Text, from: Diameter, price: Rupiah }
@@ -46,6 +47,38 @@ pub fn Grades.rank_of(self, diameter: Diameter) -> Size? {
   }
 
   @all.find_last_where(grade => grade.from <= diameter)
+}
+
+// The diameters at which this grade could start, and still be between its neighbours.
+pub fn Grades.room_for(self, rank: Size) -> (Int, Int) {
+  low = if rank == 0 { 1 } else { @all[rank - 1].from + 1 }
+  high = if @all.get(rank + 1) is some(larger) { larger.from - 1 } else { max_diameter }
+  (low, high)
+}
+
+// Each of these changes does nothing if it would break the order, or leave too many or too few.
+pub fn Grades.change(edit self, rank: Size, make_change: fn(edit Grade)) {
+  if rank >= @all.size { return }
+  var all = @all
+  make_change(edit all[rank])
+  self = Grades.of(all) else return
+}
+
+// The new grade starts 10 cm above the largest, at the same price.
+pub fn Grades.add_larger(edit self) {
+  largest = @all[@all.size - 1]
+  from = min(largest.from + 10, max_diameter)
+  self =
+    Grades.of(@all + [Grade { name: "A{@all.size + 1}", from, price: largest.price }]) else return
+}
+
+pub fn Grades.remove_largest(edit self) {
+  if @all.size > 1 { _ = @all.pop() }
+}
+
+// A larger grade that pays less is most likely a slip, such as a missing zero.
+pub fn Grades.pays_less_than_smaller(self, rank: Size) -> Bool {
+  rank > 0 and @all[rank].price < @all[rank - 1].price
 }
 
 pub data Market {

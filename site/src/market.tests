@@ -23,3 +23,23 @@ test "saved grades that are out of order aren't read" {
   expect json.try_decode<Market>(saved) == Market.example()
   expect json.try_decode<Market>(saved.replace(`"from":20`, `"from":35`)) is none
 }
+
+test "a grade can't be moved past its neighbours" {
+  var grades = Market.example().grades
+  expect grades.room_for(0) == (1, 19)
+    and grades.room_for(1) == (14, 29)
+    and grades.room_for(3) == (31, 200)
+  grades.change(1, (edit grade) => grade.from = 30)
+  grades.change(9, (edit grade) => grade.from = 99)
+  expect grades == Market.example().grades
+  grades.change(1, (edit grade) => grade.from = 29)
+  expect grades.all[1].from == 29
+}
+
+test "grades can be added up to six, and removed down to one" {
+  var grades = Market.example().grades
+  for _ in 0..5 { grades.add_larger() }
+  expect grades.all.map(grade => Int(grade.from)) == [13, 20, 30, 40, 50, 60]
+  for _ in 0..9 { grades.remove_largest() }
+  expect grades.all.map(grade => grade.name) == ["A1"]
+}

@@ -2,12 +2,13 @@
 import json { Json }
 
 pub const max_height = 300
+pub const max_diameter = 200
 
 // A height above the ground, or a length along the trunk, in tenths of a metre.
 pub type Height = Int where 0 <= it <= max_height
 
 // The width of the wood under the bark, in whole centimetres.
-pub type Diameter = Int where 0 <= it <= 200
+pub type Diameter = Int where 0 <= it <= max_diameter
 
 // The saw can't go lower than this.
 pub const stump_height = 2

@@ -1,0 +1,163 @@
+// Where the family enters what logs fetch in its village, and what cutting costs.
+import icons { Icon }
+import messages
+import unicode
+import ./family
+import ./field { Field }
+import ./market { Grade, longest_log, max_grades, max_rupiah, shortest_allowed }
+import ./setting { Setting }
+
+table Say                  | text: Literal? {
+  title                    | `Local prices`
+  summary                  | `Ask two or three buyers, or a neighbour who has just sold. The advice is only as good as these.`
+  grades                   | `Size grades`
+  grades_hint              | `A log's grade goes by its narrow end, under the bark.`
+  grade_name               | `Grade`
+  grade_from               | `Narrow end from`
+  grade_price              | `Price per m³`
+  pays_less                | `That's less than the smaller grade pays. Is a zero missing?`
+  add_grade                | `Add a larger grade`
+  remove_grade(name: Text) | `Remove {name}`
+  costs                    | `Cutting costs`
+  felling                  | `Felling, per tree`
+  hauling                  | `Hauling, per m³`
+  logs                     | `Lengths and blemishes`
+  shortest                 | `Shortest log bought`
+  full                     | `Full price from`
+  short_discount           | `Off for a shorter log`
+  blemish_discount         | `Off for knots or holes`
+}
+
+Say is translated
+
+pub view Prices() {
+  <section class="prices part">
+    <hgroup>
+      <h2>{say(:title)}</h2>
+      <p>{say(:summary)}</p>
+    </hgroup>
+    <div class="sheets">
+      <SizeGrades/>
+      <Costs/>
+      <Discounts/>
+    </div>
+  </section>
+}
+
+view SizeGrades() {
+  live grades = family.market.grades.all
+
+  <section class="sheet grades" tabindex="-1">
+    <hgroup>
+      <h3>{say(:grades)}</h3>
+      <p>{say(:grades_hint)}</p>
+    </hgroup>
+    for rank, grade in @grades key rank { <GradeFields rank={rank} grade={grade}/> }
+    <div class="row">
+      if @grades.size < max_grades {
+        <button class="small" on.click={family.change_market(it => it.grades.add_larger())}>
+          <Icon name={icons.plus}/>{say(:add_grade)}
+        </button>
+      }
+      if @grades.size > 1 {
+        <button
+          class="small ghost"
+          on.click={family.change_market(it => it.grades.remove_largest())}
+        >
+          {say(:remove_grade(@grades[@grades.size - 1].name))}
+        </button>
+      }
+    </div>
+  </section>
+}
+
+view GradeFields(rank: Size, grade: Grade) {
+  live room = family.market.grades.room_for(rank)
+
+  fn rename(typed: Str) {
+    name = unicode.trim(typed)
+    if not name.is_empty() { family.change_grade(rank, it => it.name = name) }
+  }
+
+  <div class="grade" role="group" aria-label={grade.name} data-rank={rank}>
+    <Field label={say(:grade_name)} maxlength="8" value={grade.name} on.change={rename(value)}/>
+    <Setting
+      label={say(:grade_from)}
+      measure={:diameter}
+      amount={grade.from}
+      low={@room.0}
+      high={@room.1}
+      on.set={family.change_grade(rank, it => it.from = value)}
+    />
+    <Setting
+      label={say(:grade_price)}
+      measure={:money}
+      amount={grade.price}
+      high={max_rupiah}
+      on.set={family.change_grade(rank, it => it.price = value)}
+    />
+    if family.market.grades.pays_less_than_smaller(rank) {
+      <p class="alert warning">{say(:pays_less)}</p>
+    }
+  </div>
+}
+
+view Costs() {
+  <section class="sheet">
+    <h3>{say(:costs)}</h3>
+    <div class="pairs">
+      <Setting
+        label={say(:felling)}
+        measure={:money}
+        amount={family.market.felling_per_tree}
+        high={max_rupiah}
+        on.set={family.change_market(it => it.felling_per_tree = value)}
+      />
+      <Setting
+        label={say(:hauling)}
+        measure={:money}
+        amount={family.market.hauling_per_cubic_metre}
+        high={max_rupiah}
+        on.set={family.change_market(it => it.hauling_per_cubic_metre = value)}
+      />
+    </div>
+  </section>
+}
+
+view Discounts() {
+  <section class="sheet">
+    <h3>{say(:logs)}</h3>
+    <div class="pairs">
+      <Setting
+        label={say(:shortest)}
+        measure={:length}
+        amount={family.market.shortest_log}
+        low={shortest_allowed}
+        high={longest_log}
+        on.set={family.change_market(it => it.shortest_log = value)}
+      />
+      <Setting
+        label={say(:full)}
+        measure={:length}
+        amount={family.market.full_log}
+        low={shortest_allowed}
+        high={longest_log}
+        on.set={family.change_market(it => it.full_log = value)}
+      />
+      <Setting
+        label={say(:short_discount)}
+        measure={:discount}
+        amount={family.market.short_discount}
+        high={100}
+        on.set={family.change_market(it => it.short_discount = value)}
+      />
+      <Setting
+        label={say(:blemish_discount)}
+        measure={:discount}
+        amount={family.market.blemish_discount}
+        high={100}
+        on.set={family.change_market(it => it.blemish_discount = value)}
+      />
+    </div>
+  </section>
+}

@@ -1,0 +1,98 @@
+import test_tabs { BrowserTab, css }
+import ./page { open_with, read, small_plot }
+
+with test_tabs
+
+// Cagak, whose one log is 90 litres of A2, is the tree to fell for any small sum.
+fn open_prices() -> BrowserTab {
+  tab = open_with(small_plot(10_000))
+  tab.click("Prices")
+  tab
+}
+
+fn of_grade(name: Str, label: Str) -> Text { css("[aria-label='{name}'] [aria-label='{label}']") }
+
+fn enter(tab: BrowserTab, field: Str, text: Str) {
+  tab.type(field, text)
+  tab.press("enter")
+}
+
+fn brings(tab: BrowserTab, amount: Str) -> Bool {
+  read(tab, ".verdict p") == ["Cagak: Rp {amount} after cutting costs, which covers Rp 10,000."]
+}
+
+test "each price and cost changes what the trees bring, and is there after a reload" {
+  tab = open_prices()
+  enter(tab, of_grade("A2", "Price per m³"), "4 juta")
+  expect tab.value(of_grade("A2", "Price per m³")) == "4,000,000" and brings(tab, "233,000")
+  enter(tab, "Felling, per tree", "50.000")
+  expect brings(tab, "283,000")
+  enter(tab, "Hauling, per m³", "0")
+  expect brings(tab, "310,000")
+  enter(tab, "Full price from", "2,5")
+  expect brings(tab, "220,000")
+  enter(tab, "Off for a shorter log", "50")
+  expect brings(tab, "130,000")
+  tab.reload()
+  expect brings(tab, "130,000")
+}
+
+test "logs that are too short for the buyers bring nothing" {
+  tab = open_prices()
+  enter(tab, "Shortest log bought", "2.1")
+  expect read(tab, ".verdict *") == [
+    "You are Rp 10,000 short",
+    "None of the trees that you would sell pays for its own cutting.",
+  ]
+}
+
+test "the discount for blemishes comes off a knotty log" {
+  tab = open_prices()
+  enter(tab, "Off for knots or holes", "10")
+  tab.click("Cagak: Fell")
+  tab.click("Add a fault")
+  tab.type(css(".faults select"), "knots")
+  tab.type("From", "1")
+  tab.type("To", "2")
+  expect read(tab, ".preview td") == ["0.2–2.2 m", "24 cm", "A2, blemished", "0.090", "Rp 259,000"]
+}
+
+test "a price that's typed is saved by going straight to the advice" {
+  tab = open_prices()
+  tab.type("Felling, per tree", "0")
+  tab.click("Advice")
+  expect brings(tab, "261,000")
+}
+
+test "a number that can't be used stays in its field, and the page says what's used instead" {
+  tab = open_prices()
+  field = of_grade("A2", "Narrow end from")
+  enter(tab, field, "30")
+  expect read(tab, ".prices .field-error")
+    == ["Give a number from 14 to 29. Until then, 20 is used."]
+  expect tab.value(field) == "30" and brings(tab, "161,000")
+  enter(tab, field, "24")
+  expect read(tab, ".prices .field-error") == [] and tab.value(field) == "24"
+  expect tab.value(of_grade("A1", "Narrow end from")) == "13"
+}
+
+test "a larger grade that pays less is pointed out" {
+  tab = open_prices()
+  expect read(tab, ".prices .warning") == []
+  enter(tab, of_grade("A3", "Price per m³"), "550000")
+  expect read(tab, "[aria-label=A3] .warning")
+    == ["That's less than the smaller grade pays. Is a zero missing?"]
+}
+
+test "grades can be renamed, removed and added, but not left without a name" {
+  tab = open_prices()
+  enter(tab, of_grade("A2", "Grade"), "OD")
+  enter(tab, of_grade("OD", "Grade"), " ")
+  expect tab.value(of_grade("OD", "Grade")) == "OD"
+  tab.click("Remove A4")
+  tab.click("Remove A3")
+  tab.click("Add a larger grade")
+  expect tab.count(css(".grade")) == 3 and tab.value(of_grade("A3", "Price per m³")) == "3,200,000"
+  tab.click("Advice")
+  expect read(tab, ".to-fell .log") == ["OD"]
+}
