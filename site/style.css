@@ -95,3 +95,17 @@ h3 { font-size: 1.25rem }
 .steps [aria-selected=true]::before { background: var(--primary); color: var(--primary-foreground) }
 
 .part > header { display: flex; flex-wrap: wrap; align-items: center; justify-content: space-between; gap: 0.5rem 1rem }
+
+.notice {
+  display: flex;
+  flex-wrap: wrap;
+  align-items: center;
+  justify-content: space-between;
+  gap: 0.5rem 1rem;
+  padding: 0.6rem 0.7rem 0.6rem 1rem;
+  border-radius: 12px;
+  background: light-dark(#e7edd3, #28321d);
+}
+.notice.caution { background: light-dark(#fbe5ae, #44330f) }
+.notice p { flex: 1 1 18rem; margin: 0 }
+.example-prices { margin-bottom: 1.25rem }

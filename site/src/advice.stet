@@ -9,6 +9,7 @@ import ./figures { rupiah }
 import ./sawing_view { Sawing }
 import ./tree { Tree }
 import ./waiting { Waiting, describe_upgrade }
+import ./what_if { Horizon, NearMiss }
 
 table Say                                | text: Literal? {
   to_fell                                | `To fell`
@@ -51,6 +52,8 @@ view ToFell() {
         }
       </p>
     </hgroup>
+    <Horizon/>
+    <NearMiss/>
     for found in @plan.fell key found.tree.id { <FelledTree found={found}/> }
   </section>
 }

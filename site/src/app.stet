@@ -7,6 +7,7 @@ import widgets/tabs
 import widgets/toasts
 import ./advice { Advice }
 import ./editor { Editor }
+import ./examples { ExamplePrices, ExampleTrees }
 import ./family
 import ./grove_view { GroveView }
 import ./need { Question, Verdict }
@@ -37,8 +38,18 @@ table step_name(step: Step) -> Text {
 view Page() {
   var step = if family.trees.is_empty() { Step.trees } else { Step.advice }
 
+  // The button that was pressed goes away, so the focus needs somewhere to land.
+  action show_prices() {
+    restart if running
+
+    @step = :prices
+    await next_draw()
+    Window.focus_match(".prices input", 0)
+  }
+
   <main class="page">
     <Masthead/>
+    <ExampleTrees on.clear={@step = :trees}/>
     <section class="hero">
       <div class="hero-words">
         <Question/>
@@ -60,7 +71,10 @@ view Page() {
       match @step {
         :trees => <TreeList/>
         :prices => <Prices/>
-        :advice => <Advice/>
+        :advice => {
+          <ExamplePrices on.enter={show_prices()}/>
+          <Advice/>
+        }
       }
     </tabs.Panel>
     <Editor/>

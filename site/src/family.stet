@@ -4,7 +4,7 @@ import ./appraisal { appraise }
 import ./market { Grade, Market, Rupiah }
 import ./plan { Grove }
 import ./plot { Plot }
-import ./tree { Tree }
+import ./tree { Tree, Years }
 
 live store = storage.slot("plot", Plot.example())
 
@@ -26,17 +26,7 @@ pub fn save_tree(tree: Tree) { @store.change(plot => plot.trees.put(tree)) }
 
 pub fn set_kept(id: Int, is_kept: Bool) { @store.change(plot => plot.trees.set_kept(id, is_kept)) }
 
-pub fn remove_trees(gone: [Tree]) {
-  @store.change(plot => {
-    for tree in gone { plot.trees.remove(tree.id) }
-  })
-}
-
-pub fn restore_trees(removed: [Tree]) {
-  @store.change(plot => {
-    for tree in removed { plot.trees.put(tree) }
-  })
-}
+pub fn remove_tree(id: Int) { @store.change(plot => plot.trees.remove(id)) }
 
 pub fn change_market(make_change: pure fn(edit Market)) {
   @store.change(plot => make_change(edit plot.market))
@@ -45,3 +35,7 @@ pub fn change_market(make_change: pure fn(edit Market)) {
 pub fn change_grade(rank: Size, make_change: pure fn(edit Grade)) {
   change_market(it => it.grades.change(rank, make_change))
 }
+
+pub fn clear_example() { @store.change(plot => plot.clear_example()) }
+
+pub fn set_horizon(years: Years) { @store.change(plot => plot.horizon = years) }

@@ -28,6 +28,8 @@
 .grove > [data-fate=keep] { --leaf: light-dark(#357250, #2f6a4a) }
 .grove > [data-fate=fell] { --leaf: light-dark(#dd9c40, #c4862f) }
 
+.first-tree { position: absolute; top: 30%; left: 50%; height: 2.75rem; background: var(--sheet); white-space: nowrap; translate: -50% }
+
 .standing { display: flex; flex-direction: column; align-items: center; justify-content: start; width: 100%; height: 100%; padding: 0; border: 0; gap: 0; outline-offset: -3px }
 .standing:hover { background: linear-gradient(#0000, #8a4a1c1c) }
 .standing svg { flex: none; width: 100%; height: var(--tree-height); overflow: visible; pointer-events: none }

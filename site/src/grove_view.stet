@@ -1,17 +1,19 @@
 // The picture of the family's trees, each marked with what's to become of it.
+import icons { Icon }
 import messages
 import ./appraisal { Appraisal }
-import ./editor { edit_tree }
+import ./editor { add_tree, edit_tree }
 import ./family
 import ./plan { Fate }
 import ./trunk { Height, Trunk }
 
-table Say | text: Literal? {
-  label   | `Your trees, drawn side by side`
-  fell    | `Fell`
-  wait    | `Wait`
-  stand   | `Leave`
-  keep    | `Keep`
+table Say    | text: Literal? {
+  label      | `Your trees, drawn side by side`
+  first_tree | `Measure your first tree`
+  fell       | `Fell`
+  wait       | `Wait`
+  stand      | `Leave`
+  keep       | `Keep`
 }
 
 Say is translated
@@ -76,6 +78,11 @@ pub view GroveView() {
         </li>
       }
     </ul>
+    if family.trees.is_empty() {
+      <button class="first-tree" on.click={add_tree()}>
+        <Icon name={icons.sprout}/>{say(:first_tree)}
+      </button>
+    }
   </div>
 }
 

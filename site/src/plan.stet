@@ -144,3 +144,14 @@ pub fn Plan.fate_of(self, id: Int) -> Fate {
 }
 
 pub fn Grove.most_raised(self) -> Int { @choices.map(choice => choice.raised).max() else 0 }
+
+// Looks for a sum within a tenth below the one that's needed, where the growth that's saved is more
+// than the money that has to be found elsewhere. Returns the plan for the sum that gains most so.
+pub fn Grove.near_miss(self, plan: Plan) -> Plan? {
+  if plan.shortfall > 0 { return none }
+  near =
+    @choices.filter(choice => plan.need * 9 <= choice.raised * 10 and choice.raised < plan.need)
+  best = try near.max_by(choice => choice.raised - choice.growth)
+  if plan.growth - best.growth <= plan.need - best.raised { return none }
+  @plan(best.raised)
+}

@@ -5,6 +5,8 @@ import ./tree { Tree, Years }
 import ./trees { Trees }
 import ./trunk { Fault }
 
+const example_need = 4_500_000
+
 pub data Plot {
   // It's 0 until a sum has been given.
   need: Rupiah,
@@ -32,9 +34,21 @@ pub fn Plot.example() -> Plot {
   ]
 
   Plot {
-    need: 4_500_000,
+    need: example_need,
     trees: Trees.of(trees.map(tree => Tree { ..tree, is_example: true })),
     market: Market.example(),
     horizon: 5,
   }
+}
+
+// Whatever the family has entered itself stays.
+pub fn Plot.clear_example(edit self) {
+  @trees = Trees.of(@trees.all.filter(tree => not tree.is_example))
+  if @need == example_need { @need = 0 }
+}
+
+// Renaming a grade, or changing a cost, doesn't make the prices the family's own.
+pub fn has_example_prices(market: Market) -> Bool {
+  example = Market.example().grades.all
+  market.grades.all.all(grade => example.any(other => other.price == grade.price))
 }

@@ -65,10 +65,8 @@ action remove_tree(id: Int) {
   overlap if running
 
   tree = family.find_tree(id) else return
-  family.remove_trees([tree])
-  if await toasts.show_with_button(say(:removed(tree.name)), say(:undo)) {
-    family.restore_trees([tree])
-  }
+  family.remove_tree(id)
+  if await toasts.show_with_button(say(:removed(tree.name)), say(:undo)) { family.save_tree(tree) }
 }
 
 pub view TreeList() {
@@ -94,7 +92,7 @@ pub view TreeList() {
       <button class="primary" on.click={add_tree()}><Icon name={icons.plus}/>{say(:add)}</button>
     </header>
     if @rows.is_empty() {
-      <p class="empty"><Icon name={icons.ruler}/>{say(:empty)}</p>
+      <div class="empty"><Icon name={icons.ruler}/><p>{say(:empty)}</p></div>
     } else {
       <div class="sheet">
         <data_table.Table table={@table} label={say(:title)}>

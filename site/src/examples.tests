@@ -1,0 +1,43 @@
+import test_tabs { BrowserTab, css, open_tab, role }
+import ./page { read }
+
+with test_tabs
+
+fn add_tree(tab: BrowserTab, button: Str) {
+  tab.click(button)
+  tab.type("Girth", "110")
+  tab.type("Straight height", "5.8")
+  tab.click("Save")
+}
+
+test "a family goes from the example to advice on its own tree, at its own prices" {
+  tab = open_tab("/")
+  expect tab.count(css(".grove li")) == 8 and tab.count(css(".example-prices")) == 0
+  tab.click("Start with my own trees")
+  expect tab.is_focused("How much do you need?") and tab.value("How much do you need?") == ""
+  expect tab.count(css(".grove li")) == 0 and tab.count(css(".example-trees")) == 0
+
+  tab.type("How much do you need?", "1 juta")
+  add_tree(tab, "Measure your first tree")
+  tab.click(role(:tab, "Advice"))
+  tab.click("Enter local prices")
+  tab.type(css("[aria-label=A3] [aria-label='Price per m³']"), "6 juta")
+  tab.click(role(:tab, "Advice"))
+  expect tab.count(css(".example-prices")) == 0
+
+  // 254 litres of A3 and 114 of A2 bring 1,524,000 and 364,000, and cost 212,000 to cut.
+  expect read(tab, ".verdict p")
+    == ["Tree 1: Rp 1,676,000 after cutting costs, which covers Rp 1,000,000."]
+}
+
+test "clearing the example leaves the sum and the trees that the family has entered" {
+  tab = open_tab("/")
+  tab.type("How much do you need?", "1 juta")
+  tab.click("Trees")
+  add_tree(tab, "Add a tree")
+  expect read(tab, ".example-trees p") == ["8 made-up trees are still counted along with yours."]
+  tab.click("Remove the made-up trees")
+  tab.reload()
+  expect read(tab, ".grove .name") == ["Tree 9"]
+  expect tab.value("How much do you need?") == "1,000,000"
+}
