@@ -109,3 +109,13 @@ h3 { font-size: 1.25rem }
 .notice.caution { background: light-dark(#fbe5ae, #44330f) }
 .notice p { flex: 1 1 18rem; margin: 0 }
 .example-prices { margin-bottom: 1.25rem }
+
+/* On paper, the advice is a sheet to take out to the trees. */
+@media print {
+  :root { --font-size: 13px; --paper: white; --sheet: white }
+  .page { display: block; padding: 0; print-color-adjust: exact }
+  .page > * { margin-bottom: 1rem }
+  .page .screen-only { display: none }
+  .sheet, .hero { break-inside: avoid }
+  hgroup { break-after: avoid }
+}

@@ -22,6 +22,7 @@ table Say                                | text: Literal? {
   keep_instead_of(name: Text)            | `Keep it instead: {name}`
   kept(name: Text)                       | `{name} is marked to keep.`
   undo                                   | `Undo`
+  print                                  | `Print`
 }
 
 Say is translated
@@ -52,7 +53,14 @@ view ToFell() {
         }
       </p>
     </hgroup>
-    <Horizon/>
+    if not @plan.fell.is_empty() {
+      <div class="row screen-only">
+        <Horizon/>
+        <button class="small end" on.click={Window.print()}>
+          <Icon name={icons.printer}/>{say(:print)}
+        </button>
+      </div>
+    }
     <NearMiss/>
     for found in @plan.fell key found.tree.id { <FelledTree found={found}/> }
   </section>

@@ -10,6 +10,7 @@ import ./editor { Editor }
 import ./examples { ExamplePrices, ExampleTrees }
 import ./family
 import ./grove_view { GroveView }
+import ./method { Method }
 import ./need { Question, Verdict }
 import ./prices { Prices }
 import ./tree_list { TreeList }
@@ -77,6 +78,7 @@ view Page() {
         }
       }
     </tabs.Panel>
+    <Method/>
     <Editor/>
     <dialog.ConfirmDialog/>
     <toasts.ToastList/>

@@ -62,6 +62,7 @@ pub view Question() {
     </div>
     <input
       type="range"
+      class="screen-only"
       aria-label={say(:slider)}
       aria-valuetext={rupiah(family.need)}
       min="0"

@@ -96,3 +96,13 @@ test "grades can be renamed, removed and added, but not left without a name" {
   tab.click("Advice")
   expect read(tab, ".to-fell .log") == ["OD"]
 }
+
+test "rubbing out a price goes back to the one from before, and not to its first digit" {
+  tab = open_prices()
+  field = of_grade("A2", "Price per m³")
+  for text in ["3,200", "3", ""] { tab.type(field, text) }
+  tab.click("How this is worked out")
+  expect read(tab, ".prices .field-error")
+    == ["Give a number from 0 to 10,000,000,000. Until then, 3,200,000 is used."]
+  expect brings(tab, "161,000")
+}

@@ -1,4 +1,4 @@
-// A field for one number among the prices, which is saved as soon as it's left.
+// A field for one number among the prices, which is saved as it's typed.
 import locale
 import messages
 import ./entry { read_metres, read_rupiah, read_whole }
@@ -18,51 +18,56 @@ pub table Measure | unit: Str {
   discount        | "%"
 }
 
-fn Measure.read(self, typed: Str) -> Int? {
-  match self {
+fn Measure.read_between(self, typed: Str, low: Int, high: Int) -> Int? {
+  amount = try match self {
     :money => read_rupiah(typed)
     :length => read_metres(typed)
     :diameter | :discount => read_whole(typed)
   }
+
+  if low <= amount <= high { amount } else { none }
 }
 
 fn Measure.show(self, amount: Int) -> Text {
   if self is :length { metres(amount) } else { locale.number(amount) }
 }
 
-// `on.set` is only given amounts from `low` to `high`.
-pub view Setting(
-  label: Str,
-  measure: Measure,
-  amount: Int,
-  low: Int = 0,
-  high: Int,
-  hint: Str = "",
-  on.set: Int,
-) {
-  // Text that was turned down stays in the field, to be mended.
-  var refused: Text? = none
+// `before` is the amount when the typing began.
+data Editing { typed: Text, before: Int, is_refused: Bool }
 
-  live problem =
-    @refused.map(_ => say(:refused(measure.show(low), measure.show(high), measure.show(amount))))
+// `on.set` is given an amount from `low` to `high`, or else the one from before.
+pub view Setting(label: Str, measure: Measure, amount: Int, low: Int = 0, high: Int, on.set: Int) {
+  // Text that's turned down stays in the field, to be mended. Waiting to say so until the field is
+  // left would move the page under the click that left it.
+  var editing: Editing? = none
 
+  live problem: Text? = if @editing?.is_refused == true {
+    say(:refused(measure.show(low), measure.show(high), measure.show(amount)))
+  } else {
+    none
+  }
+
+  // Rubbing out 3,200,000 passes through 3, which mustn't be what's left in use.
   fn enter(typed: Str) {
-    @refused = none
-    if measure.read(typed) is some(entered) and low <= entered <= high {
-      on.set(entered)
-    } else {
-      @refused = typed
-    }
+    before = @editing?.before else amount
+    entered = measure.read_between(typed, low, high)
+    @editing = Editing { typed, before, is_refused: entered is none }
+    on.set(entered else before)
+  }
+
+  fn finish() {
+    if @problem is none { @editing = none }
   }
 
   <Field
     label={label}
     unit={measure.unit}
     is_money={measure is :money}
-    hint={hint}
     problem={@problem}
     inputmode="decimal"
-    value={@refused else measure.show(amount)}
-    on.change={enter(value)}
+    value={@editing?.typed else measure.show(amount)}
+    on.input={enter(value)}
+    on.change={finish()}
+    on.blur={finish()}
   />
 }

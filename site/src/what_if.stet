@@ -33,7 +33,7 @@ pub view NearMiss() {
 }
 
 pub view Horizon() {
-  <div class="row screen-only">
+  <div class="row">
     <span id="horizon" class="muted">{say(:horizon)}</span>
     <div class="segmented" role="group" aria-labelledby="horizon">
       for years in horizons {

@@ -1,0 +1,44 @@
+import test_tabs { css, open_blank_tab, open_tab, role }
+import ./page { open_with, read, small_plot }
+
+with test_tabs
+
+test "the page says what it takes for granted" {
+  tab = open_tab("/")
+  tab.click("How this is worked out")
+  expect read(tab, ".method details p")[0]
+    == "Girth gives the trunk's width. The bark takes 2 cm off that, and the trunk narrows by 1.2 cm for each metre above your chest. The stump is 20 cm high."
+}
+
+test "a printout has the sawing and the price, and no buttons" {
+  tab = open_with(small_plot(150_000))
+  expect tab.is_visible("Print") and tab.is_visible("Keep it instead: Cagak")
+  tab.set_printing(true)
+  expect read(tab, ".to-fell h3, .opening strong") == ["Cagak", "Rp 200,000"]
+  expect not tab.is_visible("Print") and not tab.is_visible("Keep it instead: Cagak")
+}
+
+test "every step fits a small phone, with no price cut off" {
+  tab = open_tab("/")
+  tab.resize(360, 740)
+  for name in ["Trees", "Prices", "Advice"] {
+    tab.click(role(:tab, name))
+    expect not tab.overflows_horizontally(css("html"))
+  }
+
+  for box in tab.bounding_boxes(css(".log-table td:last-child")) {
+    expect box.x + box.width < 345.0
+  }
+}
+
+test "saved text that can't be read gives the example, marked as such" {
+  tab = open_blank_tab()
+  tab.store(:local, "plot", `{"need": -1}`)
+  tab.visit("/")
+  expect tab.is_visible("Start with my own trees")
+}
+
+test "no clicking or typing at random makes the page panic" {
+  set_time_limit(120s)
+  open_tab("/").run_random_steps(120)
+}
