@@ -35,6 +35,13 @@ h2, h3 { font-family: var(--font-heading); font-weight: 700 }
 .masthead { display: flex; align-items: center; gap: 0.75rem }
 .masthead > svg { flex: none; width: 2.5rem; height: 2.5rem; color: var(--primary-text) }
 .masthead h1 { font-size: clamp(1.35rem, 4vw, 1.8rem); line-height: 1.1 }
+.masthead nav { font-size: 0.9rem; text-align: end }
+.masthead hgroup { flex: 1 }
+
+@media screen and (max-width: 34rem) {
+  .masthead nav { max-width: 4.5rem; font-size: 0.8rem }
+  .masthead p { font-size: 0.85rem }
+}
 
 .hero {
   overflow: hidden;

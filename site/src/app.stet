@@ -1,5 +1,6 @@
 // An adviser for a smallholder who has to sell some teak.
 import icons { Icon }
+import locale
 import messages
 import site
 import widgets/dialog
@@ -92,5 +93,17 @@ view Masthead() {
       <h1>{say(:title)}</h1>
       <p>{say(:tagline)}</p>
     </hgroup>
+    <OtherLanguage/>
   </header>
+}
+
+// A plain file host goes by the file's name, and `stet run` by the query.
+view OtherLanguage() {
+  <nav class="end screen-only">
+    if locale.language() == "id" {
+      <a href="index.html?lang=en" lang="en">"English"</a>
+    } else {
+      <a href="index.id.html?lang=id" lang="id">"Bahasa Indonesia"</a>
+    }
+  </nav>
 }

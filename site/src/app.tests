@@ -42,3 +42,19 @@ test "no clicking or typing at random makes the page panic" {
   set_time_limit(120s)
   open_tab("/").run_random_steps(120)
 }
+
+test "the same advice is given in Indonesian, with numbers written its way" {
+  tab = open_with(small_plot(1_000_000))
+  tab.click("Bahasa Indonesia")
+  expect read(tab, ".verdict *") == [
+    "Tebang 2 pohon",
+    "Beji dan Cagak: Rp 1.059.000 setelah biaya tebang dan angkut, cukup untuk Rp 1.000.000.",
+  ]
+  expect tab.value("Berapa yang Anda butuhkan?") == "1.000.000"
+  tab.click("Beji: Tebang")
+  expect tab.value("Tinggi batang lurus") == "2,2"
+  tab.click("Simpan")
+  tab.click("English")
+  expect read(tab, ".to-fell h3") == ["Beji", "Cagak"]
+    and read(tab, ".verdict h2") == ["Fell 2 trees"]
+}

@@ -23,7 +23,7 @@ table Say                              | text: Literal? {
   height                               | `Straight height`
   height_hint                          | `From the ground to the first big branch.`
   height_problem(most: Int)            | `Give metres, such as 6.5, up to {most}.`
-  pace                                 | `How fast does it thicken?`
+  pace                                 | `How fast does its girth grow?`
   slow(cm: Int)                        | `Slowly, {cm} cm a year: old, crowded or on rock`
   usual(cm: Int)                       | `As usual, {cm} cm a year`
   fast(cm: Int)                        | `Fast, {cm} cm a year: young, with light and deep soil`
