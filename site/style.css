@@ -21,7 +21,7 @@
 [data-rank="5"] { --grade: #431530; --on-grade: white }
 
 html, body { background: var(--paper) }
-h2, h3 { font-family: var(--font-heading); font-weight: 700 }
+h2, h3 { font-family: var(--font-heading); font-weight: 700; overflow-wrap: anywhere }
 
 .page {
   display: grid;
@@ -64,7 +64,6 @@ h3 { font-size: 1.25rem }
 .part > * { margin-block: 0 }
 
 .sheet {
-  --background: var(--sheet);
   display: grid;
   grid-template-columns: minmax(0, 1fr);
   gap: 0.75rem;
@@ -75,6 +74,7 @@ h3 { font-size: 1.25rem }
   background: var(--sheet);
 }
 .sheet > * { margin-block: 0 }
+.sheet :is(table, tr, th, td) { background: var(--sheet) }
 
 /* A tree's logs are few, so their table is set close. On a phone it leaves out their volumes. */
 .log-table { font-size: 0.875rem }

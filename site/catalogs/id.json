@@ -40,7 +40,7 @@
   "site/src/editor.Say.girth: Girth": "Keliling",
   "site/src/editor.Say.girth_hint: Round the trunk, at chest height.": "Lingkar batang, setinggi dada.",
   "site/src/editor.Say.girth_problem: Give whole centimetres, from {least} to {most}.": "Isi dalam sentimeter bulat, dari {least} sampai {most}.",
-  "site/src/editor.Say.height: Straight height": "Tinggi batang lurus",
+  "site/src/editor.Say.height: Straight height": "Tinggi lurus",
   "site/src/editor.Say.height_hint: From the ground to the first big branch.": "Dari tanah sampai cabang besar pertama.",
   "site/src/editor.Say.height_problem: Give metres, such as 6.5, up to {most}.": "Isi dalam meter, misalnya 6,5, paling tinggi {most}.",
   "site/src/editor.Say.pace: How fast does its girth grow?": "Seberapa cepat kelilingnya bertambah?",
@@ -157,7 +157,7 @@
   "site/src/waiting.Say.then: Then": "Nanti",
   "site/src/what_if.Say.near_miss: If you can find {gap} elsewhere, you could fell {names} instead, and save {saved} of growth.": "Kalau {gap} bisa dicari dari tempat lain, cukup tebang {names}, dan pertumbuhan senilai {saved} terselamatkan.",
   "site/src/what_if.Say.try_sum: Try {sum}": "Coba {sum}",
-  "site/src/what_if.Say.horizon: Count growth over": "Hitung pertumbuhan selama",
+  "site/src/what_if.Say.horizon: Count growth over": "Pertumbuhan selama",
   "site/src/what_if.Say.years: {count} years": "{count} tahun",
   "deps/extra/data_table/data_table.Say.table_search: Search": "Cari",
   "deps/extra/data_table/data_table.Say.table_filter: Filter by {column}": "Saring menurut {column}",
@@ -202,5 +202,10 @@
   "text: This page did not load fully.": "Halaman ini belum termuat seluruhnya.",
   "text: This browser is too old for this page, so parts of it may not work.": "Peramban ini terlalu lama untuk halaman ini, jadi sebagian mungkin tidak berfungsi.",
   "text: Reload": "Muat ulang",
-  "text: (what you haven't saved will be lost)": "(yang belum disimpan akan hilang)"
+  "text: (what you haven't saved will be lost)": "(yang belum disimpan akan hilang)",
+  "deps/extra/data_table/pagination.Say.pagination_pages: Pages": "Halaman",
+  "deps/extra/data_table/pagination.Say.pagination_page: Page {page, number}": "Halaman {page, number}",
+  "deps/extra/data_table/pagination.Say.pagination_number: {page, number}": "{page, number}",
+  "deps/extra/data_table/pagination.Say.pagination_previous: Previous page": "Halaman sebelumnya",
+  "deps/extra/data_table/pagination.Say.pagination_next: Next page": "Halaman berikutnya"
 }

@@ -78,17 +78,15 @@ action keep_instead(take tree: Tree) {
 view FelledTree(found: Appraisal) {
   <article class="sheet">
     <header>
-      <hgroup>
-        <h3>{found.tree.name}</h3>
-        <p>{say(:gives_up(rupiah(found.growth)))}</p>
-      </hgroup>
+      <h3>{found.tree.name}</h3>
       <button
         class="small screen-only"
         aria-label={say(:keep_instead_of(found.tree.name))}
         on.click={keep_instead(found.tree)}
       >
-        <Icon name={icons.ribbon}/>{say(:keep_instead)}
+        <Icon name={icons.shield_check}/>{say(:keep_instead)}
       </button>
+      <p class="muted">{say(:gives_up(rupiah(found.growth)))}</p>
     </header>
     if found.upgrade is some(upgrade) {
       <p class="alert warning">"{say(:if_it_stood)} {describe_upgrade(found, upgrade)}"</p>

@@ -13,7 +13,7 @@ test "each tree to fell has its logs, its costs and the growth that it gives up"
   expect read(tab, ".to-fell > hgroup p") == [
     "These would have gained Rp 141,000 in 5 years. No other choice covers your sum and gives up less.",
   ]
-  expect read(tab, ".to-fell article hgroup *")
+  expect read(tab, ".to-fell header h3, .to-fell header p")
     == ["Beji", "Gives up Rp 119,000 of growth", "Cagak", "Gives up Rp 22,000 of growth"]
   expect read(tab, ".to-fell td") == [
     "0.2–2.2 m", "35 cm", "A3", "0.192", "Rp 1,056,000",

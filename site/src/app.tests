@@ -1,5 +1,7 @@
 import test_tabs { css, open_blank_tab, open_tab, role }
+import ./market { max_rupiah }
 import ./page { open_with, read, small_plot }
+import ./tree { Tree }
 
 with test_tabs
 
@@ -52,9 +54,20 @@ test "the same advice is given in Indonesian, with numbers written its way" {
   ]
   expect tab.value("Berapa yang Anda butuhkan?") == "1.000.000"
   tab.click("Beji: Tebang")
-  expect tab.value("Tinggi batang lurus") == "2,2"
+  expect tab.value("Tinggi lurus") == "2,2"
   tab.click("Simpan")
   tab.click("English")
   expect read(tab, ".to-fell h3") == ["Beji", "Cagak"]
     and read(tab, ".verdict h2") == ["Fell 2 trees"]
+}
+
+test "the largest tree, at the highest prices, gets advice" {
+  var plot = small_plot(max_rupiah)
+  plot.trees.put(Tree { id: 9, name: "Raksasa", girth: 500, height: 300, pace: :fast })
+  plot.market.grades.change(3, (edit grade) => grade.price = max_rupiah)
+  plot.horizon = 10
+  tab = open_with(plot)
+  expect read(tab, ".to-fell h3") == ["Raksasa"]
+  expect tab.count(css(".log-table tbody tr")) == tab.count(css(".trunk .log"))
+  expect tab.count(css(".opening strong")) == 1
 }

@@ -17,13 +17,13 @@
   justify-content: safe center;
   min-height: calc(var(--tree-height) + var(--ground-height));
   margin: 0;
-  padding: 0 0.5rem;
+  padding: 0 0.4rem;
   overflow: auto hidden;
   list-style: none;
   background: linear-gradient(var(--earth) 0 0) bottom / 100% var(--ground-height) no-repeat;
 }
 
-.grove > li { --leaf: light-dark(#6c9150, #587a42); flex: 1 0 2.65rem; min-width: 0; max-width: 8.5rem; margin: 0 }
+.grove > li { --leaf: light-dark(#6c9150, #587a42); flex: 1 0 2.5rem; min-width: 0; max-width: 8.5rem; margin: 0 }
 .grove > [data-fate=wait] { --leaf: light-dark(#62b043, #56a03a) }
 .grove > [data-fate=keep] { --leaf: light-dark(#357250, #2f6a4a) }
 .grove > [data-fate=fell] { --leaf: light-dark(#dd9c40, #c4862f) }
@@ -38,7 +38,7 @@
   max-width: 100%;
   margin: 0.45rem 0 0.2rem;
   overflow: hidden;
-  font-size: clamp(0.62rem, 1.8vw, 0.95rem);
+  font-size: clamp(0.58rem, 1.8vw, 0.95rem);
   font-weight: 600;
   text-overflow: ellipsis;
   white-space: nowrap;
@@ -51,7 +51,7 @@
   font-weight: 600;
   white-space: nowrap;
 }
-.standing .fate { font-size: clamp(0.58rem, 1.6vw, 0.8rem) }
+.standing .fate { padding-inline: clamp(2px, 0.7vw, 0.65em); font-size: clamp(0.58rem, 1.6vw, 0.8rem) }
 .fate[data-fate=fell] { background: #b23a1a; color: white }
 .fate[data-fate=wait] { background: #2f7321; color: white }
 .fate[data-fate=keep] { background: #f5c842; color: #3b2a00 }

@@ -59,7 +59,7 @@ pub fn Grades.room_for(self, rank: Size) -> (Int, Int) {
 // Each of these changes does nothing if it would break the order, or leave too many or too few.
 pub fn Grades.change(edit self, rank: Size, make_change: fn(edit Grade)) {
   if rank >= @all.size { return }
-  var all = @all
+  var all = copy @all
   make_change(edit all[rank])
   self = Grades.of(all) else return
 }
@@ -68,8 +68,8 @@ pub fn Grades.change(edit self, rank: Size, make_change: fn(edit Grade)) {
 pub fn Grades.add_larger(edit self) {
   largest = @all[@all.size - 1]
   from = min(largest.from + 10, max_diameter)
-  self =
-    Grades.of(@all + [Grade { name: "A{@all.size + 1}", from, price: largest.price }]) else return
+  self = Grades.of(copy @all + [Grade { name: "A{@all.size + 1}", from, price: largest.price }])
+    else return
 }
 
 pub fn Grades.remove_largest(edit self) {

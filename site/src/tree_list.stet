@@ -73,15 +73,15 @@ pub view TreeList() {
   live rows = family.grove.trees.map(TreeRow.of)
   live columns = [
     data_table.column("name", say(:name)),
-    data_table.column("fate", say(:fate), width: 120, cell_class: "card-top"),
-    data_table.column("girth", say(:girth), width: 120),
-    data_table.column("height", say(:height), width: 170),
-    data_table.column("worth", say(:worth), width: 170),
-    data_table.column("growth", say(:growth(family.horizon)), width: 190),
-    data_table.column("is_kept", say(:keep), width: 120),
+    data_table.column("fate", say(:fate), cell_class: "card-top"),
+    data_table.column("girth", say(:girth)),
+    data_table.column("height", say(:height)),
+    data_table.column("worth", say(:worth)),
+    data_table.column("growth", say(:growth(family.horizon))),
+    data_table.column("is_kept", say(:keep)),
     data_table.actions_column(say(:actions), width: 96),
   ]
-  live table = data_table.table(@rows, row => "{row.id}", @columns, is_paged: false)
+  live table = data_table.table(@rows, row => "{row.id}", @columns)
 
   <section class="tree-list part" tabindex="-1">
     <header>
@@ -98,6 +98,7 @@ pub view TreeList() {
         <data_table.Table table={@table} label={say(:title)}>
           view cell(row, field) { <Cell row={row} field={field}/> }
         </data_table.Table>
+        if @table.page_count > 1 { <data_table.Footer table={@table}/> }
         <p class="total muted">{say(:total(@rows.size, rupiah(@rows.sum(row => row.worth))))}</p>
       </div>
     }

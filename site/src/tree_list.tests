@@ -1,6 +1,7 @@
 import test_tabs { BrowserTab, css, open_tab }
 import ./page { open_with, read, small_plot }
 import ./plot { Plot }
+import ./tree { Tree }
 import ./trees { Trees }
 
 with test_tabs
@@ -70,4 +71,21 @@ test "changes from two tabs are both saved" {
 test "a family with no trees starts at the list, which says how to measure" {
   tab = open_with(Plot { ..small_plot(0), trees: Trees.of([]) })
   expect tab.has_text(css(".empty"), "Take a tape") and tab.is_visible("Add a tree")
+}
+
+test "every tree of a long list can be reached" {
+  count = each(25, 26)
+  trees = List.filled_by(count, i => Tree { id: i, name: "T{i + 1}", girth: 80, height: 22 })
+  tab = open_with(Plot { ..small_plot(0), trees: Trees.of(trees) })
+  tab.click("Trees")
+  if count == 26 { tab.click("Next page") }
+  expect column(tab, 1).last() == "T{count}"
+}
+
+test "a tablet shows each tree's controls without scrolling sideways" {
+  tab = open_tab("/")
+  tab.resize(each(768, 1024), 1000)
+  tab.click("Trees")
+  (button, sheet) = (tab.bounding_box("Remove Simbah"), tab.bounding_box(css(".tree-list .sheet")))
+  expect button.x + button.width <= sheet.x + sheet.width
 }

@@ -17,9 +17,9 @@ test "a sum that's just over what two trees bring gets a hint, which can be trie
 test "growth is counted over the years that are chosen" {
   tab = open_with(small_plot(800_000))
   tab.click("3 years")
-  expect read(tab, ".to-fell article hgroup p") == ["Gives up Rp 57,000 of growth"]
+  expect read(tab, ".to-fell header p") == ["Gives up Rp 57,000 of growth"]
   tab.click("10 years")
   tab.reload()
-  expect read(tab, ".to-fell article hgroup p") == ["Gives up Rp 239,000 of growth"]
+  expect read(tab, ".to-fell header p") == ["Gives up Rp 239,000 of growth"]
   expect tab.has_text(css(".to-fell > hgroup"), "in 10 years")
 }
