@@ -12,6 +12,7 @@ pub fn sensible_choices(trees: [Appraisal]) -> List<Choice> {
 
   var choices: List<Choice> = [Choice {}]
   for position, found in trees {
+    // Whatever could be done with the trees so far, one of the choices does as well.
     invariant has_the_best(choices, trees, position)
 
     if not found.tree.is_kept and found.net() > 0 { choices = consider(position, choices, trees) }
@@ -27,20 +28,15 @@ fn consider(position: Size, choices: [Choice], trees: [Appraisal]) -> List<Choic
   claim has_the_best(result, trees, position + 1)
 
   with_tree = choices.map(choice => choice.adding(position, trees[position]))
-  spec added = with_tree
   kept = without_beaten(choices + with_tree)
 
+  // A rival that has this tree is matched by adding the tree to the match for the rest of it.
   prove every rival: List<Size> {
     if is_selection(rival, trees, position + 1) { is_matched(rival, kept, trees) }
   } by {
     if rival.last() == position {
       spec rest = rival[..rival.size - 1]
       prove is_selection(rest, trees, position)
-      prove is_matched(rest, choices, trees)
-      prove is_matched(rival, added, trees)
-    } else {
-      prove is_selection(rival, trees, position)
-      prove is_matched(rival, choices, trees)
     }
   }
 

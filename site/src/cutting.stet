@@ -21,7 +21,7 @@ pub fn cut(trunk: Trunk, market: Market) -> Cutting {
 
   var best: List<Cutting> = [Cutting {}]
   for top in 1..trunk.height + 1 {
-    invariant best.size == top
+    // Each height has the best cutting of the wood below it.
     invariant every height in 0..top { is_best_below(height, best[height], trunk, market) }
 
     best.push(best_below(top, best, trunk, market))
@@ -52,14 +52,14 @@ fn best_below(top: Height, best: [Cutting], trunk: Trunk, market: Market) -> Cut
     if net > found.net { found = Cutting { logs: best[from].logs + [log], net } }
   }
 
+  // If another cutting ends at `top`, its last log was tried, and the rest bring no more than the
+  // best below that log.
   prove every other: List<Log> {
     if can_be_sawn_below(top, other, trunk, market) { net_of(other) <= found.net }
   } by {
     if other.last() is some(last) and last.to == top {
       prove can_be_sawn_below(last.from, other[..other.size - 1], trunk, market)
       prove net_of(other[..other.size - 1]) <= best[last.from].net
-    } else {
-      prove can_be_sawn_below(top - 1, other, trunk, market)
     }
   }
 

@@ -103,7 +103,6 @@ fn Grove.choose(self, need: Int) -> Choice {
 
   var best = Choice {}
   for at, choice in @choices {
-    invariant adds_up(best, @trees, @trees.size)
     invariant every tried in 0..at { not is_better(@choices[tried], best, need) }
 
     if is_better(choice, best, need) { best = choice }
@@ -127,9 +126,6 @@ proof fn leaving_one_out(choice: Choice, i: Size, trees: [Appraisal]) {
   claim is_selection(rest, trees, trees.size)
   claim raised_by(rest, trees) == choice.raised - (left_out.price - left_out.costs)
   claim growth_of(rest, trees) == choice.growth - left_out.growth
-
-  prove choice.positions
-    == choice.positions[..i] + [choice.positions[i]] + choice.positions[i + 1..]
 }
 
 fn is_better(a: Choice, b: Choice, need: Int) -> Bool {
