@@ -8,6 +8,8 @@ const offer_field = "Had an offer? Try it here"
 test "the price depends on who does the cutting" {
   tab = open_with(small_plot(1_000_000))
   expect read(tab, ".asking strong, .asking dd") == ["Rp 1,200,000", "Rp 1,059,000"]
+  expect read(tab, ".asking hgroup p")
+    == ["For the 2 trees together, at the prices that are entered here."]
   tab.click("I cut and haul")
   expect read(tab, ".asking strong, .asking dd")
     == ["Rp 1,500,000", "Rp 1,344,000", "Rp 285,000", "Rp 1,059,000"]

@@ -23,3 +23,9 @@ test "only a felled tree is drawn as logs, in their grade's color and to the sca
   expect tab.attribute(log, "data-rank") == "2"
   expect (tab.attribute(log, "y"), tab.attribute(log, "height")) == ("-55", "50")
 }
+
+test "a crown starts where the straight trunk ends" {
+  tab = open_with(small_plot(0))
+  crown = tab.attribute(css(".grove li:first-child .whole > g"), "transform") else ""
+  expect crown.starts_with("translate(0 -55)")
+}

@@ -56,3 +56,7 @@ test "with a sum and no trees, the page asks for trees" {
   tab = open_with(Plot { ..small_plot(150_000), trees: Trees.of([]) })
   expect read(tab, ".verdict h2") == ["Now measure your trees"]
 }
+
+test "the slider goes about a million past all that could be raised" {
+  expect open_with(small_plot(0)).attribute("Slide to try another sum", "max") == "2300000"
+}

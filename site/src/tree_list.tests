@@ -89,3 +89,12 @@ test "a tablet shows each tree's controls without scrolling sideways" {
   (button, sheet) = (tab.bounding_box("Remove Simbah"), tab.bounding_box(css(".tree-list .sheet")))
   expect button.x + button.width <= sheet.x + sheet.width
 }
+
+test "a tree that doesn't pay for its felling is worth nothing, and takes nothing off the total" {
+  var plot = small_plot(0)
+  plot.trees.put(Tree { id: 5, name: "Elo", girth: 30, height: 22 })
+  tab = open_with(plot)
+  tab.click("Trees")
+  expect column(tab, 5).last() == "Rp 0"
+  expect read(tab, ".total") == ["5 trees, worth Rp 3,555,000 in all after cutting costs."]
+}
