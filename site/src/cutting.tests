@@ -28,7 +28,7 @@ test "a trunk that's too short, too thin or all rotten has no logs" {
 
 test "wood that costs more to haul than it brings is left" {
   costly = Market { ..example, hauling_per_cubic_metre: 2_000_000 }
-  trunk = Trunk { girth: 80, height: 90 }
+  trunk = Trunk { girth: 81, height: 90 }
   expect cut(trunk, example).logs.any(log => log.rank == 0)
   expect cut(trunk, costly).logs.map(log => log.rank) == [1, 1]
 }

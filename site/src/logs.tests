@@ -2,7 +2,7 @@ import ./trunk { Fault }
 
 const example = Market.example()
 
-fn trunk_with(faults: List<Fault>) -> Trunk { Trunk { girth: 110, height: 80, faults } }
+fn trunk_with(faults: List<Fault>) -> Trunk { Trunk { girth: 111, height: 80, faults } }
 
 test "a full log is priced and hauled by the cylinder at its narrow end" {
   // 32 cm by 2 m is 160 litres, at Rp 5,500 a litre, and Rp 300 a litre to haul.

@@ -12,7 +12,7 @@ import ./trees { Trees }
 //   Asem     28 cm, A2      393,000  137,000   256,000         732,000  476,000
 //   Beji     35 cm, A3    1,056,000  158,000   898,000       1,017,000  119,000
 //   Cagak    24 cm, A2      288,000  127,000   161,000         183,000   22,000
-//   Dukuh    44 cm, A4    2,432,000  192,000 2,240,000       2,456,000  216,000   kept
+//   Dukuh    44 cm, A4    2,432,000  192,000 2,240,000       2,348,000  108,000   kept
 pub fn small_plot(need: Rupiah) -> Plot {
   trees: List<Tree> = [
     Tree { id: 1, name: "Asem", girth: 98, height: 22 },

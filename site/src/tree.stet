@@ -31,5 +31,12 @@ pub Tree is Json
 
 // A trunk only thickens. Its straight part gets no longer, and its faults stay where they are.
 pub fn Tree.trunk_after(self, years: Years) -> Trunk {
+  claim result.height == @height and result.faults == @faults
+  claim result.girth - @girth == match @pace {
+    :slow => years
+    :usual => 3 * years
+    :fast => 5 * years
+  }
+
   Trunk { girth: @girth + years * @pace.girth_a_year, height: @height, faults: @faults }
 }

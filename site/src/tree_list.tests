@@ -23,7 +23,7 @@ test "each tree is listed with its measurements, its worth and its growth" {
   expect column(tab, 3) == ["98 cm", "122 cm", "86 cm", "149 cm"]
   expect column(tab, 4) == ["2.2 m", "2.2 m", "2.2 m", "2.2 m"]
   expect column(tab, 5) == ["Rp 256,000", "Rp 898,000", "Rp 161,000", "Rp 2,240,000"]
-  expect column(tab, 6) == ["Rp 476,000", "Rp 119,000", "Rp 22,000", "Rp 216,000"]
+  expect column(tab, 6) == ["Rp 476,000", "Rp 119,000", "Rp 22,000", "Rp 108,000"]
   expect read(tab, ".total") == ["4 trees, worth Rp 3,555,000 in all after cutting costs."]
 }
 

@@ -42,9 +42,23 @@ pub data Trunk { girth: TrunkGirth, height: Height, faults: List<Fault> = [] }
 
 // Rounds down, as a buyer does.
 pub fn Trunk.diameter_at(self, height: Height) -> Diameter {
-  over_bark_mm = @girth * 100_000 / 31_416
-  taper_mm = max(height - chest_height, 0) * taper_mm_per_metre / 10
-  max(over_bark_mm - bark_mm - taper_mm, 0) / 10
+  claim never panics
+
+  // No wood is counted that isn't there, and no whole centimetre is left out.
+  claim result == 0 or is_as_wide(self, height, result)
+  claim not is_as_wide(self, height, result + 1)
+
+  // These are in tenths of a millimetre, in which the taper is exact.
+  over_bark = @girth * 1_000_000 / 31_416
+  taper = max(height - chest_height, 0) * taper_mm_per_metre
+  max(over_bark - bark_mm * 10 - taper, 0) / 100
+}
+
+// The girth goes round this much wood, with 2 cm of bark, and the 1.2 cm a metre that's lost above
+// 1.3 m. Nothing is rounded here but pi, which is 3.1416.
+spec fn is_as_wide(trunk: Trunk, height: Height, wood_cm: Int) -> Bool {
+  hundredths_at_chest = (wood_cm + 2) * 100 + 12 * max(height - 13, 0)
+  hundredths_at_chest * 31_416 <= trunk.girth * 1_000_000
 }
 
 // This is why a log's narrow end is always its top.

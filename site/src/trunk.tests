@@ -13,6 +13,12 @@ test "a diameter is rounded down" {
   expect Trunk { girth: 101, height: 50 }.diameter_at(13) == 30
 }
 
+test "wood that's a hair under a whole centimetre isn't rounded up to it" {
+  // These are 29.98 cm and 39.93 cm wide, so neither makes the grade that starts just above.
+  expect Trunk { girth: 105, height: 50 }.diameter_at(25) == 29
+  expect Trunk { girth: 137, height: 50 }.diameter_at(27) == 39
+}
+
 test "a thin trunk tapers to nothing" {
   expect Trunk { girth: 30, height: 200 }.diameter_at(200) == 0
 }

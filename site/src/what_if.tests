@@ -20,6 +20,8 @@ test "growth is counted over the years that are chosen" {
   expect read(tab, ".to-fell header p") == ["Gives up Rp 57,000 of growth"]
   tab.click("10 years")
   tab.reload()
-  expect read(tab, ".to-fell header p") == ["Gives up Rp 239,000 of growth"]
+
+  // At 132 cm round, Beji's log is 38 cm wide, and brings 1,243,000 - 68,000 - 100,000.
+  expect read(tab, ".to-fell header p") == ["Gives up Rp 177,000 of growth"]
   expect tab.has_text(css(".to-fell > hgroup"), "in 10 years")
 }
