@@ -19,9 +19,9 @@ pub fn Log.net(self) -> Int { @price - @hauling }
 
 // The log is a length that buyers take, from the usable trunk, with no rot or bend in it.
 pub spec fn is_sound(trunk: Trunk, market: Market, from: Height, to: Height) -> Bool {
-  stump_height <= from
+  2 <= from
     and to <= trunk.height
-    and market.shortest_log <= to - from <= longest_log
+    and market.shortest_log <= to - from <= 40
     and every fault in trunk.faults {
       if fault.kind is :rot | :bend { to <= fault.from or fault.to <= from }
     }
@@ -39,6 +39,35 @@ pub spec fn is_graded_by_narrow_end(log: Log, trunk: Trunk, market: Market) -> B
     and every larger in log.rank + 1..grades.size { log.narrow_end < grades[larger].from }
 }
 
+// The log is paid for by the whole litres in a cylinder as wide as its narrow end, at its grade's
+// price, less each discount that applies. That's rounded down to Rp 1,000, and its hauling is
+// rounded up.
+pub spec fn is_priced_by_volume(log: Log, trunk: Trunk, market: Market) -> Bool {
+  length = log.to - log.from
+  millionths_of_litres = 7854 * log.narrow_end * log.narrow_end * length
+  is_blemished = any fault in trunk.faults {
+    fault.kind is :knots | :holes and log.from < fault.to and fault.from < log.to
+  }
+
+  for_length = if length < market.full_log { 100 - market.short_discount } else { 100 }
+  for_faults = if is_blemished { 100 - market.blemish_discount } else { 100 }
+  log.rank < market.grades.all.size
+    and log.litres * 1_000_000 <= millionths_of_litres < (log.litres + 1) * 1_000_000
+    and log.is_short == (length < market.full_log)
+    and log.is_blemished == is_blemished
+    and is_rounded_down(
+      log.price,
+      log.litres * market.grades.all[log.rank].price * for_length * for_faults,
+      1000 * 100 * 100,
+    )
+    and is_rounded_down(-log.hauling, -log.litres * market.hauling_per_cubic_metre, 1000)
+}
+
+// The amount is `exact / divisor`, rounded down to Rp 1,000.
+spec fn is_rounded_down(amount: Int, exact: Int, divisor: Int) -> Bool {
+  amount % 1000 == 0 and amount * divisor <= exact < (amount + 1000) * divisor
+}
+
 // Returns the log between two heights, or none if no buyer would take it.
 pub fn log_between(trunk: Trunk, market: Market, from: Height, to: Height) -> Log? {
   claim never panics
@@ -47,6 +76,8 @@ pub fn log_between(trunk: Trunk, market: Market, from: Height, to: Height) -> Lo
   claim if result is some(log) {
     log.from == from and log.to == to and is_graded_by_narrow_end(log, trunk, market)
   }
+
+  claim if result is some(log) { is_priced_by_volume(log, trunk, market) }
 
   // Nobody is led to expect more than the grade's price for the wood.
   claim if result is some(log) {
@@ -63,9 +94,9 @@ pub fn log_between(trunk: Trunk, market: Market, from: Height, to: Height) -> Lo
   is_short = to - from < market.full_log
   is_blemished = trunk.faults.any(fault => fault.is_within(from, to))
 
-  var price = litres * market.grades.all[rank].price / 1000
-  if is_short { price = price * (100 - market.short_discount) / 100 }
-  if is_blemished { price = price * (100 - market.blemish_discount) / 100 }
+  for_length = if is_short { 100 - market.short_discount } else { 100 }
+  for_faults = if is_blemished { 100 - market.blemish_discount } else { 100 }
+  price = litres * market.grades.all[rank].price * for_length * for_faults / (1000 * 100 * 100)
   hauling = (litres * market.hauling_per_cubic_metre).ceil_div(1000)
 
   // Nobody deals in less than a thousand rupiah, and it's safer to round against the seller.

@@ -27,6 +27,14 @@ test "a short log and a knotty log lose their discounts, one after the other" {
   expect log_between(knotty, example, 8, 28)?.is_blemished == false
 }
 
+test "a price is rounded only once" {
+  // 16 cm by 1 m is 20 litres, or Rp 43,810. Less 25% and 30%, that's Rp 23,000.25.
+  var market = example
+  market.grades.change(0, (edit grade) => grade.price = 2_190_500)
+  trunk = Trunk { girth: 57, height: 12, faults: [Fault { kind: :holes, from: 5, to: 8 }] }
+  expect log_between(trunk, market, 2, 12)?.price == 23_000
+}
+
 test "hauling is rounded up" {
   expect log_between(trunk_with([]), example, 2, 12)?.hauling == 26_000
 }
