@@ -38,6 +38,16 @@ pub fn appraise(tree: Tree, market: Market, horizon: Years) -> Appraisal {
   claim result.growth
     == max(grown.net - market.felling_per_tree - max(result.price - result.costs, 0), 0)
 
+  claim result.price - result.costs == today.net - market.felling_per_tree
+
+  // A tree is said to be close to a better grade just if it is, with the first year that will do.
+  claim is_first_upgrade(result.upgrade, tree, market)
+
+  // Nobody is told to wait for nothing, or for a grade that buyers don't have.
+  claim if result.upgrade is some(upgrade) {
+    upgrade.gain > 0 and upgrade.girth > tree.girth and upgrade.rank < market.grades.all.size
+  }
+
   now = cut(tree.trunk_after(0), market)
   later = cut(tree.trunk_after(horizon), market)
   Appraisal {
@@ -51,15 +61,52 @@ pub fn appraise(tree: Tree, market: Market, horizon: Years) -> Appraisal {
   }
 }
 
+spec fn is_first_upgrade(found: Upgrade?, tree: Tree, market: Market) -> Bool {
+  upgrade = found else return every years in 1..=3 { not is_better_after(years, tree, market) }
+  trunk = tree.trunk_after(upgrade.years)
+  1 <= upgrade.years <= 3
+    and is_better_after(upgrade.years, tree, market)
+    and (every sooner in 1..upgrade.years { not is_better_after(sooner, tree, market) })
+    and upgrade.girth == trunk.girth
+    and upgrade.gain == worth_after(upgrade.years, tree, market) - worth_after(0, tree, market)
+    and is_best_rank(upgrade.rank, cut(trunk, market).logs)
+}
+
+spec fn is_best_rank(rank: Size, logs: [Log]) -> Bool {
+  (any log in logs { log.rank == rank }) and every log in logs { log.rank <= rank }
+}
+
+// By then the tree is worth more, and gives a log of a larger grade than any that it gives today.
+spec fn is_better_after(years: Years, tree: Tree, market: Market) -> Bool {
+  worth_after(years, tree, market) > worth_after(0, tree, market)
+    and any log in cut(tree.trunk_after(years), market).logs {
+      every today in cut(tree.trunk_after(0), market).logs { log.rank > today.rank }
+    }
+}
+
+spec fn worth_after(years: Years, tree: Tree, market: Market) -> Int {
+  max(cut(tree.trunk_after(years), market).net - market.felling_per_tree, 0)
+}
+
 // Nobody has to fell a tree at a loss, so it's never worth less than nothing.
 fn worth_of(cutting: Cutting, market: Market) -> Int {
   max(cutting.net - market.felling_per_tree, 0)
 }
 
-fn best_rank(cutting: Cutting) -> Size? { cutting.logs.map(log => log.rank).max() }
+fn best_rank(cutting: Cutting) -> Size? {
+  claim (result is none) == cutting.logs.is_empty()
+  claim if result is some(rank) { is_best_rank(rank, cutting.logs) }
+
+  cutting.logs.map(log => log.rank).max()
+}
 
 fn find_upgrade(tree: Tree, market: Market, now: Cutting) -> Upgrade? {
+  proved require now == cut(tree.trunk_after(0), market)
+  claim is_first_upgrade(result, tree, market)
+
   for years in 1..=close_years {
+    invariant every sooner in 1..years { not is_better_after(sooner, tree, market) }
+
     trunk = tree.trunk_after(years)
     then = cut(trunk, market)
     rank = best_rank(then) else continue

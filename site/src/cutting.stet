@@ -1,5 +1,5 @@
 // Divides a trunk into the logs that bring the most after hauling.
-import ./logs { Log, is_graded_by_narrow_end, is_sound, log_between }
+import ./logs { Log, is_graded_by_narrow_end, is_priced_by_volume, is_sound, log_between }
 import ./market { Market, longest_log }
 import ./trunk { Height, Trunk, stump_height }
 
@@ -12,7 +12,11 @@ pub fn cut(trunk: Trunk, market: Market) -> Cutting {
     stump_height <= log.from < log.to <= trunk.height
       and is_sound(trunk, market, log.from, log.to)
       and is_graded_by_narrow_end(log, trunk, market)
+      and is_priced_by_volume(log, trunk, market)
   }
+
+  // The family never pays to be rid of a log.
+  claim every log in result.logs { log.price > log.hauling }
 
   // No piece of wood is sold twice.
   claim every upper in 0..result.logs.size {
@@ -23,6 +27,7 @@ pub fn cut(trunk: Trunk, market: Market) -> Cutting {
   for top in 1..trunk.height + 1 {
     // Each height has the best cutting of the wood below it.
     invariant every height in 0..top { is_best_below(height, best[height], trunk, market) }
+    invariant every cutting in best { all_pay(cutting.logs) }
 
     best.push(best_below(top, best, trunk, market))
   }
@@ -35,12 +40,13 @@ pub fn cut(trunk: Trunk, market: Market) -> Cutting {
 fn best_below(top: Height, best: [Cutting], trunk: Trunk, market: Market) -> Cutting {
   proved require best.size == top > 0
   proved require every height in 0..top { is_best_below(height, best[height], trunk, market) }
-  claim is_best_below(top, result, trunk, market)
+  proved require every cutting in best { all_pay(cutting.logs) }
+  claim is_best_below(top, result, trunk, market) and all_pay(result.logs)
 
   var found = best[top - 1]
   for from in max(top - longest_log, 0)..top {
     invariant can_be_sawn_below(top, found.logs, trunk, market) and found.net == net_of(found.logs)
-    invariant found.net >= best[top - 1].net
+    invariant found.net >= best[top - 1].net and all_pay(found.logs)
     invariant every tried in 0..from {
       if log_between(trunk, market, tried, top) is some(log) {
         best[tried].net + log.price - log.hauling <= found.net
@@ -86,3 +92,7 @@ spec fn can_be_sawn_below(top: Int, logs: [Log], trunk: Trunk, market: Market) -
 }
 
 spec fn net_of(logs: [Log]) -> Int { logs.sum(log => log.price - log.hauling) }
+
+spec fn all_pay(logs: [Log]) -> Bool {
+  every log in logs { log.price > log.hauling }
+}
