@@ -7,6 +7,7 @@ import ./trunk { Height, Trunk, stump_height }
 pub data Cutting { logs: List<Log> = [], net: Int = 0 }
 
 pub fn cut(trunk: Trunk, market: Market) -> Cutting {
+  claim never panics
   claim is_best_below(trunk.height, result, trunk, market)
   claim every log in result.logs {
     stump_height <= log.from < log.to <= trunk.height
@@ -27,7 +28,7 @@ pub fn cut(trunk: Trunk, market: Market) -> Cutting {
   for top in 1..trunk.height + 1 {
     // Each height has the best cutting of the wood below it.
     invariant every height in 0..top { is_best_below(height, best[height], trunk, market) }
-    invariant every cutting in best { all_pay(cutting.logs) }
+    invariant every height in 0..top { pays_within_reason(best[height], height) }
 
     best.push(best_below(top, best, trunk, market))
   }
@@ -40,13 +41,13 @@ pub fn cut(trunk: Trunk, market: Market) -> Cutting {
 fn best_below(top: Height, best: [Cutting], trunk: Trunk, market: Market) -> Cutting {
   proved require best.size == top > 0
   proved require every height in 0..top { is_best_below(height, best[height], trunk, market) }
-  proved require every cutting in best { all_pay(cutting.logs) }
-  claim is_best_below(top, result, trunk, market) and all_pay(result.logs)
+  proved require every height in 0..top { pays_within_reason(best[height], height) }
+  claim is_best_below(top, result, trunk, market) and pays_within_reason(result, top)
 
   var found = best[top - 1]
   for from in max(top - longest_log, 0)..top {
     invariant can_be_sawn_below(top, found.logs, trunk, market) and found.net == net_of(found.logs)
-    invariant found.net >= best[top - 1].net and all_pay(found.logs)
+    invariant found.net >= best[top - 1].net and pays_within_reason(found, top)
     invariant every tried in 0..from {
       if log_between(trunk, market, tried, top) is some(log) {
         best[tried].net + log.price - log.hauling <= found.net
@@ -93,6 +94,8 @@ spec fn can_be_sawn_below(top: Int, logs: [Log], trunk: Trunk, market: Market) -
 
 spec fn net_of(logs: [Log]) -> Int { logs.sum(log => log.price - log.hauling) }
 
-spec fn all_pay(logs: [Log]) -> Bool {
-  every log in logs { log.price > log.hauling }
+// Each log pays for its hauling, and none so much that adding them up could overflow.
+spec fn pays_within_reason(cutting: Cutting, top: Int) -> Bool {
+  0 <= cutting.net <= top * 1_000_000_000_000
+    and every log in cutting.logs { log.price > log.hauling }
 }
