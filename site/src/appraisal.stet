@@ -30,18 +30,7 @@ pub fn Appraisal.worth(self) -> Int { max(@net(), 0) }
 
 // `horizon` is how many years of growth count.
 pub fn appraise(tree: Tree, market: Market, horizon: Years) -> Appraisal {
-  spec today = cut(tree.trunk_after(0), market)
-  claim result.tree == tree and result.logs == today.logs
-  claim result.price == today.logs.sum(log => log.price)
-  claim result.costs == market.felling_per_tree + today.logs.sum(log => log.hauling)
-  spec grown = cut(tree.trunk_after(horizon), market)
-  claim result.growth
-    == max(grown.net - market.felling_per_tree - max(result.price - result.costs, 0), 0)
-
-  claim result.price - result.costs == today.net - market.felling_per_tree
-
-  // A tree is said to be close to a better grade just if it is, with the first year that will do.
-  claim is_first_upgrade(result.upgrade, tree, market)
+  claim is_appraisal_of(result, tree, market, horizon)
 
   // Nobody is told to wait for nothing, or for a grade that buyers don't have.
   claim if result.upgrade is some(upgrade) {
@@ -61,6 +50,21 @@ pub fn appraise(tree: Tree, market: Market, horizon: Years) -> Appraisal {
   }
 }
 
+// The figures are those of the tree's best sawing, today and at the horizon.
+pub spec fn is_appraisal_of(found: Appraisal, tree: Tree, market: Market, horizon: Years) -> Bool {
+  today = cut(tree.trunk_after(0), market)
+  grown = cut(tree.trunk_after(horizon), market)
+  found.tree == tree
+    and found.logs == today.logs
+    and found.price == today.logs.sum(log => log.price)
+    and found.costs == market.felling_per_tree + today.logs.sum(log => log.hauling)
+    and found.price - found.costs == today.net - market.felling_per_tree
+    and found.growth
+      == max(grown.net - market.felling_per_tree - max(found.price - found.costs, 0), 0)
+    and is_first_upgrade(found.upgrade, tree, market)
+}
+
+// A tree is said to be close to a better grade just if it is, with the first year that will do.
 spec fn is_first_upgrade(found: Upgrade?, tree: Tree, market: Market) -> Bool {
   upgrade = found else return every years in 1..=3 { not is_better_after(years, tree, market) }
   trunk = tree.trunk_after(upgrade.years)

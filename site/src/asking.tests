@@ -1,7 +1,6 @@
-import ./helpers { valued }
-import ./plan { Grove }
+import ./helpers { grove_of, valued }
 
-fn plan_raising(net: Int) -> Plan { Grove.of([valued("a", net, 0)]).plan(1) }
+fn plan_raising(net: Int) -> Plan { grove_of([valued("a", net, 0)]).plan(1) }
 
 test "the asking price is a tenth above the fair one, rounded up to Rp 50,000" {
   expect quote(plan_raising(1_000_000), :standing)

@@ -1,6 +1,5 @@
 // The page's state: what's saved, and the advice that follows from it.
 import storage
-import ./appraisal { appraise }
 import ./market { Grade, Market, Rupiah }
 import ./plan { Grove }
 import ./plot { Plot }
@@ -9,11 +8,12 @@ import ./tree { Tree, Years }
 live store = storage.slot("plot", Plot.example())
 
 pub live need = @store.value.need
-pub live trees = @store.value.trees.all
+live listed = @store.value.trees
+pub live trees = @listed.all
 pub live market = @store.value.market
 pub live horizon = @store.value.horizon
 
-pub live grove = Grove.of(@trees.map(tree => appraise(tree, @market, @horizon)))
+pub live grove = Grove.survey(@listed, @market, @horizon)
 pub live plan = @grove.plan(@need)
 
 pub fn set_need(sum: Rupiah) { @store.change(plot => plot.need = sum) }

@@ -1,16 +1,35 @@
 // Chooses the trees to fell for a sum, and sorts the rest into lists.
-import ./appraisal { Appraisal }
+import ./appraisal { Appraisal, appraise, is_appraisal_of }
 import ./choices {
   Choice, adds_up, gives_up_no_more, growth_of, has_the_best, is_selection, raised_by,
   sensible_choices,
 }
-import ./market { Rupiah }
+import ./market { Market, Rupiah }
+import ./tree { Years }
+import ./trees { Trees }
 
 // The family's trees, with the search already done.
 pub type Grove { pub readonly trees: List<Appraisal>, choices: List<Choice> }
+  claim are_different(@trees)
   claim has_the_best(@choices, @trees, @trees.size)
 
+// No tree is there twice.
+pub spec fn are_different(trees: [Appraisal]) -> Bool {
+  every later in 0..trees.size {
+    every earlier in 0..later { trees[earlier].tree.id != trees[later].tree.id }
+  }
+}
+
+// `horizon` is how many years of growth count.
+pub fn Grove.survey(trees: Trees, market: Market, horizon: Years) -> Grove {
+  claim result.trees.size == trees.all.size
+  claim every at, tree in trees.all { is_appraisal_of(result.trees[at], tree, market, horizon) }
+
+  Grove.of(trees.all.map(tree => appraise(tree, market, horizon)))
+}
+
 pub fn Grove.of(take trees: List<Appraisal>) -> Grove {
+  proved require are_different(trees)
   claim result.trees == old trees
 
   choices = sensible_choices(trees)
@@ -42,15 +61,19 @@ pub fn Grove.plan(self, need: Rupiah) -> Plan {
   claim result.need == need and result.shortfall == max(need - result.raised, 0)
 
   // The list is of different trees, so none is counted twice.
+  claim are_different(result.fell)
   claim any positions: List<Size> {
     is_selection(positions, @trees, @trees.size) and result.fell == positions.map(at => @trees[at])
   }
 
-  // If any trees would cover the sum, these do, and give up no more. Otherwise none raise more.
+  // If any trees would cover the sum, these do, and give up no more. Where that's a tie, these are
+  // no more in number. If none would cover it, none raise more.
   claim every rival: List<Size> {
     if is_selection(rival, @trees, @trees.size) {
       if raised_by(rival, @trees) >= need {
-        result.shortfall == 0 and result.growth <= growth_of(rival, @trees)
+        result.shortfall == 0
+          and result.growth <= growth_of(rival, @trees)
+          and if result.growth == growth_of(rival, @trees) { result.fell.size <= rival.size }
       } else if result.shortfall > 0 {
         raised_by(rival, @trees) <= result.raised
       }
