@@ -1,8 +1,8 @@
 // Chooses the trees to fell for a sum, and sorts the rest into lists.
 import ./appraisal { Appraisal, appraise, is_appraisal_of }
 import ./choices {
-  Choice, adds_up, gives_up_no_more, growth_of, has_the_best, is_selection, raised_by,
-  sensible_choices,
+  Choice, adds_up, gives_up_no_more, growth_of, has_the_best, is_matched, is_selection,
+  may_be_felled, raised_by, sensible_choices,
 }
 import ./market { Market, Rupiah }
 import ./tree { Years }
@@ -38,30 +38,28 @@ pub fn Grove.of(take trees: List<Appraisal>) -> Grove {
 
 pub type Fate = fell | wait | stand | keep
 
-pub data Plan {
-  need: Rupiah,
-  fell: List<Appraisal>,
+// Only this file can make or change a plan, so these claims hold of any that the page shows.
+pub type Plan {
+  pub readonly need: Rupiah,
+  pub readonly fell: List<Appraisal>,
   // These are close to a better grade. The soonest comes first.
-  wait: List<Appraisal>,
-  stand: List<Appraisal>,
-  keep: List<Appraisal>,
+  pub readonly wait: List<Appraisal>,
+  pub readonly stand: List<Appraisal>,
+  pub readonly keep: List<Appraisal>,
   // What the felled trees bring after their costs.
-  raised: Int,
-  growth: Int,
-  shortfall: Int,
+  pub readonly raised: Int,
+  pub readonly growth: Int,
+  pub readonly shortfall: Int,
 }
+  claim every found in @fell { not found.tree.is_kept and found.price > found.costs }
+  claim are_different(@fell)
+  claim @raised == @fell.sum(found => found.price - found.costs)
+  claim @growth == @fell.sum(found => found.growth)
+  claim @shortfall == max(@need - @raised, 0)
 
 pub fn Grove.plan(self, need: Rupiah) -> Plan {
-  claim every found in result.fell {
-    @trees.has(found) and not found.tree.is_kept and found.price > found.costs
-  }
-
-  claim result.raised == result.fell.sum(found => found.price - found.costs)
-  claim result.growth == result.fell.sum(found => found.growth)
-  claim result.need == need and result.shortfall == max(need - result.raised, 0)
-
-  // The list is of different trees, so none is counted twice.
-  claim are_different(result.fell)
+  claim result.need == need
+  claim every found in result.fell { @trees.has(found) }
   claim any positions: List<Size> {
     is_selection(positions, @trees, @trees.size) and result.fell == positions.map(at => @trees[at])
   }
@@ -83,20 +81,52 @@ pub fn Grove.plan(self, need: Rupiah) -> Plan {
   // No tree comes down that the family could have done without.
   claim every found in result.fell { result.raised - (found.price - found.costs) < need }
 
-  choice = @choose(need)
-  var left = List<Appraisal>()
-  for at, found in @trees {
-    if not found.tree.is_kept and not choice.positions.has(at) { left.push(found) }
+  // Nobody is told of a shortfall while a tree that could be sold is left standing.
+  claim if result.shortfall > 0 {
+    every found in @trees { result.fell.has(found) == may_be_felled(found) }
   }
+
+  // Each tree is in just one of the lists, once, and the page marks it with that list's fate.
+  claim is_permutation(result.fell + result.wait + result.stand + result.keep, @trees)
+  claim every found in @trees {
+    fate = result.fate_of(found.tree.id)
+    result.fell.has(found) == (fate is :fell)
+      and result.wait.has(found) == (fate is :wait)
+      and result.stand.has(found) == (fate is :stand)
+      and result.keep.has(found) == (fate is :keep)
+  }
+
+  claim every found in @trees { result.keep.has(found) == found.tree.is_kept }
+  claim every found in @trees {
+    result.wait.has(found)
+      == (found.upgrade is not none and not found.tree.is_kept and not result.fell.has(found))
+  }
+
+  claim every later in 1..result.wait.size {
+    (result.wait[later - 1].upgrade?.years else 0) <= (result.wait[later].upgrade?.years else 0)
+  }
+
+  choice = @choose(need)
+  fell = @trees_of(choice)
+  left = @trees.filter(found => not found.tree.is_kept and not has_tree(fell, found.tree.id))
+  wait =
+    left.filter(found => found.upgrade is not none).sorted_by(found => found.upgrade?.years else 0)
+  stand = left.filter(found => found.upgrade is none)
+  keep = @trees.filter(found => found.tree.is_kept)
+  prove every found in @trees { has_tree(fell, found.tree.id) == fell.has(found) }
+  prove every found in @trees { has_tree(wait, found.tree.id) == wait.has(found) }
+  prove every found in @trees { has_tree(keep, found.tree.id) == keep.has(found) }
+  prove every found in @trees { @trees.count_of(found) == 1 }
+  prove every found in fell { fell.count_of(found) == 1 }
+  prove is_permutation(wait + stand, left)
+  prove is_permutation(fell + left + keep, @trees)
 
   Plan {
     need,
-    fell: @trees_of(choice),
-    wait: left
-      .filter(found => found.upgrade is not none)
-      .sorted_by(found => found.upgrade?.years else 0),
-    stand: left.filter(found => found.upgrade is none),
-    keep: @trees.filter(found => found.tree.is_kept),
+    fell,
+    wait,
+    stand,
+    keep,
     raised: choice.raised,
     growth: choice.growth,
     shortfall: max(need - choice.raised, 0),
@@ -124,6 +154,12 @@ fn Grove.choose(self, need: Int) -> Choice {
     result.raised - (@trees[at].price - @trees[at].costs) < need
   }
 
+  claim if result.raised < need {
+    every at, found in @trees {
+      if may_be_felled(found) { result.positions.has(at) }
+    }
+  }
+
   var best = Choice {}
   for at, choice in @choices {
     invariant every tried in 0..at { not is_better(@choices[tried], best, need) }
@@ -138,7 +174,31 @@ fn Grove.choose(self, need: Int) -> Choice {
     leaving_one_out(best, i, @trees)
   }
 
+  // With one more tree, the choice would raise more, so it can't be the nearest to the sum.
+  prove every at in 0..@trees.size {
+    if best.raised < need and may_be_felled(@trees[at]) { best.positions.has(at) }
+  } by {
+    if not best.positions.has(at) { adding_one(best, at, self) }
+  }
+
   best
+}
+
+proof fn adding_one(choice: Choice, added: Size, grove: Grove) {
+  spec trees = grove.trees
+
+  require adds_up(choice, trees, trees.size) and not choice.positions.has(added)
+  require added < trees.size and may_be_felled(trees[added])
+
+  claim any other in grove.choices { other.raised > choice.raised }
+
+  spec more =
+    choice.positions.filter(at => at < added) + [added] + choice.positions.filter(at => at > added)
+  prove is_selection(more, trees, trees.size)
+  prove raised_by(more, trees) > choice.raised
+  prove every i in 0..more.size { more[i] >= i }
+  prove more.size <= trees.size
+  prove is_matched(more, grove.choices, trees)
 }
 
 proof fn leaving_one_out(choice: Choice, i: Size, trees: [Appraisal]) {
@@ -157,10 +217,12 @@ fn is_better(a: Choice, b: Choice, need: Int) -> Bool {
 }
 
 pub fn Plan.fate_of(self, id: Int) -> Fate {
-  if @fell.any(found => found.tree.id == id) { return :fell }
-  if @wait.any(found => found.tree.id == id) { return :wait }
-  if @keep.any(found => found.tree.id == id) { :keep } else { :stand }
+  if has_tree(@fell, id) { return :fell }
+  if has_tree(@wait, id) { return :wait }
+  if has_tree(@keep, id) { :keep } else { :stand }
 }
+
+fn has_tree(trees: [Appraisal], id: Int) -> Bool { trees.any(found => found.tree.id == id) }
 
 pub fn Grove.most_raised(self) -> Int { @choices.map(choice => choice.raised).max() else 0 }
 
