@@ -228,11 +228,38 @@ pub fn Grove.most_raised(self) -> Int { @choices.map(choice => choice.raised).ma
 
 // Looks for a sum within a tenth below the one that's needed, where the growth that's saved is more
 // than the money that has to be found elsewhere. Returns the plan for the sum that gains most so.
-pub fn Grove.near_miss(self, plan: Plan) -> Plan? {
-  if plan.shortfall > 0 { return none }
-  near =
-    @choices.filter(choice => plan.need * 9 <= choice.raised * 10 and choice.raised < plan.need)
+pub fn Grove.near_miss(self, need: Rupiah) -> Plan? {
+  spec full = @plan(need)
+
+  // The hint is just the advice for a smaller sum, so all that's claimed of a plan holds of it too.
+  claim if result is some(smaller) {
+    smaller == @plan(smaller.need)
+      and smaller.raised >= smaller.need
+      and full.shortfall == 0
+      and is_near(smaller.need, need)
+      and full.growth - smaller.growth > need - smaller.need
+  }
+
+  // No trees that come near the sum gain more than the hint's, or gain at all if there's no hint.
+  spec gain = if result is some(smaller) {
+    full.growth - smaller.growth - (need - smaller.need)
+  } else {
+    0
+  }
+
+  claim every rival: List<Size> {
+    raised = raised_by(rival, @trees)
+    if full.shortfall == 0 and is_selection(rival, @trees, @trees.size) and is_near(raised, need) {
+      full.growth - growth_of(rival, @trees) - (need - raised) <= gain
+    }
+  }
+
+  chosen = @choose(need)
+  if chosen.raised < need { return none }
+  near = @choices.filter(choice => need * 9 <= choice.raised * 10 and choice.raised < need)
   best = try near.max_by(choice => choice.raised - choice.growth)
-  if plan.growth - best.growth <= plan.need - best.raised { return none }
+  if chosen.growth - best.growth <= need - best.raised { return none }
   @plan(best.raised)
 }
+
+spec fn is_near(sum: Int, need: Int) -> Bool { 0 < (need - sum) * 10 <= need }

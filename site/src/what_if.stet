@@ -17,7 +17,7 @@ Say is translated
 const horizons: List<Years> = [3, 5, 10]
 
 pub view NearMiss() {
-  live smaller = family.grove.near_miss(family.plan)
+  live smaller = family.grove.near_miss(family.need)
 
   if @smaller is some(smaller) {
     gap = rupiah(family.plan.need - smaller.need)
