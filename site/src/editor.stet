@@ -83,17 +83,12 @@ view TreeDialog(start: TreeForm) {
   // Returns false, and shows what's wrong, if the tree can't be saved.
   fn save() -> Bool {
     sound = if @typed.name_problem(family.trees) is none { @typed.read() } else { none }
-    var tree = sound else {
+    tree = sound else {
       show_problems()
       return false
     }
 
-    // Another tab may have marked the tree to keep since this dialog opened.
-    if tree.is_kept == start.is_kept and family.find_tree(tree.id) is some(saved) {
-      tree.is_kept = saved.is_kept
-    }
-
-    family.save_tree(tree)
+    family.save_tree(tree, was_kept: start.is_kept)
     true
   }
 

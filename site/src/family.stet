@@ -22,11 +22,15 @@ pub fn grade_name(rank: Size) -> Text { @market.grades.all.get(rank)?.name else 
 
 pub fn find_tree(id: Int) -> Tree? { @trees.first_where(tree => tree.id == id) }
 
-pub fn save_tree(tree: Tree) { @store.change(plot => plot.trees.put(tree)) }
+pub fn save_tree(tree: Tree, was_kept: Bool) {
+  @store.change(plot => plot.trees.save(tree, was_kept))
+}
 
 pub fn set_kept(id: Int, is_kept: Bool) { @store.change(plot => plot.trees.set_kept(id, is_kept)) }
 
-pub fn remove_tree(id: Int) { @store.change(plot => plot.trees.remove(id)) }
+pub fn remove_tree(id: Int) -> Tree? { @store.change(plot => plot.trees.remove(id)) }
+
+pub fn restore_tree(removed: Tree) { @store.change(plot => plot.trees.restore(removed)) }
 
 pub fn change_market(make_change: pure fn(edit Market)) {
   @store.change(plot => make_change(edit plot.market))

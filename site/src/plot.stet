@@ -43,7 +43,11 @@ pub fn Plot.example() -> Plot {
 
 // Whatever the family has entered itself stays.
 pub fn Plot.clear_example(edit self) {
-  @trees = Trees.of(@trees.all.filter(tree => not tree.is_example))
+  claim @trees.all == (old @trees.all).filter(tree => not tree.is_example)
+  claim @need == if old @need == example_need { 0 } else { old @need }
+  claim @market == old @market and @horizon == old @horizon
+
+  @trees.remove_examples()
   if @need == example_need { @need = 0 }
 }
 

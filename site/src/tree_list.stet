@@ -64,9 +64,10 @@ fn TreeRow.of(found: Appraisal) -> TreeRow {
 action remove_tree(id: Int) {
   overlap if running
 
-  tree = family.find_tree(id) else return
-  family.remove_tree(id)
-  if await toasts.show_with_button(say(:removed(tree.name)), say(:undo)) { family.save_tree(tree) }
+  tree = family.remove_tree(id) else return
+  if await toasts.show_with_button(say(:removed(tree.name)), say(:undo)) {
+    family.restore_tree(tree)
+  }
 }
 
 pub view TreeList() {

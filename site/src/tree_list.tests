@@ -53,6 +53,21 @@ test "a removed tree comes back as it was" {
   expect tab.value("Girth") == "149"
 }
 
+test "Undo doesn't lift a keep mark, or lose a girth, that another tab has saved since" {
+  first = open_list(150_000)
+  second = open_tab("/")
+  second.click("Cagak: Fell")
+  first.click("Remove Cagak")
+
+  second.type("Girth", "87")
+  second.click("Keep this tree, whatever it's worth")
+  second.click("Save")
+
+  first.click("Undo")
+  expect column(first, 1) == ["Asem", "Beji", "Dukuh", "Cagak"]
+  expect column(first, 2) == ["Wait", "Fell", "Keep", "Keep"] and column(first, 3)[3] == "87 cm"
+}
+
 test "a double click removes only one tree" {
   tab = open_list(0)
   tab.double_click("Remove Asem")

@@ -9,7 +9,25 @@ pub type Trees { pub readonly all: List<Tree> }
     every earlier in 0..later { @all[earlier].id != @all[later].id }
   }
 
+  // A keep mark outlasts every other change, even one that's added later. Each of these four says
+  // which marks it may lift.
+  claim every method except [save, set_kept, remove, remove_examples] {
+    every tree in (old self).all {
+      if tree.is_kept { is_marked(self, tree.id) }
+    }
+  }
+
 pub Trees is Json
+
+pub spec fn is_marked(trees: Trees, id: Int) -> Bool {
+  any tree in trees.all { tree.id == id and tree.is_kept }
+}
+
+spec fn is_listed(trees: Trees, id: Int) -> Bool {
+  any tree in trees.all { tree.id == id }
+}
+
+spec fn others(trees: Trees, id: Int) -> [Tree] { trees.all.filter(tree => tree.id != id) }
 
 pub fn Trees.of(given: [Tree]) -> Trees {
   var trees = Trees { all: [] }
@@ -17,22 +35,74 @@ pub fn Trees.of(given: [Tree]) -> Trees {
   trees
 }
 
-// Replaces the tree that has this id, or else adds it at the end.
+// Replaces the tree that has this id, or else adds it at the end. It never lifts a keep mark.
 pub fn Trees.put(edit self, tree: Tree) {
-  claim @all.has(tree)
-  claim every other in old @all { other.id == tree.id or @all.has(other) }
+  claim @all.has(Tree { ..tree, is_kept: tree.is_kept or is_marked(old self, tree.id) })
+  claim others(self, tree.id) == others(old self, tree.id)
 
-  if @position_of(tree.id) is some(at) { @all[at] = tree } else { @all.push(tree) }
+  if @position_of(tree.id) is some(at) {
+    @all[at] = Tree { ..tree, is_kept: tree.is_kept or @all[at].is_kept }
+  } else {
+    @all.push(tree)
+  }
 }
 
-pub fn Trees.remove(edit self, id: Int) {
-  if @position_of(id) is some(at) { _ = @all.remove(at) }
+// Saves a tree from a form that opened with `was_kept`. Another tab may have changed the mark
+// since, so that's left as it is unless the form changed it too.
+pub fn Trees.save(edit self, tree: Tree, was_kept: Bool) {
+  spec is_untouched = tree.is_kept == was_kept and is_listed(old self, tree.id)
+  claim @all.has(Tree {
+    ..tree,
+    is_kept: if is_untouched { is_marked(old self, tree.id) } else { tree.is_kept },
+  })
+
+  claim others(self, tree.id) == others(old self, tree.id)
+
+  is_kept = if tree.is_kept == was_kept and @position_of(tree.id) is some(at) {
+    @all[at].is_kept
+  } else {
+    tree.is_kept
+  }
+
+  @put(tree)
+  @set_kept(tree.id, is_kept)
+}
+
+// Returns the tree as it was, for Undo.
+pub fn Trees.remove(edit self, id: Int) -> Tree? {
+  claim @all == others(old self, id)
+  claim result == (old @all).first_where(tree => tree.id == id)
+
+  @all.remove(try @position_of(id))
+}
+
+// Undoes a removal. If another tab has saved the tree again, its measurements are the newer ones.
+pub fn Trees.restore(edit self, removed: Tree) {
+  claim if is_listed(old self, removed.id) {
+    @all.size == old @all.size
+  } else {
+    @all == old @all + [removed]
+  }
+
+  claim every tree in old @all {
+    @all.has(Tree { ..tree, is_kept: tree.is_kept or (tree.id == removed.id and removed.is_kept) })
+  }
+
+  if @position_of(removed.id) is none {
+    @put(removed)
+  } else if removed.is_kept {
+    @set_kept(removed.id, true)
+  }
+}
+
+pub fn Trees.remove_examples(edit self) {
+  claim @all == (old @all).filter(tree => not tree.is_example)
+
+  @all.retain(tree => not tree.is_example)
 }
 
 pub fn Trees.set_kept(edit self, id: Int, is_kept: Bool) {
-  claim every tree in @all {
-    if tree.id == id { tree.is_kept == is_kept }
-  }
+  claim @all == (old @all).map(tree => if tree.id == id { Tree { ..tree, is_kept } } else { tree })
 
   if @position_of(id) is some(at) { @all[at].is_kept = is_kept }
 }
