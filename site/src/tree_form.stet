@@ -2,6 +2,7 @@
 import unicode
 import ./entry { read_metres, read_whole }
 import ./tree { Girth, Pace, Tree }
+import ./trees { is_name_taken }
 import ./trunk { Fault, FaultKind, Height, max_height }
 
 pub data FaultForm { key row: Int, kind: FaultKind = :rot, from: Text = "", to: Text = "" }
@@ -41,12 +42,7 @@ pub fn TreeForm.of(tree: Tree, show_metres: fn(Int) -> Text) -> TreeForm {
 // Two trees with one name could get the wrong one felled.
 pub fn TreeForm.name_problem(self, trees: [Tree]) -> NameProblem? {
   if unicode.trim(@name).is_empty() { return :missing }
-  name = unicode.name_key(@name)
-  if trees.any(tree => tree.id != @id and unicode.name_key(tree.name) == name) {
-    :taken
-  } else {
-    none
-  }
+  if is_name_taken(@name, @id, trees) { :taken } else { none }
 }
 
 pub fn TreeForm.read_girth(self) -> Girth? { Girth.of(try read_whole(@girth)) }

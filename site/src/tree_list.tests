@@ -68,6 +68,17 @@ test "Undo doesn't lift a keep mark, or lose a girth, that another tab has saved
   expect column(first, 2) == ["Wait", "Fell", "Keep", "Keep"] and column(first, 3)[3] == "87 cm"
 }
 
+test "Undo doesn't leave a kept tree with the name of one that's to be felled" {
+  tab = open_list(2_000_000)
+  tab.click("Remove Dukuh")
+  tab.click("Change Beji")
+  tab.type("Name or painted number", "dukuh")
+  tab.click("Save")
+  tab.click("Undo")
+  expect column(tab, 1) == ["Asem", "dukuh", "Cagak", "Dukuh (2)"]
+  expect column(tab, 2) == ["Fell", "Fell", "Fell", "Keep"]
+}
+
 test "a double click removes only one tree" {
   tab = open_list(0)
   tab.double_click("Remove Asem")

@@ -1,5 +1,6 @@
 // The family's list of trees.
 import json { Json }
+import unicode
 import ./tree { Tree }
 
 // No tree is listed twice, so none can be sold twice.
@@ -17,6 +18,12 @@ pub type Trees { pub readonly all: List<Tree> }
     }
   }
 
+  // Two trees with one name could get the wrong one felled, so no change gives them one. This isn't
+  // asked of a saved list, which would then be thrown out whole.
+  claim every method {
+    if have_different_names(old self) { have_different_names(self) }
+  }
+
 pub Trees is Json
 
 pub spec fn is_marked(trees: Trees, id: Int) -> Bool {
@@ -29,6 +36,31 @@ spec fn is_listed(trees: Trees, id: Int) -> Bool {
 
 spec fn others(trees: Trees, id: Int) -> [Tree] { trees.all.filter(tree => tree.id != id) }
 
+spec fn have_different_names(trees: Trees) -> Bool {
+  every a in trees.all {
+    every b in trees.all {
+      a.id == b.id or unicode.name_key(a.name) != unicode.name_key(b.name)
+    }
+  }
+}
+
+// Whether a tree other than the one with this id has the name.
+pub fn is_name_taken(name: Str, id: Int, trees: [Tree]) -> Bool {
+  key = unicode.name_key(name)
+  trees.any(tree => tree.id != id and unicode.name_key(tree.name) == key)
+}
+
+// The tree's own name if that's free, and otherwise one such as "Dukuh (2)".
+fn free_name(tree: Tree, trees: [Tree]) -> Text {
+  claim not is_name_taken(result, tree.id, trees)
+  claim if not is_name_taken(tree.name, tree.id, trees) { result == tree.name }
+
+  if not is_name_taken(tree.name, tree.id, trees) { return tree.name }
+  var number = 2
+  while is_name_taken("{tree.name} ({number})", tree.id, trees) { number += 1 }
+  "{tree.name} ({number})"
+}
+
 pub fn Trees.of(given: [Tree]) -> Trees {
   var trees = Trees { all: [] }
   for tree in given { trees.put(tree) }
@@ -37,13 +69,19 @@ pub fn Trees.of(given: [Tree]) -> Trees {
 
 // Replaces the tree that has this id, or else adds it at the end. It never lifts a keep mark.
 pub fn Trees.put(edit self, tree: Tree) {
-  claim @all.has(Tree { ..tree, is_kept: tree.is_kept or is_marked(old self, tree.id) })
+  claim @all.has(Tree {
+    ..tree,
+    name: free_name(tree, old @all),
+    is_kept: tree.is_kept or is_marked(old self, tree.id),
+  })
+
   claim others(self, tree.id) == others(old self, tree.id)
 
+  name = free_name(tree, @all)
   if @position_of(tree.id) is some(at) {
-    @all[at] = Tree { ..tree, is_kept: tree.is_kept or @all[at].is_kept }
+    @all[at] = Tree { ..tree, name, is_kept: tree.is_kept or @all[at].is_kept }
   } else {
-    @all.push(tree)
+    @all.push(Tree { ..tree, name })
   }
 }
 
@@ -53,6 +91,7 @@ pub fn Trees.save(edit self, tree: Tree, was_kept: Bool) {
   spec is_untouched = tree.is_kept == was_kept and is_listed(old self, tree.id)
   claim @all.has(Tree {
     ..tree,
+    name: free_name(tree, old @all),
     is_kept: if is_untouched { is_marked(old self, tree.id) } else { tree.is_kept },
   })
 
@@ -81,7 +120,7 @@ pub fn Trees.restore(edit self, removed: Tree) {
   claim if is_listed(old self, removed.id) {
     @all.size == old @all.size
   } else {
-    @all == old @all + [removed]
+    @all == old @all + [Tree { ..removed, name: free_name(removed, old @all) }]
   }
 
   claim every tree in old @all {

@@ -31,3 +31,8 @@ test "a kept tree that's brought back marks the one that was saved in its place"
   trees.restore(Tree { ..named(1, "older"), is_kept: true })
   expect trees.all == [Tree { ..named(1, "newer"), is_kept: true }]
 }
+
+test "a tree whose name is taken gets the first number that's free" {
+  trees = Trees.of([named(1, "a"), named(2, "A (2)"), named(3, "A"), named(1, "A")])
+  expect trees.all.map(tree => tree.name) == ["A", "A (2)", "A (3)"]
+}
