@@ -13,8 +13,17 @@ import ./family
 import ./grove_view { GroveView }
 import ./method { Method }
 import ./need { Question, Verdict }
+import ./plan { Grove }
+import ./plot { Plot }
 import ./prices { Prices }
 import ./tree_list { TreeList }
+import ./trees { Trees }
+
+// Rebuilding the list of trees would get round its claims about keep marks.
+claim never uses Trees.of except [Plot.example]
+
+// Nor is advice ever worked out from figures that aren't the trees' own.
+claim never uses Grove.of except [Grove.survey]
 
 const config = site.Config { base: "./" }
 

@@ -1,5 +1,5 @@
 // What one tree would bring today, and what it would gain by standing.
-import ./cutting { Cutting, cut }
+import ./cutting { Cutting, cut, is_sawn_fairly }
 import ./logs { Log }
 import ./market { Market }
 import ./tree { Tree, Years }
@@ -56,6 +56,7 @@ pub spec fn is_appraisal_of(found: Appraisal, tree: Tree, market: Market, horizo
   grown = cut(tree.trunk_after(horizon), market)
   found.tree == tree
     and found.logs == today.logs
+    and is_sawn_fairly(found.logs, tree.trunk_after(0), market)
     and found.price == today.logs.sum(log => log.price)
     and found.costs == market.felling_per_tree + today.logs.sum(log => log.hauling)
     and found.price - found.costs == today.net - market.felling_per_tree

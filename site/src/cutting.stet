@@ -1,7 +1,7 @@
 // Divides a trunk into the logs that bring the most after hauling.
 import ./logs { Log, is_graded_by_narrow_end, is_priced_by_volume, is_sound, log_between }
 import ./market { Market, longest_log }
-import ./trunk { Height, Trunk, stump_height }
+import ./trunk { Height, Trunk }
 
 // The logs from the ground up, and what they bring in all after hauling.
 pub data Cutting { logs: List<Log> = [], net: Int = 0 }
@@ -9,20 +9,10 @@ pub data Cutting { logs: List<Log> = [], net: Int = 0 }
 pub fn cut(trunk: Trunk, market: Market) -> Cutting {
   claim never panics
   claim is_best_below(trunk.height, result, trunk, market)
-  claim every log in result.logs {
-    stump_height <= log.from < log.to <= trunk.height
-      and is_sound(trunk, market, log.from, log.to)
-      and is_graded_by_narrow_end(log, trunk, market)
-      and is_priced_by_volume(log, trunk, market)
-  }
+  claim is_sawn_fairly(result.logs, trunk, market)
 
   // The family never pays to be rid of a log.
   claim every log in result.logs { log.price > log.hauling }
-
-  // No piece of wood is sold twice.
-  claim every upper in 0..result.logs.size {
-    every lower in 0..upper { result.logs[lower].to <= result.logs[upper].from }
-  }
 
   var best: List<Cutting> = [Cutting {}]
   for top in 1..trunk.height + 1 {
@@ -71,6 +61,19 @@ fn best_below(top: Height, best: [Cutting], trunk: Trunk, market: Market) -> Cut
   }
 
   found
+}
+
+// Each log is sound, rightly graded and rightly priced, and no piece of wood is sold twice.
+pub spec fn is_sawn_fairly(logs: [Log], trunk: Trunk, market: Market) -> Bool {
+  (every log in logs {
+    2 <= log.from < log.to <= trunk.height
+      and is_sound(trunk, market, log.from, log.to)
+      and is_graded_by_narrow_end(log, trunk, market)
+      and is_priced_by_volume(log, trunk, market)
+  })
+    and every upper in 0..logs.size {
+      every lower in 0..upper { logs[lower].to <= logs[upper].from }
+    }
 }
 
 // The cutting can be sawn from the wood below `top`, and no other that can brings more.

@@ -16,6 +16,12 @@ pub live horizon = @store.value.horizon
 pub live grove = Grove.survey(@listed, @market, @horizon)
 pub live plan = @grove.plan(@need)
 
+// promises.stet proves the brief of these same two calls. No proof can follow a live value, so
+// every page test checks that they're made on what's saved.
+tested claim @plan
+  == Grove.survey(@store.value.trees, @store.value.market, @store.value.horizon)
+    .plan(@store.value.need)
+
 pub fn set_need(sum: Rupiah) { @store.change(plot => plot.need = sum) }
 
 pub fn grade_name(rank: Size) -> Text { @market.grades.all.get(rank)?.name else "" }

@@ -1,0 +1,69 @@
+// The brief's rules from end to end: what the advice is, in terms of what the family has saved.
+import ./appraisal { Appraisal }
+import ./cutting { is_sawn_fairly }
+import ./market { Market }
+import ./plan { Grove, Plan }
+import ./plot { Plot }
+
+// These make the same calls as the page does, in family.stet.
+pub proof fn advice_keeps_the_brief(plot: Plot) {
+  claim if Grove.survey(plot.trees, plot.market, plot.horizon) returns grove
+      and grove.plan(plot.need) returns plan {
+    plan.need == plot.need and is_safe_to_follow(plan, plot) and marks_each_tree(plan, plot)
+  }
+
+  if Grove.survey(plot.trees, plot.market, plot.horizon) returns grove
+      and grove.plan(plot.need) returns plan {
+    safe_if_appraised(plan, plot)
+  }
+}
+
+pub proof fn the_hint_keeps_the_brief(plot: Plot) {
+  claim if Grove.survey(plot.trees, plot.market, plot.horizon) returns grove
+      and grove.near_miss(plot.need) returns some(smaller) {
+    is_safe_to_follow(smaller, plot) and smaller.shortfall == 0
+  }
+
+  if Grove.survey(plot.trees, plot.market, plot.horizon) returns grove
+      and grove.near_miss(plot.need) returns some(smaller) {
+    safe_if_appraised(smaller, plot)
+  }
+}
+
+spec fn marks_each_tree(plan: Plan, plot: Plot) -> Bool {
+  every tree in plot.trees.all {
+    (plan.fate_of(tree.id) is :keep) == tree.is_kept
+      and (plan.fate_of(tree.id) is :fell) == plan.fell.any(found => found.tree == tree)
+  }
+}
+
+// A family that does as the plan says fells only its own trees, and none that it meant to keep. It
+// gets logs that buyers take, and they bring the sum, or just the shortfall less.
+spec fn is_safe_to_follow(plan: Plan, plot: Plot) -> Bool {
+  plan.shortfall == max(plan.need - plan.fell.sum(found => takings(found, plot.market)), 0)
+    and every found in plan.fell {
+      plot.trees.all.has(found.tree)
+        and (every tree in plot.trees.all {
+          if tree.is_kept { tree.id != found.tree.id }
+        })
+        and is_sawn_fairly(found.logs, found.tree.trunk_after(0), plot.market)
+    }
+}
+
+spec fn takings(found: Appraisal, market: Market) -> Int {
+  found.logs.sum(log => log.price) - found.logs.sum(log => log.hauling) - market.felling_per_tree
+}
+
+spec fn is_appraised_from(plot: Plot, found: Appraisal) -> Bool {
+  plot.trees.all.has(found.tree)
+    and takings(found, plot.market) == found.price - found.costs
+    and is_sawn_fairly(found.logs, found.tree.trunk_after(0), plot.market)
+}
+
+proof fn safe_if_appraised(plan: Plan, plot: Plot) {
+  require every found in plan.fell { is_appraised_from(plot, found) }
+
+  claim is_safe_to_follow(plan, plot)
+
+  prove plan.fell.sum(found => takings(found, plot.market)) == plan.raised
+}
