@@ -1,0 +1,106 @@
+// The advice over whole visits, against a plain model and against what an earlier one saved.
+import json
+import random
+import test_tabs { BrowserTab, css, open_blank_tab, open_tab }
+import ./page { open_with, read, small_plot }
+import ./plot { Plot }
+
+with test_tabs
+
+// What the family believes of a tree. The figures are those that page.tests works out by hand.
+data Believed { name: Text, net: Int, growth: Int, is_kept: Bool = false }
+
+// Tries every set of trees, and returns the names to fell with the shortfall.
+fn best_of(trees: [Believed], need: Int) -> (List<Text>, Int) {
+  var sets: List<List<Believed>> = [[]]
+  for tree in trees {
+    if not tree.is_kept { sets = sets + sets.map(set => set + [tree]) }
+  }
+
+  best = sets.min_by(set => (max(need - set.sum(it => it.net), 0), set.sum(it => it.growth)))
+    else panic("there's always the empty set")
+  (best.map(it => it.name), max(need - best.sum(it => it.net), 0))
+}
+
+fn expect_advice(tab: BrowserTab, trees: [Believed], need: Int) {
+  (fell, shortfall) = best_of(trees, need)
+  names = read(tab, ".grove .name")
+  expect names == trees.map(tree => tree.name)
+  expect read(tab, ".grove [data-fate=fell] .name") == fell
+  expect read(tab, ".grove [data-fate=keep] .name")
+    == trees.filter(tree => tree.is_kept).map(tree => tree.name)
+  expect read(tab, ".verdict .danger")
+    == if shortfall > 0 { ["You are Rp {shortfall.with_commas()} short"] } else { [] }
+}
+
+test "whatever is done in two tabs, both advise from the trees, the marks and the sum" {
+  set_time_limit(120s)
+  var rng = random.new(each(1, 2))
+  var need = 1_000_000
+  var trees: List<Believed> = [
+    Believed { name: "Asem", net: 256_000, growth: 476_000 },
+    Believed { name: "Beji", net: 898_000, growth: 119_000 },
+    Believed { name: "Cagak", net: 161_000, growth: 22_000 },
+    Believed { name: "Dukuh", net: 2_240_000, growth: 108_000, is_kept: true },
+  ]
+  tabs = [open_with(small_plot(need)), open_tab("/")]
+  for tab in tabs { tab.click("Trees") }
+
+  for step in 0..24 {
+    tab = tabs[rng.below(2)]
+    at = rng.below(trees.size)
+    name = trees[at].name
+    match step % 6 {
+      0 => {
+        need = 1 + rng.below(2_500_000)
+        tab.type("How much do you need?", "{need}")
+      }
+      1 => {
+        tab.click("Keep {name}")
+        trees[at].is_kept = not trees[at].is_kept
+      }
+      2 => {
+        tab.click("Remove {name}")
+        removed = trees.remove(at)
+        expect_advice(tab, trees, need)
+        tab.click("Undo")
+        trees.push(removed)
+      }
+      3 => {
+        // One tab changes the mark while the other has the tree's dialog open.
+        tabs[0].click("Change {name}")
+        tabs[1].click("Keep {name}")
+        trees[at].is_kept = not trees[at].is_kept
+        tabs[0].click("Save")
+      }
+      4 => {
+        tab.click("Change {name}")
+        tab.click("Keep this tree, whatever it's worth")
+        tab.click("Save")
+        trees[at].is_kept = not trees[at].is_kept
+      }
+      else => {
+        tab.reload()
+        tab.click("Trees")
+      }
+    }
+
+    for each_tab in tabs { expect_advice(each_tab, trees, need) }
+  }
+}
+
+// Written out, so that a change to how a plot is saved can't change this with it.
+const saved = `{"need":2000000,"trees":{"all":[{"id":1,"name":"Asem","girth":98,"height":22},{"id":4,"name":"Dukuh","girth":149,"height":22,"faults":[],"pace":"slow","is_kept":true,"is_example":false}]},"market":{"grades":{"all":[{"name":"A2","from":20,"price":3200000}]},"shortest_log":20,"full_log":20,"short_discount":25,"blemish_discount":30,"felling_per_tree":100000,"hauling_per_cubic_metre":300000},"horizon":5}`
+
+test "a keep mark that was saved on an earlier visit still holds" {
+  tab = open_blank_tab()
+  tab.store(:local, "plot", saved)
+  tab.visit("/")
+  expect read(tab, ".grove .fate") == ["Fell", "Keep"]
+  expect read(tab, ".verdict h2") == ["You are Rp 1,744,000 short"]
+}
+
+test "a saved list that has one tree twice isn't read" {
+  expect json.try_decode<Plot>(saved) is not none
+  expect json.try_decode<Plot>(saved.replace(`"id":4`, `"id":1`)) is none
+}
