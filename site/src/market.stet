@@ -29,6 +29,11 @@ pub Grades is Json
 
 // Returns none unless each grade starts above the one before it.
 pub fn Grades.of(take all: List<Grade>) -> Grades? {
+  claim if result is some(grades) { grades.all == old all }
+  claim (result is not none)
+    == (1 <= (old all).size <= 6
+      and every larger in 1..(old all).size { (old all)[larger - 1].from < (old all)[larger].from })
+
   if not (1 <= all.size <= max_grades) { return none }
   for larger in 1..all.size {
     if all[larger - 1].from >= all[larger].from { return none }
@@ -58,6 +63,9 @@ pub fn Grades.room_for(self, rank: Size) -> (Int, Int) {
 
 // Each of these changes does nothing if it would break the order, or leave too many or too few.
 pub fn Grades.change(edit self, rank: Size, make_change: fn(edit Grade)) {
+  claim @all.size == old @all.size
+  claim every at, grade in old @all { at == rank or @all[at] == grade }
+
   if rank >= @all.size { return }
   var all = copy @all
   make_change(edit all[rank])
@@ -66,6 +74,8 @@ pub fn Grades.change(edit self, rank: Size, make_change: fn(edit Grade)) {
 
 // The new grade starts 10 cm above the largest, at the same price.
 pub fn Grades.add_larger(edit self) {
+  claim @all.size >= old @all.size and @all[..old @all.size] == old @all
+
   largest = @all[@all.size - 1]
   from = min(largest.from + 10, max_diameter)
   self = Grades.of(copy @all + [Grade { name: "A{@all.size + 1}", from, price: largest.price }])
@@ -73,6 +83,8 @@ pub fn Grades.add_larger(edit self) {
 }
 
 pub fn Grades.remove_largest(edit self) {
+  claim @all == (old @all)[..max(old @all.size - 1, 1)]
+
   if @all.size > 1 { _ = @all.pop() }
 }
 

@@ -22,6 +22,9 @@ pub type FaultProblem = unreadable | upside_down | above_trunk
 
 // `show_metres` writes tenths of a metre in the reader's way.
 pub fn TreeForm.of(tree: Tree, show_metres: fn(Int) -> Text) -> TreeForm {
+  claim result.id == tree.id and result.is_kept == tree.is_kept and result.pace == tree.pace
+  claim result.faults.map(fault => fault.kind) == tree.faults.map(fault => fault.kind)
+
   var faults = List<FaultForm>()
   for row, fault in tree.faults {
     to = if fault.kind is :bend { "" } else { show_metres(fault.to) }
@@ -67,6 +70,25 @@ pub fn TreeForm.fault_problem(self, fault: FaultForm) -> FaultProblem? {
 
 // Returns none until every measurement can be read. It doesn't mind about the name.
 pub fn TreeForm.read(self) -> Tree? {
+  claim (result is none)
+    == (@read_girth() is none
+      or @read_height() is none
+      or any fault in @faults { @fault_problem(fault) is not none })
+  claim if result is some(tree) {
+    tree.id == @id
+      and tree.is_kept == @is_kept
+      and tree.pace == @pace
+      and not tree.is_example
+      and read_whole(@girth) == Int(tree.girth)
+      and read_metres(@height) == Int(tree.height)
+  }
+
+  // No fault is dropped or moved, since its wood would then be counted as sound.
+  claim if result is some(tree) {
+    tree.faults.size == @faults.size
+      and every at, typed in @faults { is_read_as(typed, tree.faults[at]) }
+  }
+
   height = try @read_height()
   var faults = List<Fault>()
   for fault in @faults {
@@ -82,4 +104,10 @@ pub fn TreeForm.read(self) -> Tree? {
     pace: @pace,
     is_kept: @is_kept,
   }
+}
+
+spec fn is_read_as(typed: FaultForm, fault: Fault) -> Bool {
+  fault.kind == typed.kind
+    and read_metres(typed.from) == Int(fault.from)
+    and read_metres(if typed.kind is :bend { typed.from } else { typed.to }) == Int(fault.to)
 }
