@@ -17,6 +17,8 @@ pub fn read_rupiah(typed: Str) -> Rupiah? {
     }
   }
 
+  // A comma can't mark both the groups and the cents, so "4,500,00" has lost a zero.
+  if text.strip_suffix(",00") is some(whole) and whole.has(',') { return none }
   Rupiah.of(try read_grouped(text.strip_suffix(",-") else text.strip_suffix(",00") else text))
 }
 

@@ -26,6 +26,11 @@ test "what isn't plainly one sum is refused" {
   expect read_rupiah(typed) is none
 }
 
+test "a sum that lacks its last zero isn't read as a thousandth of itself" {
+  expect read_rupiah(each("4,500,00", "4.500.00")) is none
+  expect read_rupiah(each("4.500,00", "4500,00")) == 4500
+}
+
 test "a sum may be up to ten billion" {
   expect read_rupiah("10.000.000.000") == 10_000_000_000
   expect read_rupiah(each("10000000001", "99999999999 juta", "99999999999999999999")) is none
