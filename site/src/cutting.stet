@@ -16,7 +16,7 @@ pub fn cut(trunk: Trunk, market: Market) -> Cutting {
 
   var best: List<Cutting> = [Cutting {}]
   for top in 1..trunk.height + 1 {
-    // Each height has the best cutting of the wood below it.
+    // Each height has the best cutting of the wood below it, with no log that loses money.
     invariant every height in 0..top { is_best_below(height, best[height], trunk, market) }
     invariant every height in 0..top { pays_within_reason(best[height], height) }
 

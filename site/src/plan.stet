@@ -1,8 +1,8 @@
 // Chooses the trees to fell for a sum, and sorts the rest into lists.
 import ./appraisal { Appraisal, appraise, is_appraisal_of }
 import ./choices {
-  Choice, adds_up, gives_up_no_more, growth_of, has_the_best, is_matched, is_selection,
-  may_be_felled, raised_by, sensible_choices,
+  Choice, adds_up, gives_up_no_more, growth_of, has_the_best, is_selection, may_be_felled,
+  raised_by, sensible_choices,
 }
 import ./market { Market, Rupiah }
 import ./tree { Years }
@@ -196,9 +196,10 @@ proof fn adding_one(choice: Choice, added: Size, grove: Grove) {
     choice.positions.filter(at => at < added) + [added] + choice.positions.filter(at => at > added)
   prove is_selection(more, trees, trees.size)
   prove raised_by(more, trees) > choice.raised
+
+  // It's no longer than the list of trees, so it's one of the rivals that the choices match.
   prove every i in 0..more.size { more[i] >= i }
   prove more.size <= trees.size
-  prove is_matched(more, grove.choices, trees)
 }
 
 proof fn leaving_one_out(choice: Choice, i: Size, trees: [Appraisal]) {

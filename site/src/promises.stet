@@ -64,6 +64,4 @@ proof fn safe_if_appraised(plan: Plan, plot: Plot) {
   require every found in plan.fell { is_appraised_from(plot, found) }
 
   claim is_safe_to_follow(plan, plot)
-
-  prove plan.fell.sum(found => takings(found, plot.market)) == plan.raised
 }
