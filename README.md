@@ -22,43 +22,63 @@ To work on it, you need Node 22.15 or later.
 
 ## The rules that it keeps
 
-These are proved, for every input on which the code returns an answer:
+These are proved, for every input on which the code returns an answer.
+
+The logs:
 
 - **Logs never overlap or exceed the usable trunk.** Each lies between the stump and the straight height, is of a length that buyers take, and has no rot or bend in it.
-- **Each log is graded by its narrow end.** It has the largest grade that its top reaches, and it's nowhere thinner than that. Its price is never more than that grade pays for its volume.
-- **No other way of sawing brings more** after hauling, in steps of 10 cm.
-- **The chosen trees cover the sum after cutting costs, or the shortfall is exact, in whole rupiah.** There's only a shortfall if no choice would cover the sum, and then no choice raises more.
-- **No other choice that covers the sum gives up less growth.** The choices are among the trees that aren't kept, and that pay for their own cutting.
-- **Trees marked to keep are never proposed.** Nor is a tree that doesn't pay for its cutting, or one without which the sum would still be covered. No tree is counted twice.
-- **The asking price is the fair price and a tenth,** rounded up by less than Rp 50,000. The fair price, less the costs that are shown with it, is what the chosen trees were said to raise.
+- **Each log is graded by its narrow end.** It has the largest grade that its top reaches, and it's nowhere thinner than that. That width follows from the girth, the bark and the taper given below, and is never rounded up.
+- **A log's volume, discounts, price and hauling are exactly as given below.** No log costs as much to haul as it brings.
+- **No other way of sawing brings more** after hauling, in steps of 10 cm. Sawing a trunk never panics.
 
-These are only tested, against figures that were worked out separately:
+The advice:
 
-- The measures that those rules rest on: a trunk's width from its girth, how it thickens, and a log's volume, discounts and hauling.
-- Which trees are close to a better grade, the hint about a smaller sum, and the amounts by which an offer falls short.
-- Reading what's typed, saving it, and all that the page shows. Page tests read back its figures, lists and drawings.
+- **The chosen trees cover the sum after cutting costs, or the shortfall is exact, in whole rupiah.** There's only a shortfall if no choice would cover the sum, and then every tree that can be sold is listed.
+- **No other choice that covers the sum gives up less growth,** or the same growth with fewer trees. The choices are among the trees that aren't kept, and that pay for their own cutting.
+- **Trees marked to keep are never proposed.** Nor is a tree that doesn't pay for its cutting, or one without which the sum would still be covered.
+- **Each saved tree is in just one list, once:** to fell, to wait for, to leave or to keep. The word that it's marked with is that list's.
+- **The trees to wait for** are just those that are worth waiting for, as given below, and aren't felled or kept. Each has the first year that will do, and the soonest comes first.
+- **The hint about a smaller sum** is the advice for that sum, so it keeps all these rules. The sum is within a tenth of the family's, and it saves more growth than the money that it lacks. No other such choice gains more, and if there is one, there's a hint.
+- **The asking price is the fair price and a tenth,** rounded up to Rp 50,000. The fair price is as given below, for each way of selling.
+- **An offer's distance from the fair price, and from the sum, is exact.** One that's called fair never leaves the family shorter than the advice said.
+
+What's entered:
+
+- **A keep mark outlasts every change to the list of trees,** unless that change clears that tree's own mark, removes that tree, or removes the made-up trees and it's one of them. Undo brings a removed tree back with its mark.
+- **Changing one tree leaves the others as they were,** and changing one grade leaves the other grades. No tree is listed twice, and no change gives two trees one name.
+- **A tree's form keeps its mark and all its faults.** It gives a tree just when every measurement can be read and fits the trunk.
+
+### Where the proofs stop
+
+- **At the page's state.** The proofs run from the saved trees, marks, prices and sum to the advice. That the page's advice is that same advice is only tested, after each event of every page test. The compiler does check that the page never rebuilds the list of trees, other than the example's, or chooses from figures that aren't the trees' own.
+- **At the controls and the screen.** That each button makes the right change to the right tree is only tested, as is all that the page shows. Page tests read back its figures, lists and drawings, and one compares two tabs with a plain model.
+- **At what's typed.** Reading a sum, a girth or a height from text is only tested. So are the notices about made-up trees and prices.
+- **At the browser's storage.** Saving is only tested. What's read back is checked at run time, for its ranges, the grades' order and a tree that's there twice. If it fails, the page shows the example. If two tabs save within a few milliseconds, one change can be lost, even a keep mark.
+- **At a panic.** The sums over many trees are checked for overflow at run time, and no proof limits how long the search takes.
 
 Nothing checks the assumptions below against real trees. No native speaker has read the Indonesian.
 
 ## Where the brief was silent
 
-- **Growth** is what a tree would bring in 5 years (or 3, or 10), less what it brings today, at today's prices. Its girth gains 1, 3 or 5 cm a year, as the family chooses. Its height and its faults stay as they are. Of two choices that give up the same growth, the one with fewer trees wins.
-- **A trunk** has 2 cm of bark across its width, narrows by 1.2 cm a metre above chest height, and leaves a stump of 20 cm. The saw's own width, and branches, aren't counted.
-- **A log** is at most 4 m long, and is measured as a cylinder as wide as its narrow end. Its price is rounded down to Rp 1,000, and its hauling is rounded up.
+- **Growth** is what a tree would bring in 5 years (or 3, or 10), less what it brings today, at today's prices. None of the three counts as less than 0. Its girth gains 1, 3 or 5 cm a year, as the family chooses. Its height and its faults stay as they are. Of two choices that give up the same growth, the one with fewer trees wins.
+- **A trunk** has 2 cm of bark across its width, narrows by 1.2 cm a metre above chest height, and leaves a stump of 20 cm. Its width is rounded down to a whole centimetre. The saw's own width, and branches, aren't counted.
+- **A log** is at most 4 m long, and is measured in whole litres, as a cylinder as wide as its narrow end. The discounts for a short log and for knots or holes come off one after the other. Its price is then rounded down to Rp 1,000, and its hauling is rounded up.
 - **A tree is worth waiting for** if, within 3 years, its best log is of a larger grade than today's and the tree is worth more. One that has to be felled anyway says so.
 - **The fair price** is the logs' price if the family cuts and hauls, and that less the cutting costs if the buyer does.
 - **If the trees can't cover the sum,** all that pay for their cutting are listed, with the shortfall.
-- **The example's prices are made up,** and the advice says so until a grade's price is changed. An example tree that's saved from its dialog becomes the family's own.
+- **The example's prices are made up,** and the advice says so until a grade's price is changed. An example tree that's saved from its dialog becomes the family's own. Removing the example also clears the sum, if that's the example's Rp 4,500,000.
+- **Undo** brings a removed tree back as "Dukuh (2)" if another has taken its name. If another tab has saved it again, those measurements stay, and it's kept if either copy was.
 
 The search is exact, and is run again when a tree or a price changes, but not when the sum does. On a desktop, that took under 0.1 s for 100 mixed trees, and 5 s for 200 very large trees of much the same girth.
 
 ## The code
 
-It's all in site/src, with each file's tests beside it.
+It's all in site/src, with each file's tests beside it. proofs/found holds the proofs that took a long search.
 
 | Part | Files |
 |-|-|
 | The rules, with their claims | `trunk`, `market`, `logs`, `cutting`, `appraisal`, `choices`, `plan`, `asking` |
+| The brief's rules, from what's saved to the advice | `promises` |
 | What's entered | `tree`, `trees`, `plot`, `entry`, `tree_form` |
 | The state | `family` |
 | The views, each with its own words | `app` and the rest. The Indonesian is in site/catalogs/id.json |
