@@ -38,7 +38,7 @@ The advice:
 - **Trees marked to keep are never proposed.** Nor is a tree that doesn't pay for its cutting, or one without which the sum would still be covered.
 - **Each saved tree is in just one list, once:** to fell, to wait for, to leave or to keep. The word that it's marked with is that list's.
 - **The trees to wait for** are just those that are worth waiting for, as given below, and aren't felled or kept. Each has the first year that will do, and the soonest comes first.
-- **The hint about a smaller sum** is the advice for that sum, so it keeps all these rules. The sum is within a tenth of the family's, and it saves more growth than the money that it lacks. No other such choice gains more, and if there is one, there's a hint.
+- **The hint about a smaller sum** is the advice for that sum, so it keeps all these rules. The sum is within a tenth of the family's, and it saves more growth than the money that it lacks. No other such choice gains more, and if there is one, there's a hint, unless the trees fall short.
 - **The asking price is the fair price and a tenth,** rounded up to Rp 50,000. The fair price is as given below, for each way of selling.
 - **An offer's distance from the fair price, and from the sum, is exact.** One that's called fair never leaves the family shorter than the advice said.
 
@@ -46,13 +46,13 @@ What's entered:
 
 - **A keep mark outlasts every change to the list of trees,** unless that change clears that tree's own mark, removes that tree, or removes the made-up trees and it's one of them. Undo brings a removed tree back with its mark.
 - **Changing one tree leaves the others as they were,** and changing one grade leaves the other grades. No tree is listed twice, and no change gives two trees one name.
-- **A tree's form keeps its mark and all its faults.** It gives a tree just when every measurement can be read and fits the trunk.
+- **A tree's form keeps its mark and all its faults.** It gives a tree just when it finds no problem with a measurement.
 
 ### Where the proofs stop
 
 - **At the page's state.** The proofs run from the saved trees, marks, prices and sum to the advice. That the page's advice is that same advice is only tested, after each event of every page test. The compiler does check that the page never rebuilds the list of trees, other than the example's, or chooses from figures that aren't the trees' own.
 - **At the controls and the screen.** That each button makes the right change to the right tree is only tested, as is all that the page shows. Page tests read back its figures, lists and drawings, and one compares two tabs with a plain model.
-- **At what's typed.** Reading a sum, a girth or a height from text is only tested. So are the notices about made-up trees and prices.
+- **At what's typed.** Reading a sum, a girth or a height from text is only tested. So are what counts as a problem with a measurement, and the notices about made-up trees and prices.
 - **At the browser's storage.** Saving is only tested. What's read back is checked at run time, for its ranges, the grades' order and a tree that's there twice. If it fails, the page shows the example. If two tabs save within a few milliseconds, one change can be lost, even a keep mark.
 - **At a panic.** The sums over many trees are checked for overflow at run time, and no proof limits how long the search takes.
 
