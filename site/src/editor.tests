@@ -117,3 +117,22 @@ test "a tree that's marked to keep in one tab stays kept when another saves its 
   second.click("Cagak: Keep")
   expect second.value("Girth") == "87"
 }
+
+test "rot that's found in one tab isn't rubbed out when another saves the tree's name" {
+  set_time_limit(120s)
+  first = open_with(small_plot(150_000))
+  second = open_tab("/")
+  first.click("Cagak: Fell")
+  first.type("Name or painted number", "Cagak tua")
+
+  second.click("Cagak: Fell")
+  second.click("Add a fault")
+  second.type("From", "0")
+  second.type("To", "1")
+  second.click("Save")
+
+  first.click("Save")
+  expect read(first, ".to-fell h3") == ["Beji"]
+  second.click("Cagak tua: Leave")
+  expect read(second, ".preview figcaption span") == ["Rot or hollow from 0.0 to 1.0 m"]
+}

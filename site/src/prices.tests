@@ -1,4 +1,4 @@
-import test_tabs { BrowserTab, css }
+import test_tabs { BrowserTab, css, open_tab }
 import ./page { open_with, read, small_plot }
 
 with test_tabs
@@ -105,4 +105,18 @@ test "rubbing out a price goes back to the one from before, and not to its first
   expect read(tab, ".prices .field-error")
     == ["Give a number from 0 to 10,000,000,000. Until then, 3,200,000 is used."]
   expect brings(tab, "161,000")
+}
+
+test "text that's refused doesn't bring back a cost that another tab has changed since" {
+  set_time_limit(120s)
+  first = open_prices()
+  first.type("Felling, per tree", "?")
+  first.press("tab")
+
+  second = open_tab("/")
+  second.click("Prices")
+  enter(second, "Felling, per tree", "150.000")
+
+  first.type("Felling, per tree", "??")
+  expect brings(first, "111,000") and second.value("Felling, per tree") == "150,000"
 }
