@@ -67,8 +67,9 @@ pub view Editor() {
 view TreeDialog(start: TreeForm) {
   var typed = start
   var has_tried = false
-  var is_new = family.find_tree(start.id) is none
+  var original = family.find_tree(start.id)
 
+  live is_new = @original is none
   live title = if @is_new { say(:new_tree) } else { start.name }
 
   // On a phone, the first mistake may be far above the button that was pressed.
@@ -88,7 +89,7 @@ view TreeDialog(start: TreeForm) {
       return false
     }
 
-    family.save_tree(tree, was_kept: start.is_kept)
+    family.save_tree(@original else tree, tree)
     true
   }
 

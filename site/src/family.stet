@@ -26,10 +26,10 @@ pub fn set_need(sum: Rupiah) { @store.change(plot => plot.need = sum) }
 
 pub fn grade_name(rank: Size) -> Text { @market.grades.all.get(rank)?.name else "" }
 
-pub fn find_tree(id: Int) -> Tree? { @trees.first_where(tree => tree.id == id) }
+pub fn find_tree(id: Int) -> Tree? { @listed.find(id) }
 
-pub fn save_tree(tree: Tree, was_kept: Bool) {
-  @store.change(plot => plot.trees.save(tree, was_kept))
+pub fn save_tree(opened: Tree, typed: Tree) {
+  @store.change(plot => plot.trees.save(opened, typed))
 }
 
 pub fn set_kept(id: Int, is_kept: Bool) { @store.change(plot => plot.trees.set_kept(id, is_kept)) }

@@ -40,3 +40,30 @@ pub fn Tree.trunk_after(self, years: Years) -> Trunk {
 
   Trunk { girth: @girth + years * @pace.girth_a_year, height: @height, faults: @faults }
 }
+
+// Takes in what was changed in a form, which showed `opened` and now has `typed`. Another tab may
+// have changed the tree since the form opened.
+pub fn Tree.with_changes(self, opened: Tree, typed: Tree) -> Tree {
+  claim result.id == @id
+  claim takes_change(result.name, @name, opened.name, typed.name)
+  claim takes_change(result.girth, @girth, opened.girth, typed.girth)
+  claim takes_change(result.height, @height, opened.height, typed.height)
+  claim takes_change(result.pace, @pace, opened.pace, typed.pace)
+  claim takes_change(result.is_kept, @is_kept, opened.is_kept, typed.is_kept)
+  claim every fault: Fault {
+    takes_change(
+      result.faults.has(fault),
+      @faults.has(fault),
+      opened.faults.has(fault),
+      typed.faults.has(fault),
+    )
+  }
+
+  is_kept = if typed.is_kept == opened.is_kept { @is_kept } else { typed.is_kept }
+  Tree { ..typed, id: @id, is_kept }
+}
+
+// What the form changed is saved, and what it didn't touch stays as it is now.
+spec fn takes_change<T: Equal>(saved: T, now: T, opened: T, typed: T) -> Bool {
+  (typed == opened or saved == typed) and (typed != opened or saved == now)
+}

@@ -85,26 +85,17 @@ pub fn Trees.put(edit self, tree: Tree) {
   }
 }
 
-// Saves a tree from a form that opened with `was_kept`. Another tab may have changed the mark
-// since, so that's left as it is unless the form changed it too.
-pub fn Trees.save(edit self, tree: Tree, was_kept: Bool) {
-  spec is_untouched = tree.is_kept == was_kept and is_listed(old self, tree.id)
-  claim @all.has(Tree {
-    ..tree,
-    name: free_name(tree, old @all),
-    is_kept: if is_untouched { is_marked(old self, tree.id) } else { tree.is_kept },
-  })
+// Saves what was changed in a form that opened on `opened`. If the tree is new, or another tab has
+// removed it, it's added.
+pub fn Trees.save(edit self, opened: Tree, typed: Tree) {
+  spec now = (old @all).first_where(tree => tree.id == opened.id) else opened
+  spec saved = now.with_changes(opened, typed)
+  claim @all.has(Tree { ..saved, name: free_name(saved, old @all) })
+  claim others(self, opened.id) == others(old self, opened.id)
 
-  claim others(self, tree.id) == others(old self, tree.id)
-
-  is_kept = if tree.is_kept == was_kept and @position_of(tree.id) is some(at) {
-    @all[at].is_kept
-  } else {
-    tree.is_kept
-  }
-
+  tree = (@find(opened.id) else opened).with_changes(opened, typed)
   @put(tree)
-  @set_kept(tree.id, is_kept)
+  @set_kept(tree.id, tree.is_kept)
 }
 
 // Returns the tree as it was, for Undo.
@@ -145,5 +136,7 @@ pub fn Trees.set_kept(edit self, id: Int, is_kept: Bool) {
 
   if @position_of(id) is some(at) { @all[at].is_kept = is_kept }
 }
+
+pub fn Trees.find(self, id: Int) -> Tree? { @all.first_where(tree => tree.id == id) }
 
 fn Trees.position_of(self, id: Int) -> Size? { @all.find_where(tree => tree.id == id) }

@@ -16,13 +16,13 @@ test "removing or keeping a tree that has gone does nothing" {
 test "a form only changes a keep mark if its own box was changed" {
   kept = Tree { ..named(1, "a"), is_kept: true }
   var trees = Trees.of([kept])
-  trees.save(named(1, "a"), was_kept: false)
+  trees.save(named(1, "a"), named(1, "a"))
   expect trees.all == [kept]
-  trees.save(named(1, "a"), was_kept: true)
+  trees.save(kept, named(1, "a"))
   expect trees.all == [named(1, "a")]
-  trees.save(kept, was_kept: true)
+  trees.save(kept, kept)
   expect trees.all == [named(1, "a")]
-  trees.save(kept, was_kept: false)
+  trees.save(named(1, "a"), kept)
   expect trees.all == [kept]
 }
 
