@@ -32,14 +32,16 @@ fn Measure.show(self, amount: Int) -> Text {
   if self is :length { metres(amount) } else { locale.number(amount) }
 }
 
-// `before` is the amount when the typing began.
-data Editing { typed: Text, before: Int, is_refused: Bool }
+data Editing { typed: Text, is_refused: Bool }
 
 // `on.set` is given an amount from `low` to `high`, or else the one from before.
 pub view Setting(label: Str, measure: Measure, amount: Int, low: Int = 0, high: Int, on.set: Int) {
   // Text that's turned down stays in the field, to be mended. Waiting to say so until the field is
   // left would move the page under the click that left it.
   var editing: Editing? = none
+
+  // The amount when the typing began. Once the field is left, another tab may change it.
+  var before: Int? = none
 
   live problem: Text? = if @editing?.is_refused == true {
     say(:refused(measure.show(low), measure.show(high), measure.show(amount)))
@@ -49,13 +51,15 @@ pub view Setting(label: Str, measure: Measure, amount: Int, low: Int = 0, high: 
 
   // Rubbing out 3,200,000 passes through 3, which mustn't be what's left in use.
   fn enter(typed: Str) {
-    before = @editing?.before else amount
+    fallback = @before else amount
+    @before = fallback
     entered = measure.read_between(typed, low, high)
-    @editing = Editing { typed, before, is_refused: entered is none }
-    on.set(entered else before)
+    @editing = Editing { typed, is_refused: entered is none }
+    on.set(entered else fallback)
   }
 
   fn finish() {
+    @before = none
     if @problem is none { @editing = none }
   }
 

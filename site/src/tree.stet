@@ -59,8 +59,18 @@ pub fn Tree.with_changes(self, opened: Tree, typed: Tree) -> Tree {
     )
   }
 
-  is_kept = if typed.is_kept == opened.is_kept { @is_kept } else { typed.is_kept }
-  Tree { ..typed, id: @id, is_kept }
+  var tree = Tree { ..self, is_example: false }
+  if typed.name != opened.name { tree.name = typed.name }
+  if typed.girth != opened.girth { tree.girth = typed.girth }
+  if typed.height != opened.height { tree.height = typed.height }
+  if typed.pace != opened.pace { tree.pace = typed.pace }
+  if typed.is_kept != opened.is_kept { tree.is_kept = typed.is_kept }
+
+  // These are the form's faults, less any that were removed elsewhere, and then any that were
+  // added.
+  tree.faults = typed.faults.filter(fault => @faults.has(fault) or not opened.faults.has(fault))
+    + @faults.filter(fault => not opened.faults.has(fault) and not typed.faults.has(fault))
+  tree
 }
 
 // What the form changed is saved, and what it didn't touch stays as it is now.
