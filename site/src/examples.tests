@@ -41,3 +41,12 @@ test "clearing the example leaves the sum and the trees that the family has ente
   expect read(tab, ".grove .name") == ["Tree 9"]
   expect tab.value("How much do you need?") == "1,000,000"
 }
+
+test "a made-up tree that's only looked at, or marked to keep, goes with the example" {
+  tab = open_tab("/")
+  tab.click("Kandang: Fell")
+  if each(false, true) { tab.click("Keep this tree, whatever it's worth") }
+  tab.click("Save")
+  tab.click(css(".example-trees button"))
+  expect read(tab, ".grove .name") == []
+}
