@@ -59,6 +59,12 @@ pub fn Tree.with_changes(self, opened: Tree, typed: Tree) -> Tree {
     )
   }
 
+  // A made-up tree becomes the family's own just when they name or measure it, and never goes back.
+  spec is_described = typed.name != opened.name
+    or typed.pace != opened.pace
+    or (typed.girth, typed.height, typed.faults) != (opened.girth, opened.height, opened.faults)
+  claim result.is_example == (@is_example and not is_described)
+
   var tree = Tree { ..self, is_example: false }
   if typed.name != opened.name { tree.name = typed.name }
   if typed.girth != opened.girth { tree.girth = typed.girth }
