@@ -50,3 +50,12 @@ test "a made-up tree that's only looked at, or marked to keep, goes with the exa
   tab.click(css(".example-trees button"))
   expect read(tab, ".grove .name") == []
 }
+
+test "a made-up tree that's been measured afresh stays as the family's own" {
+  tab = open_tab("/")
+  tab.click("Kandang: Fell")
+  tab.type("Girth", "110")
+  tab.click("Save")
+  tab.click("Remove the made-up trees")
+  expect read(tab, ".grove .name") == ["Kandang"]
+}

@@ -23,7 +23,7 @@ pub data Tree {
   faults: List<Fault> = [],
   pace: Pace = :usual,
   is_kept: Bool = false,
-  // It came with the page, and the family has never saved it as its own.
+  // It came with the page, and the family has never named or measured it.
   is_example: Bool = false,
 }
 
@@ -65,7 +65,8 @@ pub fn Tree.with_changes(self, opened: Tree, typed: Tree) -> Tree {
     or (typed.girth, typed.height, typed.faults) != (opened.girth, opened.height, opened.faults)
   claim result.is_example == (@is_example and not is_described)
 
-  var tree = Tree { ..self, is_example: false }
+  only_marked = Tree { ..opened, id: typed.id, is_kept: typed.is_kept, is_example: typed.is_example }
+  var tree = Tree { ..self, is_example: @is_example and typed == only_marked }
   if typed.name != opened.name { tree.name = typed.name }
   if typed.girth != opened.girth { tree.girth = typed.girth }
   if typed.height != opened.height { tree.height = typed.height }

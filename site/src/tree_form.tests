@@ -23,7 +23,7 @@ test "a filled form is read as a tree" {
   }
 }
 
-test "a tree that's opened and saved stays as it was, and becomes the family's own" {
+test "a tree's form reads back as that tree" {
   for tree in Plot.example().trees.all {
     form = TreeForm.of(tree, tenths => "{tenths / 10}.{tenths % 10}")
     expect form.read() == Tree { ..tree, is_example: false }
