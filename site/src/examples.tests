@@ -59,3 +59,11 @@ test "a made-up tree that's been measured afresh stays as the family's own" {
   tab.click("Remove the made-up trees")
   expect read(tab, ".grove .name") == ["Kandang"]
 }
+
+test "a sum that the family typed outlasts the example, even if it's the example's" {
+  tab = open_tab("/")
+  tab.type("How much do you need?", "4,5 juta")
+  tab.reload()
+  tab.click("Start with my own trees")
+  expect tab.value("How much do you need?") == "4,500,000"
+}
