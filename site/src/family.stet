@@ -22,7 +22,7 @@ tested claim @plan
   == Grove.survey(@store.value.trees, @store.value.market, @store.value.horizon)
     .plan(@store.value.need)
 
-pub fn set_need(sum: Rupiah) { @store.change(plot => plot.need = sum) }
+pub fn set_need(sum: Rupiah) { @store.change(plot => plot.set_need(sum)) }
 
 pub fn grade_name(rank: Size) -> Text { @market.grades.all.get(rank)?.name else "" }
 

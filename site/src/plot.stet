@@ -41,6 +41,8 @@ pub fn Plot.example() -> Plot {
   }
 }
 
+pub fn Plot.set_need(edit self, sum: Rupiah) { @need = sum }
+
 // Whatever the family has entered itself stays.
 pub fn Plot.clear_example(edit self) {
   claim @trees.all == (old @trees.all).filter(tree => not tree.is_example)
@@ -49,6 +51,19 @@ pub fn Plot.clear_example(edit self) {
 
   @trees.remove_examples()
   if @need == example_need { @need = 0 }
+}
+
+// The example's sum goes with it, and any that the family has given stays.
+pub proof fn only_the_made_up_sum_is_cleared(plot: Plot, sum: Rupiah) {
+  claim need_after_clearing(Plot.example(), none) == 0
+  claim need_after_clearing(plot, sum) == sum
+}
+
+spec fn need_after_clearing(plot: Plot, given: Rupiah?) -> Int {
+  var changed = plot
+  if given is some(sum) { changed.set_need(sum) }
+  changed.clear_example()
+  changed.need
 }
 
 // Renaming a grade, or changing a cost, doesn't make the prices the family's own.

@@ -65,7 +65,13 @@ pub fn Tree.with_changes(self, opened: Tree, typed: Tree) -> Tree {
     or (typed.girth, typed.height, typed.faults) != (opened.girth, opened.height, opened.faults)
   claim result.is_example == (@is_example and not is_described)
 
-  only_marked = Tree { ..opened, id: typed.id, is_kept: typed.is_kept, is_example: typed.is_example }
+  only_marked = Tree {
+    ..opened,
+    id: typed.id,
+    is_kept: typed.is_kept,
+    is_example: typed.is_example,
+  }
+
   var tree = Tree { ..self, is_example: @is_example and typed == only_marked }
   if typed.name != opened.name { tree.name = typed.name }
   if typed.girth != opened.girth { tree.girth = typed.girth }
