@@ -10,6 +10,8 @@ const example_need = 4_500_000
 pub data Plot {
   // It's 0 until a sum has been given.
   need: Rupiah,
+  // Earlier versions didn't save this, so a sum that isn't the example's is the family's as well.
+  has_given_need: Bool = false,
   trees: Trees,
   market: Market,
   horizon: Years,
@@ -41,16 +43,21 @@ pub fn Plot.example() -> Plot {
   }
 }
 
-pub fn Plot.set_need(edit self, sum: Rupiah) { @need = sum }
+pub fn Plot.set_need(edit self, sum: Rupiah) {
+  claim self == Plot { ..old self, need: sum, has_given_need: true }
+
+  @need = sum
+  @has_given_need = true
+}
 
 // Whatever the family has entered itself stays.
 pub fn Plot.clear_example(edit self) {
   claim @trees.all == (old @trees.all).filter(tree => not tree.is_example)
-  claim @need == if old @need == example_need { 0 } else { old @need }
+  claim @need == if old @need == example_need and not old @has_given_need { 0 } else { old @need }
   claim @market == old @market and @horizon == old @horizon
 
   @trees.remove_examples()
-  if @need == example_need { @need = 0 }
+  if @need == example_need and not @has_given_need { @need = 0 }
 }
 
 // The example's sum goes with it, and any that the family has given stays.
