@@ -1,5 +1,5 @@
 import test_tabs { BrowserTab, css, open_tab, role }
-import ./page { read }
+import ./page { open_with, read, small_plot }
 
 with test_tabs
 
@@ -66,4 +66,13 @@ test "a sum that the family typed outlasts the example, even if it's the example
   tab.reload()
   tab.click("Start with my own trees")
   expect tab.value("How much do you need?") == "4,500,000"
+}
+
+test "entering one grade's price doesn't hide that the advice rests on made-up ones" {
+  tab = open_with(small_plot(1_000_000))
+  tab.click("Enter local prices")
+  tab.type(css("[aria-label=A1] [aria-label='Price per m³']"), "2 juta")
+  tab.click(role(:tab, "Advice"))
+  expect read(tab, ".to-fell .log") == ["A3", "A2"]
+  expect tab.count(css(".example-prices")) == 1
 }
