@@ -1,7 +1,7 @@
 // Notices that keep the made-up trees and prices from being taken for the family's own.
 import messages
 import ./family
-import ./plot { has_example_prices }
+import ./plot { grades_with_example_prices }
 
 table Say                 | text: Literal? {
   example_trees           | `These are a made-up family's trees. Slide the sum, or tap a tree, to see how it works.`
@@ -38,7 +38,9 @@ pub view ExampleTrees(on.clear) {
 
 // While every tree is made up, the notice above has said enough.
 pub view ExamplePrices(on.enter) {
-  if has_example_prices(family.market) and family.trees.any(tree => not tree.is_example) {
+  live grades = grades_with_example_prices(family.market)
+
+  if not @grades.is_empty() and family.trees.any(tree => not tree.is_example) {
     <div class="notice caution example-prices">
       <p>{say(:example_prices)}</p>
       <button class="screen-only" on.click={on.enter()}>{say(:enter_prices)}</button>

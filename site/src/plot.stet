@@ -1,6 +1,6 @@
 // All that the family has entered, which is what the browser saves.
 import json { Json }
-import ./market { Market, Rupiah }
+import ./market { Grade, Market, Rupiah }
 import ./tree { Tree, Years }
 import ./trees { Trees }
 import ./trunk { Fault }
@@ -73,8 +73,21 @@ spec fn need_after_clearing(plot: Plot, given: Rupiah?) -> Int {
   changed.need
 }
 
-// Renaming a grade, or changing a cost, doesn't make the prices the family's own.
-pub fn has_example_prices(market: Market) -> Bool {
+// Renaming a grade, or changing a cost, doesn't make a price the family's own.
+pub fn grades_with_example_prices(market: Market) -> List<Grade> {
+  spec made_up = Market.example().grades.all.map(grade => grade.price)
+
+  // No made-up price goes unmentioned, and one that the example never had isn't called made up.
+  claim every rank, grade in market.grades.all {
+    if made_up.get(rank) == grade.price { result.has(grade) }
+  }
+
+  claim every grade in result { market.grades.all.has(grade) and made_up.has(grade.price) }
+
   example = Market.example().grades.all
-  market.grades.all.all(grade => example.any(other => other.price == grade.price))
+  if market.grades.all.all(grade => example.any(other => other.price == grade.price)) {
+    market.grades.all
+  } else {
+    []
+  }
 }
