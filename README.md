@@ -66,7 +66,7 @@ Nothing checks the assumptions below against real trees. No native speaker has r
 - **A tree is worth waiting for** if, within 3 years, its best log is of a larger grade than today's and the tree is worth more. One that has to be felled anyway says so.
 - **The fair price** is the logs' price if the family cuts and hauls, and that less the cutting costs if the buyer does.
 - **If the trees can't cover the sum,** all that pay for their cutting are listed, with the shortfall.
-- **The example's prices are made up,** and the advice says so until a grade's price is changed. An example tree becomes the family's own once its name, its pace or a measurement is changed. Removing the example also clears its sum, unless the family has typed or slid to one.
+- **The example's prices are made up,** and the advice names each grade that still has one. It goes by the amount, so it also names a local price that happens to be the same. An example tree becomes the family's own once its name, its pace or a measurement is changed. Removing the example also clears its sum, unless the family has typed or slid to one.
 - **Undo** brings a removed tree back as "Dukuh (2)" if another has taken its name. If another tab has saved it again, those measurements stay, and it's kept if either copy was.
 
 The search is exact, and is run again when a tree or a price changes, but not when the sum does. On a desktop, that took under 0.1 s for 100 mixed trees, and 5 s for 200 very large trees of much the same girth.

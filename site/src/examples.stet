@@ -1,15 +1,16 @@
 // Notices that keep the made-up trees and prices from being taken for the family's own.
+import locale
 import messages
 import ./family
 import ./plot { grades_with_example_prices }
 
-table Say                 | text: Literal? {
-  example_trees           | `These are a made-up family's trees. Slide the sum, or tap a tree, to see how it works.`
-  mixed_trees(count: Int) | `{count, plural, one {One made-up tree is} other {# made-up trees are}} still counted along with yours.`
-  start                   | `Start with my own trees`
-  clear                   | `Remove the made-up trees`
-  example_prices          | `This advice uses made-up prices. Enter your own before you cut anything.`
-  enter_prices            | `Enter local prices`
+table Say                      | text: Literal? {
+  example_trees                | `These are a made-up family's trees. Slide the sum, or tap a tree, to see how it works.`
+  mixed_trees(count: Int)      | `{count, plural, one {One made-up tree is} other {# made-up trees are}} still counted along with yours.`
+  start                        | `Start with my own trees`
+  clear                        | `Remove the made-up trees`
+  example_prices(grades: Text) | `This advice uses the example's made-up prices for {grades}. Enter your own before you cut anything.`
+  enter_prices                 | `Enter local prices`
 }
 
 Say is translated
@@ -42,7 +43,7 @@ pub view ExamplePrices(on.enter) {
 
   if not @grades.is_empty() and family.trees.any(tree => not tree.is_example) {
     <div class="notice caution example-prices">
-      <p>{say(:example_prices)}</p>
+      <p>{say(:example_prices(locale.list(@grades.map(grade => grade.name))))}</p>
       <button class="screen-only" on.click={on.enter()}>{say(:enter_prices)}</button>
     </div>
   }

@@ -10,7 +10,15 @@ fn add_tree(tab: BrowserTab, button: Str) {
   tab.click("Save")
 }
 
-test "a family goes from the example to advice on its own tree, at its own prices" {
+fn set_price(tab: BrowserTab, grade: Str, price: Str) {
+  tab.type(css("[aria-label={grade}] [aria-label='Price per m³']"), price)
+}
+
+fn made_up_for(grades: Str) -> Text {
+  "This advice uses the example's made-up prices for {grades}. Enter your own before you cut anything."
+}
+
+test "a family goes from the example to advice on its own tree, at its own price" {
   tab = open_tab("/")
   expect tab.count(css(".grove li")) == 8 and tab.count(css(".example-prices")) == 0
   tab.click("Start with my own trees")
@@ -21,9 +29,9 @@ test "a family goes from the example to advice on its own tree, at its own price
   add_tree(tab, "Measure your first tree")
   tab.click(role(:tab, "Advice"))
   tab.click("Enter local prices")
-  tab.type(css("[aria-label=A3] [aria-label='Price per m³']"), "6 juta")
+  set_price(tab, "A3", "6 juta")
   tab.click(role(:tab, "Advice"))
-  expect tab.count(css(".example-prices")) == 0
+  expect read(tab, ".example-prices p") == [made_up_for("A1, A2, and A4")]
 
   // 254 litres of A3 and 114 of A2 bring 1,524,000 and 364,000, and cost 212,000 to cut.
   expect read(tab, ".verdict p")
@@ -71,8 +79,24 @@ test "a sum that the family typed outlasts the example, even if it's the example
 test "entering one grade's price doesn't hide that the advice rests on made-up ones" {
   tab = open_with(small_plot(1_000_000))
   tab.click("Enter local prices")
-  tab.type(css("[aria-label=A1] [aria-label='Price per m³']"), "2 juta")
+  set_price(tab, "A1", "2 juta")
   tab.click(role(:tab, "Advice"))
   expect read(tab, ".to-fell .log") == ["A3", "A2"]
-  expect tab.count(css(".example-prices")) == 1
+  expect read(tab, ".example-prices p") == [made_up_for("A2, A3, and A4")]
+}
+
+test "the warning goes with the last made-up price, even one that a new grade has copied" {
+  tab = open_with(small_plot(1_000_000))
+  tab.click("Enter local prices")
+  tab.click("Add a larger grade")
+  for (grade, price) in [("A1", "1jt"), ("A2", "2jt"), ("A3", "3jt"), ("A4", "4jt")] {
+    set_price(tab, grade, price)
+  }
+
+  tab.click(role(:tab, "Advice"))
+  expect read(tab, ".example-prices p") == [made_up_for("A5")]
+  tab.click("Enter local prices")
+  set_price(tab, "A5", "5jt")
+  tab.click(role(:tab, "Advice"))
+  expect read(tab, ".example-prices p") == []
 }

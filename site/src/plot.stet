@@ -85,9 +85,12 @@ pub fn grades_with_example_prices(market: Market) -> List<Grade> {
   claim every grade in result { market.grades.all.has(grade) and made_up.has(grade.price) }
 
   example = Market.example().grades.all
-  if market.grades.all.all(grade => example.any(other => other.price == grade.price)) {
-    market.grades.all
-  } else {
-    []
+  var found = List<Grade>()
+  for rank, grade in market.grades.all {
+    // A grade that's added starts with the price of the one below it.
+    up_to_here = example[..min(rank + 1, example.size)]
+    if up_to_here.any(other => other.price == grade.price) { found.push(grade) }
   }
+
+  found
 }
