@@ -136,3 +136,15 @@ test "rot that's found in one tab isn't rubbed out when another saves the tree's
   second.click("Cagak tua: Leave")
   expect read(second, ".preview figcaption span") == ["Rot or hollow from 0.0 to 1.0 m"]
 }
+
+test "rot that runs past the top of the trunk isn't said to be where no logs are cut" {
+  tab = open_with(small_plot(0))
+  start_adding(tab)
+  measure(tab, "110", "6.5")
+  tab.click("Add a fault")
+  tab.type("From", "2")
+  tab.type("To", "8")
+  tab.click("Save")
+  expect read(tab, ".editor .field-error")
+    == ["Part of that is in the straight trunk. End it at the trunk's top."]
+}
