@@ -64,6 +64,11 @@ fn FaultForm.read(self, trunk_height: Height?) -> Fault fails FaultProblem {
 }
 
 pub fn TreeForm.fault_problem(self, fault: FaultForm) -> FaultProblem? {
+  // Nobody is told that a fault doesn't matter if a log could have some of it.
+  claim if result == :above_trunk and @read_height() is some(height) {
+    read_metres(fault.from) is some(from) and from >= height
+  }
+
   _ = fault.read(@read_height()) catch problem { return problem }
   none
 }
