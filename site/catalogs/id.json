@@ -73,6 +73,7 @@
   "site/src/fault_fields.Say.from: From": "Dari",
   "site/src/fault_fields.Say.to: To": "Sampai",
   "site/src/fault_fields.Say.upside_down: It has to end higher than it starts.": "Ujungnya harus lebih tinggi daripada awalnya.",
+  "site/src/fault_fields.Say.past_top: Part of that is in the straight trunk. End it at the trunk's top.": "Sebagian ada di batang lurus. Isi sampai ujung batang lurus saja.",
   "site/src/fault_fields.Say.above_trunk: That's above the straight trunk, where no logs are cut.": "Itu di atas batang lurus, yang tidak dijadikan gelondong.",
   "site/src/grove_view.Say.keep: Keep": "Jaga",
   "site/src/grove_view.Say.label: Your trees, drawn side by side": "Gambar pohon Anda, berjajar",

@@ -17,6 +17,7 @@ table Say             | text: Literal? {
   to                  | `To`
   unreadable          | `Give its height in metres, such as 1.5, or remove it.`
   upside_down         | `It has to end higher than it starts.`
+  past_top            | `Part of that is in the straight trunk. End it at the trunk's top.`
   above_trunk         | `That's above the straight trunk, where no logs are cut.`
 }
 
@@ -25,6 +26,7 @@ Say is translated
 table explain(problem: FaultProblem) -> Text {
   :unreadable  => say(:unreadable)
   :upside_down => say(:upside_down)
+  :past_top    => say(:past_top)
   :above_trunk => say(:above_trunk)
 }
 

@@ -18,7 +18,7 @@ pub data TreeForm {
 }
 
 pub type NameProblem = missing | taken
-pub type FaultProblem = unreadable | upside_down | above_trunk
+pub type FaultProblem = unreadable | upside_down | past_top | above_trunk
 
 // `show_metres` writes tenths of a metre in the reader's way.
 pub fn TreeForm.of(tree: Tree, show_metres: fn(Int) -> Text) -> TreeForm {
@@ -59,7 +59,9 @@ fn FaultForm.read(self, trunk_height: Height?) -> Fault fails FaultProblem {
   from = read_metres(@from) else fail FaultProblem.unreadable
   to = if @kind is :bend { from } else { read_metres(@to) else fail FaultProblem.unreadable }
   if @kind is not :bend and to <= from { fail FaultProblem.upside_down }
-  if to > (trunk_height else max_height) { fail FaultProblem.above_trunk }
+  top = trunk_height else max_height
+  if from < top < to { fail FaultProblem.past_top }
+  if to > top { fail FaultProblem.above_trunk }
   Fault { kind: @kind, from, to }
 }
 

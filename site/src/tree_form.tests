@@ -43,7 +43,8 @@ test "a fault has to be a stretch of the straight trunk" {
   expect problem_with(:rot, "1", "") == :unreadable and problem_with(:bend, "", "2") == :unreadable
   expect problem_with(:knots, "2", "2") == :upside_down
     and problem_with(:rot, "3", "2") == :upside_down
-  expect problem_with(:holes, "6", "6.6") == :above_trunk
+  expect problem_with(:holes, "6", "6.6") == :past_top
+  expect problem_with(:holes, "6.5", "6.6") == :above_trunk
     and problem_with(:bend, "350", "") == :above_trunk
 }
 
