@@ -120,3 +120,16 @@ test "text that's refused doesn't bring back a cost that another tab has changed
   first.type("Felling, per tree", "??")
   expect brings(first, "111,000") and second.value("Felling, per tree") == "150,000"
 }
+
+test "a width that was refused can be entered once its neighbour has made room" {
+  tab = open_prices()
+  field = of_grade("A2", "Narrow end from")
+  tab.type(field, "30")
+  enter(tab, of_grade("A3", "Narrow end from"), "35")
+  expect read(tab, ".prices .field-error")
+    == ["That fits now, so enter it again. Until then, 20 is used."]
+
+  // Cagak's log is 24 cm wide, so it's now A1, and doesn't pay as much.
+  tab.press_in(field, "enter")
+  expect read(tab, ".prices .field-error") == [] and brings(tab, "35,000")
+}
