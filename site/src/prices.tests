@@ -1,5 +1,8 @@
+import json
+import random
 import test_tabs { BrowserTab, css, open_tab }
 import ./page { open_with, read, small_plot }
+import ./plot { Plot }
 
 with test_tabs
 
@@ -132,4 +135,33 @@ test "a width that was refused can be entered once its neighbour has made room" 
   // Cagak's log is 24 cm wide, so it's now A1, and doesn't pay as much.
   tab.press_in(field, "enter")
   expect read(tab, ".prices .field-error") == [] and brings(tab, "35,000")
+}
+
+fn widths_in_use(tab: BrowserTab) -> List<Int> {
+  saved = json.decode<Plot>(tab.stored(:local, "plot") else panic("nothing is saved"))
+  saved.market.grades.all.map(grade => Int(grade.from))
+}
+
+test "in whatever order the widths are typed, each field says truly what's used and why" {
+  set_time_limit(120s)
+  var rng = random.new(each(1, 2))
+  tab = open_prices()
+  for _ in 0..40 {
+    tab.type(of_grade("A{1 + rng.below(4)}", "Narrow end from"), "{10 + rng.below(40)}")
+    used = widths_in_use(tab)
+    for rank, width in used {
+      shown = tab.value(of_grade("A{rank + 1}", "Narrow end from")).to_int() else panic("no number")
+      low = if rank == 0 { 1 } else { used[rank - 1] + 1 }
+      high = if rank == 3 { 200 } else { used[rank + 1] - 1 }
+      expected: List<Text> = if shown == width {
+        []
+      } else if low <= shown <= high {
+        ["That fits now, so enter it again. Until then, {width} is used."]
+      } else {
+        ["Give a number from {low} to {high}. Until then, {width} is used."]
+      }
+
+      expect read(tab, ".grade[data-rank='{rank}'] .field-error") == expected
+    }
+  }
 }
