@@ -128,6 +128,7 @@
   "site/src/sawing_view.Say.no_logs: No part of this trunk makes a log that pays for its hauling.": "Tidak ada bagian batang ini yang menutup ongkos angkutnya.",
   "site/src/sawing_view.Say.net: Left for you": "Bersih",
   "site/src/setting.Say.refused: Give a number from {low} to {high}. Until then, {kept} is used.": "Isi angka dari {low} sampai {high}. Sementara itu, yang dipakai {kept}.",
+  "site/src/setting.Say.fits_now: That fits now, so enter it again. Until then, {kept} is used.": "Sekarang angka itu bisa dipakai, jadi isi sekali lagi. Sementara itu, yang dipakai {kept}.",
   "site/src/tree_list.Say.title: Your trees": "Pohon Anda",
   "site/src/tree_list.Say.summary: Measure the ones that look promising. A tree that you mark to keep is never proposed.": "Ukur yang tampak layak dijual. Pohon yang ditandai untuk dijaga tidak akan pernah diusulkan.",
   "site/src/tree_list.Say.name: Tree": "Pohon",

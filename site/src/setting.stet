@@ -7,6 +7,7 @@ import ./figures { metres }
 
 table Say                                    | text: Literal? {
   refused(low: Text, high: Text, kept: Text) | `Give a number from {low} to {high}. Until then, {kept} is used.`
+  fits_now(kept: Text) | `That fits now, so enter it again. Until then, {kept} is used.`
 }
 
 Say is translated
@@ -32,35 +33,43 @@ fn Measure.show(self, amount: Int) -> Text {
   if self is :length { metres(amount) } else { locale.number(amount) }
 }
 
-data Editing { typed: Text, is_refused: Bool }
-
 // `on.set` is given an amount from `low` to `high`, or else the one from before.
 pub view Setting(label: Str, measure: Measure, amount: Int, low: Int = 0, high: Int, on.set: Int) {
   // Text that's turned down stays in the field, to be mended. Waiting to say so until the field is
   // left would move the page under the click that left it.
-  var editing: Editing? = none
+  var typed: Text? = none
 
   // The amount when the typing began. Once the field is left, another tab may change it.
   var before: Int? = none
 
-  live problem: Text? = if @editing?.is_refused == true {
-    say(:refused(measure.show(low), measure.show(high), measure.show(amount)))
-  } else {
-    none
+  live shown = @typed else measure.show(amount)
+
+  // A neighbouring grade may since have made room for text that was turned down. That isn't taken
+  // unasked, since the neighbour may be only half typed.
+  live problem: Text? = match @typed.map(text => measure.read_between(text, low, high)) {
+    some(none) => say(:refused(measure.show(low), measure.show(high), measure.show(amount)))
+    some(some(entered)) if entered != amount => say(:fits_now(measure.show(amount)))
+    else => none
   }
 
   // Rubbing out 3,200,000 passes through 3, which mustn't be what's left in use.
-  fn enter(typed: Str) {
+  fn enter(text: Str) {
     fallback = @before else amount
     @before = fallback
-    entered = measure.read_between(typed, low, high)
-    @editing = Editing { typed, is_refused: entered is none }
-    on.set(entered else fallback)
+    @typed = text
+    on.set(measure.read_between(text, low, high) else fallback)
+  }
+
+  fn enter_again() {
+    entered = measure.read_between(@typed else return, low, high) else return
+    on.set(entered)
+    @before = none
+    @typed = none
   }
 
   fn finish() {
     @before = none
-    if @problem is none { @editing = none }
+    if @problem is none { @typed = none }
   }
 
   <Field
@@ -69,8 +78,9 @@ pub view Setting(label: Str, measure: Measure, amount: Int, low: Int = 0, high: 
     is_money={measure is :money}
     problem={@problem}
     inputmode="decimal"
-    value={@editing?.typed else measure.show(amount)}
+    value={@shown}
     on.input={enter(value)}
+    on.keydown.enter={enter_again()}
     on.change={finish()}
     on.blur={finish()}
   />
