@@ -148,3 +148,19 @@ test "rot that runs past the top of the trunk isn't said to be where no logs are
   expect read(tab, ".editor .field-error")
     == ["Part of that is in the straight trunk. End it at the trunk's top."]
 }
+
+test "the browser asks before a reload loses measurements, and only then" {
+  tab = open_with(small_plot(0))
+  start_adding(tab)
+  tab.reload()
+  start_adding(tab)
+  measure(tab, "98", "5")
+  tab.click("Save")
+  tab.reload()
+  expect tab.browser_messages() == []
+
+  start_adding(tab)
+  measure(tab, "98", "5")
+  tab.reload()
+  expect tab.browser_messages() == ["Leave site?"]
+}
