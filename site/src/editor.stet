@@ -1,5 +1,6 @@
 // The dialog in which a tree is measured.
 import messages
+import router
 import widgets/dialog
 import ./appraisal { appraise }
 import ./family
@@ -71,6 +72,12 @@ view TreeDialog(start: TreeForm) {
 
   live is_new = @original is none
   live title = if @is_new { say(:new_tree) } else { start.name }
+
+  task ask_before_leaving {
+    run while @typed != start
+
+    await router.ask_before_leaving(say(:discard_question))
+  }
 
   // On a phone, the first mistake may be far above the button that was pressed.
   action show_problems() {

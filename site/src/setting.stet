@@ -7,7 +7,7 @@ import ./figures { metres }
 
 table Say                                    | text: Literal? {
   refused(low: Text, high: Text, kept: Text) | `Give a number from {low} to {high}. Until then, {kept} is used.`
-  fits_now(kept: Text) | `That fits now, so enter it again. Until then, {kept} is used.`
+  fits_now(kept: Text)                       | `That fits now, so enter it again. Until then, {kept} is used.`
 }
 
 Say is translated
