@@ -50,3 +50,7 @@ test "metres are read to a tenth" {
   expect read_metres(each("6.5", "6,5", "6,50")) == 65
   expect read_metres(each("", "6.", "6.25", "6.5.1", "-1", "6 m")) is none
 }
+
+test "a sum that's copied from the page is read, with the space that doesn't break" {
+  expect read_rupiah("Rp\u{a0}4,500,000") == 4_500_000
+}

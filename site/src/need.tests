@@ -1,4 +1,4 @@
-import test_tabs { open_tab }
+import test_tabs { open_blank_tab, open_tab }
 import ./page { open_with, read, small_plot }
 import ./plot { Plot }
 import ./trees { Trees }
@@ -59,4 +59,12 @@ test "with a sum and no trees, the page asks for trees" {
 
 test "the slider goes about a million past all that could be raised" {
   expect open_with(small_plot(0)).attribute("Slide to try another sum", "max") == "2300000"
+}
+
+test "a sum can be mended on a phone that's set to Indian English" {
+  tab = open_blank_tab()
+  tab.set_language("en-IN")
+  tab.visit("/")
+  tab.type(field, tab.value(field).replace("4", "3"))
+  expect read(tab, "#need-problem") == [""]
 }
