@@ -2,6 +2,7 @@
 import json
 import random
 import test_tabs { BrowserTab, css, open_blank_tab, open_tab }
+import ./entry { read_metres, read_rupiah }
 import ./page { open_with, read, small_plot }
 import ./plot { Plot }
 
@@ -103,4 +104,17 @@ test "a keep mark that was saved on an earlier visit still holds" {
 test "a saved list that has one tree twice isn't read" {
   expect json.try_decode<Plot>(saved) is not none
   expect json.try_decode<Plot>(saved.replace(`"id":4`, `"id":1`)) is none
+}
+
+test "in any language, each kind of number that the page writes reads back as itself" {
+  set_time_limit(120s)
+  tab = open_blank_tab()
+  tab.set_language(each("en-US", "en-ID", "en-IN", "en-ZA", "en-CH", "id", "jv", "ar-EG"))
+  tab.visit("/")
+  expect read_rupiah(tab.value(css("#need"))) == 4_500_000
+  expect read_rupiah(tab.attribute(css("[type=range]"), "aria-valuetext") else "") == 4_500_000
+  tab.click(css(".steps [role=tab]:nth-child(2)"))
+  expect read_rupiah(tab.value(css("[data-rank='3'] .field:last-of-type input"))) == 8_000_000
+  tab.click(css(".grove li:nth-child(2) button"))
+  expect read_metres(tab.value(css(".editor .pair [inputmode=decimal]"))) == 75
 }
