@@ -1,4 +1,5 @@
 // Reads numbers as people in Java write them, and as English speakers do.
+import unicode
 import ./market { Rupiah }
 
 const units: List<(Text, Int)> = [
@@ -9,8 +10,8 @@ const units: List<(Text, Int)> = [
 // Reads "7500000", "7.500.000", "7,500,000", "Rp 7.500.000,-" or "7,5 juta". It refuses what
 // could be two different sums, such as "7.5" or "1.500 ribu".
 pub fn read_rupiah(typed: Str) -> Rupiah? {
-  lowered = typed.trim().lower_ascii()
-  text = (lowered.strip_prefix("rp.") else lowered.strip_prefix("rp") else lowered).trim()
+  lowered = unicode.trim(typed).lower_ascii()
+  text = unicode.trim(lowered.strip_prefix("rp.") else lowered.strip_prefix("rp") else lowered)
   for (word, size) in units {
     if text.strip_suffix(word) is some(number) {
       return Rupiah.of((try read_hundredths(number)) * (size / 100))

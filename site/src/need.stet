@@ -3,7 +3,7 @@ import locale
 import messages
 import ./entry { read_rupiah }
 import ./family
-import ./figures { rupiah }
+import ./figures { rupiah, whole }
 import ./market { Rupiah, max_rupiah }
 
 table Say                                        | text: Literal? {
@@ -29,7 +29,7 @@ pub view Question() {
   var typed: Text? = none
 
   live is_unreadable = @typed is some(text) and not text.is_blank() and read_rupiah(text) is none
-  live shown = @typed else if family.need == 0 { "" } else { locale.number(family.need) }
+  live shown = @typed else if family.need == 0 { "" } else { whole(family.need) }
 
   // The slider goes a little past all that the trees could raise.
   live most = min((family.grove.most_raised() / slider_step + 10) * slider_step, max_rupiah)

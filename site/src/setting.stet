@@ -1,9 +1,8 @@
 // A field for one number among the prices, which is saved as it's typed.
-import locale
 import messages
 import ./entry { read_metres, read_rupiah, read_whole }
 import ./field { Field }
-import ./figures { metres }
+import ./figures { metres, whole }
 
 table Say                                    | text: Literal? {
   refused(low: Text, high: Text, kept: Text) | `Give a number from {low} to {high}. Until then, {kept} is used.`
@@ -30,7 +29,7 @@ fn Measure.read_between(self, typed: Str, low: Int, high: Int) -> Int? {
 }
 
 fn Measure.show(self, amount: Int) -> Text {
-  if self is :length { metres(amount) } else { locale.number(amount) }
+  if self is :length { metres(amount) } else { whole(amount) }
 }
 
 // `on.set` is given an amount from `low` to `high`, or else the one from before.
