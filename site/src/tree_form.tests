@@ -30,6 +30,22 @@ test "a tree's form reads back as that tree" {
   }
 }
 
+test "any tree's form reads back with each measurement and each fault where it was" (
+  girth: Girth,
+  pace: Pace,
+  stretches: List<(FaultKind, Height, Height)>,
+) {
+  var tree = Tree { id: 1, name: "Elo", girth, height: 1, pace }
+  for (kind, a, b) in stretches {
+    fault = Fault { kind: if a == b { :bend } else { kind }, from: min(a, b), to: max(a, b) }
+    tree.faults.push(if kind is :bend { Fault { ..fault, to: fault.from } } else { fault })
+    tree.height = max(tree.height, fault.to)
+  }
+
+  mark = each(".", ",")
+  expect TreeForm.of(tree, tenths => "{tenths / 10}{mark}{tenths % 10}").read() == tree
+}
+
 test "a girth in metres, or one that no teak has, isn't read" {
   expect TreeForm { ..filled(), girth: each("", "1.1", "19", "501") }.read() is none
 }
