@@ -101,6 +101,14 @@ test "a keep mark that was saved on an earlier visit still holds" {
   expect read(tab, ".verdict h2") == ["You are Rp 1,744,000 short"]
 }
 
+// No test can kill the browser, so this looks in the one area that Stet brings back after that.
+test "a keep mark is saved where it outlasts a killed browser" {
+  tab = open_with(small_plot(150_000))
+  tab.click("Keep it instead: Cagak")
+  plot = json.try_decode<Plot>(tab.stored(:unsent, "plot") else "")
+  expect plot?.trees.all.map(tree => tree.is_kept) == [false, false, true, true]
+}
+
 test "a saved list that has one tree twice isn't read" {
   expect json.try_decode<Plot>(saved) is not none
   expect json.try_decode<Plot>(saved.replace(`"id":4`, `"id":1`)) is none
