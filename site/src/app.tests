@@ -1,4 +1,4 @@
-import test_tabs { css, open_blank_tab, open_tab, role }
+import test_tabs { css, open_tab, role }
 import ./market { max_rupiah }
 import ./page { open_with, read, small_plot }
 import ./tree { Tree }
@@ -34,9 +34,9 @@ test "every step fits a small phone, with no price cut off" {
 }
 
 test "saved text that can't be read gives the example, marked as such" {
-  tab = open_blank_tab()
-  tab.store(:local, "plot", `{"need": -1}`)
-  tab.visit("/")
+  tab = open_tab("/")
+  tab.store(each(:local, :unsent), "plot", `{"need": -1}`)
+  tab.reload()
   expect tab.is_visible("Start with my own trees")
 }
 

@@ -1,11 +1,15 @@
 // The page's state: what's saved, and the advice that follows from it.
+import json
 import storage
 import ./market { Grade, Market, Rupiah }
 import ./plan { Grove }
 import ./plot { Plot }
 import ./tree { Tree, Years }
 
-live store = storage.slot("plot", Plot.example())
+var first_plot = plot_of_earlier_version() else Plot.example()
+
+// Of the browser's areas, only this one keeps the latest saves if the browser is killed.
+live store = storage.slot("plot", @first_plot, area: :unsent)
 
 pub live need = @store.value.need
 live listed = @store.value.trees
@@ -21,6 +25,12 @@ pub live plan = @grove.plan(@need)
 tested claim @plan
   == Grove.survey(@store.value.trees, @store.value.market, @store.value.horizon)
     .plan(@store.value.need)
+
+// Earlier versions saved in another area, which is out of date once this one has saved anything.
+fn plot_of_earlier_version() -> Plot? {
+  if Storage.get(:unsent, "plot") is not none { return none }
+  json.try_decode<Plot>(try Storage.get(:local, "plot"))
+}
 
 pub fn set_need(sum: Rupiah) { @store.change(plot => plot.set_need(sum)) }
 

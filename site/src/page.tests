@@ -28,6 +28,7 @@ pub fn small_plot(need: Rupiah) -> Plot {
   }
 }
 
+// A test can't fill `:unsent` before the page loads, so this saves where earlier versions did.
 pub fn open_with(plot: Plot) -> BrowserTab {
   tab = open_blank_tab()
   tab.store(:local, "plot", json.encode(plot))

@@ -138,7 +138,7 @@ test "a width that was refused can be entered once its neighbour has made room" 
 }
 
 fn widths_in_use(tab: BrowserTab) -> List<Int> {
-  saved = json.decode<Plot>(tab.stored(:local, "plot") else panic("nothing is saved"))
+  saved = json.decode<Plot>(tab.stored(:unsent, "plot") else panic("nothing is saved"))
   saved.market.grades.all.map(grade => Int(grade.from))
 }
 

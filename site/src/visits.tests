@@ -94,11 +94,27 @@ test "whatever is done in two tabs, both advise from the trees, the marks and th
 const saved = `{"need":2000000,"trees":{"all":[{"id":1,"name":"Asem","girth":98,"height":22},{"id":4,"name":"Dukuh","girth":149,"height":22,"faults":[],"pace":"slow","is_kept":true,"is_example":false}]},"market":{"grades":{"all":[{"name":"A2","from":20,"price":3200000}]},"shortest_log":20,"full_log":20,"short_discount":25,"blemish_discount":30,"felling_per_tree":100000,"hauling_per_cubic_metre":300000},"horizon":5}`
 
 test "a keep mark that was saved on an earlier visit still holds" {
-  tab = open_blank_tab()
-  tab.store(:local, "plot", saved)
-  tab.visit("/")
+  tab = open_tab("/")
+  tab.store(each(:local, :unsent), "plot", saved)
+  tab.reload()
   expect read(tab, ".grove .fate") == ["Fell", "Keep"]
   expect read(tab, ".verdict h2") == ["You are Rp 1,744,000 short"]
+}
+
+test "what an earlier version saved is carried on, and never comes back over later changes" {
+  first = open_blank_tab()
+  first.store(:local, "plot", saved)
+  first.visit("/")
+  second = open_tab("/")
+  first.click("Keep it instead: Asem")
+  second.type("How much do you need?", "7")
+  first.reload()
+  expect read(first, ".grove .fate") == ["Keep", "Keep"]
+  expect read(first, ".verdict h2") == ["You are Rp 7 short"]
+
+  first.store(:unsent, "plot", "damaged")
+  first.reload()
+  expect first.is_visible("Start with my own trees")
 }
 
 // No test can kill the browser, so this looks in the one area that Stet brings back after that.
