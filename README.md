@@ -46,14 +46,17 @@ What's entered:
 
 - **A keep mark outlasts every change to the list of trees,** unless that change clears that tree's own mark, removes that tree, or removes the made-up trees and it's one of them. Undo brings a removed tree back with its mark.
 - **Changing one tree leaves the others as they were,** and changing one grade leaves the other grades. No tree is listed twice, and no change gives two trees one name.
-- **A tree's form keeps its mark and all its faults.** It gives a tree just when it finds no problem with a measurement.
+- **A tree's form gives the mark and all the faults that are in it.** It gives a tree just when it finds no problem with a measurement, and never calls a fault above the trunk if some of it is in the trunk.
+- **Saving a form changes just what was changed in it.** Any other measurement or fault stays as it is, even if another tab has saved it meanwhile.
+- **A made-up tree becomes the family's own just when its name, its pace or a measurement is changed.** Removing the example never clears a sum that they've given.
+- **Each grade that still has its example price is found,** and none whose price the example never had.
 
 ### Where the proofs stop
 
 - **At the page's state.** The proofs run from the saved trees, marks, prices and sum to the advice. That the page's advice is that same advice is only tested, after each event of every page test. The compiler does check that the page never rebuilds the list of trees, other than the example's, or chooses from figures that aren't the trees' own.
 - **At the controls and the screen.** That each button makes the right change to the right tree is only tested, as is all that the page shows. Page tests read back its figures, lists and drawings, and one compares two tabs with a plain model.
-- **At what's typed.** Reading a sum, a girth or a height from text is only tested. So are what counts as a problem with a measurement, and the notices about made-up trees and prices.
-- **At the browser's storage.** Saving is only tested. What's read back is checked at run time, for its ranges, the grades' order and a tree that's there twice. If it fails, the page shows the example. If two tabs save within a few milliseconds, one change can be lost, even a keep mark.
+- **At what's typed.** Reading a sum, a girth or a height from text is only tested. So is what counts as a problem with a measurement, and that a form opens with the tree's own girth, height and faults' heights. That a change to a grade is made at all, and not just that it leaves the others, is only tested too.
+- **At the browser's storage.** Saving is only tested. What's read back is checked at run time, for its ranges, the grades' order and a tree that's there twice. If it fails, the page shows the example. If two tabs save within a few milliseconds, one change can be lost, even a keep mark. That saves outlast a killed browser was tried by hand, and a test only checks where they're kept.
 - **At a panic.** The sums over many trees are checked for overflow at run time, and no proof limits how long the search takes.
 
 Nothing checks the assumptions below against real trees. No native speaker has read the Indonesian.
@@ -66,10 +69,21 @@ Nothing checks the assumptions below against real trees. No native speaker has r
 - **A tree is worth waiting for** if, within 3 years, its best log is of a larger grade than today's and the tree is worth more. One that has to be felled anyway says so.
 - **The fair price** is the logs' price if the family cuts and hauls, and that less the cutting costs if the buyer does.
 - **If the trees can't cover the sum,** all that pay for their cutting are listed, with the shortfall.
-- **The example's prices are made up,** and the advice names each grade that still has one. It goes by the amount, so it also names a local price that happens to be the same. An example tree becomes the family's own once its name, its pace or a measurement is changed. Removing the example also clears its sum, unless the family has typed or slid to one.
+- **The example's prices are made up,** and the advice names each grade that still has one. It goes by the amount, so it also names a local price that happens to be the same. Removing the example also clears its sum, unless the family has typed or slid to one.
+- **If two tabs change the same measurement,** the later save wins. The browser asks before a reload loses what's typed in a tree's dialog.
 - **Undo** brings a removed tree back as "Dukuh (2)" if another has taken its name. If another tab has saved it again, those measurements stay, and it's kept if either copy was.
 
-The search is exact, and is run again when a tree or a price changes, but not when the sum does. On a desktop, that took under 0.1 s for 100 mixed trees, and 5 s for 200 very large trees of much the same girth.
+The search is exact, and is run again when a tree or a price changes, but not when the sum does. On a desktop, a test build took under half a second for 100 ordinary trees, 5 s for 200 of much the same girth, and 13 s for 300 mixed ones.
+
+## Questions for the owner
+
+1. **Should a family that's short anyway be told to fell every tree that pays?** With a sum of Rp 20 million, the example fells Pagar for Rp 48,000, and gives up Rp 509,000 of growth. It could instead leave such trees, and state a larger shortfall.
+2. **How many trees must it handle?** The page stands still during the search, at each key typed in a price. Much more than 100 trees would need a limit, or a search that isn't exact.
+3. **Should the made-up cutting costs and discounts get a warning too?** Only the grades' prices do. Real costs are often the same round numbers, so that would need a button to confirm them.
+4. **Should a made-up tree whose girth was changed in play go with the example?** It stays, so that a real measurement is never lost, but its other figures are still made up.
+5. **Should removing a grade, or trying the hint's smaller sum, have an Undo?** Each replaces what the family typed, for good.
+6. **Should the page say when what was saved can't be read?** It shows the example without a word, and keeps the text under `plot.unread`, which nothing reads. No way was found for the page itself to save such text.
+7. **Is it acceptable that two tabs which save at the same instant can lose a change?** A script lost about half of such pairs, and none that were 20 ms apart. The page only saves at a person's own click or key. Saving each tree separately would narrow this.
 
 ## The code
 
