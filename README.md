@@ -10,7 +10,7 @@ It opens on a made-up family's trees. Slide the sum to see the choice change, an
 
 1. Say how much you need, as `4.500.000`, `4,500,000` or `4,5 juta`.
 2. Under **Trees**, give each promising tree's girth, straight height and faults, and mark any to keep.
-3. Under **Prices**, enter the local size grades, their prices and the cutting costs.
+3. Under **Prices**, enter the local size grades, their prices and the cutting costs. Tick the box at the end once you've checked them all.
 4. **Advice** has the trees to fell with where to saw each, the trees worth waiting for, and an asking price. You can try a buyer's offer there, and print it all.
 
 To work on it, you need Node 22.15 or later.
@@ -68,22 +68,29 @@ Nothing checks the assumptions below against real trees. No native speaker has r
 - **A log** is at most 4 m long, and is measured in whole litres, as a cylinder as wide as its narrow end. The discounts for a short log and for knots or holes come off one after the other. Its price is then rounded down to Rp 1,000, and its hauling is rounded up.
 - **A tree is worth waiting for** if, within 3 years, its best log is of a larger grade than today's and the tree is worth more. One that has to be felled anyway says so.
 - **The fair price** is the logs' price if the family cuts and hauls, and that less the cutting costs if the buyer does.
-- **If the trees can't cover the sum,** all that pay for their cutting are listed, with the shortfall.
-- **The example's prices are made up,** and the advice names each grade that still has one. It goes by the amount, so it also names a local price that happens to be the same. Removing the example also clears its sum, unless the family has typed or slid to one.
+- **If the trees can't cover the sum,** all that pay for their cutting are listed, so the shortfall is the least possible. Each tree says what growth it gives up, and can be kept instead.
+- **A made-up tree that has been changed is the family's,** and stays when the example is removed. Removing the example also clears its sum, unless the family has given one.
 - **If two tabs change the same measurement,** the later save wins. The browser asks before a reload loses what's typed in a tree's dialog.
 - **Undo** brings a removed tree back as "Dukuh (2)" if another has taken its name. If another tab has saved it again, those measurements stay, and it's kept if either copy was.
 
-The search is exact, and is run again when a tree or a price changes, but not when the sum does. On a desktop, a test build took under half a second for 100 ordinary trees, 5 s for 200 of much the same girth, and 13 s for 300 mixed ones.
+## The warning about made-up figures
 
-## Questions for the owner
+- **Until the box is ticked, advice for the family's own trees never uses one of the example's prices, costs, lengths or discounts without naming it.** The warning names the grades first. Then come felling, hauling, the shortest log, the length for full price and the two discounts, as under Prices.
+- **It goes by the amount,** so it also names a local figure that happens to be the same. A grade is named if it has any of the example's four prices. The warning says that figures which are right can be ticked off under Prices.
+- **It's on every step,** as the short answer at the top is, and is printed with the advice. It isn't shown while every tree is made up.
+- **While "We have checked all these figures locally" is ticked, there's no warning.** Ticking it changes no figure and no advice. It's saved, and stays as it is when a figure changes or the example is removed. It starts unticked, also in a plot that was saved before.
 
-1. **Should a family that's short anyway be told to fell every tree that pays?** With a sum of Rp 20 million, the example fells Pagar for Rp 48,000, and gives up Rp 509,000 of growth. It could instead leave such trees, and state a larger shortfall.
-2. **How many trees must it handle?** The page stands still during the search, at each key typed in a price. Much more than 100 trees would need a limit, or a search that isn't exact.
-3. **Should the made-up cutting costs and discounts get a warning too?** Only the grades' prices do. Real costs are often the same round numbers, so that would need a button to confirm them.
-4. **Should a made-up tree whose girth was changed in play go with the example?** It stays, so that a real measurement is never lost, but its other figures are still made up.
-5. **Should removing a grade, or trying the hint's smaller sum, have an Undo?** Each replaces what the family typed, for good.
-6. **Should the page say when what was saved can't be read?** It shows the example without a word, and keeps the text under `plot.unread`, which nothing reads. No way was found for the page itself to save such text.
-7. **Is it acceptable that two tabs which save at the same instant can lose a change?** A script lost about half of such pairs, and none that were 20 ms apart. The page only saves at a person's own click or key. Saving each tree separately would narrow this.
+## Undoing the hint's sum, or a grade's removal
+
+- **An Undo straight after either button leaves everything as it was before the press.** It's offered for 10 seconds, as for a removed tree.
+- **After the hint's "Try Rp …",** the page says what the sum now is. Undo puts back the sum from before the press, and if that was the example's, it's the example's again. If the sum is no longer the hint's, Undo leaves it alone and says so.
+- **A removed grade** comes back with its name, width and price, in its place by width, and the other grades stay as they now are. If one of them has the same width, or there are already six, nothing changes and the page says why.
+
+## Limits
+
+- **The page is meant for up to 100 trees.** More are allowed, but slow. The search stays exact, and is run again when a tree or a price changes, but not when the sum does. On a desktop, a test build took under half a second for 100 ordinary trees, 5 s for 200 of much the same girth, and 13 s for 300 mixed ones.
+- **A save that can't be read shows the example.**
+- **Two tabs that save at the same instant may lose a change.**
 
 ## The code
 
