@@ -61,7 +61,13 @@
   "site/src/examples.Say.mixed_trees: {count, plural, one {One made-up tree is} other {# made-up trees are}} still counted along with yours.": "{count} pohon contoh masih ikut dihitung bersama pohon Anda.",
   "site/src/examples.Say.start: Start with my own trees": "Mulai dengan pohon saya",
   "site/src/examples.Say.clear: Remove the made-up trees": "Hapus pohon contoh",
-  "site/src/examples.Say.example_prices: This advice uses the example's made-up prices for {grades}. Enter your own before you cut anything.": "Saran ini memakai harga contoh untuk {grades}. Isi harga setempat sebelum menebang.",
+  "site/src/examples.Say.example_figures: This advice uses the example's made-up figures for {names}. Enter your own before you cut anything.": "Saran ini memakai angka contoh untuk {names}. Isi angka setempat sebelum menebang.",
+  "site/src/examples.Say.felling: felling": "biaya tebang",
+  "site/src/examples.Say.hauling: hauling": "biaya angkut",
+  "site/src/examples.Say.shortest_log: the shortest log": "gelondong terpendek",
+  "site/src/examples.Say.full_log: the length for full price": "panjang untuk harga penuh",
+  "site/src/examples.Say.short_discount: the discount for a shorter log": "potongan kayu pendek",
+  "site/src/examples.Say.blemish_discount: the discount for knots or holes": "potongan kayu cacat",
   "site/src/examples.Say.enter_prices: Enter local prices": "Isi harga setempat",
   "site/src/fault_fields.Say.unreadable: Give its height in metres, such as 1.5, or remove it.": "Isi tingginya dalam meter, misalnya 1,5, atau hapus.",
   "site/src/fault_fields.Say.faults: Faults": "Cacat",

@@ -1,15 +1,21 @@
-// Notices that keep the made-up trees and prices from being taken for the family's own.
+// Notices that keep the made-up trees and figures from being taken for the family's own.
 import locale
 import messages
 import ./family
-import ./plot { grades_with_example_prices }
+import ./plot { Figure }
 
 table Say                      | text: Literal? {
   example_trees                | `These are a made-up family's trees. Slide the sum, or tap a tree, to see how it works.`
   mixed_trees(count: Int)      | `{count, plural, one {One made-up tree is} other {# made-up trees are}} still counted along with yours.`
   start                        | `Start with my own trees`
   clear                        | `Remove the made-up trees`
-  example_prices(grades: Text) | `This advice uses the example's made-up prices for {grades}. Enter your own before you cut anything.`
+  example_figures(names: Text) | `This advice uses the example's made-up figures for {names}. Enter your own before you cut anything.`
+  felling                      | `felling`
+  hauling                      | `hauling`
+  shortest_log                 | `the shortest log`
+  full_log                     | `the length for full price`
+  short_discount               | `the discount for a shorter log`
+  blemish_discount             | `the discount for knots or holes`
   enter_prices                 | `Enter local prices`
 }
 
@@ -37,13 +43,22 @@ pub view ExampleTrees(on.clear) {
   }
 }
 
-// While every tree is made up, the notice above has said enough.
-pub view ExamplePrices(on.enter) {
-  live grades = grades_with_example_prices(family.market)
+table figure_name(figure: Figure) -> Text {
+  :price(grade)     => grade.name
+  :felling          => say(:felling)
+  :hauling          => say(:hauling)
+  :shortest_log     => say(:shortest_log)
+  :full_log         => say(:full_log)
+  :short_discount   => say(:short_discount)
+  :blemish_discount => say(:blemish_discount)
+}
 
-  if not @grades.is_empty() and family.trees.any(tree => not tree.is_example) {
+pub view ExamplePrices(on.enter) {
+  live names = family.figures_to_warn_of.map(figure => figure_name(figure))
+
+  if not @names.is_empty() {
     <div class="notice caution example-prices">
-      <p>{say(:example_prices(locale.list(@grades.map(grade => grade.name))))}</p>
+      <p>{say(:example_figures(locale.list(@names)))}</p>
       <button class="screen-only" on.click={on.enter()}>{say(:enter_prices)}</button>
     </div>
   }

@@ -1,5 +1,9 @@
 import test_tabs { BrowserTab, css, open_tab, role }
+import ./market { Market }
 import ./page { open_with, read, small_plot }
+import ./plot { Plot }
+import ./tree { Tree }
+import ./trees { Trees }
 
 with test_tabs
 
@@ -14,8 +18,37 @@ fn set_price(tab: BrowserTab, grade: Str, price: Str) {
   tab.type(css("[aria-label={grade}] [aria-label='Price per m³']"), price)
 }
 
-fn made_up_for(grades: Str) -> Text {
-  "This advice uses the example's made-up prices for {grades}. Enter your own before you cut anything."
+const discounts = "the discount for a shorter log, and the discount for knots or holes"
+const lengths_and_discounts = "the shortest log, the length for full price, {discounts}"
+
+// The shortest log in small_plot isn't the example's.
+const rest_of_small_plot = "felling, hauling, the length for full price, {discounts}"
+
+fn made_up_for(names: Str) -> Text {
+  "This advice uses the example's made-up figures for {names}. Enter your own before you cut anything."
+}
+
+fn warning(tab: BrowserTab) -> List<Text> {
+  tab.click(role(:tab, "Advice"))
+  read(tab, ".example-prices p")
+}
+
+// One tree and four local prices, with the rest as in the example.
+fn open_asem() -> BrowserTab {
+  trees = Trees.of([Tree { id: 1, name: "Asem", girth: 120, height: 70 }])
+  tab = open_with(Plot { need: 2_700_000, trees, market: Market.example(), horizon: 5 })
+  tab.click("Enter local prices")
+  for (grade, price) in [("A1", "2jt"), ("A2", "3,5jt"), ("A3", "6jt"), ("A4", "9jt")] {
+    set_price(tab, grade, price)
+  }
+
+  tab
+}
+
+fn set_local_costs(tab: BrowserTab) {
+  tab.click(role(:tab, "Prices"))
+  tab.type("Felling, per tree", "200,000")
+  tab.type("Hauling, per m³", "500,000")
 }
 
 test "a family goes from the example to advice on its own tree, at its own price" {
@@ -31,7 +64,8 @@ test "a family goes from the example to advice on its own tree, at its own price
   tab.click("Enter local prices")
   set_price(tab, "A3", "6 juta")
   tab.click(role(:tab, "Advice"))
-  expect read(tab, ".example-prices p") == [made_up_for("A1, A2, and A4")]
+  expect read(tab, ".example-prices p")
+    == [made_up_for("A1, A2, A4, felling, hauling, {lengths_and_discounts}")]
 
   // 254 litres of A3 and 114 of A2 bring 1,524,000 and 364,000, and cost 212,000 to cut.
   expect read(tab, ".verdict p")
@@ -82,12 +116,15 @@ test "entering one grade's price doesn't hide that the advice rests on made-up o
   set_price(tab, "A1", "2 juta")
   tab.click(role(:tab, "Advice"))
   expect read(tab, ".to-fell .log") == ["A3", "A2"]
-  expect read(tab, ".example-prices p") == [made_up_for("A2, A3, and A4")]
+  expect read(tab, ".example-prices p") == [made_up_for("A2, A3, A4, {rest_of_small_plot}")]
 }
 
 test "the warning goes with the last made-up price, even one that a new grade has copied" {
   tab = open_with(small_plot(1_000_000))
-  tab.click("Enter local prices")
+  set_local_costs(tab)
+  tab.type("Full price from", "2.5")
+  tab.type("Off for a shorter log", "20")
+  tab.type("Off for knots or holes", "40")
   tab.click("Add a larger grade")
   for (grade, price) in [("A1", "1jt"), ("A2", "2jt"), ("A3", "3jt"), ("A4", "4jt")] {
     set_price(tab, grade, price)
@@ -99,4 +136,45 @@ test "the warning goes with the last made-up price, even one that a new grade ha
   set_price(tab, "A5", "5jt")
   tab.click(role(:tab, "Advice"))
   expect read(tab, ".example-prices p") == []
+}
+
+test "local prices don't hide that the costs, lengths and discounts are made up" {
+  tab = open_asem()
+  expect warning(tab) == [made_up_for("felling, hauling, {lengths_and_discounts}")]
+  expect read(tab, ".verdict p")
+    == ["Asem: Rp 2,800,000 after cutting costs, which covers Rp 2,700,000."]
+
+  set_local_costs(tab)
+  expect warning(tab) == [made_up_for(lengths_and_discounts)]
+  expect read(tab, ".verdict h2") == ["You are Rp 101,000 short"]
+}
+
+test "each figure that's entered leaves the warning, and the others stay in it" {
+  figures = [
+    ("Felling, per tree", "felling"),
+    ("Hauling, per m³", "hauling"),
+    ("Shortest log bought", "the shortest log"),
+    ("Full price from", "the length for full price"),
+    ("Off for a shorter log", "the discount for a shorter log"),
+    ("Off for knots or holes", "the discount for knots or holes"),
+  ]
+  entered = each(0..6)
+  tab = open_asem()
+  tab.type(figures[entered].0, "3")
+  [text] = warning(tab) else panic("there's no warning")
+  for at, (_, name) in figures { expect text.contains(name) == (at != entered) }
+}
+
+test "the warning is printed with the advice" {
+  tab = open_with(small_plot(1_000_000))
+  tab.set_printing(true)
+  expect tab.is_visible(made_up_for("A1, A2, A3, A4, {rest_of_small_plot}"))
+}
+
+test "the warning names the same figures in Indonesian" {
+  tab = open_asem()
+  tab.click("Bahasa Indonesia")
+  expect read(tab, ".example-prices p") == [
+    "Saran ini memakai angka contoh untuk biaya tebang, biaya angkut, gelondong terpendek, panjang untuk harga penuh, potongan kayu pendek, dan potongan kayu cacat. Isi angka setempat sebelum menebang.",
+  ]
 }

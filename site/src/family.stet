@@ -16,6 +16,7 @@ live listed = @store.value.trees
 pub live trees = @listed.all
 pub live market = @store.value.market
 pub live horizon = @store.value.horizon
+pub live figures_to_warn_of = @store.value.figures_to_warn_of()
 
 pub live grove = Grove.survey(@listed, @market, @horizon)
 pub live plan = @grove.plan(@need)

@@ -73,8 +73,48 @@ spec fn need_after_clearing(plot: Plot, given: Rupiah?) -> Int {
   changed.need
 }
 
+// One of the amounts under Prices.
+pub type Figure =
+  | price(Grade)
+  | felling
+  | hauling
+  | shortest_log
+  | full_log
+  | short_discount
+  | blemish_discount
+
+// The figures that are still the example's, in the order of the Prices step. While every tree is
+// made up, nobody would cut by the advice, so there are none to warn of.
+pub fn Plot.figures_to_warn_of(self) -> List<Figure> {
+  spec is_due = any tree in @trees.all { not tree.is_example }
+  spec made_up = Market.example()
+  claim if not is_due { result.is_empty() }
+  claim if is_due {
+    (every grade: Grade {
+      result.has(:price(grade)) == grades_with_example_prices(@market).has(grade)
+    })
+      and result.has(:felling) == (@market.felling_per_tree == made_up.felling_per_tree)
+      and result.has(:hauling) == (@market.hauling_per_cubic_metre == made_up.hauling_per_cubic_metre)
+      and result.has(:shortest_log) == (@market.shortest_log == made_up.shortest_log)
+      and result.has(:full_log) == (@market.full_log == made_up.full_log)
+      and result.has(:short_discount) == (@market.short_discount == made_up.short_discount)
+      and result.has(:blemish_discount) == (@market.blemish_discount == made_up.blemish_discount)
+  }
+
+  if @trees.all.all(tree => tree.is_example) { return [] }
+  example = Market.example()
+  var found = grades_with_example_prices(@market).map(grade => Figure.price(grade))
+  if @market.felling_per_tree == example.felling_per_tree { found.push(:felling) }
+  if @market.hauling_per_cubic_metre == example.hauling_per_cubic_metre { found.push(:hauling) }
+  if @market.shortest_log == example.shortest_log { found.push(:shortest_log) }
+  if @market.full_log == example.full_log { found.push(:full_log) }
+  if @market.short_discount == example.short_discount { found.push(:short_discount) }
+  if @market.blemish_discount == example.blemish_discount { found.push(:blemish_discount) }
+  found
+}
+
 // Renaming a grade, or changing a cost, doesn't make a price the family's own.
-pub fn grades_with_example_prices(market: Market) -> List<Grade> {
+fn grades_with_example_prices(market: Market) -> List<Grade> {
   spec made_up = Market.example().grades.all.map(grade => grade.price)
 
   // No made-up price goes unmentioned, and one that the example never had isn't called made up.
