@@ -138,6 +138,13 @@ test "the warning goes with the last made-up price, even one that a new grade ha
   expect read(tab, ".example-prices p") == []
 }
 
+test "a made-up price is named even if a smaller grade has it" {
+  tab = open_asem()
+  set_local_costs(tab)
+  set_price(tab, "A3", "8,000,000")
+  expect warning(tab) == [made_up_for("A3, {lengths_and_discounts}")]
+}
+
 test "local prices don't hide that the costs, lengths and discounts are made up" {
   tab = open_asem()
   expect warning(tab) == [made_up_for("felling, hauling, {lengths_and_discounts}")]

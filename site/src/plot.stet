@@ -113,24 +113,18 @@ pub fn Plot.figures_to_warn_of(self) -> List<Figure> {
   found
 }
 
-// Renaming a grade, or changing a cost, doesn't make a price the family's own.
+// Renaming a grade doesn't make its price the family's own. Nor does its place in the list, since a
+// new grade copies its neighbour's price, and Undo can bring one back below where it was.
 fn grades_with_example_prices(market: Market) -> List<Grade> {
   spec made_up = Market.example().grades.all.map(grade => grade.price)
 
   // No made-up price goes unmentioned, and one that the example never had isn't called made up.
-  claim every rank, grade in market.grades.all {
-    if made_up.get(rank) == grade.price { result.has(grade) }
+  claim every grade in market.grades.all {
+    if made_up.has(grade.price) { result.has(grade) }
   }
 
   claim every grade in result { market.grades.all.has(grade) and made_up.has(grade.price) }
 
   example = Market.example().grades.all
-  var found = List<Grade>()
-  for rank, grade in market.grades.all {
-    // A grade that's added starts with the price of the one below it.
-    up_to_here = example[..min(rank + 1, example.size)]
-    if up_to_here.any(other => other.price == grade.price) { found.push(grade) }
-  }
-
-  found
+  market.grades.all.filter(grade => example.any(other => other.price == grade.price))
 }
