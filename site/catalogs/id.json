@@ -61,7 +61,7 @@
   "site/src/examples.Say.mixed_trees: {count, plural, one {One made-up tree is} other {# made-up trees are}} still counted along with yours.": "{count} pohon contoh masih ikut dihitung bersama pohon Anda.",
   "site/src/examples.Say.start: Start with my own trees": "Mulai dengan pohon saya",
   "site/src/examples.Say.clear: Remove the made-up trees": "Hapus pohon contoh",
-  "site/src/examples.Say.example_figures: This advice uses the example's made-up figures for {names}. Enter your own before you cut anything.": "Saran ini memakai angka contoh untuk {names}. Isi angka setempat sebelum menebang.",
+  "site/src/examples.Say.example_figures: This advice uses the example's made-up figures for {names}. Enter your own before you cut anything. Figures that are right can be ticked off under Prices.": "Saran ini memakai angka contoh untuk {names}. Isi angka setempat sebelum menebang. Angka yang sudah benar bisa dicentang di bagian Harga.",
   "site/src/examples.Say.felling: felling": "biaya tebang",
   "site/src/examples.Say.hauling: hauling": "biaya angkut",
   "site/src/examples.Say.shortest_log: the shortest log": "gelondong terpendek",
@@ -122,6 +122,7 @@
   "site/src/prices.Say.full: Full price from": "Harga penuh mulai",
   "site/src/prices.Say.short_discount: Off for a shorter log": "Potongan kayu pendek",
   "site/src/prices.Say.blemish_discount: Off for knots or holes": "Potongan kayu cacat",
+  "site/src/prices.Say.checked: We have checked all these figures locally": "Semua angka ini sudah kami periksa di daerah kami",
   "site/src/sawing_view.Say.costs: Cutting costs": "Biaya",
   "site/src/sawing_view.Say.logs: Logs": "Gelondong",
   "site/src/sawing_view.Say.short: {grade}, short": "{grade}, pendek",

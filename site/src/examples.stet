@@ -9,7 +9,7 @@ table Say                      | text: Literal? {
   mixed_trees(count: Int)      | `{count, plural, one {One made-up tree is} other {# made-up trees are}} still counted along with yours.`
   start                        | `Start with my own trees`
   clear                        | `Remove the made-up trees`
-  example_figures(names: Text) | `This advice uses the example's made-up figures for {names}. Enter your own before you cut anything.`
+  example_figures(names: Text) | `This advice uses the example's made-up figures for {names}. Enter your own before you cut anything. Figures that are right can be ticked off under Prices.`
   felling                      | `felling`
   hauling                      | `hauling`
   shortest_log                 | `the shortest log`

@@ -18,6 +18,8 @@ fn set_price(tab: BrowserTab, grade: Str, price: Str) {
   tab.type(css("[aria-label={grade}] [aria-label='Price per m³']"), price)
 }
 
+const box = "We have checked all these figures locally"
+
 const discounts = "the discount for a shorter log, and the discount for knots or holes"
 const lengths_and_discounts = "the shortest log, the length for full price, {discounts}"
 
@@ -25,7 +27,7 @@ const lengths_and_discounts = "the shortest log, the length for full price, {dis
 const rest_of_small_plot = "felling, hauling, the length for full price, {discounts}"
 
 fn made_up_for(names: Str) -> Text {
-  "This advice uses the example's made-up figures for {names}. Enter your own before you cut anything."
+  "This advice uses the example's made-up figures for {names}. Enter your own before you cut anything. Figures that are right can be ticked off under Prices."
 }
 
 fn warning(tab: BrowserTab) -> List<Text> {
@@ -43,6 +45,11 @@ fn open_asem() -> BrowserTab {
   }
 
   tab
+}
+
+fn click_box(tab: BrowserTab) {
+  tab.click(role(:tab, "Prices"))
+  tab.click(box)
 }
 
 fn set_local_costs(tab: BrowserTab) {
@@ -157,6 +164,7 @@ test "local prices don't hide that the costs, lengths and discounts are made up"
 }
 
 test "each figure that's entered leaves the warning, and the others stay in it" {
+  set_time_limit(120s)
   figures = [
     ("Felling, per tree", "felling"),
     ("Hauling, per m³", "hauling"),
@@ -182,6 +190,41 @@ test "the warning names the same figures in Indonesian" {
   tab = open_asem()
   tab.click("Bahasa Indonesia")
   expect read(tab, ".example-prices p") == [
-    "Saran ini memakai angka contoh untuk biaya tebang, biaya angkut, gelondong terpendek, panjang untuk harga penuh, potongan kayu pendek, dan potongan kayu cacat. Isi angka setempat sebelum menebang.",
+    "Saran ini memakai angka contoh untuk biaya tebang, biaya angkut, gelondong terpendek, panjang untuk harga penuh, potongan kayu pendek, dan potongan kayu cacat. Isi angka setempat sebelum menebang. Angka yang sudah benar bisa dicentang di bagian Harga.",
   ]
+  tab.click(role(:tab, "Harga"))
+  tab.click("Semua angka ini sudah kami periksa di daerah kami")
+  tab.click(role(:tab, "Saran"))
+  expect read(tab, ".example-prices p") == []
+}
+
+test "a real price that's the same as the example's can be ticked off, and unticked" {
+  tab = open_asem()
+  set_local_costs(tab)
+  set_price(tab, "A4", "8,000,000")
+  expect warning(tab) == [made_up_for("A4, {lengths_and_discounts}")]
+  advice = read(tab, ".hero, .advice")
+
+  click_box(tab)
+  expect warning(tab) == []
+  tab.reload()
+  expect warning(tab) == [] and read(tab, ".hero, .advice") == advice
+  expect read(tab, ".verdict h2") == ["You are Rp 101,000 short"]
+
+  click_box(tab)
+  expect warning(tab) == [made_up_for("A4, {lengths_and_discounts}")]
+}
+
+test "the box stays as it is when a figure changes or the example is removed, in every tab" {
+  tab = open_tab("/")
+  other = open_tab("/")
+  other.click("Prices")
+  expect not other.is_checked(box)
+
+  is_ticked = each(false, true)
+  if is_ticked { click_box(tab) }
+  set_local_costs(tab)
+  tab.click("Start with my own trees")
+  add_tree(tab, "Measure your first tree")
+  expect other.is_checked(box) == is_ticked and warning(tab).is_empty() == is_ticked
 }

@@ -16,6 +16,7 @@ live listed = @store.value.trees
 pub live trees = @listed.all
 pub live market = @store.value.market
 pub live horizon = @store.value.horizon
+pub live has_checked_figures = @store.value.has_checked_figures
 pub live figures_to_warn_of = @store.value.figures_to_warn_of()
 
 pub live grove = Grove.survey(@listed, @market, @horizon)
@@ -56,6 +57,8 @@ pub fn change_market(make_change: pure fn(edit Market)) {
 pub fn change_grade(rank: Size, make_change: pure fn(edit Grade)) {
   change_market(it => it.grades.change(rank, make_change))
 }
+
+pub fn set_checked(is_checked: Bool) { @store.change(plot => plot.set_checked(is_checked)) }
 
 pub fn clear_example() { @store.change(plot => plot.clear_example()) }
 

@@ -15,6 +15,8 @@ pub data Plot {
   trees: Trees,
   market: Market,
   horizon: Years,
+  // A local figure may well be the same as the example's, and only the family can tell.
+  has_checked_figures: Bool = false,
 }
 
 pub Plot is Json
@@ -50,11 +52,18 @@ pub fn Plot.set_need(edit self, sum: Rupiah) {
   @has_given_need = true
 }
 
+pub fn Plot.set_checked(edit self, is_checked: Bool) {
+  claim self == Plot { ..old self, has_checked_figures: is_checked }
+
+  @has_checked_figures = is_checked
+}
+
 // Whatever the family has entered itself stays.
 pub fn Plot.clear_example(edit self) {
   claim @trees.all == (old @trees.all).filter(tree => not tree.is_example)
   claim @need == if old @need == example_need and not old @has_given_need { 0 } else { old @need }
   claim @market == old @market and @horizon == old @horizon
+  claim @has_checked_figures == old @has_checked_figures
 
   @trees.remove_examples()
   if @need == example_need and not @has_given_need { @need = 0 }
@@ -86,7 +95,7 @@ pub type Figure =
 // The figures that are still the example's, in the order of the Prices step. While every tree is
 // made up, nobody would cut by the advice, so there are none to warn of.
 pub fn Plot.figures_to_warn_of(self) -> List<Figure> {
-  spec is_due = any tree in @trees.all { not tree.is_example }
+  spec is_due = not @has_checked_figures and any tree in @trees.all { not tree.is_example }
   spec made_up = Market.example()
   claim if not is_due { result.is_empty() }
   claim if is_due {
@@ -101,7 +110,7 @@ pub fn Plot.figures_to_warn_of(self) -> List<Figure> {
       and result.has(:blemish_discount) == (@market.blemish_discount == made_up.blemish_discount)
   }
 
-  if @trees.all.all(tree => tree.is_example) { return [] }
+  if @has_checked_figures or @trees.all.all(tree => tree.is_example) { return [] }
   example = Market.example()
   var found = grades_with_example_prices(@market).map(grade => Figure.price(grade))
   if @market.felling_per_tree == example.felling_per_tree { found.push(:felling) }

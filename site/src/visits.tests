@@ -101,6 +101,15 @@ test "a keep mark that was saved on an earlier visit still holds" {
   expect read(tab, ".verdict h2") == ["You are Rp 1,744,000 short"]
 }
 
+test "a plot that was saved before there was a box starts unticked, and is warned of" {
+  tab = open_tab("/")
+  tab.store(each(:local, :unsent), "plot", saved)
+  tab.reload()
+  expect tab.has_text(css(".example-prices"), "figures for A2, felling, hauling, the length")
+  tab.click("Prices")
+  expect not tab.is_checked("We have checked all these figures locally")
+}
+
 test "what an earlier version saved is carried on, and never comes back over later changes" {
   first = open_blank_tab()
   first.store(:local, "plot", saved)
