@@ -79,13 +79,12 @@ view Page() {
       view label(each_step) { {step_name(each_step)} }
     </tabs.Tabs>
     <tabs.Panel id="steps">
+      // The short answer above is advice too, and it's there on every step.
+      <ExamplePrices has_button={@step != :prices} on.enter={show_prices()}/>
       match @step {
         :trees => <TreeList/>
         :prices => <Prices/>
-        :advice => {
-          <ExamplePrices on.enter={show_prices()}/>
-          <Advice/>
-        }
+        :advice => <Advice/>
       }
     </tabs.Panel>
     <Method/>

@@ -53,13 +53,15 @@ table figure_name(figure: Figure) -> Text {
   :blemish_discount => say(:blemish_discount)
 }
 
-pub view ExamplePrices(on.enter) {
+pub view ExamplePrices(has_button: Bool, on.enter) {
   live names = family.figures_to_warn_of.map(figure => figure_name(figure))
 
   if not @names.is_empty() {
     <div class="notice caution example-prices">
       <p>{say(:example_figures(locale.list(@names)))}</p>
-      <button class="screen-only" on.click={on.enter()}>{say(:enter_prices)}</button>
+      if has_button {
+        <button class="screen-only" on.click={on.enter()}>{say(:enter_prices)}</button>
+      }
     </div>
   }
 }

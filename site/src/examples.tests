@@ -180,10 +180,16 @@ test "each figure that's entered leaves the warning, and the others stay in it" 
   for at, (_, name) in figures { expect text.contains(name) == (at != entered) }
 }
 
-test "the warning is printed with the advice" {
+test "the warning is shown and printed on every step, as the short answer is" {
+  set_time_limit(120s)
+  step = each("Trees", "Prices", "Advice")
   tab = open_with(small_plot(1_000_000))
+  tab.click(role(:tab, step))
+  text = made_up_for("A1, A2, A3, A4, {rest_of_small_plot}")
+  expect tab.is_visible("Fell 2 trees") and tab.is_visible(text)
+  expect tab.is_visible("Enter local prices") == (step != "Prices")
   tab.set_printing(true)
-  expect tab.is_visible(made_up_for("A1, A2, A3, A4, {rest_of_small_plot}"))
+  expect tab.is_visible("Fell 2 trees") and tab.is_visible(text)
 }
 
 test "the warning names the same figures in Indonesian" {

@@ -103,7 +103,8 @@ pub fn Plot.figures_to_warn_of(self) -> List<Figure> {
       result.has(:price(grade)) == grades_with_example_prices(@market).has(grade)
     })
       and result.has(:felling) == (@market.felling_per_tree == made_up.felling_per_tree)
-      and result.has(:hauling) == (@market.hauling_per_cubic_metre == made_up.hauling_per_cubic_metre)
+      and result.has(:hauling)
+        == (@market.hauling_per_cubic_metre == made_up.hauling_per_cubic_metre)
       and result.has(:shortest_log) == (@market.shortest_log == made_up.shortest_log)
       and result.has(:full_log) == (@market.full_log == made_up.full_log)
       and result.has(:short_discount) == (@market.short_discount == made_up.short_discount)

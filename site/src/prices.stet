@@ -26,7 +26,7 @@ table Say                  | text: Literal? {
   full                     | `Full price from`
   short_discount           | `Off for a shorter log`
   blemish_discount         | `Off for knots or holes`
-  checked | `We have checked all these figures locally`
+  checked                  | `We have checked all these figures locally`
 }
 
 Say is translated
@@ -43,7 +43,11 @@ pub view Prices() {
       <Discounts/>
     </div>
     <label>
-      <input type="checkbox" checked={family.has_checked_figures} on.change={family.set_checked(checked)}/>
+      <input
+        type="checkbox"
+        checked={family.has_checked_figures}
+        on.change={family.set_checked(checked)}
+      />
       {say(:checked)}
     </label>
   </section>
