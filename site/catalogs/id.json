@@ -166,6 +166,9 @@
   "site/src/waiting.Say.then: Then": "Nanti",
   "site/src/what_if.Say.near_miss: If you can find {gap} elsewhere, you could fell {names} instead, and save {saved} of growth.": "Kalau {gap} bisa dicari dari tempat lain, cukup tebang {names}, dan pertumbuhan senilai {saved} terselamatkan.",
   "site/src/what_if.Say.try_sum: Try {sum}": "Coba {sum}",
+  "site/src/what_if.Say.tried: Your sum is now {sum}.": "Jumlah yang Anda butuhkan sekarang {sum}.",
+  "site/src/what_if.Say.undo: Undo": "Urungkan",
+  "site/src/what_if.Say.changed_since: The sum has been changed since, so it stays as it is.": "Jumlahnya sudah diubah lagi, jadi tetap seperti sekarang.",
   "site/src/what_if.Say.horizon: Count growth over": "Pertumbuhan selama",
   "site/src/what_if.Say.years: {count} years": "{count} tahun",
   "deps/extra/data_table/data_table.Say.table_search: Search": "Cari",

@@ -3,7 +3,7 @@ import json
 import storage
 import ./market { Grade, Market, Rupiah }
 import ./plan { Grove }
-import ./plot { Plot }
+import ./plot { Plot, Trial }
 import ./tree { Tree, Years }
 
 var first_plot = plot_of_earlier_version() else Plot.example()
@@ -35,6 +35,10 @@ fn plot_of_earlier_version() -> Plot? {
 }
 
 pub fn set_need(sum: Rupiah) { @store.change(plot => plot.set_need(sum)) }
+
+pub fn try_need(sum: Rupiah) -> Trial { @store.change(plot => plot.try_need(sum)) }
+
+pub fn undo_trial(trial: Trial) -> Bool { @store.change(plot => plot.undo_trial(trial)) }
 
 pub fn grade_name(rank: Size) -> Text { @market.grades.all.get(rank)?.name else "" }
 

@@ -52,6 +52,43 @@ pub fn Plot.set_need(edit self, sum: Rupiah) {
   @has_given_need = true
 }
 
+// A sum that the hint has put in, with what it replaced.
+pub data Trial { sum: Rupiah, earlier_need: Rupiah, had_given_need: Bool }
+
+pub fn Plot.try_need(edit self, sum: Rupiah) -> Trial {
+  claim self == Plot { ..old self, need: sum, has_given_need: true }
+  claim result == Trial { sum, earlier_need: old @need, had_given_need: old @has_given_need }
+
+  trial = Trial { sum, earlier_need: @need, had_given_need: @has_given_need }
+  @set_need(sum)
+  trial
+}
+
+// Returns false if the sum has been changed since, and leaves it alone.
+pub fn Plot.undo_trial(edit self, trial: Trial) -> Bool {
+  claim result == (old @need == trial.sum)
+  claim self == if result {
+    Plot { ..old self, need: trial.earlier_need, has_given_need: trial.had_given_need }
+  } else {
+    old self
+  }
+
+  if @need != trial.sum { return false }
+  @need = trial.earlier_need
+  @has_given_need = trial.had_given_need
+  true
+}
+
+pub proof fn undoing_a_trial_at_once_changes_nothing(plot: Plot, sum: Rupiah) {
+  claim tried_and_undone(plot, sum) == plot
+}
+
+spec fn tried_and_undone(plot: Plot, sum: Rupiah) -> Plot? {
+  var changed = plot
+  trial = changed.try_need(sum)
+  if changed.undo_trial(trial) { changed } else { none }
+}
+
 pub fn Plot.set_checked(edit self, is_checked: Bool) {
   claim self == Plot { ..old self, has_checked_figures: is_checked }
 

@@ -1,20 +1,34 @@
 // Ways to try the advice again: with a slightly smaller sum, or looking further ahead.
 import locale
 import messages
+import widgets/toasts
 import ./family
 import ./figures { rupiah }
+import ./market { Rupiah }
 import ./tree { Years }
 
-table Say                                        | text: Literal? {
+table Say            | text: Literal? {
   near_miss(gap: Text, names: Text, saved: Text) | `If you can find {gap} elsewhere, you could fell {names} instead, and save {saved} of growth.`
-  try_sum(sum: Text)                             | `Try {sum}`
-  horizon                                        | `Count growth over`
-  years(count: Int)                              | `{count} years`
+  try_sum(sum: Text) | `Try {sum}`
+  tried(sum: Text)   | `Your sum is now {sum}.`
+  undo               | `Undo`
+  changed_since      | `The sum has been changed since, so it stays as it is.`
+  horizon            | `Count growth over`
+  years(count: Int)  | `{count} years`
 }
 
 Say is translated
 
 const horizons: List<Years> = [3, 5, 10]
+
+action try_sum(sum: Rupiah) {
+  overlap if running
+
+  trial = family.try_need(sum)
+  if await toasts.show_with_button(say(:tried(rupiah(sum))), say(:undo)) {
+    if not family.undo_trial(trial) { toasts.show(say(:changed_since), kind: :warning) }
+  }
+}
 
 pub view NearMiss() {
   live smaller = family.grove.near_miss(family.need)
@@ -25,7 +39,7 @@ pub view NearMiss() {
     saved = rupiah(family.plan.growth - smaller.growth)
     <div class="notice near-miss">
       <p>{say(:near_miss(gap, names, saved))}</p>
-      <button class="screen-only" on.click={family.set_need(smaller.need)}>
+      <button class="screen-only" on.click={try_sum(smaller.need)}>
         {say(:try_sum(rupiah(smaller.need)))}
       </button>
     </div>
