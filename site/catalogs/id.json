@@ -116,6 +116,10 @@
   "site/src/prices.Say.pays_less: That's less than the smaller grade pays. Is a zero missing?": "Itu lebih murah daripada kelas di bawahnya. Kurang satu nol?",
   "site/src/prices.Say.add_grade: Add a larger grade": "Tambah kelas lebih besar",
   "site/src/prices.Say.remove_grade: Remove {name}": "Hapus {name}",
+  "site/src/prices.Say.removed: Removed {name}.": "{name} dihapus.",
+  "site/src/prices.Say.undo: Undo": "Urungkan",
+  "site/src/prices.Say.width_taken: {name} can't come back, since a grade already starts at {cm} cm.": "{name} tidak bisa dikembalikan, karena sudah ada kelas yang mulai dari {cm} cm.",
+  "site/src/prices.Say.too_many: {name} can't come back, since there are already {count} grades.": "{name} tidak bisa dikembalikan, karena sudah ada {count} kelas.",
   "site/src/prices.Say.felling: Felling, per tree": "Tebang, per pohon",
   "site/src/prices.Say.hauling: Hauling, per m³": "Angkut, per m³",
   "site/src/prices.Say.shortest: Shortest log bought": "Terpendek yang laku",

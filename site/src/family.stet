@@ -1,7 +1,7 @@
 // The page's state: what's saved, and the advice that follows from it.
 import json
 import storage
-import ./market { Grade, Market, Rupiah }
+import ./market { Grade, Market, Restored, Rupiah }
 import ./plan { Grove }
 import ./plot { Plot, Trial }
 import ./tree { Tree, Years }
@@ -60,6 +60,12 @@ pub fn change_market(make_change: pure fn(edit Market)) {
 
 pub fn change_grade(rank: Size, make_change: pure fn(edit Grade)) {
   change_market(it => it.grades.change(rank, make_change))
+}
+
+pub fn remove_largest_grade() -> Grade? { @store.change(plot => plot.market.grades.remove_largest()) }
+
+pub fn restore_grade(removed: Grade) -> Restored {
+  @store.change(plot => plot.market.grades.restore(removed))
 }
 
 pub fn set_checked(is_checked: Bool) { @store.change(plot => plot.set_checked(is_checked)) }

@@ -82,10 +82,42 @@ pub fn Grades.add_larger(edit self) {
     else return
 }
 
-pub fn Grades.remove_largest(edit self) {
+// Returns the grade as it was, for Undo.
+pub fn Grades.remove_largest(edit self) -> Grade? {
   claim @all == (old @all)[..max(old @all.size - 1, 1)]
+  claim result == if old @all.size > 1 { (old @all).last() } else { none }
 
-  if @all.size > 1 { _ = @all.pop() }
+  if @all.size > 1 { @all.pop() } else { none }
+}
+
+pub type Restored = back(rank: Size) | width_taken | too_many
+
+// Undoes a removal. The grades' order leaves just one place for it.
+pub fn Grades.restore(edit self, removed: Grade) -> Restored {
+  spec is_taken = any grade in old @all { grade.from == removed.from }
+  claim (result is :width_taken) == is_taken
+  claim (result is :too_many) == (not is_taken and old @all.size == 6)
+  claim if result is :back(rank) {
+    rank <= old @all.size and @all == (old @all)[..rank] + [removed] + (old @all)[rank..]
+  } else {
+    self == old self
+  }
+
+  if @all.any(grade => grade.from == removed.from) { return :width_taken }
+  if @all.size == max_grades { return :too_many }
+  rank = @all.find_where(grade => grade.from > removed.from) else @all.size
+  @all.insert(rank, removed)
+  :back(rank)
+}
+
+pub proof fn undoing_a_removal_at_once_changes_nothing(grades: Grades) {
+  claim removed_and_restored(grades) == grades
+}
+
+spec fn removed_and_restored(grades: Grades) -> Grades {
+  var changed = grades
+  if changed.remove_largest() is some(removed) { _ = changed.restore(removed) }
+  changed
 }
 
 // A larger grade that pays less is most likely a slip, such as a missing zero.

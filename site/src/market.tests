@@ -40,6 +40,14 @@ test "grades can be added up to six, and removed down to one" {
   var grades = Market.example().grades
   for _ in 0..5 { grades.add_larger() }
   expect grades.all.map(grade => Int(grade.from)) == [13, 20, 30, 40, 50, 60]
-  for _ in 0..9 { grades.remove_largest() }
+  for _ in 0..9 { _ = grades.remove_largest() }
   expect grades.all.map(grade => grade.name) == ["A1"]
+}
+
+test "a grade comes back in its place by width, be that first, last or between" {
+  (from, rank) = each((5, 0), (25, 2), (45, 4))
+  removed = Grade { name: "OD", from, price: 7 }
+  var grades = Market.example().grades
+  expect grades.restore(removed) == :back(rank) and grades.all[rank] == removed
+  expect grades.all.filter(grade => grade != removed) == Market.example().grades.all
 }

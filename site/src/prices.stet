@@ -2,31 +2,36 @@
 import icons { Icon }
 import messages
 import unicode
+import widgets/toasts
 import ./family
 import ./field { Field }
 import ./market { Grade, longest_log, max_grades, max_rupiah, shortest_allowed }
 import ./setting { Setting }
 
-table Say                  | text: Literal? {
-  title                    | `Local prices`
-  summary                  | `Ask two or three buyers, or a neighbour who has just sold. The advice is only as good as these.`
-  grades                   | `Size grades`
-  grades_hint              | `A log's grade goes by its narrow end, under the bark.`
-  grade_name               | `Grade`
-  grade_from               | `Narrow end from`
-  grade_price              | `Price per m³`
-  pays_less                | `That's less than the smaller grade pays. Is a zero missing?`
-  add_grade                | `Add a larger grade`
-  remove_grade(name: Text) | `Remove {name}`
-  costs                    | `Cutting costs`
-  felling                  | `Felling, per tree`
-  hauling                  | `Hauling, per m³`
-  logs                     | `Lengths and blemishes`
-  shortest                 | `Shortest log bought`
-  full                     | `Full price from`
-  short_discount           | `Off for a shorter log`
-  blemish_discount         | `Off for knots or holes`
-  checked                  | `We have checked all these figures locally`
+table Say                          | text: Literal? {
+  title                            | `Local prices`
+  summary                          | `Ask two or three buyers, or a neighbour who has just sold. The advice is only as good as these.`
+  grades                           | `Size grades`
+  grades_hint                      | `A log's grade goes by its narrow end, under the bark.`
+  grade_name                       | `Grade`
+  grade_from                       | `Narrow end from`
+  grade_price                      | `Price per m³`
+  pays_less                        | `That's less than the smaller grade pays. Is a zero missing?`
+  add_grade                        | `Add a larger grade`
+  remove_grade(name: Text)         | `Remove {name}`
+  removed(name: Text)              | `Removed {name}.`
+  undo                             | `Undo`
+  width_taken(name: Text, cm: Int) | `{name} can't come back, since a grade already starts at {cm} cm.`
+  too_many(name: Text, count: Int) | `{name} can't come back, since there are already {count} grades.`
+  costs                            | `Cutting costs`
+  felling                          | `Felling, per tree`
+  hauling                          | `Hauling, per m³`
+  logs                             | `Lengths and blemishes`
+  shortest                         | `Shortest log bought`
+  full                             | `Full price from`
+  short_discount                   | `Off for a shorter log`
+  blemish_discount                 | `Off for knots or holes`
+  checked                          | `We have checked all these figures locally`
 }
 
 Say is translated
@@ -53,6 +58,21 @@ pub view Prices() {
   </section>
 }
 
+action remove_largest_grade() {
+  overlap if running
+
+  grade = family.remove_largest_grade() else return
+  if await toasts.show_with_button(say(:removed(grade.name)), say(:undo)) { restore_grade(grade) }
+}
+
+fn restore_grade(grade: Grade) {
+  match family.restore_grade(grade) {
+    :back(_) => {}
+    :width_taken => toasts.show(say(:width_taken(grade.name, grade.from)), kind: :warning)
+    :too_many => toasts.show(say(:too_many(grade.name, max_grades)), kind: :warning)
+  }
+}
+
 view SizeGrades() {
   live grades = family.market.grades.all
 
@@ -69,10 +89,7 @@ view SizeGrades() {
         </button>
       }
       if @grades.size > 1 {
-        <button
-          class="small ghost"
-          on.click={family.change_market(it => it.grades.remove_largest())}
-        >
+        <button class="small ghost" on.click={remove_largest_grade()}>
           {say(:remove_grade(@grades[@grades.size - 1].name))}
         </button>
       }

@@ -1,6 +1,7 @@
 import json
 import random
 import test_tabs { BrowserTab, css, open_tab }
+import ./market { Market }
 import ./page { open_with, read, small_plot }
 import ./plot { Plot }
 
@@ -137,9 +138,12 @@ test "a width that was refused can be entered once its neighbour has made room" 
   expect read(tab, ".prices .field-error") == [] and brings(tab, "35,000")
 }
 
+fn saved_plot(tab: BrowserTab) -> Plot {
+  json.decode<Plot>(tab.stored(:unsent, "plot") else panic("nothing is saved"))
+}
+
 fn widths_in_use(tab: BrowserTab) -> List<Int> {
-  saved = json.decode<Plot>(tab.stored(:unsent, "plot") else panic("nothing is saved"))
-  saved.market.grades.all.map(grade => Int(grade.from))
+  saved_plot(tab).market.grades.all.map(grade => Int(grade.from))
 }
 
 test "in whatever order the widths are typed, each field says truly what's used and why" {
@@ -164,4 +168,83 @@ test "in whatever order the widths are typed, each field says truly what's used 
       expect read(tab, ".grade[data-rank='{rank}'] .field-error") == expected
     }
   }
+}
+
+fn open_example_prices() -> BrowserTab {
+  tab = open_tab("/")
+  tab.click("Prices")
+  tab
+}
+
+fn undo_removal(tab: BrowserTab, name: Str) {
+  at = read(tab, ".toast").find_where(text => text.starts_with("Removed {name}."))
+    else panic("{name} has no Undo")
+  tab.click(css(".toast:nth-child({at + 1} of .toast) button", text: "Undo"))
+}
+
+test "Undo brings a removed grade back, and the advice with it" {
+  tab = open_example_prices()
+  tab.type("How much do you need?", "6,000,000")
+  before = saved_plot(tab)
+  tab.click("Remove A4")
+  expect tab.is_visible("Removed A4.") and read(tab, ".verdict h2") == ["Fell 3 trees"]
+  expect tab.has_text(css(".verdict"), "6,515,000 after")
+
+  tab.click("Advice")
+  tab.click("Undo")
+  expect read(tab, ".verdict h2") == ["Fell 6 trees"] and saved_plot(tab) == before
+  expect tab.has_text(css(".verdict"), "6,036,000 after")
+  tab.click("Prices")
+  expect tab.value(of_grade("A4", "Narrow end from")) == "40"
+  expect tab.value(of_grade("A4", "Price per m³")) == "8,000,000"
+}
+
+test "two removals can be undone in either order" {
+  tab = open_example_prices()
+  tab.click("Remove A4")
+  tab.click("Remove A3")
+  for name in each(["A4", "A3"], ["A3", "A4"]) { undo_removal(tab, name) }
+  expect saved_plot(tab).market == Market.example()
+  expect tab.value(of_grade("A3", "Price per m³")) == "5,500,000"
+  expect tab.value(of_grade("A4", "Price per m³")) == "8,000,000"
+}
+
+test "Undo leaves the other grades as they now are, even after another tab's changes" {
+  first = open_example_prices()
+  second = open_example_prices()
+  first.click("Remove A4")
+  enter(second, of_grade("A3", "Narrow end from"), "45")
+  enter(second, of_grade("A1", "Price per m³"), "2 juta")
+  first.click("Undo")
+  expect saved_plot(second).market.grades.all.map(it => "{it.name} {it.from} {it.price}")
+    == ["A1 13 2000000", "A2 20 3200000", "A4 40 8000000", "A3 45 5500000"]
+}
+
+test "Undo changes nothing if a grade now has that width, and says so" {
+  tab = open_example_prices()
+  tab.click("Remove A4")
+  tab.click("Add a larger grade")
+  before = saved_plot(tab)
+  tab.click("Undo")
+  expect tab.is_visible("A4 can't come back, since a grade already starts at 40 cm.")
+  expect saved_plot(tab) == before and tab.value(of_grade("A4", "Price per m³")) == "5,500,000"
+}
+
+test "Undo changes nothing if there are six grades, and says so" {
+  tab = open_example_prices()
+  tab.click("Remove A4")
+  enter(tab, of_grade("A3", "Narrow end from"), "31")
+  for _ in 0..3 { tab.click("Add a larger grade") }
+  before = saved_plot(tab)
+  tab.click("Undo")
+  expect tab.is_visible("A4 can't come back, since there are already 6 grades.")
+  expect saved_plot(tab) == before and widths_in_use(tab) == [13, 20, 31, 41, 51, 61]
+}
+
+test "a made-up price is still named when Undo brings its grade back in a lower place" {
+  tab = open_prices()
+  tab.click("Remove A4")
+  tab.click("Remove A3")
+  undo_removal(tab, "A4")
+  expect tab.has_text(css(".example-prices"), "figures for A1, A2, A4, felling")
 }
