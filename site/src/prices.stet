@@ -58,6 +58,10 @@ pub view Prices() {
   </section>
 }
 
+// The key of each place's fields, which hold any text that was refused. It follows a grade that
+// Undo moves up.
+var row_keys = List.filled_by(max_grades, rank => rank)
+
 action remove_largest_grade() {
   overlap if running
 
@@ -67,7 +71,10 @@ action remove_largest_grade() {
 
 fn restore_grade(grade: Grade) {
   match family.restore_grade(grade) {
-    :back(_) => {}
+    :back(rank) => {
+      unused = @row_keys.remove(max_grades - 1)
+      @row_keys.insert(rank, unused)
+    }
     :width_taken => toasts.show(say(:width_taken(grade.name, grade.from)), kind: :warning)
     :too_many => toasts.show(say(:too_many(grade.name, max_grades)), kind: :warning)
   }
@@ -81,7 +88,7 @@ view SizeGrades() {
       <h3>{say(:grades)}</h3>
       <p>{say(:grades_hint)}</p>
     </hgroup>
-    for rank, grade in @grades key rank { <GradeFields rank={rank} grade={grade}/> }
+    for rank, grade in @grades key @row_keys[rank] { <GradeFields rank={rank} grade={grade}/> }
     <div class="row">
       if @grades.size < max_grades {
         <button class="small" on.click={family.change_market(it => it.grades.add_larger())}>

@@ -248,3 +248,14 @@ test "a made-up price is still named when Undo brings its grade back in a lower 
   undo_removal(tab, "A4")
   expect tab.has_text(css(".example-prices"), "figures for A1, A2, A4, felling")
 }
+
+test "refused text stays with its own grade when Undo brings one back below it" {
+  tab = open_example_prices()
+  tab.click("Remove A4")
+  enter(tab, of_grade("A3", "Narrow end from"), "45")
+  tab.type(of_grade("A3", "Price per m³"), "6 jut")
+  tab.click("Undo")
+  expect tab.value(of_grade("A4", "Price per m³")) == "8,000,000"
+  expect tab.value(of_grade("A3", "Price per m³")) == "6 jut"
+  expect read(tab, "[aria-label=A4] .field-error") == []
+}
