@@ -62,7 +62,9 @@ pub fn change_grade(rank: Size, make_change: pure fn(edit Grade)) {
   change_market(it => it.grades.change(rank, make_change))
 }
 
-pub fn remove_largest_grade() -> Grade? { @store.change(plot => plot.market.grades.remove_largest()) }
+pub fn remove_largest_grade() -> Grade? {
+  @store.change(plot => plot.market.grades.remove_largest())
+}
 
 pub fn restore_grade(removed: Grade) -> Restored {
   @store.change(plot => plot.market.grades.restore(removed))

@@ -67,11 +67,12 @@ pub fn Plot.try_need(edit self, sum: Rupiah) -> Trial {
 // Returns false if the sum has been changed since, and leaves it alone.
 pub fn Plot.undo_trial(edit self, trial: Trial) -> Bool {
   claim result == (old @need == trial.sum)
-  claim self == if result {
-    Plot { ..old self, need: trial.earlier_need, has_given_need: trial.had_given_need }
-  } else {
-    old self
-  }
+  claim self
+    == if result {
+      Plot { ..old self, need: trial.earlier_need, has_given_need: trial.had_given_need }
+    } else {
+      old self
+    }
 
   if @need != trial.sum { return false }
   @need = trial.earlier_need

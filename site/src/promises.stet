@@ -30,6 +30,32 @@ pub proof fn the_hint_keeps_the_brief(plot: Plot) {
   }
 }
 
+// Unless it has ticked the box, a family never sells its own tree on a made-up price without being
+// told which, whatever has become of the grades' names, widths and order.
+pub proof fn no_made_up_price_passes_for_local(plot: Plot) {
+  claim if not plot.has_checked_figures and plot.trees.all.any(tree => not tree.is_example) {
+    every grade in plot.market.grades.all {
+      every made_up in Market.example().grades.all {
+        if grade.price == made_up.price { plot.figures_to_warn_of().has(:price(grade)) }
+      }
+    }
+  }
+}
+
+pub proof fn ticking_the_box_changes_no_advice(plot: Plot, is_checked: Bool) {
+  spec ticked = with_box(plot, is_checked)
+  claim if Grove.survey(plot.trees, plot.market, plot.horizon) returns grove
+      and grove.plan(plot.need) returns plan {
+    Grove.survey(ticked.trees, ticked.market, ticked.horizon).plan(ticked.need) == plan
+  }
+}
+
+spec fn with_box(plot: Plot, is_checked: Bool) -> Plot {
+  var changed = plot
+  changed.set_checked(is_checked)
+  changed
+}
+
 spec fn marks_each_tree(plan: Plan, plot: Plot) -> Bool {
   every tree in plot.trees.all {
     (plan.fate_of(tree.id) is :keep) == tree.is_kept
