@@ -71,3 +71,21 @@ test "the largest tree, at the highest prices, gets advice" {
   expect tab.count(css(".log-table tbody tr")) == tab.count(css(".trunk .log"))
   expect tab.count(css(".opening strong")) == 1
 }
+
+test "both Undos are offered in Indonesian, and say in it why they change nothing" {
+  tab = open_tab("/")
+  tab.click("Bahasa Indonesia")
+  tab.type("Berapa yang Anda butuhkan?", "5.200.000")
+  tab.click(css(".near-miss button"))
+  expect tab.is_visible("Jumlah yang Anda butuhkan sekarang Rp\u{a0}4.823.000.")
+  tab.type("Berapa yang Anda butuhkan?", "4.000.000")
+  tab.click("Urungkan")
+  expect tab.is_visible("Jumlahnya sudah diubah lagi, jadi tetap seperti sekarang.")
+
+  tab.click(role(:tab, "Harga"))
+  tab.click("Hapus A4")
+  expect tab.is_visible("A4 dihapus.")
+  tab.click("Tambah kelas lebih besar")
+  tab.click("Urungkan")
+  expect tab.is_visible("A4 tidak bisa dikembalikan, karena sudah ada kelas yang mulai dari 40 cm.")
+}
