@@ -49,12 +49,14 @@ What's entered:
 - **A tree's form gives the mark and all the faults that are in it.** It gives a tree just when it finds no problem with a measurement, and never calls a fault above the trunk if some of it is in the trunk.
 - **Saving a form changes just what was changed in it.** Any other measurement or fault stays as it is, even if another tab has saved it meanwhile.
 - **A made-up tree becomes the family's own just when its name, its pace or a measurement is changed.** Removing the example never clears a sum that they've given.
-- **Each grade that still has its example price is found,** and none whose price the example never had.
+- **The figures to warn of are just those that have the example's amounts,** be they prices, costs, lengths or discounts. There are none while the box is ticked, or every tree is made up.
+- **Ticking the box changes no figure and no advice.** Removing the example leaves the box as it is.
+- **An Undo straight after trying the hint's sum, or removing a grade, puts back just what was saved before.** A later one changes only the sum, or adds only that grade. It's refused just when the sum has changed, a grade has that width, or there are six.
 
 ### Where the proofs stop
 
 - **At the page's state.** The proofs run from the saved trees, marks, prices and sum to the advice. That the page's advice is that same advice is only tested, after each event of every page test. The compiler does check that the page never rebuilds the list of trees, other than the example's, or chooses from figures that aren't the trees' own.
-- **At the controls and the screen.** That each button makes the right change to the right tree is only tested, as is all that the page shows. Page tests read back its figures, lists and drawings, and one compares two tabs with a plain model.
+- **At the controls and the screen.** That each button makes the right change to the right tree is only tested, as is all that the page shows, such as the warning's words and their order. Page tests read back its figures, lists and drawings, and one compares two tabs with a plain model.
 - **At what's typed.** Reading a sum, a girth or a height from text is only tested. So is what counts as a problem with a measurement, and that a form opens with the tree's own girth, height and faults' heights. That a change to a grade is made at all, and not just that it leaves the others, is only tested too.
 - **At the browser's storage.** Saving is only tested. What's read back is checked at run time, for its ranges, the grades' order and a tree that's there twice. If it fails, the page shows the example. If two tabs save within a few milliseconds, one change can be lost, even a keep mark. That saves outlast a killed browser was tried by hand, and a test only checks where they're kept.
 - **At a panic.** The sums over many trees are checked for overflow at run time, and no proof limits how long the search takes.
@@ -77,14 +79,14 @@ Nothing checks the assumptions below against real trees. No native speaker has r
 
 - **Until the box is ticked, advice for the family's own trees never uses one of the example's prices, costs, lengths or discounts without naming it.** The warning names the grades first. Then come felling, hauling, the shortest log, the length for full price and the two discounts, as under Prices.
 - **It goes by the amount,** so it also names a local figure that happens to be the same. A grade is named if it has any of the example's four prices. The warning says that figures which are right can be ticked off under Prices.
-- **It's on every step,** as the short answer at the top is, and is printed with the advice. It isn't shown while every tree is made up.
+- **It's on every step,** as the short answer at the top is, and is printed with the advice. It isn't shown while every tree is made up, or inside a tree's dialog.
 - **While "We have checked all these figures locally" is ticked, there's no warning.** Ticking it changes no figure and no advice. It's saved, and stays as it is when a figure changes or the example is removed. It starts unticked, also in a plot that was saved before.
 
 ## Undoing the hint's sum, or a grade's removal
 
-- **An Undo straight after either button leaves everything as it was before the press.** It's offered for 10 seconds, as for a removed tree.
-- **After the hint's "Try Rp …",** the page says what the sum now is. Undo puts back the sum from before the press, and if that was the example's, it's the example's again. If the sum is no longer the hint's, Undo leaves it alone and says so.
-- **A removed grade** comes back with its name, width and price, in its place by width, and the other grades stay as they now are. If one of them has the same width, or there are already six, nothing changes and the page says why.
+- **An Undo straight after either button leaves everything as it was before the press.** It's offered for 10 seconds, as for a removed tree. Refused text in a removed grade's own fields was never saved, and doesn't come back.
+- **After the hint's "Try Rp …",** the page says what the sum now is. Undo puts back the sum from before the press, and if that was the example's, it's the example's again, even if the made-up trees have gone meanwhile. If the sum is no longer the hint's, Undo leaves it alone and says so.
+- **A removed grade** comes back with its name, width and price, in its place by width, and the other grades stay as they now are. If one of them has the same width, or there are already six, nothing changes and the page says why. It keeps its name even if another grade has that too.
 
 ## Limits
 
