@@ -75,10 +75,28 @@ Nothing checks the assumptions below against real trees. No native speaker has r
 - **If two tabs change the same measurement,** the later save wins. The browser asks before a reload loses what's typed in a tree's dialog.
 - **Undo** brings a removed tree back as "Dukuh (2)" if another has taken its name. If another tab has saved it again, those measurements stay, and it's kept if either copy was.
 
+## Buyers
+
+- **There are one to four,** shown one at a time under Prices. Each has its own name, grades, costs, lengths, discounts and tick box. The example, and a plot that was saved before, have one, "Buyer 1", with the figures and the tick that they had.
+- **A blank name is refused, and so is another buyer's,** whatever its capitals. "Buyer 2" is shown as "Pembeli 2" in Indonesian, so those count as one name.
+- **Adding a buyer copies the one on show,** unticked, to the end of the list, as "Buyer N" with the lowest free N.
+- **A buyer takes any length, or only listed ones:** one to eight, from 0.5 to 4.0 m in steps of 10 cm. Anything else is refused. A list replaces the shortest log, which is then neither used nor warned of. The discounts still apply.
+- **One of several can be removed, with Undo.** Straight away, that leaves everything as it was. Later, the buyer comes back in its old order, unless its name is taken or there are four, and then the page says why. It's picked again if it was, unless another is picked by then.
+
+## The choice of buyer
+
+- **All the felled trees go to one buyer.** A tree gives up the most that it would bring from any one buyer in 5 years (or 3, or 10), less what it brings from this buyer today. None of the three counts as less than 0. With several buyers, the page says that this includes a better price elsewhere.
+- **The best buyer leaves the least shortfall, and then gives up least.** Ties go to fewer trees, then more money after costs, then the earlier buyer.
+- **With several buyers, Advice compares them** in the list's order and marks the best, on paper too. The short answer at the top names the buyer.
+- **The family may pick a buyer there.** The pick is saved, and outlasts a change of name, figures or sum, until they go back to the best or remove that buyer. It doesn't change the comparison.
+- **The advice is for the picked buyer, or else the best,** and so are each tree's figures under Trees and in its dialog. Trees worth waiting for go by that buyer's figures alone. Looking at a buyer under Prices changes no advice.
+- **The hint about a smaller sum looks at every buyer,** unless one is picked, and names the buyer if it's another.
+
 ## The warning about made-up figures
 
 - **Until the box is ticked, advice for the family's own trees never uses one of the example's prices, costs, lengths or discounts without naming it.** The warning names the grades first. Then come felling, hauling, the shortest log, the length for full price and the two discounts, as under Prices.
 - **It goes by the amount,** so it also names a local figure that happens to be the same. A grade is named if it has any of the example's four prices. The warning says that figures which are right can be ticked off under Prices.
+- **Every buyer's figures count,** whichever the advice is for. So it covers each unticked buyer, by name if there are several, and a box speaks only for its own buyer.
 - **It's on every step,** as the short answer at the top is, and is printed with the advice. It isn't shown while every tree is made up, or inside a tree's dialog.
 - **While "We have checked all these figures locally" is ticked, there's no warning.** Ticking it changes no figure and no advice. It's saved, and stays as it is when a figure changes or the example is removed. It starts unticked, also in a plot that was saved before.
 
@@ -86,7 +104,7 @@ Nothing checks the assumptions below against real trees. No native speaker has r
 
 - **An Undo straight after either button leaves everything as it was before the press.** It's offered for 10 seconds, as for a removed tree. Refused text in a removed grade's own fields was never saved, and doesn't come back.
 - **After the hint's "Try Rp …",** the page says what the sum now is. Undo puts back the sum from before the press, and if that was the example's, it's the example's again, even if the made-up trees have gone meanwhile. If the sum is no longer the hint's, Undo leaves it alone and says so.
-- **A removed grade** comes back with its name, width and price, in its place by width, and the other grades stay as they now are. If one of them has the same width, or there are already six, nothing changes and the page says why. It keeps its name even if another grade has that too.
+- **A removed grade** comes back with its name, width and price, in its place by width, and the other grades stay as they now are. If one of them has the same width, or there are already six, nothing changes and the page says why. It keeps its name even if another grade has that too. It goes to its own buyer, whichever is on show, or the page says that the buyer has gone.
 
 ## Limits
 
