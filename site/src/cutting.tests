@@ -1,3 +1,4 @@
+import ./market { Lengths, LogLength }
 import ./trunk { Fault, FaultKind }
 
 const example = Market.example()
@@ -58,4 +59,18 @@ test "no other way of sawing brings more" (
 ) {
   trunk = Trunk { girth, height, faults: [Fault { kind, from: min(a, b), to: max(a, b) }] }
   expect cut(trunk, example).net == most_by_trying_all(trunk, example, 0)
+}
+
+test "no other way of sawing in the listed lengths brings more, and no log has another length" (
+  girth: SmallGirth,
+  height: SmallHeight,
+  bend: SmallHeight,
+  a: LogLength,
+  b: LogLength,
+) {
+  trunk = Trunk { girth, height, faults: [Fault { kind: :bend, from: bend, to: bend }] }
+  market = Market { ..example, lengths: Lengths.of(if a == b { [a] } else { [a, b] }) }
+  cutting = cut(trunk, market)
+  expect cutting.net == most_by_trying_all(trunk, market, 0)
+  expect cutting.logs.all(log => log.to - log.from == a or log.to - log.from == b)
 }

@@ -1,5 +1,5 @@
 import test_tabs { BrowserTab, css, open_tab, role }
-import ./market { Market }
+import ./market { Lengths, Market }
 import ./page { open_with, read, small_plot }
 import ./plot { Plot }
 import ./tree { Tree }
@@ -233,4 +233,10 @@ test "the box stays as it is when a figure changes or the example is removed, in
   tab.click("Start with my own trees")
   add_tree(tab, "Measure your first tree")
   expect other.is_checked(box) == is_ticked and warning(tab).is_empty() == is_ticked
+}
+
+test "the shortest log isn't warned of while a list of lengths replaces it" {
+  market = Market { ..Market.example(), lengths: Lengths.of([20]) }
+  tab = open_with(Plot { ..small_plot(1_000_000), market })
+  expect warning(tab) == [made_up_for("A1, A2, A3, A4, {rest_of_small_plot}")]
 }

@@ -1,5 +1,5 @@
 // One log: whether a buyer would take it, and what he'd pay.
-import ./market { LogLength, Market, longest_log }
+import ./market { LogLength, Market }
 import ./trunk { Diameter, Height, Trunk, stump_height }
 
 pub data Log {
@@ -17,11 +17,15 @@ pub data Log {
 
 pub fn Log.net(self) -> Int { @price - @hauling }
 
-// The log is a length that buyers take, from the usable trunk, with no rot or bend in it.
+// The log is a length that the buyer takes, from the usable trunk, with no rot or bend in it.
 pub spec fn is_sound(trunk: Trunk, market: Market, from: Height, to: Height) -> Bool {
   2 <= from
     and to <= trunk.height
-    and market.shortest_log <= to - from <= 40
+    and (if market.lengths is some(listed) {
+      any length in listed.all { to - from == length }
+    } else {
+      market.shortest_log <= to - from <= 40
+    })
     and every fault in trunk.faults {
       if fault.kind is :rot | :bend { to <= fault.from or fault.to <= from }
     }
@@ -68,7 +72,7 @@ spec fn is_rounded_down(amount: Int, exact: Int, divisor: Int) -> Bool {
   amount % 1000 == 0 and amount * divisor <= exact < (amount + 1000) * divisor
 }
 
-// Returns the log between two heights, or none if no buyer would take it.
+// Returns the log between two heights, or none if the buyer wouldn't take it.
 pub fn log_between(trunk: Trunk, market: Market, from: Height, to: Height) -> Log? {
   claim never panics
   claim (result is not none)
@@ -85,7 +89,7 @@ pub fn log_between(trunk: Trunk, market: Market, from: Height, to: Height) -> Lo
   }
 
   if from < stump_height or to > trunk.height { return none }
-  if not (market.shortest_log <= to - from <= longest_log) { return none }
+  if not market.takes_length(to - from) { return none }
   if trunk.faults.any(fault => fault.kind.spoils_wood and fault.is_within(from, to)) { return none }
 
   narrow_end = trunk.diameter_at(to)

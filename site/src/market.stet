@@ -1,4 +1,4 @@
-// What local buyers pay for logs, and what it costs to get the logs to them.
+// What a buyer pays for logs, and what it costs to get the logs there.
 import json { Json }
 import ./trunk { Diameter, max_diameter }
 
@@ -6,6 +6,7 @@ pub const max_rupiah = 10_000_000_000
 pub const max_grades = 6
 pub const shortest_allowed = 5
 pub const longest_log = 40
+pub const max_lengths = 8
 
 // An amount that someone has entered.
 pub type Rupiah = Int where 0 <= it <= max_rupiah
@@ -125,8 +126,34 @@ pub fn Grades.pays_less_than_smaller(self, rank: Size) -> Bool {
   rank > 0 and @all[rank].price < @all[rank - 1].price
 }
 
+// The only lengths that a buyer takes, from the shortest up.
+pub type Lengths { pub readonly all: List<LogLength> }
+  claim 1 <= @all.size <= max_lengths
+  // allow(slow-guard): There are at most eight lengths.
+  claim every longer in 1..@all.size { @all[longer - 1] < @all[longer] }
+
+pub Lengths is Json
+
+// Returns none unless there are one to eight, all different. They may be given in any order.
+pub fn Lengths.of(given: [LogLength]) -> Lengths? {
+  claim if result is some(lengths) { is_permutation(lengths.all, given) }
+  claim (result is not none)
+    == (1 <= given.size <= 8 and every length in given { given.count_of(length) == 1 })
+
+  all = given.sorted()
+  if not (1 <= all.size <= max_lengths) { return none }
+  for longer in 1..all.size {
+    if all[longer - 1] == all[longer] { return none }
+  }
+
+  Lengths { all }
+}
+
+// One buyer's figures.
 pub data Market {
   grades: Grades,
+  // A list takes the place of `shortest_log`.
+  lengths: Lengths? = none,
   shortest_log: LogLength,
   // A log that's shorter than this loses `short_discount`.
   full_log: LogLength,
@@ -137,6 +164,11 @@ pub data Market {
 }
 
 pub Market is Json
+
+pub fn Market.takes_length(self, length: Int) -> Bool {
+  if not (shortest_allowed <= length <= longest_log) { return false }
+  if @lengths is some(listed) { listed.all.has(length) } else { @shortest_log <= length }
+}
 
 // Made-up prices of a likely size, which stand until the family enters its own.
 pub fn Market.example() -> Market {

@@ -51,3 +51,18 @@ test "a grade comes back in its place by width, be that first, last or between" 
   expect grades.restore(removed) == :back(rank) and grades.all[rank] == removed
   expect grades.all.filter(grade => grade != removed) == Market.example().grades.all
 }
+
+test "a list has one to eight different lengths, from the shortest up" {
+  expect Lengths.of([40, 5, 25])?.all == [5, 25, 40]
+  expect Lengths.of([5, 6, 7, 8, 9, 10, 11, 12]) is not none
+  expect Lengths.of([5, 6, 7, 8, 9, 10, 11, 12, 13]) is none
+  expect Lengths.of([]) is none and Lengths.of([20, 30, 20]) is none
+}
+
+test "a saved list of lengths that no buyer could have isn't read" {
+  market = Market { ..Market.example(), lengths: Lengths.of([20, 30]) }
+  saved = json.encode(market)
+  expect json.try_decode<Market>(saved) == market
+  expect json.try_decode<Market>(saved.replace("[20,30]", each("[]", "[4]", "[41]", "[20,20]")))
+    is none
+}
