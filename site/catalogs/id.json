@@ -87,6 +87,15 @@
   "site/src/grove_view.Say.fell: Fell": "Tebang",
   "site/src/grove_view.Say.wait: Wait": "Tunggu",
   "site/src/grove_view.Say.stand: Leave": "Biarkan",
+  "site/src/lengths_field.Say.takes: Lengths bought": "Panjang yang dibeli",
+  "site/src/lengths_field.Say.any_length: Any length": "Panjang bebas",
+  "site/src/lengths_field.Say.only_listed: Only listed lengths": "Panjang tertentu saja",
+  "site/src/lengths_field.Say.add: Add a length, in metres": "Tambah panjang, dalam meter",
+  "site/src/lengths_field.Say.none_yet: Until one is listed, any length is used.": "Selama daftarnya kosong, yang dipakai panjang bebas.",
+  "site/src/lengths_field.Say.refused: Give one length from {low} to {high} m, in steps of 10 cm.": "Isi satu panjang dari {low} sampai {high} m, per 10 cm.",
+  "site/src/lengths_field.Say.not_added: Press Enter to add it to the list.": "Tekan Enter untuk memasukkannya ke daftar.",
+  "site/src/lengths_field.Say.too_few: The list needs a length. Add another first, or choose Any length.": "Daftar tidak boleh kosong. Tambah panjang lain dulu, atau pilih Panjang bebas.",
+  "site/src/lengths_field.Say.too_many: The list has room for {count} lengths. Remove one first.": "Daftar hanya muat {count} panjang. Hapus satu dulu.",
   "site/src/method.Say.title: How this is worked out": "Cara menghitungnya",
   "site/src/method.Say.growth: A tree's growth is what it would bring after thickening at its pace, less what it brings today. Prices are taken to stay as they are, and rot not to spread.": "Pertumbuhan adalah hasil pohon setelah membesar, dikurangi hasilnya hari ini. Harga dianggap tetap, dan lapuk dianggap tidak meluas.",
   "site/src/method.Say.shape: Girth gives the trunk's width. The bark takes {bark} cm off that, and the trunk narrows by {taper} cm for each metre above your chest. The stump is {stump} cm high.": "Diameter dihitung dari keliling. Kulit menguranginya {bark} cm, dan batang mengecil {taper} cm tiap meter di atas dada. Tinggi tunggak {stump} cm.",
@@ -208,6 +217,12 @@
   "text: Your changes couldn't be saved on this device.": "Perubahan Anda tidak bisa disimpan di perangkat ini.",
   "text: A change wasn't kept, because its item has been closed, replaced or removed.": "Sebuah perubahan tidak disimpan, karena isiannya sudah ditutup, diganti, atau dihapus.",
   "text: Dismiss": "Tutup",
+  "text: No matches": "Tidak ada yang cocok",
+  "text: Editing": "Sedang diubah",
+  "text: Remove": "Hapus",
+  "text: Removed": "Dihapus",
+  "text: Added": "Ditambahkan",
+  "text: Suggestions": "Pilihan",
   "text: This isn't valid.": "Isian ini tidak sah.",
   "text: That could be two numbers. Write {whole} or {decimal}.": "Itu bisa berarti dua angka. Tulis {whole} atau {decimal}.",
   "text: This page has changed, and your text may not have been saved. You had typed: “{text}”": "Halaman ini berubah, dan tulisan Anda mungkin belum tersimpan. Tadi Anda mengetik: “{text}”",

@@ -143,7 +143,8 @@ pub fn Plot.figures_to_warn_of(self) -> List<Figure> {
       and result.has(:felling) == (@market.felling_per_tree == made_up.felling_per_tree)
       and result.has(:hauling)
         == (@market.hauling_per_cubic_metre == made_up.hauling_per_cubic_metre)
-      and result.has(:shortest_log) == (@market.lengths is none and @market.shortest_log == made_up.shortest_log)
+      and result.has(:shortest_log)
+        == (@market.lengths is none and @market.shortest_log == made_up.shortest_log)
       and result.has(:full_log) == (@market.full_log == made_up.full_log)
       and result.has(:short_discount) == (@market.short_discount == made_up.short_discount)
       and result.has(:blemish_discount) == (@market.blemish_discount == made_up.blemish_discount)
@@ -154,7 +155,10 @@ pub fn Plot.figures_to_warn_of(self) -> List<Figure> {
   var found = grades_with_example_prices(@market).map(grade => Figure.price(grade))
   if @market.felling_per_tree == example.felling_per_tree { found.push(:felling) }
   if @market.hauling_per_cubic_metre == example.hauling_per_cubic_metre { found.push(:hauling) }
-  if @market.lengths is none and @market.shortest_log == example.shortest_log { found.push(:shortest_log) }
+  if @market.lengths is none and @market.shortest_log == example.shortest_log {
+    found.push(:shortest_log)
+  }
+
   if @market.full_log == example.full_log { found.push(:full_log) }
   if @market.short_discount == example.short_discount { found.push(:short_discount) }
   if @market.blemish_discount == example.blemish_discount { found.push(:blemish_discount) }

@@ -5,6 +5,7 @@ import unicode
 import widgets/toasts
 import ./family
 import ./field { Field }
+import ./lengths_field { LengthsField }
 import ./market { Grade, longest_log, max_grades, max_rupiah, shortest_allowed }
 import ./setting { Setting }
 
@@ -160,15 +161,21 @@ view Costs() {
 view Discounts() {
   <section class="sheet">
     <h3>{say(:logs)}</h3>
+    <LengthsField
+      lengths={family.market.lengths}
+      on.set={family.change_market(it => it.lengths = value)}
+    />
     <div class="pairs">
-      <Setting
-        label={say(:shortest)}
-        measure={:length}
-        amount={family.market.shortest_log}
-        low={shortest_allowed}
-        high={longest_log}
-        on.set={family.change_market(it => it.shortest_log = value)}
-      />
+      if family.market.lengths is none {
+        <Setting
+          label={say(:shortest)}
+          measure={:length}
+          amount={family.market.shortest_log}
+          low={shortest_allowed}
+          high={longest_log}
+          on.set={family.change_market(it => it.shortest_log = value)}
+        />
+      }
       <Setting
         label={say(:full)}
         measure={:length}
