@@ -136,6 +136,7 @@
   "site/src/prices.Say.short_discount: Off for a shorter log": "Potongan kayu pendek",
   "site/src/prices.Say.blemish_discount: Off for knots or holes": "Potongan kayu cacat",
   "site/src/prices.Say.checked: We have checked all these figures locally": "Semua angka ini sudah kami periksa di daerah kami",
+  "site/src/prices.Say.buyer_gone: {name} can't come back, since its buyer has gone.": "{name} tidak bisa dikembalikan, karena pembelinya sudah dihapus.",
   "site/src/sawing_view.Say.costs: Cutting costs": "Biaya",
   "site/src/sawing_view.Say.logs: Logs": "Gelondong",
   "site/src/sawing_view.Say.short: {grade}, short": "{grade}, pendek",

@@ -1,4 +1,5 @@
 import test_tabs { css }
+import ./buyers { Buyers }
 import ./market { Market }
 import ./page { open_with, read, small_plot }
 import ./plot { Plot }
@@ -38,7 +39,12 @@ test "a trunk is drawn with its logs and its faults where they are" {
     Fault { kind: :knots, from: 32, to: 38 },
   ]
   tree = Tree { id: 1, name: "Elo", girth: 108, height: 40, faults }
-  tab = open_with(Plot { need: 1, trees: Trees.of([tree]), market: Market.example(), horizon: 5 })
+  tab = open_with(Plot {
+    need: 1,
+    trees: Trees.of([tree]),
+    buyers: Buyers.only(Market.example()),
+    horizon: 5,
+  })
 
   // The upper log is 29 cm by 1 m, or 66 litres. That's Rp 211,200, less 25% and then 30%.
   expect read(tab, ".to-fell td") == [

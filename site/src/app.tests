@@ -64,7 +64,10 @@ test "the same advice is given in Indonesian, with numbers written its way" {
 test "the largest tree, at the highest prices, gets advice" {
   var plot = small_plot(max_rupiah)
   plot.trees.put(Tree { id: 9, name: "Raksasa", girth: 500, height: 300, pace: :fast })
-  plot.market.grades.change(3, (edit grade) => grade.price = max_rupiah)
+  plot.buyers.change_market(
+    1,
+    (edit market) => market.grades.change(3, (edit grade) => grade.price = max_rupiah),
+  )
   plot.horizon = 10
   tab = open_with(plot)
   expect read(tab, ".to-fell h3") == ["Raksasa"]

@@ -1,4 +1,5 @@
 import test_tabs { BrowserTab, css, open_tab, role }
+import ./buyers { Buyers }
 import ./market { Lengths, Market }
 import ./page { open_with, read, small_plot }
 import ./plot { Plot }
@@ -38,7 +39,13 @@ fn warning(tab: BrowserTab) -> List<Text> {
 // One tree and four local prices, with the rest as in the example.
 fn open_asem() -> BrowserTab {
   trees = Trees.of([Tree { id: 1, name: "Asem", girth: 120, height: 70 }])
-  tab = open_with(Plot { need: 2_700_000, trees, market: Market.example(), horizon: 5 })
+  tab = open_with(Plot {
+    need: 2_700_000,
+    trees,
+    buyers: Buyers.only(Market.example()),
+    horizon: 5,
+  })
+
   tab.click("Enter local prices")
   for (grade, price) in [("A1", "2jt"), ("A2", "3,5jt"), ("A3", "6jt"), ("A4", "9jt")] {
     set_price(tab, grade, price)
@@ -237,6 +244,6 @@ test "the box stays as it is when a figure changes or the example is removed, in
 
 test "the shortest log isn't warned of while a list of lengths replaces it" {
   market = Market { ..Market.example(), lengths: Lengths.of([20]) }
-  tab = open_with(Plot { ..small_plot(1_000_000), market })
+  tab = open_with(Plot { ..small_plot(1_000_000), buyers: Buyers.only(market) })
   expect warning(tab) == [made_up_for("A1, A2, A3, A4, {rest_of_small_plot}")]
 }

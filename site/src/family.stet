@@ -14,10 +14,11 @@ live store = storage.slot("plot", @first_plot, area: :unsent)
 pub live need = @store.value.need
 live listed = @store.value.trees
 pub live trees = @listed.all
-pub live market = @store.value.market
+pub live buyers = @store.value.buyers
+pub live buyer = @buyers.all[0]
+pub live market = @buyer.market
 pub live horizon = @store.value.horizon
-pub live has_checked_figures = @store.value.has_checked_figures
-pub live figures_to_warn_of = @store.value.figures_to_warn_of()
+pub live figures_to_warn_of = @store.value.figures_to_warn_of(@buyer)
 
 pub live grove = Grove.survey(@listed, @market, @horizon)
 pub live plan = @grove.plan(@need)
@@ -25,7 +26,7 @@ pub live plan = @grove.plan(@need)
 // promises.stet proves the brief of these same two calls. No proof can follow a live value, so
 // every page test checks that they're made on what's saved.
 tested claim @plan
-  == Grove.survey(@store.value.trees, @store.value.market, @store.value.horizon)
+  == Grove.survey(@store.value.trees, @store.value.buyers.all[0].market, @store.value.horizon)
     .plan(@store.value.need)
 
 // Earlier versions saved in another area, which is out of date once this one has saved anything.
@@ -54,23 +55,25 @@ pub fn remove_tree(id: Int) -> Tree? { @store.change(plot => plot.trees.remove(i
 
 pub fn restore_tree(removed: Tree) { @store.change(plot => plot.trees.restore(removed)) }
 
-pub fn change_market(make_change: pure fn(edit Market)) {
-  @store.change(plot => make_change(edit plot.market))
+pub fn change_market(buyer_id: Int, make_change: pure fn(edit Market)) {
+  @store.change(plot => plot.buyers.change_market(buyer_id, make_change))
 }
 
-pub fn change_grade(rank: Size, make_change: pure fn(edit Grade)) {
-  change_market(it => it.grades.change(rank, make_change))
+pub fn change_grade(buyer_id: Int, rank: Size, make_change: pure fn(edit Grade)) {
+  change_market(buyer_id, it => it.grades.change(rank, make_change))
 }
 
-pub fn remove_largest_grade() -> Grade? {
-  @store.change(plot => plot.market.grades.remove_largest())
+pub fn remove_largest_grade(buyer_id: Int) -> Grade? {
+  @store.change(plot => plot.buyers.remove_largest_grade(buyer_id))
 }
 
-pub fn restore_grade(removed: Grade) -> Restored {
-  @store.change(plot => plot.market.grades.restore(removed))
+pub fn restore_grade(buyer_id: Int, removed: Grade) -> Restored? {
+  @store.change(plot => plot.buyers.restore_grade(buyer_id, removed))
 }
 
-pub fn set_checked(is_checked: Bool) { @store.change(plot => plot.set_checked(is_checked)) }
+pub fn set_checked(buyer_id: Int, is_checked: Bool) {
+  @store.change(plot => plot.buyers.set_checked(buyer_id, is_checked))
+}
 
 pub fn clear_example() { @store.change(plot => plot.clear_example()) }
 

@@ -1,4 +1,5 @@
 import test_tabs { BrowserTab, css }
+import ./buyers { Buyers }
 import ./market { Market }
 import ./page { open_with, read }
 import ./plot { Plot }
@@ -11,7 +12,7 @@ const field = "Add a length, in metres"
 
 fn open_list() -> BrowserTab {
   trees = Trees.of([Tree { id: 1, name: "Asem", girth: 120, height: 70 }])
-  tab = open_with(Plot { need: 10_000, trees, market: Market.example(), horizon: 5 })
+  tab = open_with(Plot { need: 10_000, trees, buyers: Buyers.only(Market.example()), horizon: 5 })
   tab.click("Prices")
   tab.click("Only listed lengths")
   tab

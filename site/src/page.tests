@@ -1,6 +1,7 @@
 // What the page tests share.
 import json
 import test_tabs { BrowserTab, css, open_blank_tab }
+import ./buyers { Buyers }
 import ./market { Market, Rupiah }
 import ./plot { Plot }
 import ./tree { Tree }
@@ -23,7 +24,7 @@ pub fn small_plot(need: Rupiah) -> Plot {
   Plot {
     need,
     trees: Trees.of(trees),
-    market: Market { ..Market.example(), shortest_log: 20 },
+    buyers: Buyers.only(Market { ..Market.example(), shortest_log: 20 }),
     horizon: 5,
   }
 }

@@ -1,5 +1,6 @@
 // All that the family has entered, which is what the browser saves.
 import json { Json }
+import ./buyers { Buyer, Buyers }
 import ./market { Grade, Market, Rupiah }
 import ./tree { Tree, Years }
 import ./trees { Trees }
@@ -13,13 +14,36 @@ pub data Plot {
   // Earlier versions didn't save this, so a sum that isn't the example's is the family's as well.
   has_given_need: Bool = false,
   trees: Trees,
+  buyers: Buyers,
+  horizon: Years,
+}
+
+pub Plot is Json {
+  is_saved = true
+  version = 2
+
+  fn upgrade(take old: PlotV1) -> Plot {
+    Plot {
+      need: old.need,
+      has_given_need: old.has_given_need,
+      trees: old.trees,
+      buyers: Buyers.only(old.market, has_checked_figures: old.has_checked_figures),
+      horizon: old.horizon,
+    }
+  }
+}
+
+// A plot as it was saved while there was room for only one buyer.
+data PlotV1 {
+  need: Rupiah,
+  has_given_need: Bool = false,
+  trees: Trees,
   market: Market,
   horizon: Years,
-  // A local figure may well be the same as the example's, and only the family can tell.
   has_checked_figures: Bool = false,
 }
 
-pub Plot is Json
+pub PlotV1 is Json
 
 // The first visit shows a made-up family's trees, so that there's something to try.
 pub fn Plot.example() -> Plot {
@@ -40,7 +64,7 @@ pub fn Plot.example() -> Plot {
   Plot {
     need: example_need,
     trees: Trees.of(trees.map(tree => Tree { ..tree, is_example: true })),
-    market: Market.example(),
+    buyers: Buyers.only(Market.example()),
     horizon: 5,
   }
 }
@@ -90,18 +114,11 @@ spec fn tried_and_undone(plot: Plot, sum: Rupiah) -> Plot? {
   if changed.undo_trial(trial) { changed } else { none }
 }
 
-pub fn Plot.set_checked(edit self, is_checked: Bool) {
-  claim self == Plot { ..old self, has_checked_figures: is_checked }
-
-  @has_checked_figures = is_checked
-}
-
 // Whatever the family has entered itself stays.
 pub fn Plot.clear_example(edit self) {
   claim @trees.all == (old @trees.all).filter(tree => not tree.is_example)
   claim @need == if old @need == example_need and not old @has_given_need { 0 } else { old @need }
-  claim @market == old @market and @horizon == old @horizon
-  claim @has_checked_figures == old @has_checked_figures
+  claim @buyers == old @buyers and @horizon == old @horizon
 
   @trees.remove_examples()
   if @need == example_need and not @has_given_need { @need = 0 }
@@ -130,38 +147,42 @@ pub type Figure =
   | short_discount
   | blemish_discount
 
-// The figures that are still the example's, in the order of the Prices step. While every tree is
-// made up, nobody would cut by the advice, so there are none to warn of.
-pub fn Plot.figures_to_warn_of(self) -> List<Figure> {
-  spec is_due = not @has_checked_figures and any tree in @trees.all { not tree.is_example }
+// The buyer's figures that are still the example's, in the order of the Prices step. While every
+// tree is made up, nobody would cut by the advice, so there are none to warn of.
+pub fn Plot.figures_to_warn_of(self, buyer: Buyer) -> List<Figure> {
+  spec is_due = not buyer.has_checked_figures and any tree in @trees.all { not tree.is_example }
   spec made_up = Market.example()
   claim if not is_due { result.is_empty() }
   claim if is_due {
     (every grade: Grade {
-      result.has(:price(grade)) == grades_with_example_prices(@market).has(grade)
+      result.has(:price(grade)) == grades_with_example_prices(buyer.market).has(grade)
     })
-      and result.has(:felling) == (@market.felling_per_tree == made_up.felling_per_tree)
+      and result.has(:felling) == (buyer.market.felling_per_tree == made_up.felling_per_tree)
       and result.has(:hauling)
-        == (@market.hauling_per_cubic_metre == made_up.hauling_per_cubic_metre)
+        == (buyer.market.hauling_per_cubic_metre == made_up.hauling_per_cubic_metre)
       and result.has(:shortest_log)
-        == (@market.lengths is none and @market.shortest_log == made_up.shortest_log)
-      and result.has(:full_log) == (@market.full_log == made_up.full_log)
-      and result.has(:short_discount) == (@market.short_discount == made_up.short_discount)
-      and result.has(:blemish_discount) == (@market.blemish_discount == made_up.blemish_discount)
+        == (buyer.market.lengths is none and buyer.market.shortest_log == made_up.shortest_log)
+      and result.has(:full_log) == (buyer.market.full_log == made_up.full_log)
+      and result.has(:short_discount) == (buyer.market.short_discount == made_up.short_discount)
+      and result.has(:blemish_discount)
+        == (buyer.market.blemish_discount == made_up.blemish_discount)
   }
 
-  if @has_checked_figures or @trees.all.all(tree => tree.is_example) { return [] }
+  if buyer.has_checked_figures or @trees.all.all(tree => tree.is_example) { return [] }
   example = Market.example()
-  var found = grades_with_example_prices(@market).map(grade => Figure.price(grade))
-  if @market.felling_per_tree == example.felling_per_tree { found.push(:felling) }
-  if @market.hauling_per_cubic_metre == example.hauling_per_cubic_metre { found.push(:hauling) }
-  if @market.lengths is none and @market.shortest_log == example.shortest_log {
+  var found = grades_with_example_prices(buyer.market).map(grade => Figure.price(grade))
+  if buyer.market.felling_per_tree == example.felling_per_tree { found.push(:felling) }
+  if buyer.market.hauling_per_cubic_metre == example.hauling_per_cubic_metre {
+    found.push(:hauling)
+  }
+
+  if buyer.market.lengths is none and buyer.market.shortest_log == example.shortest_log {
     found.push(:shortest_log)
   }
 
-  if @market.full_log == example.full_log { found.push(:full_log) }
-  if @market.short_discount == example.short_discount { found.push(:short_discount) }
-  if @market.blemish_discount == example.blemish_discount { found.push(:blemish_discount) }
+  if buyer.market.full_log == example.full_log { found.push(:full_log) }
+  if buyer.market.short_discount == example.short_discount { found.push(:short_discount) }
+  if buyer.market.blemish_discount == example.blemish_discount { found.push(:blemish_discount) }
   found
 }
 

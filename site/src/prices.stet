@@ -3,6 +3,7 @@ import icons { Icon }
 import messages
 import unicode
 import widgets/toasts
+import ./buyers { Buyer }
 import ./family
 import ./field { Field }
 import ./lengths_field { LengthsField }
@@ -24,6 +25,7 @@ table Say                          | text: Literal? {
   undo                             | `Undo`
   width_taken(name: Text, cm: Int) | `{name} can't come back, since a grade already starts at {cm} cm.`
   too_many(name: Text, count: Int) | `{name} can't come back, since there are already {count} grades.`
+  buyer_gone(name: Text)           | `{name} can't come back, since its buyer has gone.`
   costs                            | `Cutting costs`
   felling                          | `Felling, per tree`
   hauling                          | `Hauling, per m³`
@@ -43,35 +45,46 @@ pub view Prices() {
       <h2>{say(:title)}</h2>
       <p>{say(:summary)}</p>
     </hgroup>
-    <div class="sheets">
-      <SizeGrades/>
-      <Costs/>
-      <Discounts/>
-    </div>
-    <label>
-      <input
-        type="checkbox"
-        checked={family.has_checked_figures}
-        on.change={family.set_checked(checked)}
-      />
-      {say(:checked)}
-    </label>
+    <Figures buyer={family.buyer}/>
   </section>
+}
+
+view Figures(buyer: Buyer) {
+  <div class="sheets">
+    <SizeGrades buyer={buyer}/>
+    <Costs buyer={buyer}/>
+    <Discounts buyer={buyer}/>
+  </div>
+  <label>
+    <input
+      type="checkbox"
+      checked={buyer.has_checked_figures}
+      on.change={family.set_checked(buyer.id, checked)}
+    />
+    {say(:checked)}
+  </label>
 }
 
 // The key of each place's fields, which hold any text that was refused. It follows a grade that
 // Undo moves up.
 var row_keys = List.filled_by(max_grades, rank => rank)
 
-action remove_largest_grade() {
+action remove_largest_grade(buyer_id: Int) {
   overlap if running
 
-  grade = family.remove_largest_grade() else return
-  if await toasts.show_with_button(say(:removed(grade.name)), say(:undo)) { restore_grade(grade) }
+  grade = family.remove_largest_grade(buyer_id) else return
+  if await toasts.show_with_button(say(:removed(grade.name)), say(:undo)) {
+    restore_grade(buyer_id, grade)
+  }
 }
 
-fn restore_grade(grade: Grade) {
-  match family.restore_grade(grade) {
+fn restore_grade(buyer_id: Int, grade: Grade) {
+  restored = family.restore_grade(buyer_id, grade) else {
+    toasts.show(say(:buyer_gone(grade.name)), kind: :warning)
+    return
+  }
+
+  match restored {
     :back(rank) => {
       unused = @row_keys.remove(max_grades - 1)
       @row_keys.insert(rank, unused)
@@ -81,23 +94,28 @@ fn restore_grade(grade: Grade) {
   }
 }
 
-view SizeGrades() {
-  live grades = family.market.grades.all
+view SizeGrades(buyer: Buyer) {
+  live grades = buyer.market.grades.all
 
   <section class="sheet grades" tabindex="-1">
     <hgroup>
       <h3>{say(:grades)}</h3>
       <p>{say(:grades_hint)}</p>
     </hgroup>
-    for rank, grade in @grades key @row_keys[rank] { <GradeFields rank={rank} grade={grade}/> }
+    for rank, grade in @grades key @row_keys[rank] {
+      <GradeFields buyer={buyer} rank={rank} grade={grade}/>
+    }
     <div class="row">
       if @grades.size < max_grades {
-        <button class="small" on.click={family.change_market(it => it.grades.add_larger())}>
+        <button
+          class="small"
+          on.click={family.change_market(buyer.id, it => it.grades.add_larger())}
+        >
           <Icon name={icons.plus}/>{say(:add_grade)}
         </button>
       }
       if @grades.size > 1 {
-        <button class="small ghost" on.click={remove_largest_grade()}>
+        <button class="small ghost" on.click={remove_largest_grade(buyer.id)}>
           {say(:remove_grade(@grades[@grades.size - 1].name))}
         </button>
       }
@@ -105,12 +123,12 @@ view SizeGrades() {
   </section>
 }
 
-view GradeFields(rank: Size, grade: Grade) {
-  live room = family.market.grades.room_for(rank)
+view GradeFields(buyer: Buyer, rank: Size, grade: Grade) {
+  live room = buyer.market.grades.room_for(rank)
 
   fn rename(typed: Str) {
     name = unicode.trim(typed)
-    if not name.is_empty() { family.change_grade(rank, it => it.name = name) }
+    if not name.is_empty() { family.change_grade(buyer.id, rank, it => it.name = name) }
   }
 
   <div class="grade" role="group" aria-label={grade.name} data-rank={rank}>
@@ -121,82 +139,82 @@ view GradeFields(rank: Size, grade: Grade) {
       amount={grade.from}
       low={@room.0}
       high={@room.1}
-      on.set={family.change_grade(rank, it => it.from = value)}
+      on.set={family.change_grade(buyer.id, rank, it => it.from = value)}
     />
     <Setting
       label={say(:grade_price)}
       measure={:money}
       amount={grade.price}
       high={max_rupiah}
-      on.set={family.change_grade(rank, it => it.price = value)}
+      on.set={family.change_grade(buyer.id, rank, it => it.price = value)}
     />
-    if family.market.grades.pays_less_than_smaller(rank) {
+    if buyer.market.grades.pays_less_than_smaller(rank) {
       <p class="alert warning">{say(:pays_less)}</p>
     }
   </div>
 }
 
-view Costs() {
+view Costs(buyer: Buyer) {
   <section class="sheet">
     <h3>{say(:costs)}</h3>
     <div class="pairs">
       <Setting
         label={say(:felling)}
         measure={:money}
-        amount={family.market.felling_per_tree}
+        amount={buyer.market.felling_per_tree}
         high={max_rupiah}
-        on.set={family.change_market(it => it.felling_per_tree = value)}
+        on.set={family.change_market(buyer.id, it => it.felling_per_tree = value)}
       />
       <Setting
         label={say(:hauling)}
         measure={:money}
-        amount={family.market.hauling_per_cubic_metre}
+        amount={buyer.market.hauling_per_cubic_metre}
         high={max_rupiah}
-        on.set={family.change_market(it => it.hauling_per_cubic_metre = value)}
+        on.set={family.change_market(buyer.id, it => it.hauling_per_cubic_metre = value)}
       />
     </div>
   </section>
 }
 
-view Discounts() {
+view Discounts(buyer: Buyer) {
   <section class="sheet">
     <h3>{say(:logs)}</h3>
     <LengthsField
-      lengths={family.market.lengths}
-      on.set={family.change_market(it => it.lengths = value)}
+      lengths={buyer.market.lengths}
+      on.set={family.change_market(buyer.id, it => it.lengths = value)}
     />
     <div class="pairs">
-      if family.market.lengths is none {
+      if buyer.market.lengths is none {
         <Setting
           label={say(:shortest)}
           measure={:length}
-          amount={family.market.shortest_log}
+          amount={buyer.market.shortest_log}
           low={shortest_allowed}
           high={longest_log}
-          on.set={family.change_market(it => it.shortest_log = value)}
+          on.set={family.change_market(buyer.id, it => it.shortest_log = value)}
         />
       }
       <Setting
         label={say(:full)}
         measure={:length}
-        amount={family.market.full_log}
+        amount={buyer.market.full_log}
         low={shortest_allowed}
         high={longest_log}
-        on.set={family.change_market(it => it.full_log = value)}
+        on.set={family.change_market(buyer.id, it => it.full_log = value)}
       />
       <Setting
         label={say(:short_discount)}
         measure={:discount}
-        amount={family.market.short_discount}
+        amount={buyer.market.short_discount}
         high={100}
-        on.set={family.change_market(it => it.short_discount = value)}
+        on.set={family.change_market(buyer.id, it => it.short_discount = value)}
       />
       <Setting
         label={say(:blemish_discount)}
         measure={:discount}
-        amount={family.market.blemish_discount}
+        amount={buyer.market.blemish_discount}
         high={100}
-        on.set={family.change_market(it => it.blemish_discount = value)}
+        on.set={family.change_market(buyer.id, it => it.blemish_discount = value)}
       />
     </div>
   </section>

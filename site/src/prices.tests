@@ -143,7 +143,7 @@ fn saved_plot(tab: BrowserTab) -> Plot {
 }
 
 fn widths_in_use(tab: BrowserTab) -> List<Int> {
-  saved_plot(tab).market.grades.all.map(grade => Int(grade.from))
+  saved_plot(tab).buyers.all[0].market.grades.all.map(grade => Int(grade.from))
 }
 
 test "in whatever order the widths are typed, each field says truly what's used and why" {
@@ -204,7 +204,7 @@ test "two removals can be undone in either order" {
   tab.click("Remove A4")
   tab.click("Remove A3")
   for name in each(["A4", "A3"], ["A3", "A4"]) { undo_removal(tab, name) }
-  expect saved_plot(tab).market == Market.example()
+  expect saved_plot(tab).buyers.all[0].market == Market.example()
   expect tab.value(of_grade("A3", "Price per m³")) == "5,500,000"
   expect tab.value(of_grade("A4", "Price per m³")) == "8,000,000"
 }
@@ -216,7 +216,8 @@ test "Undo leaves the other grades as they now are, even after another tab's cha
   enter(second, of_grade("A3", "Narrow end from"), "45")
   enter(second, of_grade("A1", "Price per m³"), "2 juta")
   first.click("Undo")
-  expect saved_plot(second).market.grades.all.map(it => "{it.name} {it.from} {it.price}")
+  expect saved_plot(second).buyers.all[0].market.grades.all
+      .map(it => "{it.name} {it.from} {it.price}")
     == ["A1 13 2000000", "A2 20 3200000", "A4 40 8000000", "A3 45 5500000"]
 }
 

@@ -1,5 +1,6 @@
 // The brief's rules from end to end: what the advice is, in terms of what the family has saved.
 import ./appraisal { Appraisal }
+import ./buyers { Buyer }
 import ./cutting { is_sawn_fairly }
 import ./market { Market }
 import ./plan { Grove, Plan }
@@ -7,24 +8,24 @@ import ./plot { Plot }
 
 // These make the same calls as the page does, in family.stet.
 pub proof fn advice_keeps_the_brief(plot: Plot) {
-  claim if Grove.survey(plot.trees, plot.market, plot.horizon) returns grove
+  claim if Grove.survey(plot.trees, plot.buyers.all[0].market, plot.horizon) returns grove
       and grove.plan(plot.need) returns plan {
     plan.need == plot.need and is_safe_to_follow(plan, plot) and marks_each_tree(plan, plot)
   }
 
-  if Grove.survey(plot.trees, plot.market, plot.horizon) returns grove
+  if Grove.survey(plot.trees, plot.buyers.all[0].market, plot.horizon) returns grove
       and grove.plan(plot.need) returns plan {
     safe_if_appraised(plan, plot)
   }
 }
 
 pub proof fn the_hint_keeps_the_brief(plot: Plot) {
-  claim if Grove.survey(plot.trees, plot.market, plot.horizon) returns grove
+  claim if Grove.survey(plot.trees, plot.buyers.all[0].market, plot.horizon) returns grove
       and grove.near_miss(plot.need) returns some(smaller) {
     is_safe_to_follow(smaller, plot) and smaller.shortfall == 0
   }
 
-  if Grove.survey(plot.trees, plot.market, plot.horizon) returns grove
+  if Grove.survey(plot.trees, plot.buyers.all[0].market, plot.horizon) returns grove
       and grove.near_miss(plot.need) returns some(smaller) {
     safe_if_appraised(smaller, plot)
   }
@@ -32,27 +33,28 @@ pub proof fn the_hint_keeps_the_brief(plot: Plot) {
 
 // Unless it has ticked the box, a family never sells its own tree on a made-up price without being
 // told which, whatever has become of the grades' names, widths and order.
-pub proof fn no_made_up_price_passes_for_local(plot: Plot) {
-  claim if not plot.has_checked_figures and plot.trees.all.any(tree => not tree.is_example) {
-    every grade in plot.market.grades.all {
+pub proof fn no_made_up_price_passes_for_local(plot: Plot, buyer: Buyer) {
+  claim if not buyer.has_checked_figures and plot.trees.all.any(tree => not tree.is_example) {
+    every grade in buyer.market.grades.all {
       every made_up in Market.example().grades.all {
-        if grade.price == made_up.price { plot.figures_to_warn_of().has(:price(grade)) }
+        if grade.price == made_up.price { plot.figures_to_warn_of(buyer).has(:price(grade)) }
       }
     }
   }
 }
 
-pub proof fn ticking_the_box_changes_no_advice(plot: Plot, is_checked: Bool) {
-  spec ticked = with_box(plot, is_checked)
-  claim if Grove.survey(plot.trees, plot.market, plot.horizon) returns grove
+pub proof fn ticking_the_box_changes_no_advice(plot: Plot, id: Int, is_checked: Bool) {
+  spec ticked = with_box(plot, id, is_checked)
+  claim if Grove.survey(plot.trees, plot.buyers.all[0].market, plot.horizon) returns grove
       and grove.plan(plot.need) returns plan {
-    Grove.survey(ticked.trees, ticked.market, ticked.horizon).plan(ticked.need) == plan
+    Grove.survey(ticked.trees, ticked.buyers.all[0].market, ticked.horizon).plan(ticked.need)
+      == plan
   }
 }
 
-spec fn with_box(plot: Plot, is_checked: Bool) -> Plot {
+spec fn with_box(plot: Plot, id: Int, is_checked: Bool) -> Plot {
   var changed = plot
-  changed.set_checked(is_checked)
+  changed.buyers.set_checked(id, is_checked)
   changed
 }
 
@@ -66,13 +68,14 @@ spec fn marks_each_tree(plan: Plan, plot: Plot) -> Bool {
 // A family that does as the plan says fells only its own trees, and none that it meant to keep. It
 // gets logs that buyers take, and they bring the sum, or just the shortfall less.
 spec fn is_safe_to_follow(plan: Plan, plot: Plot) -> Bool {
-  plan.shortfall == max(plan.need - plan.fell.sum(found => takings(found, plot.market)), 0)
+  plan.shortfall
+      == max(plan.need - plan.fell.sum(found => takings(found, plot.buyers.all[0].market)), 0)
     and every found in plan.fell {
       plot.trees.all.has(found.tree)
         and (every tree in plot.trees.all {
           if tree.is_kept { tree.id != found.tree.id }
         })
-        and is_sawn_fairly(found.logs, found.tree.trunk_after(0), plot.market)
+        and is_sawn_fairly(found.logs, found.tree.trunk_after(0), plot.buyers.all[0].market)
     }
 }
 
@@ -82,8 +85,8 @@ spec fn takings(found: Appraisal, market: Market) -> Int {
 
 spec fn is_appraised_from(plot: Plot, found: Appraisal) -> Bool {
   plot.trees.all.has(found.tree)
-    and takings(found, plot.market) == found.price - found.costs
-    and is_sawn_fairly(found.logs, found.tree.trunk_after(0), plot.market)
+    and takings(found, plot.buyers.all[0].market) == found.price - found.costs
+    and is_sawn_fairly(found.logs, found.tree.trunk_after(0), plot.buyers.all[0].market)
 }
 
 proof fn safe_if_appraised(plan: Plan, plot: Plot) {

@@ -110,6 +110,26 @@ test "a plot that was saved before there was a box starts unticked, and is warne
   expect not tab.is_checked("We have checked all these figures locally")
 }
 
+test "a plot that was saved before there were buyers has one, with its figures and its tick" {
+  is_ticked = each(false, true)
+  earlier = saved.replace(
+    `"horizon":5`,
+    `"horizon":10,"has_given_need":true,"has_checked_figures":` + "{is_ticked}",
+  )
+  tab = open_tab("/")
+  tab.store(:unsent, "plot", earlier)
+  tab.reload()
+  tab.click("Keep it instead: Asem")
+
+  plot = json.decode<Plot>(tab.stored(:unsent, "plot") else "")
+  expect (plot.need, plot.has_given_need, plot.horizon, plot.trees.all.size)
+    == (2_000_000, true, 10, 2)
+  [buyer] = plot.buyers.all else panic("there isn't one buyer")
+  expect buyer.name == "Buyer 1" and buyer.has_checked_figures == is_ticked
+  expect buyer.market.grades.all.map(grade => grade.name) == ["A2"]
+  expect buyer.market.shortest_log == 20 and buyer.market.lengths is none
+}
+
 test "what an earlier version saved is carried on, and never comes back over later changes" {
   first = open_blank_tab()
   first.store(:local, "plot", saved)

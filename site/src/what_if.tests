@@ -63,7 +63,7 @@ test "Undo is still offered on another step, and leaves what was changed there" 
 test "after Undo the example's sum is the example's again, and one that was typed isn't" {
   // With these costs, the example's own sum gets a hint.
   var plot = Plot.example()
-  plot.market.felling_per_tree = 250_000
+  plot.buyers.change_market(1, (edit market) => market.felling_per_tree = 250_000)
   plot.has_given_need = each(false, true)
   tab = open_with(plot)
   tab.click(css(".near-miss button"))
