@@ -7,6 +7,7 @@ import widgets/dialog
 import widgets/tabs
 import widgets/toasts
 import ./advice { Advice }
+import ./comparison { Survey }
 import ./editor { Editor }
 import ./examples { ExamplePrices, ExampleTrees }
 import ./family
@@ -24,6 +25,7 @@ claim never uses Trees.of except [Plot.example]
 
 // Nor is advice ever worked out from figures that aren't the trees' own.
 claim never uses Grove.of except [Grove.survey]
+claim never uses Grove.survey except [Survey.of]
 
 const config = site.Config { base: "./" }
 

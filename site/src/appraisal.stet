@@ -1,4 +1,4 @@
-// What one tree would bring today, and what it would gain by standing.
+// What one tree would bring from one buyer today, and what it would gain by standing.
 import ./cutting { Cutting, cut, is_sawn_fairly }
 import ./logs { Log }
 import ./market { Market }
@@ -18,7 +18,7 @@ pub data Appraisal {
   price: Int,
   // Felling and hauling.
   costs: Int,
-  // What felling it today would give up.
+  // What felling it today would give up, which includes a better price from another buyer.
   growth: Int,
   upgrade: Upgrade?,
 } where growth >= 0
@@ -28,9 +28,17 @@ pub fn Appraisal.net(self) -> Int { @price - @costs }
 
 pub fn Appraisal.worth(self) -> Int { max(@net(), 0) }
 
-// `horizon` is how many years of growth count.
-pub fn appraise(tree: Tree, market: Market, horizon: Years) -> Appraisal {
-  claim is_appraisal_of(result, tree, market, horizon)
+// The most that the tree would bring from any one of the buyers, if it stood for so many years.
+pub fn most_after(years: Years, tree: Tree, markets: [Market]) -> Int {
+  claim result >= 0 and every market in markets { worth_after(years, tree, market) <= result }
+  claim result == 0 or any market in markets { worth_after(years, tree, market) == result }
+
+  markets.map(market => worth_of(cut(tree.trunk_after(years), market), market)).max() else 0
+}
+
+// `later` is the most that the tree would bring if it stood, from this buyer or another.
+pub fn appraise(tree: Tree, market: Market, later: Int) -> Appraisal {
+  claim is_appraisal_of(result, tree, market, later)
 
   // Nobody is told to wait for nothing, or for a grade that buyers don't have.
   claim if result.upgrade is some(upgrade) {
@@ -38,30 +46,27 @@ pub fn appraise(tree: Tree, market: Market, horizon: Years) -> Appraisal {
   }
 
   now = cut(tree.trunk_after(0), market)
-  later = cut(tree.trunk_after(horizon), market)
   Appraisal {
     tree,
     logs: now.logs,
     price: now.logs.sum(log => log.price),
     costs: market.felling_per_tree + now.logs.sum(log => log.hauling),
     // A tree can only lose value if a larger grade has been given a lower price.
-    growth: max(worth_of(later, market) - worth_of(now, market), 0),
+    growth: max(later - worth_of(now, market), 0),
     upgrade: find_upgrade(tree, market, now),
   }
 }
 
-// The figures are those of the tree's best sawing, today and at the horizon.
-pub spec fn is_appraisal_of(found: Appraisal, tree: Tree, market: Market, horizon: Years) -> Bool {
+// The figures are those of the tree's best sawing for this buyer, today.
+pub spec fn is_appraisal_of(found: Appraisal, tree: Tree, market: Market, later: Int) -> Bool {
   today = cut(tree.trunk_after(0), market)
-  grown = cut(tree.trunk_after(horizon), market)
   found.tree == tree
     and found.logs == today.logs
     and is_sawn_fairly(found.logs, tree.trunk_after(0), market)
     and found.price == today.logs.sum(log => log.price)
     and found.costs == market.felling_per_tree + today.logs.sum(log => log.hauling)
     and found.price - found.costs == today.net - market.felling_per_tree
-    and found.growth
-      == max(grown.net - market.felling_per_tree - max(found.price - found.costs, 0), 0)
+    and found.growth == max(later - max(found.price - found.costs, 0), 0)
     and is_first_upgrade(found.upgrade, tree, market)
 }
 
@@ -89,7 +94,7 @@ spec fn is_better_after(years: Years, tree: Tree, market: Market) -> Bool {
     }
 }
 
-spec fn worth_after(years: Years, tree: Tree, market: Market) -> Int {
+pub spec fn worth_after(years: Years, tree: Tree, market: Market) -> Int {
   max(cut(tree.trunk_after(years), market).net - market.felling_per_tree, 0)
 }
 

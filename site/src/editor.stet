@@ -2,7 +2,7 @@
 import messages
 import router
 import widgets/dialog
-import ./appraisal { appraise }
+import ./appraisal { appraise, most_after }
 import ./family
 import ./fault_fields { FaultFields }
 import ./field { Field }
@@ -185,7 +185,13 @@ view Measurements(edit typed: TreeForm, shows_problems: Bool, is_new: Bool) {
 }
 
 view Preview(tree: Tree?) {
-  live found = tree.map(measured => appraise(measured, family.market, family.horizon))
+  live found = tree.map(
+    measured => appraise(
+      measured,
+      family.buyer.market,
+      most_after(family.horizon, measured, family.markets),
+    )
+  )
 
   <aside class="preview">
     <h3>{say(:preview)}</h3>

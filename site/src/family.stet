@@ -1,8 +1,8 @@
 // The page's state: what's saved, and the advice that follows from it.
 import json
 import storage
+import ./comparison { Survey }
 import ./market { Grade, Market, Restored, Rupiah }
-import ./plan { Grove }
 import ./plot { Plot, Trial }
 import ./tree { Tree, Years }
 
@@ -15,19 +15,24 @@ pub live need = @store.value.need
 live listed = @store.value.trees
 pub live trees = @listed.all
 pub live buyers = @store.value.buyers
-pub live buyer = @buyers.all[0]
-pub live market = @buyer.market
+pub live markets = @buyers.markets()
+live picked = @buyers.picked_position()
 pub live horizon = @store.value.horizon
 pub live figures_to_warn_of = @store.value.figures_to_warn_of(@buyer)
 
-pub live grove = Grove.survey(@listed, @market, @horizon)
-pub live plan = @grove.plan(@need)
+pub live survey = Survey.of(@listed, @markets, @horizon)
+pub live comparison = @survey.compare(@need, @picked)
+
+// These are for the buyer that the advice is for, whichever is on show under Prices.
+pub live buyer = @buyers.all[@comparison.advised]
+pub live grove = @survey.groves[@comparison.advised]
+pub live plan = @comparison.plan()
 
 // promises.stet proves the brief of these same two calls. No proof can follow a live value, so
 // every page test checks that they're made on what's saved.
-tested claim @plan
-  == Grove.survey(@store.value.trees, @store.value.buyers.all[0].market, @store.value.horizon)
-    .plan(@store.value.need)
+tested claim @comparison
+  == Survey.of(@store.value.trees, @store.value.buyers.markets(), @store.value.horizon)
+    .compare(@store.value.need, @store.value.buyers.picked_position())
 
 // Earlier versions saved in another area, which is out of date once this one has saved anything.
 fn plot_of_earlier_version() -> Plot? {
@@ -41,7 +46,7 @@ pub fn try_need(sum: Rupiah) -> Trial { @store.change(plot => plot.try_need(sum)
 
 pub fn undo_trial(trial: Trial) -> Bool { @store.change(plot => plot.undo_trial(trial)) }
 
-pub fn grade_name(rank: Size) -> Text { @market.grades.all.get(rank)?.name else "" }
+pub fn grade_name(rank: Size) -> Text { @buyer.market.grades.all.get(rank)?.name else "" }
 
 pub fn find_tree(id: Int) -> Tree? { @listed.find(id) }
 

@@ -31,8 +31,8 @@ pub view Question() {
   live is_unreadable = @typed is some(text) and not text.is_blank() and read_rupiah(text) is none
   live shown = @typed else if family.need == 0 { "" } else { whole(family.need) }
 
-  // The slider goes a little past all that the trees could raise.
-  live most = min((family.grove.most_raised() / slider_step + 10) * slider_step, max_rupiah)
+  // The slider goes a little past all that the trees could raise from any buyer.
+  live most = min((family.survey.most_raised() / slider_step + 10) * slider_step, max_rupiah)
 
   // Advice for the part that was readable would mislead, so unreadable text counts as no sum.
   fn enter(text: Str) {

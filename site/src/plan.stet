@@ -5,10 +5,9 @@ import ./choices {
   raised_by, sensible_choices,
 }
 import ./market { Market, Rupiah }
-import ./tree { Years }
 import ./trees { Trees }
 
-// The family's trees, with the search already done.
+// The family's trees at one buyer's figures, with the search already done.
 pub type Grove { pub readonly trees: List<Appraisal>, choices: List<Choice> }
   claim are_different(@trees)
   claim has_the_best(@choices, @trees, @trees.size)
@@ -20,12 +19,13 @@ pub spec fn are_different(trees: [Appraisal]) -> Bool {
   }
 }
 
-// `horizon` is how many years of growth count.
-pub fn Grove.survey(trees: Trees, market: Market, horizon: Years) -> Grove {
+// `later` has the most that each tree would bring if it stood.
+pub fn Grove.survey(trees: Trees, market: Market, later: [Int]) -> Grove {
+  proved require later.size == trees.all.size
   claim result.trees.size == trees.all.size
-  claim every at, tree in trees.all { is_appraisal_of(result.trees[at], tree, market, horizon) }
+  claim every at, tree in trees.all { is_appraisal_of(result.trees[at], tree, market, later[at]) }
 
-  Grove.of(trees.all.map(tree => appraise(tree, market, horizon)))
+  Grove.of(List.filled_by(later.size, at => appraise(trees.all[at], market, later[at])))
 }
 
 pub fn Grove.of(take trees: List<Appraisal>) -> Grove {

@@ -1,33 +1,31 @@
 // The brief's rules from end to end: what the advice is, in terms of what the family has saved.
 import ./appraisal { Appraisal }
 import ./buyers { Buyer }
+import ./comparison { Survey }
 import ./cutting { is_sawn_fairly }
 import ./market { Market }
-import ./plan { Grove, Plan }
+import ./plan { Plan }
 import ./plot { Plot }
 
 // These make the same calls as the page does, in family.stet.
 pub proof fn advice_keeps_the_brief(plot: Plot) {
-  claim if Grove.survey(plot.trees, plot.buyers.all[0].market, plot.horizon) returns grove
-      and grove.plan(plot.need) returns plan {
-    plan.need == plot.need and is_safe_to_follow(plan, plot) and marks_each_tree(plan, plot)
-  }
-
-  if Grove.survey(plot.trees, plot.buyers.all[0].market, plot.horizon) returns grove
-      and grove.plan(plot.need) returns plan {
-    safe_if_appraised(plan, plot)
+  claim if Survey.of(plot.trees, plot.buyers.markets(), plot.horizon) returns survey
+      and survey.compare(plot.need, plot.buyers.picked_position()) returns comparison {
+    comparison.plans.size == plot.buyers.all.size and every at, plan in comparison.plans {
+      plan.need == plot.need
+        and is_safe_to_follow(plan, plot, plot.buyers.all[at].market)
+        and marks_each_tree(plan, plot)
+    }
   }
 }
 
 pub proof fn the_hint_keeps_the_brief(plot: Plot) {
-  claim if Grove.survey(plot.trees, plot.buyers.all[0].market, plot.horizon) returns grove
-      and grove.near_miss(plot.need) returns some(smaller) {
-    is_safe_to_follow(smaller, plot) and smaller.shortfall == 0
-  }
-
-  if Grove.survey(plot.trees, plot.buyers.all[0].market, plot.horizon) returns grove
-      and grove.near_miss(plot.need) returns some(smaller) {
-    safe_if_appraised(smaller, plot)
+  claim if Survey.of(plot.trees, plot.buyers.markets(), plot.horizon) returns survey {
+    every at, grove in survey.groves {
+      if grove.near_miss(plot.need) returns some(smaller) {
+        is_safe_to_follow(smaller, plot, plot.buyers.all[at].market) and smaller.shortfall == 0
+      }
+    }
   }
 }
 
@@ -45,10 +43,11 @@ pub proof fn no_made_up_price_passes_for_local(plot: Plot, buyer: Buyer) {
 
 pub proof fn ticking_the_box_changes_no_advice(plot: Plot, id: Int, is_checked: Bool) {
   spec ticked = with_box(plot, id, is_checked)
-  claim if Grove.survey(plot.trees, plot.buyers.all[0].market, plot.horizon) returns grove
-      and grove.plan(plot.need) returns plan {
-    Grove.survey(ticked.trees, ticked.buyers.all[0].market, ticked.horizon).plan(ticked.need)
-      == plan
+  claim if Survey.of(plot.trees, plot.buyers.markets(), plot.horizon) returns survey
+      and survey.compare(plot.need, plot.buyers.picked_position()) returns comparison {
+    Survey.of(ticked.trees, ticked.buyers.markets(), ticked.horizon)
+        .compare(ticked.need, ticked.buyers.picked_position())
+      == comparison
   }
 }
 
@@ -66,16 +65,15 @@ spec fn marks_each_tree(plan: Plan, plot: Plot) -> Bool {
 }
 
 // A family that does as the plan says fells only its own trees, and none that it meant to keep. It
-// gets logs that buyers take, and they bring the sum, or just the shortfall less.
-spec fn is_safe_to_follow(plan: Plan, plot: Plot) -> Bool {
-  plan.shortfall
-      == max(plan.need - plan.fell.sum(found => takings(found, plot.buyers.all[0].market)), 0)
+// gets logs that this buyer takes, and they bring the sum, or just the shortfall less.
+spec fn is_safe_to_follow(plan: Plan, plot: Plot, market: Market) -> Bool {
+  plan.shortfall == max(plan.need - plan.fell.sum(found => takings(found, market)), 0)
     and every found in plan.fell {
       plot.trees.all.has(found.tree)
         and (every tree in plot.trees.all {
           if tree.is_kept { tree.id != found.tree.id }
         })
-        and is_sawn_fairly(found.logs, found.tree.trunk_after(0), plot.buyers.all[0].market)
+        and is_sawn_fairly(found.logs, found.tree.trunk_after(0), market)
     }
 }
 
@@ -83,14 +81,14 @@ spec fn takings(found: Appraisal, market: Market) -> Int {
   found.logs.sum(log => log.price) - found.logs.sum(log => log.hauling) - market.felling_per_tree
 }
 
-spec fn is_appraised_from(plot: Plot, found: Appraisal) -> Bool {
+spec fn is_appraised_from(plot: Plot, market: Market, found: Appraisal) -> Bool {
   plot.trees.all.has(found.tree)
-    and takings(found, plot.buyers.all[0].market) == found.price - found.costs
-    and is_sawn_fairly(found.logs, found.tree.trunk_after(0), plot.buyers.all[0].market)
+    and takings(found, market) == found.price - found.costs
+    and is_sawn_fairly(found.logs, found.tree.trunk_after(0), market)
 }
 
-proof fn safe_if_appraised(plan: Plan, plot: Plot) {
-  require every found in plan.fell { is_appraised_from(plot, found) }
+proof fn safe_if_appraised(plan: Plan, plot: Plot, market: Market) {
+  require every found in plan.fell { is_appraised_from(plot, market, found) }
 
-  claim is_safe_to_follow(plan, plot)
+  claim is_safe_to_follow(plan, plot, market)
 }
