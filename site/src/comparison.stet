@@ -2,7 +2,7 @@
 import ./appraisal { is_appraisal_of, most_after }
 import ./choices { growth_of, is_selection, raised_by }
 import ./market { Market, Rupiah }
-import ./plan { Grove, Plan }
+import ./plan { Grove, Plan, is_near }
 import ./tree { Years }
 import ./trees { Trees }
 
@@ -85,4 +85,49 @@ spec fn beats(plan: Plan, other: Plan, is_earlier: Bool) -> Bool {
   if plan.fell.size != other.fell.size { return plan.fell.size < other.fell.size }
   if plan.raised != other.raised { return plan.raised > other.raised }
   is_earlier
+}
+
+// Looks for a sum within a tenth below the one that's needed, where the growth that's saved is more
+// than the money that has to be found elsewhere. Returns the advice for the sum that gains most so.
+pub fn Survey.near_miss(self, need: Rupiah, picked: Size?) -> Comparison? {
+  require (picked else 0) < @groves.size
+  spec full = @compare(need, picked).plan()
+
+  // The hint is just the advice for a smaller sum, so all that's claimed of that holds of it too.
+  claim if result is some(hint) {
+    smaller = hint.plan()
+    hint == @compare(smaller.need, picked)
+      and smaller.raised >= smaller.need
+      and full.shortfall == 0
+      and is_near(smaller.need, need)
+      and full.growth - smaller.growth > need - smaller.need
+  }
+
+  // No trees that come near the sum gain more than the hint's, or gain at all if there's no hint.
+  // That goes for every buyer, unless one is picked.
+  spec gain = if result is some(hint) {
+    full.growth - hint.plan().growth - (need - hint.plan().need)
+  } else {
+    0
+  }
+
+  claim every buyer, grove in @groves {
+    every rival: List<Size> {
+      raised = raised_by(rival, grove.trees)
+      if full.shortfall == 0
+          and (picked else buyer) == buyer
+          and is_selection(rival, grove.trees, grove.trees.size)
+          and is_near(raised, need) {
+        full.growth - growth_of(rival, grove.trees) - (need - raised) <= gain
+      }
+    }
+  }
+
+  now = @compare(need, picked)
+  if now.plan().shortfall > 0 { return none }
+  open = if picked is some(buyer) { @groves[buyer..buyer + 1] } else { @groves[..] }
+  near = open.filter_map(grove => grove.best_just_below(need))
+  best = try near.max_by(choice => choice.raised - choice.growth)
+  if now.plan().growth - best.growth <= need - best.raised { return none }
+  @compare(best.raised, picked)
 }

@@ -104,3 +104,51 @@ test "the advice matches the best of every buyer and every set" (
   buyers = dealt(figures)
   expect deal_of(survey_of(buyers).compare(need, none)) == best_deal(every_deal(buyers), need)
 }
+
+fn near_miss_for(need: Rupiah) -> Int? {
+  survey_of([[(90, 5), (500, 25)]]).near_miss(need, none)?.plan().raised
+}
+
+test "a near miss is within a tenth of the sum, and saves more growth than the money it lacks" {
+  expect near_miss_for(90) is none
+  expect near_miss_for(91) == 90 and near_miss_for(100) == 90
+  expect near_miss_for(101) is none
+  expect near_miss_for(504) == 500 and near_miss_for(505) is none
+  expect near_miss_for(0) is none and near_miss_for(591) is none
+}
+
+test "a near miss never proposes a kept tree, however well that would suit" {
+  trees = [valued("a", 90, 5), valued("b", 500, 25), valued("kept", 99, 0, is_kept: true)]
+  hint = Survey { groves: [grove_of(trees)] }.near_miss(100, none) else panic("no hint")
+  expect names(hint.plan()) == "a"
+}
+
+test "a near miss may be with a buyer who can't cover the whole sum, unless another is picked" {
+  survey = survey_of([[(100, 50)], [(95, 10)]])
+  expect survey.near_miss(100, none)?.advised == 1
+  expect survey.near_miss(100, 0) is none and survey.near_miss(100, 1) is none
+}
+
+type Buyer = Int where 0 <= it <= 2
+
+test "the hint gains as much as any buyer and set would" (
+  figures: List<(Small, Small)>,
+  picked: Buyer?,
+) {
+  buyers = dealt(figures)
+  survey = survey_of(buyers)
+  deals = every_deal(buyers).filter(deal => picked is none or deal.buyer == picked)
+  for need in 10..=40 {
+    full = best_deal(deals, need)
+    near = deals.filter(deal => full.raised >= need and need - need / 10 <= deal.raised < need)
+    most = near.map(deal => full.growth - deal.growth - (need - deal.raised)).max() else 0
+    hint = survey.near_miss(need, picked) else {
+      expect most <= 0
+      continue
+    }
+
+    sum = hint.plan().need
+    expect deal_of(hint) == best_deal(deals, sum)
+    expect 0 < most and most == full.growth - hint.plan().growth - (need - sum)
+  }
+}

@@ -16,7 +16,7 @@ live listed = @store.value.trees
 pub live trees = @listed.all
 pub live buyers = @store.value.buyers
 pub live markets = @buyers.markets()
-live picked = @buyers.picked_position()
+pub live picked = @buyers.picked_position()
 pub live horizon = @store.value.horizon
 pub live figures_to_warn_of = @store.value.figures_to_warn_of(@buyer)
 

@@ -227,40 +227,25 @@ fn has_tree(trees: [Appraisal], id: Int) -> Bool { trees.any(found => found.tree
 
 pub fn Grove.most_raised(self) -> Int { @choices.map(choice => choice.raised).max() else 0 }
 
-// Looks for a sum within a tenth below the one that's needed, where the growth that's saved is more
-// than the money that has to be found elsewhere. Returns the plan for the sum that gains most so.
-pub fn Grove.near_miss(self, need: Rupiah) -> Plan? {
-  spec full = @plan(need)
-
-  // The hint is just the advice for a smaller sum, so all that's claimed of a plan holds of it too.
-  claim if result is some(smaller) {
-    smaller == @plan(smaller.need)
-      and smaller.raised >= smaller.need
-      and full.shortfall == 0
-      and is_near(smaller.need, need)
-      and full.growth - smaller.growth > need - smaller.need
+// Of the choices that come within a tenth below the sum, returns the one that brings most over what
+// it gives up.
+pub fn Grove.best_just_below(self, need: Rupiah) -> Choice? {
+  claim if result is some(near) {
+    adds_up(near, @trees, @trees.size) and is_near(near.raised, need)
   }
 
-  // No trees that come near the sum gain more than the hint's, or gain at all if there's no hint.
-  spec gain = if result is some(smaller) {
-    full.growth - smaller.growth - (need - smaller.need)
-  } else {
-    0
-  }
-
+  // Any trees that come near the sum do no better, or else others cover it and give up no more.
   claim every rival: List<Size> {
     raised = raised_by(rival, @trees)
-    if full.shortfall == 0 and is_selection(rival, @trees, @trees.size) and is_near(raised, need) {
-      full.growth - growth_of(rival, @trees) - (need - raised) <= gain
+    growth = growth_of(rival, @trees)
+    if is_selection(rival, @trees, @trees.size) and is_near(raised, need) {
+      (result is some(near) and raised - growth <= near.raised - near.growth)
+        or (@plan(need).shortfall == 0 and @plan(need).growth <= growth)
     }
   }
 
-  chosen = @choose(need)
-  if chosen.raised < need { return none }
   near = @choices.filter(choice => need * 9 <= choice.raised * 10 and choice.raised < need)
-  best = try near.max_by(choice => choice.raised - choice.growth)
-  if chosen.growth - best.growth <= need - best.raised { return none }
-  @plan(best.raised)
+  near.max_by(choice => choice.raised - choice.growth)
 }
 
-spec fn is_near(sum: Int, need: Int) -> Bool { 0 < (need - sum) * 10 <= need }
+pub spec fn is_near(sum: Int, need: Int) -> Bool { 0 < (need - sum) * 10 <= need }

@@ -78,22 +78,3 @@ test "the plan matches the best of every possible set" (
   if least is some(best) { expect (plan.growth, plan.fell.size) == best }
   expect plan.fell.size + plan.wait.size + plan.stand.size + plan.keep.size == trees.size
 }
-
-fn near_miss_for(need: Rupiah) -> Int? {
-  grove = grove_of([valued("a", 90, 5), valued("b", 500, 25)])
-  grove.near_miss(need)?.raised
-}
-
-test "a near miss is within a tenth of the sum, and saves more growth than the money it lacks" {
-  expect near_miss_for(90) is none
-  expect near_miss_for(91) == 90 and near_miss_for(100) == 90
-  expect near_miss_for(101) is none
-  expect near_miss_for(504) == 500 and near_miss_for(505) is none
-  expect near_miss_for(0) is none and near_miss_for(591) is none
-}
-
-test "a near miss never proposes a kept tree, however well that would suit" {
-  trees = [valued("a", 90, 5), valued("b", 500, 25), valued("kept", 99, 0, is_kept: true)]
-  smaller = grove_of(trees).near_miss(100) else panic("no hint")
-  expect names(smaller.fell) == "a"
-}

@@ -20,12 +20,9 @@ pub proof fn advice_keeps_the_brief(plot: Plot) {
 }
 
 pub proof fn the_hint_keeps_the_brief(plot: Plot) {
-  claim if Survey.of(plot.trees, plot.buyers.markets(), plot.horizon) returns survey {
-    every at, grove in survey.groves {
-      if grove.near_miss(plot.need) returns some(smaller) {
-        is_safe_to_follow(smaller, plot, plot.buyers.all[at].market) and smaller.shortfall == 0
-      }
-    }
+  claim if Survey.of(plot.trees, plot.buyers.markets(), plot.horizon) returns survey
+      and survey.near_miss(plot.need, plot.buyers.picked_position()) returns some(hint) {
+    hint.advised < plot.buyers.all.size and is_safe_to_follow(hint.plan(), plot, plot.buyers.all[hint.advised].market) and hint.plan().shortfall == 0
   }
 }
 

@@ -31,9 +31,10 @@ action try_sum(sum: Rupiah) {
 }
 
 pub view NearMiss() {
-  live smaller = family.grove.near_miss(family.need)
+  live hint = family.survey.near_miss(family.need, family.picked)
 
-  if @smaller is some(smaller) {
+  if @hint is some(hint) {
+    smaller = hint.plan()
     gap = rupiah(family.plan.need - smaller.need)
     names = locale.list(smaller.fell.map(found => found.tree.name))
     saved = rupiah(family.plan.growth - smaller.growth)
