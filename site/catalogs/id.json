@@ -10,6 +10,7 @@
   "site/src/advice.Say.kept: {name} is marked to keep.": "{name} ditandai untuk dijaga.",
   "site/src/advice.Say.undo: Undo": "Urungkan",
   "site/src/advice.Say.print: Print": "Cetak",
+  "site/src/advice.Say.least_for_pick: These would have gained {growth} in {years} years. No other choice covers your sum from this buyer and gives up less.": "Kalau dibiarkan, nilainya naik {growth} dalam {years} tahun. Pada pembeli ini, tidak ada pilihan lain yang mencukupi kebutuhan Anda dengan pengorbanan lebih kecil.",
   "site/src/app.Say.title: Which Teak to Cut": "Jati Mana yang Ditebang",
   "site/src/app.Say.tagline: Raise the money, and keep the trees with the most growing left to do.": "Cukupi kebutuhan, dan sisakan pohon yang nilainya masih akan banyak bertambah.",
   "site/src/app.Say.steps: Steps": "Langkah",
@@ -32,6 +33,21 @@
   "site/src/asking_view.Say.is_low: That's {amount} below the fair price.": "Itu {amount} di bawah harga wajar.",
   "site/src/asking_view.Say.covers: It covers your sum.": "Kebutuhan Anda tercukupi.",
   "site/src/asking_view.Say.falls_short: It leaves you {amount} short.": "Anda masih kurang {amount}.",
+  "site/src/buyer_name.Say.numbered: Buyer {number}": "Pembeli {number}",
+  "site/src/comparison_view.Say.title: Whom to sell to": "Dijual ke siapa",
+  "site/src/comparison_view.Say.summary: All the felled trees go to one buyer. What's given up is {years} years of growth, and includes a better price elsewhere.": "Semua pohon yang ditebang dijual ke satu pembeli. Yang dikorbankan adalah pertumbuhan selama {years} tahun, termasuk harga yang lebih baik di pembeli lain.",
+  "site/src/comparison_view.Say.buyer: Buyer": "Pembeli",
+  "site/src/comparison_view.Say.trees: Trees to fell": "Pohon yang ditebang",
+  "site/src/comparison_view.Say.no_trees: None": "Tidak ada",
+  "site/src/comparison_view.Say.raised: After costs": "Setelah biaya",
+  "site/src/comparison_view.Say.growth: Given up": "Dikorbankan",
+  "site/src/comparison_view.Say.shortfall: Short by": "Masih kurang",
+  "site/src/comparison_view.Say.best: Best": "Terbaik",
+  "site/src/comparison_view.Say.picked: Your pick": "Pilihan Anda",
+  "site/src/comparison_view.Say.actions: Pick a buyer": "Pilih pembeli",
+  "site/src/comparison_view.Say.pick: Pick": "Pilih",
+  "site/src/comparison_view.Say.pick_buyer: Pick {name}": "Pilih {name}",
+  "site/src/comparison_view.Say.unpick: Back to the best": "Kembali ke yang terbaik",
   "site/src/editor.Say.new_tree: Measure a tree": "Ukur pohon",
   "site/src/editor.Say.numbered: Tree {number}": "Pohon {number}",
   "site/src/editor.Say.name: Name or painted number": "Nama atau nomor cat",
@@ -113,6 +129,8 @@
   "site/src/need.Say.covered: {names}: {raised} after cutting costs, which covers {need}.": "{names}: {raised} setelah biaya tebang dan angkut, cukup untuk {need}.",
   "site/src/need.Say.short: You are {amount} short": "Masih kurang {amount}",
   "site/src/need.Say.short_detail: {count, plural, =0 {None of the trees that you would sell pays for its own cutting.} one {The one tree that can be sold brings {raised} after cutting costs.} other {All # trees that can be sold bring {raised} after cutting costs.}}": "{count, plural, =0 {Tidak ada pohon yang boleh dijual yang menutup biaya tebangnya sendiri.} other {Hasil dari # pohon yang bisa dijual hanya {raised} setelah biaya tebang dan angkut.}}",
+  "site/src/need.Say.to_best: {count, plural, =0 {This is for {name}, and no buyer does better.} other {Sell to {name}, the best buyer.}}": "{count, plural, =0 {Ini untuk {name}, dan tidak ada pembeli yang lebih baik.} other {Jual ke {name}, pembeli terbaik.}}",
+  "site/src/need.Say.to_picked: {count, plural, =0 {This is for {name}, whom you picked.} other {Sell to {name}, whom you picked.}}": "{count, plural, =0 {Ini untuk {name}, pilihan Anda.} other {Jual ke {name}, pilihan Anda.}}",
   "site/src/prices.Say.title: Local prices": "Harga setempat",
   "site/src/prices.Say.summary: Ask two or three buyers, or a neighbour who has just sold. The advice is only as good as these.": "Tanyakan kepada dua atau tiga pembeli, atau tetangga yang baru menjual. Sarannya hanya setepat harga ini.",
   "site/src/prices.Say.costs: Cutting costs": "Biaya tebang dan angkut",

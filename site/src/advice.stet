@@ -4,6 +4,7 @@ import messages
 import widgets/toasts
 import ./appraisal { Appraisal }
 import ./asking_view { Asking }
+import ./comparison_view { BuyerTable }
 import ./family
 import ./figures { rupiah }
 import ./sawing_view { Sawing }
@@ -11,24 +12,26 @@ import ./tree { Tree }
 import ./waiting { Waiting, describe_upgrade }
 import ./what_if { Horizon, NearMiss }
 
-table Say                                | text: Literal? {
-  to_fell                                | `To fell`
-  none_to_fell                           | `There's no tree to fell.`
-  least_growth(growth: Text, years: Int) | `These would have gained {growth} in {years} years. No other choice covers your sum and gives up less.`
-  all_there_is(growth: Text, years: Int) | `These don't cover your sum, and would have gained {growth} in {years} years.`
-  gives_up(growth: Text)                 | `Gives up {growth} of growth`
-  if_it_stood                            | `This one is close to a better price.`
-  keep_instead                           | `Keep it instead`
-  keep_instead_of(name: Text)            | `Keep it instead: {name}`
-  kept(name: Text)                       | `{name} is marked to keep.`
-  undo                                   | `Undo`
-  print                                  | `Print`
+table Say                                  | text: Literal? {
+  to_fell                                  | `To fell`
+  none_to_fell                             | `There's no tree to fell.`
+  least_growth(growth: Text, years: Int)   | `These would have gained {growth} in {years} years. No other choice covers your sum and gives up less.`
+  least_for_pick(growth: Text, years: Int) | `These would have gained {growth} in {years} years. No other choice covers your sum from this buyer and gives up less.`
+  all_there_is(growth: Text, years: Int)   | `These don't cover your sum, and would have gained {growth} in {years} years.`
+  gives_up(growth: Text)                   | `Gives up {growth} of growth`
+  if_it_stood                              | `This one is close to a better price.`
+  keep_instead                             | `Keep it instead`
+  keep_instead_of(name: Text)              | `Keep it instead: {name}`
+  kept(name: Text)                         | `{name} is marked to keep.`
+  undo                                     | `Undo`
+  print                                    | `Print`
 }
 
 Say is translated
 
 pub view Advice() {
   <div class="advice">
+    if family.has_several_buyers { <BuyerTable/> }
     <ToFell/>
     <div class="beside">
       if not family.plan.fell.is_empty() { <Asking/> }
@@ -48,6 +51,8 @@ view ToFell() {
           {say(:none_to_fell)}
         } else if @plan.shortfall > 0 {
           {say(:all_there_is(rupiah(@plan.growth), family.horizon))}
+        } else if family.comparison.advised != family.comparison.best {
+          {say(:least_for_pick(rupiah(@plan.growth), family.horizon))}
         } else {
           {say(:least_growth(rupiah(@plan.growth), family.horizon))}
         }

@@ -15,6 +15,7 @@ pub live need = @store.value.need
 live listed = @store.value.trees
 pub live trees = @listed.all
 pub live buyers = @store.value.buyers
+pub live has_several_buyers = @buyers.all.size > 1
 pub live markets = @buyers.markets()
 pub live picked = @buyers.picked_position()
 pub live horizon = @store.value.horizon
@@ -59,6 +60,8 @@ pub fn set_kept(id: Int, is_kept: Bool) { @store.change(plot => plot.trees.set_k
 pub fn remove_tree(id: Int) -> Tree? { @store.change(plot => plot.trees.remove(id)) }
 
 pub fn restore_tree(removed: Tree) { @store.change(plot => plot.trees.restore(removed)) }
+
+pub fn pick(buyer_id: Int?) { @store.change(plot => plot.buyers.pick(buyer_id)) }
 
 pub fn change_market(buyer_id: Int, make_change: pure fn(edit Market)) {
   @store.change(plot => plot.buyers.change_market(buyer_id, make_change))

@@ -8,3 +8,4 @@
 .verdict { min-height: 7rem }
 .verdict h2 { font-size: clamp(1.7rem, 4vw, 2.4rem); line-height: 1.15 }
 .verdict p { margin-top: 0.4rem; font-size: 1.05rem }
+.sell-to { font-weight: 600; overflow-wrap: anywhere }

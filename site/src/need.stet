@@ -1,6 +1,7 @@
 // The first question, and the short answer to it.
 import locale
 import messages
+import ./buyer_name { name_of }
 import ./entry { read_rupiah }
 import ./family
 import ./figures { rupiah, whole }
@@ -18,6 +19,8 @@ table Say                                        | text: Literal? {
   covered(names: Text, raised: Text, need: Text) | `{names}: {raised} after cutting costs, which covers {need}.`
   short(amount: Text)                            | `You are {amount} short`
   short_detail(count: Int, raised: Text)         | `{count, plural, =0 {None of the trees that you would sell pays for its own cutting.} one {The one tree that can be sold brings {raised} after cutting costs.} other {All # trees that can be sold bring {raised} after cutting costs.}}`
+  to_best(count: Int, name: Text)                | `{count, plural, =0 {This is for {name}, and no buyer does better.} other {Sell to {name}, the best buyer.}}`
+  to_picked(count: Int, name: Text)              | `{count, plural, =0 {This is for {name}, whom you picked.} other {Sell to {name}, whom you picked.}}`
 }
 
 Say is translated
@@ -91,9 +94,26 @@ pub view Verdict() {
     } else if @plan.shortfall > 0 {
       <h2 class="danger">{say(:short(rupiah(@plan.shortfall)))}</h2>
       <p>{say(:short_detail(@plan.fell.size, rupiah(@plan.raised)))}</p>
+      <SellTo/>
     } else {
       <h2>{say(:fell(@plan.fell.size))}</h2>
       <p>{say(:covered(@names, rupiah(@plan.raised), rupiah(@plan.need)))}</p>
+      <SellTo/>
     }
   </div>
+}
+
+view SellTo() {
+  live count = family.plan.fell.size
+  live name = name_of(family.buyer)
+
+  if family.has_several_buyers {
+    <p class="sell-to">
+      if family.picked is none {
+        {say(:to_best(@count, @name))}
+      } else {
+        {say(:to_picked(@count, @name))}
+      }
+    </p>
+  }
 }
