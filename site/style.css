@@ -114,7 +114,7 @@ h3 { font-size: 1.25rem }
   background: light-dark(#e7edd3, #28321d);
 }
 .notice.caution { background: light-dark(#fbe5ae, #44330f) }
-.notice p { flex: 1 1 18rem; margin: 0 }
+.notice p { flex: 1 1 18rem; margin: 0; overflow-wrap: anywhere }
 .example-prices { margin-bottom: 1.25rem }
 
 /* On paper, the advice is a sheet to take out to the trees. */

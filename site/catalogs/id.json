@@ -34,6 +34,7 @@
   "site/src/asking_view.Say.covers: It covers your sum.": "Kebutuhan Anda tercukupi.",
   "site/src/asking_view.Say.falls_short: It leaves you {amount} short.": "Anda masih kurang {amount}.",
   "site/src/buyer_name.Say.numbered: Buyer {number}": "Pembeli {number}",
+  "site/src/buyer_name.Say.whose: These figures are for {name}. The gain from standing includes a better price elsewhere.": "Angka ini untuk {name}. Kenaikan nilainya termasuk harga yang lebih baik di pembeli lain.",
   "site/src/comparison_view.Say.title: Whom to sell to": "Dijual ke siapa",
   "site/src/comparison_view.Say.summary: All the felled trees go to one buyer. What's given up is {years} years of growth, and includes a better price elsewhere.": "Semua pohon yang ditebang dijual ke satu pembeli. Yang dikorbankan adalah pertumbuhan selama {years} tahun, termasuk harga yang lebih baik di pembeli lain.",
   "site/src/comparison_view.Say.buyer: Buyer": "Pembeli",
@@ -203,6 +204,7 @@
   "site/src/what_if.Say.changed_since: The sum has been changed since, so it stays as it is.": "Jumlahnya sudah diubah lagi, jadi tetap seperti sekarang.",
   "site/src/what_if.Say.horizon: Count growth over": "Pertumbuhan selama",
   "site/src/what_if.Say.years: {count} years": "{count} tahun",
+  "site/src/what_if.Say.near_miss_with: If you can find {gap} elsewhere, you could sell {names} to {buyer} instead, and save {saved} of growth.": "Kalau {gap} bisa dicari dari tempat lain, cukup jual {names} ke {buyer}, dan pertumbuhan senilai {saved} terselamatkan.",
   "deps/extra/data_table/data_table.Say.table_search: Search": "Cari",
   "deps/extra/data_table/data_table.Say.table_filter: Filter by {column}": "Saring menurut {column}",
   "deps/extra/data_table/data_table.Say.table_filter_in_use: Filter by {column} ({count, number})": "Saring menurut {column} ({count, number})",

@@ -4,6 +4,7 @@ import messages
 import widgets/toasts
 import ./appraisal { Appraisal }
 import ./asking_view { Asking }
+import ./buyer_name { WhoseFigures }
 import ./comparison_view { BuyerTable }
 import ./family
 import ./figures { rupiah }
@@ -57,6 +58,7 @@ view ToFell() {
           {say(:least_growth(rupiah(@plan.growth), family.horizon))}
         }
       </p>
+      <WhoseFigures/>
     </hgroup>
     if not @plan.fell.is_empty() {
       <div class="row screen-only">

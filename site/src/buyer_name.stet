@@ -1,9 +1,11 @@
 // What a buyer is called on the page.
 import messages
 import ./buyers { Buyer, max_buyers, numbered }
+import ./family
 
 table Say | text: Literal? {
   numbered(number: Int) | `Buyer {number}`
+  whose(name: Text) | `These figures are for {name}. The gain from standing includes a better price elsewhere.`
 }
 
 Say is translated
@@ -14,4 +16,9 @@ pub fn name_of(buyer: Buyer) -> Text {
   }
 
   buyer.name
+}
+
+// This goes wherever a tree's figures are shown.
+pub view WhoseFigures() {
+  if family.has_several_buyers { <p class="whose muted">{say(:whose(name_of(family.buyer)))}</p> }
 }

@@ -1,5 +1,6 @@
 import test_tabs { BrowserTab, css }
 import ./helpers { three_buyers }
+import ./market { Grade }
 import ./page { open_with, read, small_plot }
 
 with test_tabs
@@ -96,4 +97,42 @@ test "the buyers are compared in Indonesian" {
   expect read(tab, ".sell-to") == ["Jual ke Pembeli 1, pembeli terbaik."]
   tab.click("Pilih Trader")
   expect read(tab, ".marked *") == ["Pembeli 1", "Terbaik", "Sawmill", "Trader", "Pilihan Anda"]
+}
+
+test "each tree's figures, grades and waiting are the advised buyer's, and say so" {
+  set_time_limit(120s)
+  var plot = small_plot(150_000)
+  _ = plot.buyers.add_copy(1)
+  plot.buyers.change_market(2, (edit market) => {
+    market.grades.change(1, (edit grade) => grade = Grade {
+      name: "OD",
+      from: 20,
+      price: 4_000_000,
+    })
+
+    market.grades.change(2, (edit grade) => grade.from = 35)
+  })
+
+  // Cagak's 90 litres bring 233,000 from Buyer 2, and its 98 in 5 years bring 262,000. Asem's log
+  // reaches A3 only with Buyer 1, which would then leave 732,000.
+  is_first = each(false, true)
+  tab = open_with(plot)
+  if is_first { tab.click("Pick Buyer 1") }
+  (name, grade, worth, gain) = if is_first {
+    ("Buyer 1", "A2", "161,000", "101,000")
+  } else {
+    ("Buyer 2", "OD", "233,000", "29,000")
+  }
+
+  whose = "These figures are for {name}. The gain from standing includes a better price elsewhere."
+  expect read(tab, ".to-fell .whose, .to-fell header p, .to-fell .log")
+    == [whose, "Gives up Rp {gain} of growth", grade]
+  expect read(tab, ".waiting h3").has("Asem") == is_first
+
+  tab.click("Trees")
+  expect read(tab, ".tree-list tr:nth-child(3) td")[4..6] == ["Rp {worth}", "Rp {gain}"]
+  expect read(tab, ".tree-list .whose") == [whose]
+  tab.click("Change Cagak")
+  expect read(tab, ".preview .log, .preview > p")
+    == [grade, "Left standing, it gains about Rp {gain} in 5 years.", whose]
 }

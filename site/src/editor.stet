@@ -3,6 +3,7 @@ import messages
 import router
 import widgets/dialog
 import ./appraisal { appraise, most_after }
+import ./buyer_name { WhoseFigures }
 import ./family
 import ./fault_fields { FaultFields }
 import ./field { Field }
@@ -198,6 +199,7 @@ view Preview(tree: Tree?) {
     if @found is some(found) {
       <Sawing found={found}/>
       <p>{say(:growth(rupiah(found.growth), family.horizon))}</p>
+      <WhoseFigures/>
     } else {
       <p class="muted">{say(:no_preview)}</p>
     }

@@ -5,6 +5,7 @@ import messages
 import extra/data_table
 import widgets/toasts
 import ./appraisal { Appraisal }
+import ./buyer_name { WhoseFigures }
 import ./editor { add_tree, edit_tree }
 import ./family
 import ./figures { metres, rupiah }
@@ -101,6 +102,7 @@ pub view TreeList() {
         </data_table.Table>
         if @table.page_count > 1 { <data_table.Footer table={@table}/> }
         <p class="total muted">{say(:total(@rows.size, rupiah(@rows.sum(row => row.worth))))}</p>
+        <WhoseFigures/>
       </div>
     }
   </section>

@@ -2,6 +2,7 @@
 import locale
 import messages
 import widgets/toasts
+import ./buyer_name { name_of }
 import ./family
 import ./figures { rupiah }
 import ./market { Rupiah }
@@ -9,6 +10,7 @@ import ./tree { Years }
 
 table Say            | text: Literal? {
   near_miss(gap: Text, names: Text, saved: Text) | `If you can find {gap} elsewhere, you could fell {names} instead, and save {saved} of growth.`
+  near_miss_with(gap: Text, names: Text, buyer: Text, saved: Text) | `If you can find {gap} elsewhere, you could sell {names} to {buyer} instead, and save {saved} of growth.`
   try_sum(sum: Text) | `Try {sum}`
   tried(sum: Text)   | `Your sum is now {sum}.`
   undo               | `Undo`
@@ -39,7 +41,13 @@ pub view NearMiss() {
     names = locale.list(smaller.fell.map(found => found.tree.name))
     saved = rupiah(family.plan.growth - smaller.growth)
     <div class="notice near-miss">
-      <p>{say(:near_miss(gap, names, saved))}</p>
+      <p>
+        if hint.advised == family.comparison.advised {
+          {say(:near_miss(gap, names, saved))}
+        } else {
+          {say(:near_miss_with(gap, names, name_of(family.buyers.all[hint.advised]), saved))}
+        }
+      </p>
       <button class="screen-only" on.click={try_sum(smaller.need)}>
         {say(:try_sum(rupiah(smaller.need)))}
       </button>

@@ -1,5 +1,6 @@
 import json
 import test_tabs { BrowserTab, css, open_tab }
+import ./helpers { three_buyers }
 import ./page { open_with, read, small_plot }
 import ./plot { Plot }
 
@@ -83,4 +84,31 @@ test "growth is counted over the years that are chosen" {
   // At 132 cm round, Beji's log is 38 cm wide, and brings 1,243,000 - 68,000 - 100,000.
   expect read(tab, ".to-fell header p") == ["Gives up Rp 177,000 of growth"]
   expect tab.has_text(css(".to-fell > hgroup"), "in 10 years")
+}
+
+test "the hint names another buyer, and trying it gives just that advice" {
+  tab = open_with(three_buyers(5_000_000))
+  expect read(tab, ".verdict p") == [
+    "Kandang, Lereng, Tegal, and Pojok: Rp 5,128,000 after cutting costs, which covers Rp 5,000,000.",
+    "Sell to Buyer 1, the best buyer.",
+  ]
+  expect tab.has_text(css(".to-fell > hgroup"), "2,705,000 in 5 years")
+  expect read(tab, ".near-miss p") == [
+    "If you can find Rp 91,000 elsewhere, you could sell Kandang, Lereng, and Tegal to Sawmill instead, and save Rp 433,000 of growth.",
+  ]
+  tab.click("Try Rp\u{a0}4,909,000")
+  expect read(tab, ".verdict p") == [
+    "Kandang, Lereng, and Tegal: Rp 4,909,000 after cutting costs, which covers Rp 4,909,000.",
+    "Sell to Sawmill, the best buyer.",
+  ]
+  expect tab.has_text(css(".to-fell > hgroup"), "2,272,000 in 5 years")
+}
+
+test "the hint keeps to the buyer that's picked" {
+  tab = open_with(three_buyers(5_000_000))
+  tab.click("Pick Buyer 1")
+  expect read(tab, ".near-miss *") == [
+    "If you can find Rp 177,000 elsewhere, you could fell Kandang, Lereng, and Tegal instead, and save Rp 347,000 of growth.",
+    "Try Rp 4,823,000",
+  ]
 }

@@ -1,0 +1,1 @@
+.whose { margin: 0; overflow-wrap: anywhere }
