@@ -35,6 +35,16 @@
   "site/src/asking_view.Say.falls_short: It leaves you {amount} short.": "Anda masih kurang {amount}.",
   "site/src/buyer_name.Say.numbered: Buyer {number}": "Pembeli {number}",
   "site/src/buyer_name.Say.whose: These figures are for {name}. The gain from standing includes a better price elsewhere.": "Angka ini untuk {name}. Kenaikan nilainya termasuk harga yang lebih baik di pembeli lain.",
+  "site/src/buyer_tabs.Say.buyers: Buyers": "Pembeli",
+  "site/src/buyer_tabs.Say.add: Add a buyer": "Tambah pembeli",
+  "site/src/buyer_tabs.Say.name: Buyer's name": "Nama pembeli",
+  "site/src/buyer_tabs.Say.blank: Give the buyer a name. Until then, {kept} is used.": "Beri nama pembeli ini. Sementara itu, yang dipakai {kept}.",
+  "site/src/buyer_tabs.Say.taken: Another buyer has this name. Until it's changed, {kept} is used.": "Nama ini sudah dipakai pembeli lain. Sementara itu, yang dipakai {kept}.",
+  "site/src/buyer_tabs.Say.remove: Remove this buyer": "Hapus pembeli ini",
+  "site/src/buyer_tabs.Say.removed: Removed {name}.": "{name} dihapus.",
+  "site/src/buyer_tabs.Say.undo: Undo": "Urungkan",
+  "site/src/buyer_tabs.Say.name_taken: {name} can't come back, since another buyer has that name.": "{name} tidak bisa dikembalikan, karena namanya sudah dipakai pembeli lain.",
+  "site/src/buyer_tabs.Say.too_many: {name} can't come back, since there are already {count} buyers.": "{name} tidak bisa dikembalikan, karena sudah ada {count} pembeli.",
   "site/src/comparison_view.Say.title: Whom to sell to": "Dijual ke siapa",
   "site/src/comparison_view.Say.summary: All the felled trees go to one buyer. What's given up is {years} years of growth, and includes a better price elsewhere.": "Semua pohon yang ditebang dijual ke satu pembeli. Yang dikorbankan adalah pertumbuhan selama {years} tahun, termasuk harga yang lebih baik di pembeli lain.",
   "site/src/comparison_view.Say.buyer: Buyer": "Pembeli",

@@ -57,7 +57,7 @@ view Page() {
 
     @step = :prices
     await next_draw()
-    Window.focus_match(".prices input", 0)
+    Window.focus_match(".prices .grade input", 0)
   }
 
   <main class="page">

@@ -1,6 +1,7 @@
 // The page's state: what's saved, and the advice that follows from it.
 import json
 import storage
+import ./buyers { Comeback, Removed }
 import ./comparison { Survey }
 import ./market { Grade, Market, Restored, Rupiah }
 import ./plot { Plot, Trial }
@@ -60,6 +61,14 @@ pub fn set_kept(id: Int, is_kept: Bool) { @store.change(plot => plot.trees.set_k
 pub fn remove_tree(id: Int) -> Tree? { @store.change(plot => plot.trees.remove(id)) }
 
 pub fn restore_tree(removed: Tree) { @store.change(plot => plot.trees.restore(removed)) }
+
+pub fn add_buyer(copied_id: Int) -> Int? { @store.change(plot => plot.buyers.add_copy(copied_id)) }
+
+pub fn rename_buyer(id: Int, name: Str) { @store.change(plot => plot.buyers.rename(id, name)) }
+
+pub fn remove_buyer(id: Int) -> Removed? { @store.change(plot => plot.buyers.remove(id)) }
+
+pub fn restore_buyer(removed: Removed) -> Comeback { @store.change(plot => plot.buyers.restore(removed)) }
 
 pub fn pick(buyer_id: Int?) { @store.change(plot => plot.buyers.pick(buyer_id)) }
 

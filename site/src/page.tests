@@ -41,3 +41,15 @@ pub fn open_with(plot: Plot) -> BrowserTab {
 pub fn read(tab: BrowserTab, selector: Str) -> List<Text> {
   tab.texts(css(selector)).map(text => text.replace("\u{a0}", " "))
 }
+
+pub fn of_grade(name: Str, label: Str) -> Text { css("[aria-label='{name}'] [aria-label='{label}']") }
+
+pub fn saved_plot(tab: BrowserTab) -> Plot {
+  json.decode<Plot>(tab.stored(:unsent, "plot") else panic("nothing is saved"))
+}
+
+pub fn undo_removal(tab: BrowserTab, name: Str) {
+  at = read(tab, ".toast").find_where(text => text.starts_with("Removed {name}."))
+    else panic("{name} has no Undo")
+  tab.click(css(".toast:nth-child({at + 1} of .toast) button", text: "Undo"))
+}

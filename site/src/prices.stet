@@ -3,6 +3,7 @@ import icons { Icon }
 import messages
 import unicode
 import widgets/toasts
+import ./buyer_tabs { BuyerTabs }
 import ./buyers { Buyer }
 import ./family
 import ./field { Field }
@@ -45,7 +46,7 @@ pub view Prices() {
       <h2>{say(:title)}</h2>
       <p>{say(:summary)}</p>
     </hgroup>
-    <Figures buyer={family.buyer}/>
+    <BuyerTabs><Figures buyer={buyer_tabs.shown}/></BuyerTabs>
   </section>
 }
 
@@ -86,6 +87,7 @@ fn restore_grade(buyer_id: Int, grade: Grade) {
 
   match restored {
     :back(rank) => {
+      if buyer_id != buyer_tabs.shown.id { return }
       unused = @row_keys.remove(max_grades - 1)
       @row_keys.insert(rank, unused)
     }

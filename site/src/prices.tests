@@ -1,9 +1,7 @@
-import json
 import random
 import test_tabs { BrowserTab, css, open_tab }
 import ./market { Market }
-import ./page { open_with, read, small_plot }
-import ./plot { Plot }
+import ./page { of_grade, open_with, read, saved_plot, small_plot, undo_removal }
 
 with test_tabs
 
@@ -13,8 +11,6 @@ fn open_prices() -> BrowserTab {
   tab.click("Prices")
   tab
 }
-
-fn of_grade(name: Str, label: Str) -> Text { css("[aria-label='{name}'] [aria-label='{label}']") }
 
 fn enter(tab: BrowserTab, field: Str, text: Str) {
   tab.type(field, text)
@@ -138,10 +134,6 @@ test "a width that was refused can be entered once its neighbour has made room" 
   expect read(tab, ".prices .field-error") == [] and brings(tab, "35,000")
 }
 
-fn saved_plot(tab: BrowserTab) -> Plot {
-  json.decode<Plot>(tab.stored(:unsent, "plot") else panic("nothing is saved"))
-}
-
 fn widths_in_use(tab: BrowserTab) -> List<Int> {
   saved_plot(tab).buyers.all[0].market.grades.all.map(grade => Int(grade.from))
 }
@@ -174,12 +166,6 @@ fn open_example_prices() -> BrowserTab {
   tab = open_tab("/")
   tab.click("Prices")
   tab
-}
-
-fn undo_removal(tab: BrowserTab, name: Str) {
-  at = read(tab, ".toast").find_where(text => text.starts_with("Removed {name}."))
-    else panic("{name} has no Undo")
-  tab.click(css(".toast:nth-child({at + 1} of .toast) button", text: "Undo"))
 }
 
 test "Undo brings a removed grade back, and the advice with it" {
