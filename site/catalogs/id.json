@@ -96,6 +96,8 @@
   "site/src/examples.Say.short_discount: the discount for a shorter log": "potongan kayu pendek",
   "site/src/examples.Say.blemish_discount: the discount for knots or holes": "potongan kayu cacat",
   "site/src/examples.Say.enter_prices: Enter local prices": "Isi harga setempat",
+  "site/src/examples.Say.buyer_figures: For {buyer}, this advice uses the example's made-up figures for {names}.": "Pada {buyer}, saran ini memakai angka contoh untuk {names}.",
+  "site/src/examples.Say.what_to_do: Enter your own before you cut anything. Figures that are right can be ticked off under Prices.": "Isi angka setempat sebelum menebang. Angka yang sudah benar bisa dicentang di bagian Harga.",
   "site/src/fault_fields.Say.unreadable: Give its height in metres, such as 1.5, or remove it.": "Isi tingginya dalam meter, misalnya 1,5, atau hapus.",
   "site/src/fault_fields.Say.faults: Faults": "Cacat",
   "site/src/fault_fields.Say.hint: Logs are cut around rot and at bends. Knots and holes only lower the price. Measure from the ground.": "Bagian lapuk dibuang, dan batang dipotong di bengkokan. Mata kayu dan lubang hanya menurunkan harga. Ukur dari tanah.",

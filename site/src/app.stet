@@ -7,6 +7,7 @@ import widgets/dialog
 import widgets/tabs
 import widgets/toasts
 import ./advice { Advice }
+import ./buyer_tabs
 import ./comparison { Survey }
 import ./editor { Editor }
 import ./examples { ExamplePrices, ExampleTrees }
@@ -52,9 +53,10 @@ view Page() {
   var step = if family.trees.is_empty() { Step.trees } else { Step.advice }
 
   // The button that was pressed goes away, so the focus needs somewhere to land.
-  action show_prices() {
+  action show_prices(buyer_id: Int) {
     restart if running
 
+    buyer_tabs.show(buyer_id)
     @step = :prices
     await next_draw()
     Window.focus_match(".prices .grade input", 0)
@@ -82,7 +84,7 @@ view Page() {
     </tabs.Tabs>
     <tabs.Panel id="steps">
       // The short answer above is advice too, and it's there on every step.
-      <ExamplePrices has_button={@step != :prices} on.enter={show_prices()}/>
+      <ExamplePrices has_button={@step != :prices} on.enter={show_prices(value)}/>
       match @step {
         :trees => <TreeList/>
         :prices => <Prices/>

@@ -1,5 +1,6 @@
 import test_tabs { BrowserTab, css, open_tab, role }
 import ./buyers { Buyers }
+import ./helpers { three_buyers }
 import ./market { Lengths, Market }
 import ./page { open_with, read, small_plot }
 import ./plot { Plot }
@@ -246,4 +247,54 @@ test "the shortest log isn't warned of while a list of lengths replaces it" {
   market = Market { ..Market.example(), lengths: Lengths.of([20]) }
   tab = open_with(Plot { ..small_plot(1_000_000), buyers: Buyers.only(market) })
   expect warning(tab) == [made_up_for("A1, A2, A3, A4, {rest_of_small_plot}")]
+}
+
+const what_to_do =
+  "Enter your own before you cut anything. Figures that are right can be ticked off under Prices."
+
+fn made_up_at(buyer: Str, names: Str) -> Text {
+  "For {buyer}, this advice uses the example's made-up figures for {names}."
+}
+
+fn open_three_with_asem() -> BrowserTab {
+  var plot = three_buyers(4_500_000)
+  plot.trees.put(Tree { id: 9, name: "Asem", girth: 120, height: 70 })
+  open_with(plot)
+}
+
+test "the warning names each unticked buyer, whichever is picked" {
+  set_time_limit(120s)
+  tab = open_three_with_asem()
+  sawmill = made_up_at("Sawmill", "felling, hauling, the length for full price, {discounts}")
+  expect warning(tab) == [
+    made_up_at("Buyer 1", "A1, A2, A3, A4, felling, hauling, {lengths_and_discounts}"),
+    sawmill,
+    made_up_at("Trader", "felling, hauling, {lengths_and_discounts}"),
+    what_to_do,
+  ]
+  click_box(tab)
+  tab.click(role(:tab, "Trader"))
+  tab.click(box)
+  expect warning(tab) == [sawmill, what_to_do]
+  for name in ["Buyer 1", "Sawmill", "Trader"] {
+    tab.click("Pick {name}")
+    expect warning(tab) == [sawmill, what_to_do]
+  }
+
+  tab.click("Enter local prices")
+  expect tab.value("Buyer's name") == "Sawmill"
+  tab.click(box)
+  expect warning(tab) == []
+  tab.click(role(:tab, "Prices"))
+  tab.click("Add a buyer")
+  expect warning(tab) == [sawmill.replace("Sawmill", "Buyer 2"), what_to_do]
+}
+
+test "the warning names the buyers in Indonesian" {
+  tab = open_three_with_asem()
+  tab.click("Bahasa Indonesia")
+  expect tab.has_text(
+    css(".example-prices"),
+    "Pada Pembeli 1, saran ini memakai angka contoh untuk A1,",
+  )
 }

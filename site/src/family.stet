@@ -20,7 +20,7 @@ pub live has_several_buyers = @buyers.all.size > 1
 pub live markets = @buyers.markets()
 pub live picked = @buyers.picked_position()
 pub live horizon = @store.value.horizon
-pub live figures_to_warn_of = @store.value.figures_to_warn_of(@buyer)
+pub live warnings = @store.value.warnings()
 
 pub live survey = Survey.of(@listed, @markets, @horizon)
 pub live comparison = @survey.compare(@need, @picked)

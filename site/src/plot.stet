@@ -147,9 +147,25 @@ pub type Figure =
   | short_discount
   | blemish_discount
 
+pub data Warning { buyer: Buyer, figures: List<Figure> }
+
+// Every buyer's figures count towards what a tree gives up, whichever the advice is for.
+pub fn Plot.warnings(self) -> List<Warning> {
+  claim every warning in result {
+    @buyers.all.has(warning.buyer) and warning.figures == @figures_to_warn_of(warning.buyer) and not warning.figures.is_empty()
+  }
+
+  claim every buyer in @buyers.all {
+    @figures_to_warn_of(buyer).is_empty() or any warning in result { warning.buyer == buyer }
+  }
+
+  @buyers.all.map(buyer => Warning { buyer, figures: @figures_to_warn_of(buyer) })
+    .filter(warning => not warning.figures.is_empty())
+}
+
 // The buyer's figures that are still the example's, in the order of the Prices step. While every
 // tree is made up, nobody would cut by the advice, so there are none to warn of.
-pub fn Plot.figures_to_warn_of(self, buyer: Buyer) -> List<Figure> {
+fn Plot.figures_to_warn_of(self, buyer: Buyer) -> List<Figure> {
   spec is_due = not buyer.has_checked_figures and any tree in @trees.all { not tree.is_example }
   spec made_up = Market.example()
   claim if not is_due { result.is_empty() }

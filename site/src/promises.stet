@@ -26,13 +26,15 @@ pub proof fn the_hint_keeps_the_brief(plot: Plot) {
   }
 }
 
-// Unless it has ticked the box, a family never sells its own tree on a made-up price without being
-// told which, whatever has become of the grades' names, widths and order.
+// Unless it has ticked that buyer's box, a family never sells its own tree on a made-up price without
+// being told which, whoever is picked, and whatever has become of the grades' names, widths and order.
 pub proof fn no_made_up_price_passes_for_local(plot: Plot, buyer: Buyer) {
-  claim if not buyer.has_checked_figures and plot.trees.all.any(tree => not tree.is_example) {
+  claim if plot.buyers.all.has(buyer) and not buyer.has_checked_figures and plot.trees.all.any(tree => not tree.is_example) {
     every grade in buyer.market.grades.all {
       every made_up in Market.example().grades.all {
-        if grade.price == made_up.price { plot.figures_to_warn_of(buyer).has(:price(grade)) }
+        if grade.price == made_up.price {
+          any warning in plot.warnings() { warning.buyer == buyer and warning.figures.has(:price(grade)) }
+        }
       }
     }
   }
