@@ -3,9 +3,9 @@ import messages
 import ./buyers { Buyer, max_buyers, numbered }
 import ./family
 
-table Say | text: Literal? {
+table Say               | text: Literal? {
   numbered(number: Int) | `Buyer {number}`
-  whose(name: Text) | `These figures are for {name}. The gain from standing includes a better price elsewhere.`
+  whose(name: Text)     | `These figures are for {name}. The gain from standing includes a better price elsewhere.`
 }
 
 Say is translated
@@ -20,5 +20,7 @@ pub fn name_of(buyer: Buyer) -> Text {
 
 // This goes wherever a tree's figures are shown.
 pub view WhoseFigures() {
-  if family.has_several_buyers { <p class="whose muted">{say(:whose(name_of(family.buyer)))}</p> }
+  if family.has_several_buyers {
+    <p class="whose muted">{say(:whose(name_of(family.buyer)))}</p>
+  }
 }

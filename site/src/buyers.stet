@@ -174,8 +174,18 @@ pub fn Buyers.remove_largest_grade(edit self, id: Int) -> Grade? {
 pub fn Buyers.restore_grade(edit self, id: Int, removed: Grade) -> Restored? {
   claim (result is none) == ((old self).find(id) is none)
   claim differ_only_in_figures_of(id, self, old self)
+  claim if (old self).find(id) is some(buyer) {
+    (market, restored) = with_grade_back(buyer.market, removed)
+    @find(id)?.market == market and result == restored
+  }
 
   @all[try @position_of(id)].market.grades.restore(removed)
+}
+
+spec fn with_grade_back(market: Market, removed: Grade) -> (Market, Restored) {
+  var changed = market
+  restored = changed.grades.restore(removed)
+  (changed, restored)
 }
 
 pub data Removed { buyer: Buyer, was_picked: Bool }

@@ -68,7 +68,9 @@ pub fn rename_buyer(id: Int, name: Str) { @store.change(plot => plot.buyers.rena
 
 pub fn remove_buyer(id: Int) -> Removed? { @store.change(plot => plot.buyers.remove(id)) }
 
-pub fn restore_buyer(removed: Removed) -> Comeback { @store.change(plot => plot.buyers.restore(removed)) }
+pub fn restore_buyer(removed: Removed) -> Comeback {
+  @store.change(plot => plot.buyers.restore(removed))
+}
 
 pub fn pick(buyer_id: Int?) { @store.change(plot => plot.buyers.pick(buyer_id)) }
 

@@ -42,7 +42,9 @@ pub fn read(tab: BrowserTab, selector: Str) -> List<Text> {
   tab.texts(css(selector)).map(text => text.replace("\u{a0}", " "))
 }
 
-pub fn of_grade(name: Str, label: Str) -> Text { css("[aria-label='{name}'] [aria-label='{label}']") }
+pub fn of_grade(name: Str, label: Str) -> Text {
+  css("[aria-label='{name}'] [aria-label='{label}']")
+}
 
 pub fn saved_plot(tab: BrowserTab) -> Plot {
   json.decode<Plot>(tab.stored(:unsent, "plot") else panic("nothing is saved"))

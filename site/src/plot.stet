@@ -152,14 +152,17 @@ pub data Warning { buyer: Buyer, figures: List<Figure> }
 // Every buyer's figures count towards what a tree gives up, whichever the advice is for.
 pub fn Plot.warnings(self) -> List<Warning> {
   claim every warning in result {
-    @buyers.all.has(warning.buyer) and warning.figures == @figures_to_warn_of(warning.buyer) and not warning.figures.is_empty()
+    @buyers.all.has(warning.buyer)
+      and warning.figures == @figures_to_warn_of(warning.buyer)
+      and not warning.figures.is_empty()
   }
 
   claim every buyer in @buyers.all {
     @figures_to_warn_of(buyer).is_empty() or any warning in result { warning.buyer == buyer }
   }
 
-  @buyers.all.map(buyer => Warning { buyer, figures: @figures_to_warn_of(buyer) })
+  @buyers.all
+    .map(buyer => Warning { buyer, figures: @figures_to_warn_of(buyer) })
     .filter(warning => not warning.figures.is_empty())
 }
 

@@ -1,11 +1,13 @@
 // The brief's rules from end to end: what the advice is, in terms of what the family has saved.
-import ./appraisal { Appraisal }
+import ./appraisal { Appraisal, worth_after }
 import ./buyers { Buyer }
 import ./comparison { Survey }
 import ./cutting { is_sawn_fairly }
-import ./market { Market }
+import ./market { Market, Rupiah }
 import ./plan { Plan }
 import ./plot { Plot }
+import ./tree { Years }
+import ./trees { Trees }
 
 // These make the same calls as the page does, in family.stet.
 pub proof fn advice_keeps_the_brief(plot: Plot) {
@@ -17,23 +19,66 @@ pub proof fn advice_keeps_the_brief(plot: Plot) {
         and marks_each_tree(plan, plot)
     }
   }
+
+  if Survey.of(plot.trees, plot.buyers.markets(), plot.horizon) returns survey
+      and survey.compare(plot.need, plot.buyers.picked_position()) returns comparison {
+    prove every at in 0..comparison.plans.size {
+      is_safe_to_follow(comparison.plans[at], plot, plot.buyers.all[at].market)
+    } by {
+      safe_if_appraised(comparison.plans[at], plot, plot.buyers.all[at].market)
+    }
+  }
 }
 
 pub proof fn the_hint_keeps_the_brief(plot: Plot) {
   claim if Survey.of(plot.trees, plot.buyers.markets(), plot.horizon) returns survey
       and survey.near_miss(plot.need, plot.buyers.picked_position()) returns some(hint) {
-    hint.advised < plot.buyers.all.size and is_safe_to_follow(hint.plan(), plot, plot.buyers.all[hint.advised].market) and hint.plan().shortfall == 0
+    hint.advised < plot.buyers.all.size
+      and is_safe_to_follow(hint.plan(), plot, plot.buyers.all[hint.advised].market)
+      and hint.plan().shortfall == 0
+  }
+
+  if Survey.of(plot.trees, plot.buyers.markets(), plot.horizon) returns survey
+      and survey.near_miss(plot.need, plot.buyers.picked_position()) returns some(hint) {
+    spec grove = survey.groves[hint.advised]
+    prove every found in grove.trees {
+      is_appraised_from(plot, plot.buyers.all[hint.advised].market, found)
+    }
+
+    prove every found in hint.plan().fell { grove.trees.has(found) }
+    safe_if_appraised(hint.plan(), plot, plot.buyers.all[hint.advised].market)
   }
 }
 
-// Unless it has ticked that buyer's box, a family never sells its own tree on a made-up price without
-// being told which, whoever is picked, and whatever has become of the grades' names, widths and order.
+// With no other buyer, a tree gives up just what it would gain from this one.
+pub proof fn one_buyer_is_advised_alone(
+  trees: Trees,
+  market: Market,
+  horizon: Years,
+  need: Rupiah,
+) {
+  claim if Survey.of(trees, [market], horizon) returns survey
+      and survey.compare(need, none) returns comparison {
+    comparison.plan() == survey.groves[0].plan(need) and every found in survey.groves[0].trees {
+      found.growth
+        == max(worth_after(horizon, found.tree, market) - worth_after(0, found.tree, market), 0)
+    }
+  }
+}
+
+// Unless it has ticked that buyer's box, a family never sells its own tree on a made-up price
+// without being told which, whoever is picked, and whatever has become of the grades' names, widths
+// and order.
 pub proof fn no_made_up_price_passes_for_local(plot: Plot, buyer: Buyer) {
-  claim if plot.buyers.all.has(buyer) and not buyer.has_checked_figures and plot.trees.all.any(tree => not tree.is_example) {
+  claim if plot.buyers.all.has(buyer)
+      and not buyer.has_checked_figures
+      and plot.trees.all.any(tree => not tree.is_example) {
     every grade in buyer.market.grades.all {
       every made_up in Market.example().grades.all {
         if grade.price == made_up.price {
-          any warning in plot.warnings() { warning.buyer == buyer and warning.figures.has(:price(grade)) }
+          any warning in plot.warnings() {
+            warning.buyer == buyer and warning.figures.has(:price(grade))
+          }
         }
       }
     }
