@@ -193,3 +193,23 @@ test "four buyers with long names fit a phone" {
   expect not tab.overflows_horizontally(css("html"))
   for box in tab.bounding_boxes(css(".buyers [role=tab]")) { expect box.x + box.width < 350.0 }
 }
+
+test "the advice follows when another tab removes the buyer that's picked, or that's in the hint" {
+  set_time_limit(120s)
+  var plot = three_buyers(5_000_000)
+  _ = plot.buyers.remove(3)
+  if each(false, true) { plot.buyers.pick(2) }
+  first = open_with(plot)
+  advice = read(first, ".hero, .advice")
+  second = open_tab("/")
+  remove(second, "Sawmill")
+  expect not first.screen().contains("Sawmill")
+    and read(first, ".opening strong") == ["Rp 5,650,000"]
+  undo_removal(second, "Sawmill")
+  expect read(first, ".hero, .advice") == advice
+}
+
+test "no clicking or typing at random among several buyers makes the page panic" {
+  set_time_limit(120s)
+  open_small(3).run_random_steps(80)
+}

@@ -36,6 +36,9 @@ tested claim @comparison
   == Survey.of(@store.value.trees, @store.value.buyers.markets(), @store.value.horizon)
     .compare(@store.value.need, @store.value.buyers.picked_position())
 
+tested claim @buyer.id == (@buyers.picked else @buyers.all[@comparison.best].id)
+  and @plan == @comparison.plans[@comparison.advised]
+
 // Earlier versions saved in another area, which is out of date once this one has saved anything.
 fn plot_of_earlier_version() -> Plot? {
   if Storage.get(:unsent, "plot") is not none { return none }
