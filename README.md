@@ -1,6 +1,6 @@
 # Which Teak to Cut
 
-A Javanese family keeps teak as its savings, and the school fees are due. This page finds which trees to fell for the sum, while giving up the least future growth in value. It runs in the browser with no server, in English or Indonesian, and keeps what's entered on the device.
+A Javanese family keeps teak as its savings, and the school fees are due. This page finds which trees to fell for the sum, and whom to sell them to, while giving up the least future growth in value. It runs in the browser with no server, in English or Indonesian, and keeps what's entered on the device.
 
 It's written in Stet, whose pages are experimental. It has only been tried in Chromium.
 
@@ -10,8 +10,8 @@ It opens on a made-up family's trees. Slide the sum to see the choice change, an
 
 1. Say how much you need, as `4.500.000`, `4,500,000` or `4,5 juta`.
 2. Under **Trees**, give each promising tree's girth, straight height and faults, and mark any to keep.
-3. Under **Prices**, enter the local size grades, their prices and the cutting costs. Tick the box at the end once you've checked them all.
-4. **Advice** has the trees to fell with where to saw each, the trees worth waiting for, and an asking price. You can try a buyer's offer there, and print it all.
+3. Under **Prices**, enter a buyer's size grades, their prices, the cutting costs and the lengths that are bought. Tick the box at the end once you've checked them all. Add the other buyers that you've asked.
+4. **Advice** compares the buyers, and has the trees to fell with where to saw each, the trees worth waiting for, and an asking price. You can try a buyer's offer there, and print it all.
 
 To work on it, you need Node 22.15 or later.
 
@@ -26,21 +26,28 @@ These are proved, for every input on which the code returns an answer.
 
 The logs:
 
-- **Logs never overlap or exceed the usable trunk.** Each lies between the stump and the straight height, is of a length that buyers take, and has no rot or bend in it.
+- **Logs never overlap or exceed the usable trunk.** Each lies between the stump and the straight height, is of a length that the buyer takes, and has no rot or bend in it.
+- **Every log in the advice has a length, grade and price of the one buyer that it's for.** That goes for each row of the comparison, and for the hint.
 - **Each log is graded by its narrow end.** It has the largest grade that its top reaches, and it's nowhere thinner than that. That width follows from the girth, the bark and the taper given below, and is never rounded up.
 - **A log's volume, discounts, price and hauling are exactly as given below.** No log costs as much to haul as it brings.
-- **No other way of sawing brings more** after hauling, in steps of 10 cm. Sawing a trunk never panics.
+- **No other way of sawing brings more** after hauling, in steps of 10 cm and in that buyer's lengths. Sawing a trunk never panics.
 
-The advice:
+The advice, for each buyer:
 
 - **The chosen trees cover the sum after cutting costs, or the shortfall is exact, in whole rupiah.** There's only a shortfall if no choice would cover the sum, and then every tree that can be sold is listed.
 - **No other choice that covers the sum gives up less growth,** or the same growth with fewer trees. The choices are among the trees that aren't kept, and that pay for their own cutting.
 - **Trees marked to keep are never proposed.** Nor is a tree that doesn't pay for its cutting, or one without which the sum would still be covered.
 - **Each saved tree is in just one list, once:** to fell, to wait for, to leave or to keep. The word that it's marked with is that list's.
 - **The trees to wait for** are just those that are worth waiting for, as given below, and aren't felled or kept. Each has the first year that will do, and the soonest comes first.
-- **The hint about a smaller sum** is the advice for that sum, so it keeps all these rules. The sum is within a tenth of the family's, and it saves more growth than the money that it lacks. No other such choice gains more, and if there is one, there's a hint, unless the trees fall short.
 - **The asking price is the fair price and a tenth,** rounded up to Rp 50,000. The fair price is as given below, for each way of selling.
 - **An offer's distance from the fair price, and from the sum, is exact.** One that's called fair never leaves the family shorter than the advice said.
+
+The choice of buyer:
+
+- **Unless a buyer is picked, no buyer and choice of trees covers the sum and gives up less.** There's only a shortfall if no buyer could cover the sum, and then none leaves a smaller one.
+- **What a tree gives up, and which buyer is the best, are exactly as given below,** ties included. A pick decides whom the advice is for, and changes neither the comparison nor the best.
+- **With one buyer, a tree gives up just what it would gain from that buyer,** and the advice is that buyer's own.
+- **The hint about a smaller sum** is the advice for that sum, so it keeps all these rules. The sum is within a tenth of the family's, and it saves more growth than the money that it lacks. No other such choice gains more, with any buyer or with the one that's picked. If there is one, there's a hint, unless the advice falls short.
 
 What's entered:
 
@@ -49,23 +56,26 @@ What's entered:
 - **A tree's form gives the mark and all the faults that are in it.** It gives a tree just when it finds no problem with a measurement, and never calls a fault above the trunk if some of it is in the trunk.
 - **Saving a form changes just what was changed in it.** Any other measurement or fault stays as it is, even if another tab has saved it meanwhile.
 - **A made-up tree becomes the family's own just when its name, its pace or a measurement is changed.** Removing the example never clears a sum that they've given.
-- **The figures to warn of are just those that have the example's amounts,** be they prices, costs, lengths or discounts. There are none while the box is ticked, or every tree is made up.
-- **Ticking the box changes no figure and no advice.** Removing the example leaves the box as it is.
-- **An Undo straight after trying the hint's sum, or removing a grade, puts back just what was saved before.** A later one changes only the sum, or adds only that grade. It's refused just when the sum has changed, a grade has that width, or there are six.
+- **There are one to four buyers, and changing one leaves the others as they were.** No change gives two of them one name, and a new name that's blank is refused. A new buyer is an unticked copy, at the end, with the lowest free number. A list has one to eight different lengths, from 0.5 to 4.0 m.
+- **A pick outlasts every change to the buyers,** until another is made, it's cleared or that buyer is removed.
+- **An Undo straight after removing a buyer puts back just what was saved before,** with the order and the pick. A later one adds only that buyer, and its pick if there's no other. It's refused just when the name is taken or there are four.
+- **Each buyer's figures to warn of are just those that have the example's amounts,** be they prices, costs, lengths or discounts, less a shortest log that a list replaces. There are none while that buyer's box is ticked, or every tree is made up.
+- **Ticking a box changes no figure and no advice.** Removing the example leaves the buyers, their boxes and the pick as they are.
+- **An Undo straight after trying the hint's sum, or removing a grade, puts back just what was saved before.** A later one changes only the sum, or adds only that grade, to its own buyer. It's refused just when the sum has changed, a grade has that width, there are six, or the buyer has gone.
 
 ### Where the proofs stop
 
-- **At the page's state.** The proofs run from the saved trees, marks, prices and sum to the advice. That the page's advice is that same advice is only tested, after each event of every page test. The compiler does check that the page never rebuilds the list of trees, other than the example's, or chooses from figures that aren't the trees' own.
-- **At the controls and the screen.** That each button makes the right change to the right tree is only tested, as is all that the page shows, such as the warning's words and their order. Page tests read back its figures, lists and drawings, and one compares two tabs with a plain model.
-- **At what's typed.** Reading a sum, a girth or a height from text is only tested. So is what counts as a problem with a measurement, and that a form opens with the tree's own girth, height and faults' heights. That a change to a grade is made at all, and not just that it leaves the others, is only tested too.
-- **At the browser's storage.** Saving is only tested. What's read back is checked at run time, for its ranges, the grades' order and a tree that's there twice. If it fails, the page shows the example. If two tabs save within a few milliseconds, one change can be lost, even a keep mark. That saves outlast a killed browser was tried by hand, and a test only checks where they're kept.
+- **At the page's state.** The proofs run from the saved trees, marks, buyers, pick and sum to the advice. That the page's advice is that same advice is only tested, after each event of every page test. The compiler does check that the page never rebuilds the list of trees, other than the example's, or chooses from figures that aren't the trees' own.
+- **At the controls and the screen.** That each button makes the right change to the right tree or buyer is only tested, as is all that the page shows, such as the comparison's rows, and the warning's words and their order. Page tests read back its figures, lists and drawings, and one compares two tabs with a plain model.
+- **At what's typed.** Reading a sum, a girth, a height or a length from text is only tested, as is which buyers' names count as the same. So is what counts as a problem with a measurement, and that a form opens with the tree's own girth, height and faults' heights. That a change to a grade or to a buyer's figures is made at all, and not just that it leaves the others, is only tested too.
+- **At the browser's storage.** Saving is only tested, as is opening a plot from before there were buyers. What's read back is checked at run time, for its ranges, the order of the grades, lengths and buyers, a pick of no buyer and a tree that's there twice. If it fails, the page shows the example. If two tabs save within a few milliseconds, one change can be lost, even a keep mark. That saves outlast a killed browser was tried by hand, and a test only checks where they're kept.
 - **At a panic.** The sums over many trees are checked for overflow at run time, and no proof limits how long the search takes.
 
 Nothing checks the assumptions below against real trees. No native speaker has read the Indonesian.
 
 ## Where the brief was silent
 
-- **Growth** is what a tree would bring in 5 years (or 3, or 10), less what it brings today, at today's prices. None of the three counts as less than 0. Its girth gains 1, 3 or 5 cm a year, as the family chooses. Its height and its faults stay as they are. Of two choices that give up the same growth, the one with fewer trees wins.
+- **Growth** is what a tree gives up, as under "The choice of buyer", at today's prices. Its girth gains 1, 3 or 5 cm a year, as the family chooses. Its height and its faults stay as they are. Of two choices that give up the same growth, the one with fewer trees wins.
 - **A trunk** has 2 cm of bark across its width, narrows by 1.2 cm a metre above chest height, and leaves a stump of 20 cm. Its width is rounded down to a whole centimetre. The saw's own width, and branches, aren't counted.
 - **A log** is at most 4 m long, and is measured in whole litres, as a cylinder as wide as its narrow end. The discounts for a short log and for knots or holes come off one after the other. Its price is then rounded down to Rp 1,000, and its hauling is rounded up.
 - **A tree is worth waiting for** if, within 3 years, its best log is of a larger grade than today's and the tree is worth more. One that has to be felled anyway says so.
@@ -80,7 +90,7 @@ Nothing checks the assumptions below against real trees. No native speaker has r
 - **There are one to four,** shown one at a time under Prices. Each has its own name, grades, costs, lengths, discounts and tick box. The example, and a plot that was saved before, have one, "Buyer 1", with the figures and the tick that they had.
 - **A blank name is refused, and so is another buyer's,** whatever its capitals. "Buyer 2" is shown as "Pembeli 2" in Indonesian, so those count as one name.
 - **Adding a buyer copies the one on show,** unticked, to the end of the list, as "Buyer N" with the lowest free N.
-- **A buyer takes any length, or only listed ones:** one to eight, from 0.5 to 4.0 m in steps of 10 cm. Anything else is refused. A list replaces the shortest log, which is then neither used nor warned of. The discounts still apply.
+- **A buyer takes any length, or only listed ones:** one to eight, from 0.5 to 4.0 m in steps of 10 cm. They're added one at a time, and anything else is refused. Until the first is listed, any length is used. A list replaces the shortest log, which is then neither used nor warned of. The discounts still apply.
 - **One of several can be removed, with Undo.** Straight away, that leaves everything as it was. Later, the buyer comes back in its old order, unless its name is taken or there are four, and then the page says why. It's picked again if it was, unless another is picked by then.
 
 ## The choice of buyer
@@ -94,11 +104,11 @@ Nothing checks the assumptions below against real trees. No native speaker has r
 
 ## The warning about made-up figures
 
-- **Until the box is ticked, advice for the family's own trees never uses one of the example's prices, costs, lengths or discounts without naming it.** The warning names the grades first. Then come felling, hauling, the shortest log, the length for full price and the two discounts, as under Prices.
+- **Until a buyer's box is ticked, advice for the family's own trees never uses one of the example's prices, costs, lengths or discounts for that buyer without naming it.** The warning names the grades first. Then come felling, hauling, the shortest log, the length for full price and the two discounts, as under Prices.
 - **It goes by the amount,** so it also names a local figure that happens to be the same. A grade is named if it has any of the example's four prices. The warning says that figures which are right can be ticked off under Prices.
-- **Every buyer's figures count,** whichever the advice is for. So it covers each unticked buyer, by name if there are several, and a box speaks only for its own buyer.
+- **Every buyer's figures count,** whichever the advice is for. So it covers each unticked buyer, by name if there are several, and its button opens the first of them.
 - **It's on every step,** as the short answer at the top is, and is printed with the advice. It isn't shown while every tree is made up, or inside a tree's dialog.
-- **While "We have checked all these figures locally" is ticked, there's no warning.** Ticking it changes no figure and no advice. It's saved, and stays as it is when a figure changes or the example is removed. It starts unticked, also in a plot that was saved before.
+- **While "We have checked all these figures locally" is ticked, there's no warning of that buyer.** Ticking it changes no figure and no advice. It's saved, and stays as it is when a figure changes or the example is removed. It starts unticked, also in a plot that was saved before.
 
 ## Undoing the hint's sum, or a grade's removal
 
@@ -109,7 +119,8 @@ Nothing checks the assumptions below against real trees. No native speaker has r
 ## Limits
 
 - **The page is meant for up to 100 trees.** More are allowed, but slow. The search stays exact, and is run again when a tree or a price changes, but not when the sum does. On a desktop, a test build took under half a second for 100 ordinary trees, 5 s for 200 of much the same girth, and 13 s for 300 mixed ones.
-- **A save that can't be read shows the example.**
+- **Four buyers make the search about three times as long, and sliding the sum no slower.** With them and 100 trees, the built page in Chromium on a desktop took 0.04 to 0.1 s for a step of the slider, 0.3 s for a pick, and 0.3 to 0.6 s for each key typed in a price. That was measured by hand.
+- **A save that can't be read shows the example.** A version from before there were buyers can't read this one's saves, be it after a rollback or in a tab that was left open. If it then saves, the plot is set aside under the key "plot.unread".
 - **Two tabs that save at the same instant may lose a change.**
 
 ## The code
@@ -118,10 +129,10 @@ It's all in site/src, with each file's tests beside it. proofs/found holds the p
 
 | Part | Files |
 |-|-|
-| The rules, with their claims | `trunk`, `market`, `logs`, `cutting`, `appraisal`, `choices`, `plan`, `asking` |
+| The rules, with their claims | `trunk`, `market`, `logs`, `cutting`, `appraisal`, `choices`, `plan`, `comparison`, `asking` |
 | The brief's rules, from what's saved to the advice | `promises` |
-| What's entered | `tree`, `trees`, `plot`, `entry`, `tree_form` |
+| What's entered | `tree`, `trees`, `buyers`, `plot`, `entry`, `tree_form` |
 | The state | `family` |
 | The views, each with its own words | `app` and the rest. The Indonesian is in site/catalogs/id.json |
 
-It uses Stet's look, data table, tabs, dialog, toasts and icons. The row of trees scrolls, and isn't in `zoomable`, since it has no detail to zoom in on. The grades are groups of fields and not a data table, since they're a form.
+It uses Stet's look, data table, tabs, dialog, toasts, icons and the combobox's MultiSelect. That doesn't take custom entries, since it would split "2,5" at the comma. The row of trees scrolls, and isn't in `zoomable`, since it has no detail to zoom in on. The grades are groups of fields and not a data table, since they're a form.
