@@ -77,7 +77,7 @@ Nothing checks the assumptions below against real trees. No native speaker has r
 
 - **Growth** is what a tree gives up, as under "The choice of buyer", at today's prices. Its girth gains 1, 3 or 5 cm a year, as the family chooses. Its height and its faults stay as they are. Of two choices that give up the same growth, the one with fewer trees wins.
 - **A trunk** has 2 cm of bark across its width, narrows by 1.2 cm a metre above chest height, and leaves a stump of 20 cm. Its width is rounded down to a whole centimetre. The saw's own width, and branches, aren't counted.
-- **A log** is at most 4 m long, and is measured in whole litres, as a cylinder as wide as its narrow end. The discounts for a short log and for knots or holes come off one after the other. Its price is then rounded down to Rp 1,000, and its hauling is rounded up.
+- **A log** is at most 4 m long, apart from any spare, and is measured in whole litres, as a cylinder as wide as its narrow end. The discounts for a short log and for knots or holes come off one after the other. Its price is then rounded down to Rp 1,000, and its hauling is rounded up.
 - **A tree is worth waiting for** if, within 3 years, its best log is of a larger grade than today's and the tree is worth more. One that has to be felled anyway says so.
 - **The fair price** is the logs' price if the family cuts and hauls, and that less the cutting costs if the buyer does.
 - **If the trees can't cover the sum,** all that pay for their cutting are listed, so the shortfall is the least possible. Each tree says what growth it gives up, and can be kept instead.
@@ -87,11 +87,19 @@ Nothing checks the assumptions below against real trees. No native speaker has r
 
 ## Buyers
 
-- **There are one to four,** shown one at a time under Prices. Each has its own name, grades, costs, lengths, discounts and tick box. The example, and a plot that was saved before, have one, "Buyer 1", with the figures and the tick that they had.
+- **There are one to four,** shown one at a time under Prices. Each has its own name, grades, costs, lengths, spare, discounts and tick box. The example, and a plot that was saved before, have one, "Buyer 1", with the figures and the tick that they had.
 - **A blank name is refused, and so is another buyer's,** whatever its capitals. "Buyer 2" is shown as "Pembeli 2" in Indonesian, so those count as one name.
 - **Adding a buyer copies the one on show,** unticked, to the end of the list, as "Buyer N" with the lowest free N.
 - **A buyer takes any length, or only listed ones:** one to eight, from 0.5 to 4.0 m in steps of 10 cm. They're added one at a time, and anything else is refused. Until the first is listed, any length is used. A list replaces the shortest log, which is then neither used nor warned of. The discounts still apply.
 - **One of several can be removed, with Undo.** Straight away, that leaves everything as it was. Later, the buyer comes back in its old order, unless its name is taken or there are four, and then the page says why. It's picked again if it was, unless another is picked by then.
+
+## The spare on each log
+
+- **Each buyer wants none, 10 cm or 20 cm,** which is set under Prices, with the lengths. It's saved, and copied when a buyer is added. The example, and a plot that was saved before, have none. It's never warned of as a made-up figure.
+- **Every log for that buyer is sawn that much longer, at its top,** today and in later years. The spare is part of the log, so it lies in the straight trunk, has no rot or bend in it, and is shared with no other log. Knots or holes in it take their discount.
+- **The spare isn't paid for, and costs nothing to haul.** The volume, the listed lengths, the shortest log, the 4 m limit and the length for full price all go by the length without it.
+- **The narrow end is measured where the log is sawn, at the top of the spare.** The ticket doesn't say, and its cases come out the same either way. But the brief grades each log by its narrow end, and this never promises a width that the buyer won't find. So a spare can cost a log a centimetre, and with it a grade. A buyer who measures after trimming may pay more than the page says.
+- **The table of logs and the drawings show where to saw, spare included.** With a spare, the table also gives the length that each log is paid as, and a line above it says how much spare the buyer wants. That goes for Advice, its printout and a tree's dialog.
 
 ## The choice of buyer
 
