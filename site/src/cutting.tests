@@ -74,3 +74,27 @@ test "no other way of sawing in the listed lengths brings more, and no log has a
   expect cutting.net == most_by_trying_all(trunk, market, 0)
   expect cutting.logs.all(log => log.to - log.from == a or log.to - log.from == b)
 }
+
+// These totals were recorded before a buyer could want a spare. They also hold the choice between
+// two sawings that bring the same, which no claim does.
+test "with no spare, 288 sawings are what they were" {
+  faults = [
+    Fault { kind: :rot, from: 0, to: 7 },
+    Fault { kind: :knots, from: 22, to: 26 },
+    Fault { kind: :bend, from: 52, to: 52 },
+  ]
+  var logs = List<Log>()
+  for market in [example, Market { ..example, lengths: Lengths.of([19, 25, 40]) }] {
+    for girth in 50..170 by 10 {
+      for height in 20..140 by 20 {
+        logs.append(cut(Trunk { girth, height }, market).logs)
+        logs.append(cut(Trunk { girth, height, faults }, market).logs)
+      }
+    }
+  }
+
+  expect (logs.size, logs.sum(log => Int(log.from)), logs.sum(log => Int(log.to)))
+    == (672, 20_117, 35_471)
+  expect (logs.sum(log => log.litres), logs.sum(log => log.price), logs.sum(log => log.hauling))
+    == (108_415, 567_331_000, 32_781_000)
+}
