@@ -89,3 +89,12 @@ test "a loss from this buyer counts as 0, both today and later" {
   expect most_after(5, stub(98), [costly]) == 0
   expect appraise(stub(98), costly, most_after(5, stub(98), [costly, whole_logs])).growth == 732_000
 }
+
+test "the spare is left in later years too" {
+  // At 104 cm round the wood is 30 cm wide at 2.2 m but not at 2.4 m, so A3 takes a year longer. At
+  // 113 cm round it's 32 cm wide there, and the log is paid as 2 m.
+  market = Market { ..whole_logs, spare: 2 }
+  found = appraise_alone(Tree { ..stub(98), height: 24 }, market, 5)
+  expect found.upgrade?.years == 3 and found.worth() + found.growth == 732_000
+  expect most_after(10, stub(98), [market]) == 0
+}

@@ -35,7 +35,7 @@ fn best_below(top: Height, best: [Cutting], trunk: Trunk, market: Market) -> Cut
   claim is_best_below(top, result, trunk, market) and pays_within_reason(result, top)
 
   var found = best[top - 1]
-  for from in max(top - longest_log, 0)..top {
+  for from in max(top - longest_log - market.spare, 0)..top {
     invariant can_be_sawn_below(top, found.logs, trunk, market) and found.net == net_of(found.logs)
     invariant found.net >= best[top - 1].net and pays_within_reason(found, top)
     invariant every tried in 0..from {

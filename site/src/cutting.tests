@@ -1,4 +1,4 @@
-import ./market { Lengths, LogLength }
+import ./market { Lengths, LogLength, Spare }
 import ./trunk { Fault, FaultKind }
 
 const example = Market.example()
@@ -56,9 +56,11 @@ test "no other way of sawing brings more" (
   kind: FaultKind,
   a: SmallHeight,
   b: SmallHeight,
+  spare: Spare,
 ) {
   trunk = Trunk { girth, height, faults: [Fault { kind, from: min(a, b), to: max(a, b) }] }
-  expect cut(trunk, example).net == most_by_trying_all(trunk, example, 0)
+  market = Market { ..example, spare }
+  expect cut(trunk, market).net == most_by_trying_all(trunk, market, 0)
 }
 
 test "no other way of sawing in the listed lengths brings more, and no log has another length" (
@@ -67,12 +69,20 @@ test "no other way of sawing in the listed lengths brings more, and no log has a
   bend: SmallHeight,
   a: LogLength,
   b: LogLength,
+  spare: Spare,
 ) {
   trunk = Trunk { girth, height, faults: [Fault { kind: :bend, from: bend, to: bend }] }
-  market = Market { ..example, lengths: Lengths.of(if a == b { [a] } else { [a, b] }) }
+  market = Market { ..example, lengths: Lengths.of(if a == b { [a] } else { [a, b] }), spare }
   cutting = cut(trunk, market)
   expect cutting.net == most_by_trying_all(trunk, market, 0)
-  expect cutting.logs.all(log => log.to - log.from == a or log.to - log.from == b)
+  expect cutting.logs.all(log => log.to - log.from == a + spare or log.to - log.from == b + spare)
+}
+
+test "each log has a spare of its own, even one of 4 m, or else it isn't sawn" {
+  market = Market { ..example, lengths: Lengths.of([40]), spare: 2 }
+  expect spans(Trunk { girth: 150, height: 86 }, market) == [(2, 44), (44, 86)]
+  expect spans(Trunk { girth: 150, height: 85 }, market) == [(2, 44)]
+  expect spans(Trunk { girth: 150, height: 43 }, market) == []
 }
 
 // These totals were recorded before a buyer could want a spare. They also hold the choice between

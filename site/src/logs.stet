@@ -3,8 +3,10 @@ import ./market { LogLength, Market }
 import ./trunk { Diameter, Height, Trunk, stump_height }
 
 pub data Log {
+  // It's sawn at these two heights, so they take in the spare.
   from: Height,
   to: Height,
+  paid_length: LogLength,
   narrow_end: Diameter,
   // The position of its grade among the market's.
   rank: Size,
@@ -17,14 +19,15 @@ pub data Log {
 
 pub fn Log.net(self) -> Int { @price - @hauling }
 
-// The log is a length that the buyer takes, from the usable trunk, with no rot or bend in it.
+// The log is a length that the buyer takes and then his spare. All of it is from the usable trunk,
+// with no rot or bend in it.
 pub spec fn is_sound(trunk: Trunk, market: Market, from: Height, to: Height) -> Bool {
   2 <= from
     and to <= trunk.height
     and (if market.lengths is some(listed) {
-      any length in listed.all { to - from == length }
+      any length in listed.all { to - from == length + market.spare }
     } else {
-      market.shortest_log <= to - from <= 40
+      market.shortest_log <= to - from - market.spare <= 40
     })
     and every fault in trunk.faults {
       if fault.kind is :rot | :bend { to <= fault.from or fault.to <= from }
@@ -45,9 +48,9 @@ pub spec fn is_graded_by_narrow_end(log: Log, trunk: Trunk, market: Market) -> B
 
 // The log is paid for by the whole litres in a cylinder as wide as its narrow end, at its grade's
 // price, less each discount that applies. That's rounded down to Rp 1,000, and its hauling is
-// rounded up.
+// rounded up. The cylinder leaves out the spare, though knots or holes there still count.
 pub spec fn is_priced_by_volume(log: Log, trunk: Trunk, market: Market) -> Bool {
-  length = log.to - log.from
+  length = log.to - log.from - market.spare
   millionths_of_litres = 7854 * log.narrow_end * log.narrow_end * length
   is_blemished = any fault in trunk.faults {
     fault.kind is :knots | :holes and log.from < fault.to and fault.from < log.to
@@ -56,6 +59,7 @@ pub spec fn is_priced_by_volume(log: Log, trunk: Trunk, market: Market) -> Bool 
   for_length = if length < market.full_log { 100 - market.short_discount } else { 100 }
   for_faults = if is_blemished { 100 - market.blemish_discount } else { 100 }
   log.rank < market.grades.all.size
+    and log.paid_length == length
     and log.litres * 1_000_000 <= millionths_of_litres < (log.litres + 1) * 1_000_000
     and log.is_short == (length < market.full_log)
     and log.is_blemished == is_blemished
@@ -72,7 +76,7 @@ spec fn is_rounded_down(amount: Int, exact: Int, divisor: Int) -> Bool {
   amount % 1000 == 0 and amount * divisor <= exact < (amount + 1000) * divisor
 }
 
-// Returns the log between two heights, or none if the buyer wouldn't take it.
+// Returns the log that's sawn at two heights, or none if the buyer wouldn't take it.
 pub fn log_between(trunk: Trunk, market: Market, from: Height, to: Height) -> Log? {
   claim never panics
   claim (result is not none)
@@ -89,13 +93,14 @@ pub fn log_between(trunk: Trunk, market: Market, from: Height, to: Height) -> Lo
   }
 
   if from < stump_height or to > trunk.height { return none }
-  if not market.takes_length(to - from) { return none }
+  paid_length = to - from - market.spare
+  if not market.takes_length(paid_length) { return none }
   if trunk.faults.any(fault => fault.kind.spoils_wood and fault.is_within(from, to)) { return none }
 
   narrow_end = trunk.diameter_at(to)
   rank = try market.grades.rank_of(narrow_end)
-  litres = volume(narrow_end, to - from)
-  is_short = to - from < market.full_log
+  litres = volume(narrow_end, paid_length)
+  is_short = paid_length < market.full_log
   is_blemished = trunk.faults.any(fault => fault.is_within(from, to))
 
   for_length = if is_short { 100 - market.short_discount } else { 100 }
@@ -107,6 +112,7 @@ pub fn log_between(trunk: Trunk, market: Market, from: Height, to: Height) -> Lo
   Log {
     from,
     to,
+    paid_length,
     narrow_end,
     rank,
     litres,

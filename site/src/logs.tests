@@ -1,3 +1,4 @@
+import ./market { Lengths }
 import ./trunk { Fault }
 
 const example = Market.example()
@@ -63,4 +64,49 @@ test "there's no log that's thinner than the smallest grade" {
 
 test "the longest log of the stoutest trunk has a volume" {
   expect log_between(Trunk { girth: 581, height: 44 }, example, 4, 44)?.litres == 10_066
+}
+
+test "the spare isn't paid for, and costs nothing to haul" {
+  // The wood is 32 cm wide at 2.2 m and at 2.3 m.
+  log = log_between(trunk_with([]), Market { ..example, spare: 1 }, 2, 23) else panic("no log")
+  expect (log.paid_length, log.litres, log.price, log.hauling) == (20, 160, 880_000, 48_000)
+}
+
+test "the shortest log, the 4 m limit, a list and the full price go by the length without it" {
+  spare = each(1, 2)
+  trunk = trunk_with([])
+  market = Market { ..example, spare }
+  expect log_between(trunk, market, 2, 11 + spare) is none
+  expect log_between(trunk, market, 2, 12 + spare)?.paid_length == 10
+  expect log_between(trunk, market, 2, 42 + spare)?.paid_length == 40
+  expect log_between(trunk, market, 2, 43 + spare) is none
+  expect log_between(trunk, market, 2, 21 + spare)?.is_short == true
+  expect log_between(trunk, market, 2, 22 + spare)?.is_short == false
+
+  listing = Market { ..market, lengths: Lengths.of([25]) }
+  expect log_between(trunk, listing, 2, 27) is none
+  expect log_between(trunk, listing, 2, 27 + spare)?.paid_length == 25
+}
+
+test "the spare has to be in the straight trunk, with no rot or bend in it" {
+  market = Market { ..example, spare: 2 }
+  expect log_between(trunk_with([]), market, 58, 80) is not none
+  expect log_between(trunk_with([]), market, 60, 82) is none
+  fault = each(Fault { kind: :rot, from: 23, to: 30 }, Fault { kind: :bend, from: 23, to: 23 })
+  expect log_between(trunk_with([fault]), market, 2, 23) is not none
+  expect log_between(trunk_with([fault]), market, 2, 24) is none
+}
+
+test "knots or holes in the spare take their discount" {
+  trunk = trunk_with([Fault { kind: each(:knots, :holes), from: 22, to: 30 }])
+  expect log_between(trunk, example, 2, 22)?.price == 880_000
+  expect log_between(trunk, Market { ..example, spare: 1 }, 2, 23)?.price == 616_000
+}
+
+test "the narrow end is at the top of the spare, even where that costs a grade" {
+  // The wood is 30 cm wide up to 4.0 m. 29 cm by 2 m is 132 litres, at Rp 3,200 a litre.
+  trunk = trunk_with([])
+  expect log_between(trunk, example, 20, 40)?.rank == 2
+  log = log_between(trunk, Market { ..example, spare: 1 }, 20, 41) else panic("no log")
+  expect (log.narrow_end, log.rank, log.litres, log.price) == (29, 1, 132, 422_000)
 }

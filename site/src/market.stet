@@ -7,13 +7,17 @@ pub const max_grades = 6
 pub const shortest_allowed = 5
 pub const longest_log = 40
 pub const max_lengths = 8
+pub const max_spare = 2
 
 // An amount that someone has entered.
 pub type Rupiah = Int where 0 <= it <= max_rupiah
 pub type Percent = Int where 0 <= it <= 100
 
-// The length of a log, in tenths of a metre.
+// The length that a log is paid as, in tenths of a metre.
 pub type LogLength = Int where shortest_allowed <= it <= longest_log
+
+// How much longer than that it's sawn, so that the buyer can trim off a cracked end.
+pub type Spare = Int where 0 <= it <= max_spare
 
 // A size grade takes logs whose narrow end is at least `from`. Its price is for a cubic metre.
 pub data Grade { name: Text, from: Diameter, price: Rupiah }
@@ -155,6 +159,7 @@ pub data Market {
   // A list takes the place of `shortest_log`.
   lengths: Lengths? = none,
   shortest_log: LogLength,
+  spare: Spare = 0,
   // A log that's shorter than this loses `short_discount`.
   full_log: LogLength,
   short_discount: Percent,

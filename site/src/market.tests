@@ -66,3 +66,12 @@ test "a saved list of lengths that no buyer could have isn't read" {
   expect json.try_decode<Market>(saved.replace("[20,30]", each("[]", "[4]", "[41]", "[20,20]")))
     is none
 }
+
+test "a saved spare is none, 10 cm or 20 cm, and none if it's left out" {
+  market = Market { ..Market.example(), spare: 2 }
+  saved = json.encode(market)
+  expect json.try_decode<Market>(saved) == market
+  expect json.try_decode<Market>(saved.replace(`"spare":2,`, ""))?.spare == 0
+  expect json.try_decode<Market>(saved.replace(`"spare":2`, each(`"spare":3`, `"spare":-1`)))
+    is none
+}

@@ -48,7 +48,7 @@ pub view TrunkView(trunk: Trunk, logs: List<Log>) {
       <svg viewBox="0 -50 100 100" preserveAspectRatio="none">
         <path d="M0 {-@foot}L100 {-@top}V{@top}L0 {@foot}Z"/>
       </svg>
-      // A log is drawn as the cylinder that's paid for, as wide as its narrow end.
+      // A log is drawn from cut to cut, with any spare, and as wide as its narrow end.
       for log in logs key log.from {
         <div
           class="log"
