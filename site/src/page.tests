@@ -2,7 +2,7 @@
 import json
 import test_tabs { BrowserTab, css, open_blank_tab }
 import ./buyers { Buyers }
-import ./market { Market, Rupiah }
+import ./market { Lengths, LogLength, Market, Rupiah, Spare }
 import ./plot { Plot }
 import ./tree { Tree }
 import ./trees { Trees }
@@ -27,6 +27,14 @@ pub fn small_plot(need: Rupiah) -> Plot {
     buyers: Buyers.only(Market { ..Market.example(), shortest_log: 20 }),
     horizon: 5,
   }
+}
+
+pub const asem = Tree { id: 1, name: "Asem", girth: 115, height: 50 }
+
+// One tree, for a buyer who takes just one length.
+pub fn spare_plot(tree: Tree, length: LogLength, spare: Spare) -> Plot {
+  market = Market { ..Market.example(), lengths: Lengths.of([length]), spare }
+  Plot { need: 500_000, trees: Trees.of([tree]), buyers: Buyers.only(market), horizon: 5 }
 }
 
 // A test can't fill `:unsent` before the page loads, so this saves where earlier versions did.

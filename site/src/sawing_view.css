@@ -4,3 +4,4 @@
 .sums dt { color: var(--muted-foreground); font-size: 0.8rem; font-weight: 400 }
 .sums dd { margin: 0; font-size: 0.95rem; font-variant-numeric: tabular-nums }
 .sums div:last-child dd { font-weight: 700 }
+.spare { margin: 0; font-size: 0.95rem }

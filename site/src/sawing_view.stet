@@ -11,11 +11,13 @@ import ./trunk_view { TrunkView }
 table Say                | text: Literal? {
   logs_of(name: Text)    | `Logs of {name}`
   span                   | `From the ground`
+  paid_as                | `Paid as`
   narrow_end             | `Narrow end`
   grade                  | `Grade`
   price                  | `Price`
   short(grade: Text)     | `{grade}, short`
   blemished(grade: Text) | `{grade}, blemished`
+  spare(cm: Int)         | `This buyer wants {cm} cm spare on each log. The heights to saw at include it.`
   no_logs                | `No part of this trunk makes a log that pays for its hauling.`
   logs                   | `Logs`
   costs                  | `Cutting costs`
@@ -24,7 +26,7 @@ table Say                | text: Literal? {
 
 Say is translated
 
-data LogRow { span: Text, narrow_end: Text, grade: Text, volume: Text, price: Text }
+data LogRow { span: Text, paid_as: Text, narrow_end: Text, grade: Text, volume: Text, price: Text }
 LogRow is fields.Fields
 
 fn LogRow.of(log: Log) -> LogRow {
@@ -33,6 +35,7 @@ fn LogRow.of(log: Log) -> LogRow {
   if log.is_blemished { grade = say(:blemished(grade)) }
   LogRow {
     span: "{metres(log.from)}–{metres(log.to)} m",
+    paid_as: "{metres(log.paid_length)} m",
     narrow_end: "{log.narrow_end} cm",
     grade,
     volume: cubic_metres(log.litres),
@@ -41,8 +44,10 @@ fn LogRow.of(log: Log) -> LogRow {
 }
 
 pub view Sawing(found: Appraisal) {
+  live spare = family.buyer.market.spare
   live columns = [
     data_table.column("span", say(:span), sortable: false),
+    data_table.column("paid_as", say(:paid_as), sortable: false, hidden: @spare == 0),
     data_table.column("narrow_end", say(:narrow_end), sortable: false),
     data_table.column("grade", say(:grade), sortable: false, cell_class: "wrap"),
     data_table.column("volume", "m³", sortable: false, numeric: true),
@@ -53,6 +58,7 @@ pub view Sawing(found: Appraisal) {
 
   <div class="sawing">
     <TrunkView trunk={found.tree.trunk_after(0)} logs={found.logs}/>
+    if @spare > 0 { <p class="spare">{say(:spare(@spare * 10))}</p> }
     if found.logs.is_empty() {
       <p class="muted">{say(:no_logs)}</p>
     } else {
