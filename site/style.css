@@ -83,7 +83,8 @@ h3 { font-size: 1.25rem }
 
 @media (max-width: 30rem) {
   .log-table :is(th, td) { padding-inline: 0.3rem }
-  .log-table :is(th, td):nth-last-child(2) { display: none }
+  .log-table :is(th, td):nth-child(4) { display: none }
+  .log-table:has(.paid-as) :is(th, td) { padding-inline: 0.2rem; font-size: 0.78rem }
 }
 
 .steps { counter-reset: step }

@@ -173,7 +173,7 @@
   "site/src/sawing_view.Say.short: {grade}, short": "{grade}, pendek",
   "site/src/sawing_view.Say.logs_of: Logs of {name}": "Gelondong dari {name}",
   "site/src/sawing_view.Say.span: From the ground": "Dari tanah",
-  "site/src/sawing_view.Say.paid_as: Paid as": "Dibayar",
+  "site/src/sawing_view.Say.paid_as: paid as {length} m": "dibayar {length} m",
   "site/src/sawing_view.Say.spare: This buyer wants {cm} cm spare on each log. The heights to saw at include it.": "Pembeli ini minta lebihan {cm} cm pada tiap gelondong. Titik potongnya sudah termasuk lebihan itu.",
   "site/src/sawing_view.Say.narrow_end: Narrow end": "Ujung kecil",
   "site/src/sawing_view.Say.grade: Grade": "Kelas",

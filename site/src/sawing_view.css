@@ -5,3 +5,4 @@
 .sums dd { margin: 0; font-size: 0.95rem; font-variant-numeric: tabular-nums }
 .sums div:last-child dd { font-weight: 700 }
 .spare { margin: 0; font-size: 0.95rem }
+.paid-as { display: block; font-size: 0.75rem }

@@ -11,7 +11,7 @@ import ./trunk_view { TrunkView }
 table Say                | text: Literal? {
   logs_of(name: Text)    | `Logs of {name}`
   span                   | `From the ground`
-  paid_as                | `Paid as`
+  paid_as(length: Text)  | `paid as {length} m`
   narrow_end             | `Narrow end`
   grade                  | `Grade`
   price                  | `Price`
@@ -35,7 +35,7 @@ fn LogRow.of(log: Log) -> LogRow {
   if log.is_blemished { grade = say(:blemished(grade)) }
   LogRow {
     span: "{metres(log.from)}–{metres(log.to)} m",
-    paid_as: "{metres(log.paid_length)} m",
+    paid_as: say(:paid_as(metres(log.paid_length))),
     narrow_end: "{log.narrow_end} cm",
     grade,
     volume: cubic_metres(log.litres),
@@ -47,7 +47,6 @@ pub view Sawing(found: Appraisal) {
   live spare = family.buyer.market.spare
   live columns = [
     data_table.column("span", say(:span), sortable: false),
-    data_table.column("paid_as", say(:paid_as), sortable: false, hidden: @spare == 0),
     data_table.column("narrow_end", say(:narrow_end), sortable: false),
     data_table.column("grade", say(:grade), sortable: false, cell_class: "wrap"),
     data_table.column("volume", "m³", sortable: false, numeric: true),
@@ -67,7 +66,13 @@ pub view Sawing(found: Appraisal) {
         label={say(:logs_of(found.tree.name))}
         cards={false}
         class="log-table"
-      />
+      >
+        // A phone has no room for another column.
+        view cell(row, field) {
+          "{@table.cell_text(row, field)}"
+          if field == "span" and @spare > 0 { " " <small class="paid-as">{row.paid_as}</small> }
+        }
+      </data_table.Table>
       <dl class="sums">
         <div><dt>{say(:logs)}</dt><dd>{rupiah(found.price)}</dd></div>
         <div><dt>{say(:costs)}</dt><dd>{rupiah(found.costs)}</dd></div>

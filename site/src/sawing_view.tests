@@ -22,9 +22,7 @@ test "the example has no spare, even if it was saved before, and no table gives 
 
   expect read(tab, ".verdict p")
     == ["Kandang, Lereng, and Tegal: Rp 4,823,000 after cutting costs, which covers Rp 4,500,000."]
-  expect read(tab, ".to-fell article:first-of-type th")
-    == ["From the ground", "Narrow end", "Grade", "m³", "Price"]
-  expect not tab.screen().contains("Paid as") and read(tab, ".spare") == []
+  expect read(tab, ".paid-as, .spare") == []
 }
 
 test "a log is shown where it's sawn and as it's paid, under Advice and in the tree's dialog" {
@@ -32,9 +30,8 @@ test "a log is shown where it's sawn and as it's paid, under Advice and in the t
   expect read(tab, ".opening strong") == ["Rp 1,650,000"]
   tab.click("Asem: Fell")
   for part in [".to-fell", ".preview"] {
-    expect read(tab, "{part} th")
-      == ["From the ground", "Paid as", "Narrow end", "Grade", "m³", "Price"]
-    expect read(tab, "{part} td") == ["0.2–4.3 m", "4.0 m", "31 cm", "A3", "0.301", "Rp 1,655,000"]
+    expect read(tab, "{part} td")
+      == ["0.2–4.3 m paid as 4.0 m", "31 cm", "A3", "0.301", "Rp 1,655,000"]
     expect read(tab, "{part} dd") == ["Rp 1,655,000", "Rp 191,000", "Rp 1,464,000"]
     expect read(tab, "{part} .spare") == [line]
     expect (tab.attribute(css("{part} .log"), "style") else "").starts_with("left: 4%; width: 82%;")
@@ -48,7 +45,7 @@ test "a log is shown where it's sawn and as it's paid, under Advice and in the t
 test "knots in the spare blemish the log" {
   tab = open_with(spare_plot(knotty, 40, 1))
   expect read(tab, ".to-fell td")
-    == ["0.2–4.3 m", "4.0 m", "31 cm", "A3, blemished", "0.301", "Rp 1,158,000"]
+    == ["0.2–4.3 m paid as 4.0 m", "31 cm", "A3, blemished", "0.301", "Rp 1,158,000"]
   expect read(tab, ".to-fell dd").last() == "Rp 967,000"
 }
 
@@ -60,7 +57,7 @@ test "with no spare, the same knots are above the log" {
 test "the spare doesn't bring a short log up to the full price" {
   tab = open_with(spare_plot(Tree { id: 1, name: "Waru", girth: 114, height: 30 }, 19, 2))
   expect read(tab, ".to-fell td")
-    == ["0.2–2.3 m", "1.9 m", "33 cm", "A3, short", "0.162", "Rp 668,000"]
+    == ["0.2–2.3 m paid as 1.9 m", "33 cm", "A3, short", "0.162", "Rp 668,000"]
   expect read(tab, ".to-fell dd").last() == "Rp 519,000"
   expect read(tab, ".spare") == [line.replace("10", "20")]
 }
@@ -75,16 +72,38 @@ test "a trunk that's too short for the spare has no log, and its dialog names th
 test "the spare and the paid length are printed" {
   tab = open_with(spare_plot(asem, 40, 1))
   tab.set_printing(true)
-  expect tab.is_visible(line) and tab.is_visible("Paid as") and tab.is_visible("4.0 m")
+  expect tab.is_visible(line) and tab.is_visible("paid as 4.0 m")
 }
 
 test "the spare and the paid length are given in Indonesian" {
   tab = open_with(spare_plot(asem, 40, 1))
   tab.click("Bahasa Indonesia")
-  expect read(tab, ".to-fell :is(.spare, th:nth-child(2), td:nth-child(-n + 2))") == [
+  expect read(tab, ".to-fell :is(.spare, td:first-child)") == [
     "Pembeli ini minta lebihan 10 cm pada tiap gelondong. Titik potongnya sudah termasuk lebihan itu.",
-    "Dibayar",
-    "0,2–4,3 m",
-    "4,0 m",
+    "0,2–4,3 m dibayar 4,0 m",
   ]
+}
+
+// Its table is wide, with high cuts, long prices and a blemish.
+const stout = Tree {
+  ..asem,
+  girth: 250,
+  height: 170,
+  faults: [Fault { kind: :knots, from: 100, to: 115 }],
+}
+
+test "with a spare, the table fits a small phone, under Advice and in the dialog" {
+  set_time_limit(120s)
+  tab = open_with(spare_plot(stout, 40, 2))
+  if each(false, true) { tab.click("Bahasa Indonesia") }
+  tab.resize(360, 740)
+  tab.click(css(".grove button"))
+  expect not tab.overflows_horizontally(css("html"))
+  for part in [".to-fell", ".preview"] {
+    room = tab.bounding_box(css("{part} .sawing"))
+    expect tab.count(css("{part} .paid-as")) == 4
+    for box in tab.bounding_boxes(css("{part} :is(td, .paid-as, .spare)")) {
+      expect box.x + box.width <= room.x + room.width + 0.5
+    }
+  }
 }
