@@ -183,6 +183,9 @@
   "site/src/sawing_view.Say.net: Left for you": "Bersih",
   "site/src/setting.Say.refused: Give a number from {low} to {high}. Until then, {kept} is used.": "Isi angka dari {low} sampai {high}. Sementara itu, yang dipakai {kept}.",
   "site/src/setting.Say.fits_now: That fits now, so enter it again. Until then, {kept} is used.": "Sekarang angka itu bisa dipakai, jadi isi sekali lagi. Sementara itu, yang dipakai {kept}.",
+  "site/src/spare_field.Say.label: Spare on each log": "Lebihan tiap gelondong",
+  "site/src/spare_field.Say.no_spare: None": "Tidak ada",
+  "site/src/spare_field.Say.hint: Each log is sawn this much longer, for the buyer to trim. It isn't paid for.": "Tiap gelondong dipotong lebih panjang sebanyak ini, untuk dirapikan pembeli. Lebihan itu tidak dibayar.",
   "site/src/tree_list.Say.title: Your trees": "Pohon Anda",
   "site/src/tree_list.Say.summary: Measure the ones that look promising. A tree that you mark to keep is never proposed.": "Ukur yang tampak layak dijual. Pohon yang ditandai untuk dijaga tidak akan pernah diusulkan.",
   "site/src/tree_list.Say.name: Tree": "Pohon",

@@ -10,6 +10,7 @@ import ./field { Field }
 import ./lengths_field { LengthsField }
 import ./market { Grade, longest_log, max_grades, max_rupiah, shortest_allowed }
 import ./setting { Setting }
+import ./spare_field { SpareField }
 
 table Say                          | text: Literal? {
   title                            | `Local prices`
@@ -185,6 +186,7 @@ view Discounts(buyer: Buyer) {
       lengths={buyer.market.lengths}
       on.set={family.change_market(buyer.id, it => it.lengths = value)}
     />
+    <SpareField spare={buyer.market.spare} on.set={family.change_market(buyer.id, it => it.spare = value)}/>
     <div class="pairs">
       if buyer.market.lengths is none {
         <Setting
