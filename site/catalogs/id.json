@@ -129,6 +129,7 @@
   "site/src/method.Say.growth: A tree's growth is what it would bring after thickening at its pace, less what it brings today. Prices are taken to stay as they are, and rot not to spread.": "Pertumbuhan adalah hasil pohon setelah membesar, dikurangi hasilnya hari ini. Harga dianggap tetap, dan lapuk dianggap tidak meluas.",
   "site/src/method.Say.shape: Girth gives the trunk's width. The bark takes {bark} cm off that, and the trunk narrows by {taper} cm for each metre above your chest. The stump is {stump} cm high.": "Diameter dihitung dari keliling. Kulit menguranginya {bark} cm, dan batang mengecil {taper} cm tiap meter di atas dada. Tinggi tunggak {stump} cm.",
   "site/src/method.Say.logs: Every way of sawing it is weighed, in steps of 10 cm, with logs of up to {longest} m. Each log is graded and measured by its narrow end, and priced down to the thousand rupiah. Branches and firewood are extra.": "Semua cara memotong dibandingkan, per 10 cm, dengan gelondong sampai {longest} m. Kelas dan volume tiap gelondong mengikuti ujung kecilnya, dan harganya dibulatkan ke bawah ke ribuan rupiah. Cabang dan kayu bakar belum dihitung.",
+  "site/src/method.Say.spare: If a buyer wants a spare, each log is sawn that much longer, at its top, and its narrow end is measured there. The spare adds nothing to its volume, price or hauling.": "Kalau pembeli minta lebihan, tiap gelondong dipotong lebih panjang di ujung atasnya, dan ujung kecilnya diukur di situ. Lebihan tidak menambah volume, harga, atau ongkos angkutnya.",
   "site/src/method.Say.caution: These are estimates. A tape can't see a hollow heart, so knock on each trunk, and measure the logs again with the buyer. Ask at the village office what papers you need to move them.": "Semua ini taksiran. Meteran tidak bisa melihat batang yang gerowong, jadi ketuk tiap batang, dan ukur lagi gelondongnya bersama pembeli. Tanyakan di kantor desa surat apa yang perlu untuk mengangkutnya.",
   "site/src/method.Say.privacy: What you enter stays in this browser, and is sent to nobody.": "Isian Anda tersimpan di peramban ini, dan tidak dikirim ke siapa pun.",
   "site/src/need.Say.unreadable: Write a sum in rupiah, such as 4,500,000 or 4.5 juta.": "Tulis jumlah dalam rupiah, misalnya 4.500.000 atau 4,5 juta.",

@@ -10,6 +10,7 @@ test "the page says what it takes for granted" {
   tab.click("How this is worked out")
   expect read(tab, ".method details p")[0]
     == "Girth gives the trunk's width. The bark takes 2 cm off that, and the trunk narrows by 1.2 cm for each metre above your chest. The stump is 20 cm high."
+  expect tab.has_text(css(".method"), "at its top, and its narrow end is measured there")
 }
 
 test "a printout has the sawing and the price, and no buttons" {
