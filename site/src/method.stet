@@ -9,7 +9,7 @@ table Say                                   | text: Literal? {
   title                                     | `How this is worked out`
   shape(bark: Int, taper: Text, stump: Int) | `Girth gives the trunk's width. The bark takes {bark} cm off that, and the trunk narrows by {taper} cm for each metre above your chest. The stump is {stump} cm high.`
   logs(longest: Text)                       | `Every way of sawing it is weighed, in steps of 10 cm, with logs of up to {longest} m. Each log is graded and measured by its narrow end, and priced down to the thousand rupiah. Branches and firewood are extra.`
-  spare | `If a buyer wants a spare, each log is sawn that much longer, at its top, and its narrow end is measured there. The spare adds nothing to its volume, price or hauling.`
+  spare                                     | `If a buyer wants a spare, each log is sawn that much longer, at its top, and its narrow end is measured there. The spare adds nothing to its volume, price or hauling.`
   growth                                    | `A tree's growth is what it would bring after thickening at its pace, less what it brings today. Prices are taken to stay as they are, and rot not to spread.`
   caution                                   | `These are estimates. A tape can't see a hollow heart, so knock on each trunk, and measure the logs again with the buyer. Ask at the village office what papers you need to move them.`
   privacy                                   | `What you enter stays in this browser, and is sent to nobody.`

@@ -186,7 +186,10 @@ view Discounts(buyer: Buyer) {
       lengths={buyer.market.lengths}
       on.set={family.change_market(buyer.id, it => it.lengths = value)}
     />
-    <SpareField spare={buyer.market.spare} on.set={family.change_market(buyer.id, it => it.spare = value)}/>
+    <SpareField
+      spare={buyer.market.spare}
+      on.set={family.change_market(buyer.id, it => it.spare = value)}
+    />
     <div class="pairs">
       if buyer.market.lengths is none {
         <Setting
