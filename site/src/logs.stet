@@ -128,3 +128,31 @@ pub fn log_between(trunk: Trunk, market: Market, from: Height, to: Height) -> Lo
 fn volume(narrow_end: Diameter, length: LogLength) -> Int {
   narrow_end * narrow_end * length * 7854 / 1_000_000
 }
+
+// The family never counts on money for the wood that's trimmed off. A log is paid and hauled just
+// as the wood below its spare would be, unless the spare makes it narrower or has a blemish.
+pub proof fn the_spare_is_never_counted(
+  trunk: Trunk,
+  market: Market,
+  from: Height,
+  trimmed_at: Height,
+  to: Height,
+) {
+  claim if to == trimmed_at + market.spare and log_between(trunk, market, from, to) is some(log) {
+    log_between(trunk, Market { ..market, spare: 0 }, from, trimmed_at) is some(trimmed)
+      and log.litres <= trimmed.litres
+      and log.hauling <= trimmed.hauling
+      and if log.narrow_end == trimmed.narrow_end and log.is_blemished == trimmed.is_blemished {
+        log == Log { ..trimmed, to }
+      }
+  }
+
+  if to == trimmed_at + market.spare and log_between(trunk, market, from, to) is some(log) {
+    wider_holds_more(log.narrow_end, trunk.diameter_at(trimmed_at), log.paid_length)
+  }
+}
+
+proof fn wider_holds_more(narrow: Diameter, wide: Diameter, length: LogLength) {
+  require narrow <= wide
+  claim volume(narrow, length) <= volume(wide, length)
+}
