@@ -10,7 +10,7 @@ It opens on a made-up family's trees. Slide the sum to see the choice change, an
 
 1. Say how much you need, as `4.500.000`, `4,500,000` or `4,5 juta`.
 2. Under **Trees**, give each promising tree's girth, straight height and faults, and mark any to keep.
-3. Under **Prices**, enter a buyer's size grades, their prices, the cutting costs and the lengths that are bought. Tick the box at the end once you've checked them all. Add the other buyers that you've asked.
+3. Under **Prices**, enter a buyer's size grades, their prices, the cutting costs, the lengths that are bought and any spare that's wanted on each log. Tick the box at the end once you've checked them all. Add the other buyers that you've asked.
 4. **Advice** compares the buyers, and has the trees to fell with where to saw each, the trees worth waiting for, and an asking price. You can try a buyer's offer there, and print it all.
 
 To work on it, you need Node 22.15 or later.
@@ -26,11 +26,13 @@ These are proved, for every input on which the code returns an answer.
 
 The logs:
 
-- **Logs never overlap or exceed the usable trunk.** Each lies between the stump and the straight height, is of a length that the buyer takes, and has no rot or bend in it.
+- **Logs never overlap or exceed the usable trunk.** Each, with its spare, lies between the stump and the straight height, and has no rot or bend in it.
 - **Every log in the advice has a length, grade and price of the one buyer that it's for.** That goes for each row of the comparison, and for the hint.
+- **Every log in the advice has the spare that its buyer wants.** It's sawn just that much longer than a length that the buyer takes. So are the logs that a tree's later worth is worked out from.
+- **The spare is never counted in a log's volume, price or hauling.** Those are just what the wood below the spare would come to, unless the spare has the log's only blemish, or makes its narrow end smaller. Even then, the volume and the hauling are no more.
 - **Each log is graded by its narrow end.** It has the largest grade that its top reaches, and it's nowhere thinner than that. That width follows from the girth, the bark and the taper given below, and is never rounded up.
 - **A log's volume, discounts, price and hauling are exactly as given below.** No log costs as much to haul as it brings.
-- **No other way of sawing brings more** after hauling, in steps of 10 cm and in that buyer's lengths. Sawing a trunk never panics.
+- **No other way of sawing brings more** after hauling, in steps of 10 cm, in that buyer's lengths and with that buyer's spare. Sawing a trunk never panics.
 
 The advice, for each buyer:
 
@@ -66,9 +68,10 @@ What's entered:
 ### Where the proofs stop
 
 - **At the page's state.** The proofs run from the saved trees, marks, buyers, pick and sum to the advice. That the page's advice is that same advice is only tested, after each event of every page test. The compiler does check that the page never rebuilds the list of trees, other than the example's, or chooses from figures that aren't the trees' own.
+- **At earlier versions.** That every answer with no spare is as it was before there were spares is only tested, by the older tests and the recorded totals of 288 sawings.
 - **At the controls and the screen.** That each button makes the right change to the right tree or buyer is only tested, as is all that the page shows, such as the comparison's rows, and the warning's words and their order. Page tests read back its figures, lists and drawings, and one compares two tabs with a plain model.
 - **At what's typed.** Reading a sum, a girth, a height or a length from text is only tested, as is which buyers' names count as the same. So is what counts as a problem with a measurement, and that a form opens with the tree's own girth, height and faults' heights. That a change to a grade or to a buyer's figures is made at all, and not just that it leaves the others, is only tested too.
-- **At the browser's storage.** Saving is only tested, as is opening a plot from before there were buyers. What's read back is checked at run time, for its ranges, the order of the grades, lengths and buyers, a pick of no buyer and a tree that's there twice. If it fails, the page shows the example. If two tabs save within a few milliseconds, one change can be lost, even a keep mark. That saves outlast a killed browser was tried by hand, and a test only checks where they're kept.
+- **At the browser's storage.** Saving is only tested, as is opening a plot from before there were buyers or spares. What's read back is checked at run time, for its ranges, the order of the grades, lengths and buyers, a pick of no buyer and a tree that's there twice. If it fails, the page shows the example. If two tabs save within a few milliseconds, one change can be lost, even a keep mark. That saves outlast a killed browser was tried by hand, and a test only checks where they're kept.
 - **At a panic.** The sums over many trees are checked for overflow at run time, and no proof limits how long the search takes.
 
 Nothing checks the assumptions below against real trees. No native speaker has read the Indonesian.
@@ -99,7 +102,7 @@ Nothing checks the assumptions below against real trees. No native speaker has r
 - **Every log for that buyer is sawn that much longer, at its top,** today and in later years. The spare is part of the log, so it lies in the straight trunk, has no rot or bend in it, and is shared with no other log. Knots or holes in it take their discount.
 - **The spare isn't paid for, and costs nothing to haul.** The volume, the listed lengths, the shortest log, the 4 m limit and the length for full price all go by the length without it.
 - **The narrow end is measured where the log is sawn, at the top of the spare.** The ticket doesn't say, and its cases come out the same either way. But the brief grades each log by its narrow end, and this never promises a width that the buyer won't find. So a spare can cost a log a centimetre, and with it a grade. A buyer who measures after trimming may pay more than the page says.
-- **The table of logs and the drawings show where to saw, spare included.** With a spare, the table also gives the length that each log is paid as, and a line above it says how much spare the buyer wants. That goes for Advice, its printout and a tree's dialog.
+- **The table of logs and the drawings show where to saw, spare included.** With a spare, the table gives the length that each log is paid as under its heights, since a phone has no room for another column. A line above the table says how much spare the buyer wants. That goes for Advice, its printout and a tree's dialog.
 
 ## The choice of buyer
 
@@ -129,6 +132,7 @@ Nothing checks the assumptions below against real trees. No native speaker has r
 - **The page is meant for up to 100 trees.** More are allowed, but slow. The search stays exact, and is run again when a tree or a price changes, but not when the sum does. On a desktop, a test build took under half a second for 100 ordinary trees, 5 s for 200 of much the same girth, and 13 s for 300 mixed ones.
 - **Four buyers make the search about three times as long, and sliding the sum no slower.** With them and 100 trees, the built page in Chromium on a desktop took 0.04 to 0.1 s for a step of the slider, 0.3 s for a pick, and 0.3 to 0.6 s for each key typed in a price. That was measured by hand.
 - **A save that can't be read shows the example.** A version from before there were buyers can't read this one's saves, be it after a rollback or in a tab that was left open. If it then saves, the plot is set aside under the key "plot.unread".
+- **A version from before there were spares ignores them,** be it after a rollback or in a tab that was left open. If it then saves, every buyer's spare goes back to none.
 - **Two tabs that save at the same instant may lose a change.**
 
 ## The code
