@@ -22,14 +22,14 @@ To work on it, you need Node 22.15 or later.
 
 ## The rules that it keeps
 
-These are proved, for every input on which the code returns an answer.
+These are proved, for every input on which the code returns an answer. "Where the proofs stop" says what's only tested. A *spare* is extra length that a buyer wants on each log, to trim off. A *pick* is the family's own choice of buyer, and the *hint* suggests a slightly smaller sum.
 
 The logs:
 
 - **Logs never overlap or exceed the usable trunk.** Each, with its spare, lies between the stump and the straight height, and has no rot or bend in it.
 - **Every log in the advice has a length, grade and price of the one buyer that it's for.** That goes for each row of the comparison, and for the hint.
 - **Every log in the advice has the spare that its buyer wants.** It's sawn just that much longer than a length that the buyer takes. So are the logs that a tree's later worth is worked out from.
-- **The spare is never counted in a log's volume, price or hauling.** Those are just what the wood below the spare would come to, unless the spare has the log's only blemish, or makes its narrow end smaller. Even then, the volume and the hauling are no more.
+- **The spare is never counted in a log's volume, price or hauling.** But it can change the price in two ways: knots or holes in it take their discount, and the narrow end is measured at its top, which can cost a centimetre and a grade. It never adds to the volume or the hauling.
 - **Each log is graded by its narrow end.** It has the largest grade that its top reaches, and it's nowhere thinner than that. That width follows from the girth, the bark and the taper given below, and is never rounded up.
 - **A log's volume, discounts, price and hauling are exactly as given below.** No log costs as much to haul as it brings.
 - **No other way of sawing brings more** after hauling, in steps of 10 cm, in that buyer's lengths and with that buyer's spare. Sawing a trunk never panics.
@@ -39,7 +39,7 @@ The advice, for each buyer:
 - **The chosen trees cover the sum after cutting costs, or the shortfall is exact, in whole rupiah.** There's only a shortfall if no choice would cover the sum, and then every tree that can be sold is listed.
 - **No other choice that covers the sum gives up less growth,** or the same growth with fewer trees. The choices are among the trees that aren't kept, and that pay for their own cutting.
 - **Trees marked to keep are never proposed.** Nor is a tree that doesn't pay for its cutting, or one without which the sum would still be covered.
-- **Each saved tree is in just one list, once:** to fell, to wait for, to leave or to keep. The word that it's marked with is that list's.
+- **Each saved tree is in just one list, once:** to fell, to wait for, to leave or to keep. Its label, such as Fell or Wait, matches that list.
 - **The trees to wait for** are just those that are worth waiting for, as given below, and aren't felled or kept. Each has the first year that will do, and the soonest comes first.
 - **The asking price is the fair price and a tenth,** rounded up to Rp 50,000. The fair price is as given below, for each way of selling.
 - **An offer's distance from the fair price, and from the sum, is exact.** One that's called fair never leaves the family shorter than the advice said.
@@ -49,28 +49,31 @@ The choice of buyer:
 - **Unless a buyer is picked, no buyer and choice of trees covers the sum and gives up less.** There's only a shortfall if no buyer could cover the sum, and then none leaves a smaller one.
 - **What a tree gives up, and which buyer is the best, are exactly as given below,** ties included. A pick decides whom the advice is for, and changes neither the comparison nor the best.
 - **With one buyer, a tree gives up just what it would gain from that buyer,** and the advice is that buyer's own.
-- **The hint about a smaller sum** is the advice for that sum, so it keeps all these rules. The sum is within a tenth of the family's, and it saves more growth than the money that it lacks. No other such choice gains more, with any buyer or with the one that's picked. If there is one, there's a hint, unless the advice falls short.
+- **The hint is just the advice for a smaller sum,** so it keeps all these rules. That sum is at most a tenth below the family's, and the growth that's saved is more than the money that has to be found elsewhere.
+- **If there's such a sum, the hint gives the one that gains most,** unless the advice falls short. It looks at every buyer, or only at the one that's picked.
 
 What's entered:
 
-- **A keep mark outlasts every change to the list of trees,** unless that change clears that tree's own mark, removes that tree, or removes the made-up trees and it's one of them. Undo brings a removed tree back with its mark.
-- **Changing one tree leaves the others as they were,** and changing one grade leaves the other grades. No tree is listed twice, and no change gives two trees one name.
-- **A tree's form gives the mark and all the faults that are in it.** It gives a tree just when it finds no problem with a measurement, and never calls a fault above the trunk if some of it is in the trunk.
-- **Saving a form changes just what was changed in it.** Any other measurement or fault stays as it is, even if another tab has saved it meanwhile.
+- **A tree stays marked to keep until that mark is cleared, or the tree is removed,** alone or with the other made-up trees. Undo brings a removed tree back with its mark.
+- **Changing one tree leaves the others as they were,** and changing one grade leaves the other grades. No tree is listed twice, and no change gives two trees one name. Names can still look alike: see "At names" below.
+- **A tree's form never drops its keep mark or a fault.** It accepts the measurements unless it finds a problem with one. It never says that a fault is above the trunk if part of it is in the trunk.
+- **Saving a form changes just what was changed in it.** Any other measurement or fault stays as it is, even if another tab has saved it meanwhile. A changed fault counts as a new one, so if two tabs change the same fault, the tree ends up with both (bug 2 in REVIEWS.md).
 - **A made-up tree becomes the family's own just when its name, its pace or a measurement is changed.** Removing the example never clears a sum that they've given.
-- **There are one to four buyers, and changing one leaves the others as they were.** No change gives two of them one name, and a new name that's blank is refused. A new buyer is an unticked copy, at the end, with the lowest free number. A list has one to eight different lengths, from 0.5 to 4.0 m.
+- **There are one to four buyers, and changing one leaves the others as they were.** No change gives two of them one name, and a new name that's blank is refused. A new buyer is an unticked copy, at the end, with the lowest free number. A buyer's list of lengths has one to eight different ones, from 0.5 to 4.0 m.
 - **A pick outlasts every change to the buyers,** until another is made, it's cleared or that buyer is removed.
-- **An Undo straight after removing a buyer puts back just what was saved before,** with the order and the pick. A later one adds only that buyer, and its pick if there's no other. It's refused just when the name is taken or there are four.
-- **Each buyer's figures to warn of are just those that have the example's amounts,** be they prices, costs, lengths or discounts, less a shortest log that a list replaces. There are none while that buyer's box is ticked, or every tree is made up.
+- **An Undo straight after removing a buyer puts back just what was saved before,** with the order and the pick. A later Undo adds only that buyer, and picks it again if it was picked and no other is now. It's refused just when the name is taken or there are four buyers.
+- **The warning covers just the prices, costs, lengths and discounts that still have the example's amounts.** It leaves out the shortest log if the buyer lists lengths, and it never covers the widths at which the grades start. A buyer isn't warned of while its box is ticked, or while every tree is made up.
 - **Ticking a box changes no figure and no advice.** Removing the example leaves the buyers, their boxes and the pick as they are.
-- **An Undo straight after trying the hint's sum, or removing a grade, puts back just what was saved before.** A later one changes only the sum, or adds only that grade, to its own buyer. It's refused just when the sum has changed, a grade has that width, there are six, or the buyer has gone.
+- **An Undo straight after trying the hint's sum puts back just what was saved before.** A later Undo changes only the sum, and is refused just when the sum has changed since.
+- **So does an Undo straight after removing a grade.** A later Undo adds only that grade, to its own buyer. It's refused just when another grade has that width, there are six grades, or the buyer has gone.
 
 ### Where the proofs stop
 
-- **At the page's state.** The proofs run from the saved trees, marks, buyers, pick and sum to the advice. That the page's advice is that same advice is only tested, after each event of every page test. The compiler does check that the page never rebuilds the list of trees, other than the example's, or chooses from figures that aren't the trees' own.
+- **At the page's state.** The proofs run from the saved trees, marks, buyers, pick and sum to the advice. That the page uses that same advice is only tested: the trees and the buyer after each event of every page test, and the hint and the asking price by their own tests. The compiler does check that the page never rebuilds the list of trees, other than the example's, or chooses from figures that aren't the trees' own.
 - **At earlier versions.** That every answer with no spare is as it was before there were spares is only tested, by the older tests and the recorded totals of 288 sawings.
-- **At the controls and the screen.** That each button makes the right change to the right tree or buyer is only tested, as is all that the page shows, such as the comparison's rows, and the warning's words and their order. Page tests read back its figures, lists and drawings, and one compares two tabs with a plain model.
-- **At what's typed.** Reading a sum, a girth, a height or a length from text is only tested, as is which buyers' names count as the same. So is what counts as a problem with a measurement, and that a form opens with the tree's own girth, height and faults' heights. That a change to a grade or to a buyer's figures is made at all, and not just that it leaves the others, is only tested too.
+- **At the controls and the screen.** That each button and field makes its change, and to the right tree, grade or buyer, is only tested. So is all that the page shows, such as the comparison's rows and the warning's words. Page tests read back its figures, lists and drawings, and one compares two tabs with a plain model.
+- **At what's typed.** Reading a name, a sum, a girth, a height or a length from text is only tested. So is what counts as a problem with a measurement, and that a form opens with the tree's own name and measurements.
+- **At names.** The proofs compare names as they're typed, apart from capitals and spaces at the ends, and not as they look. So a second space inside a name lets two trees, or two buyers, show the same name (bug 1 in REVIEWS.md). That "Buyer 2" and "Pembeli 2" count as one name is only tested.
 - **At the browser's storage.** Saving is only tested, as is opening a plot from before there were buyers or spares. What's read back is checked at run time, for its ranges, the order of the grades, lengths and buyers, a pick of no buyer and a tree that's there twice. If it fails, the page shows the example. If two tabs save within a few milliseconds, one change can be lost, even a keep mark. That saves outlast a killed browser was tried by hand, and a test only checks where they're kept.
 - **At a panic.** The sums over many trees are checked for overflow at run time, and no proof limits how long the search takes.
 
