@@ -31,6 +31,17 @@ pub fn small_plot(need: Rupiah) -> Plot {
 
 pub const asem = Tree { id: 1, name: "Asem", girth: 115, height: 50 }
 
+// At the example's figures, Asem leaves Rp 1,843,000.
+pub const three_trees: List<Tree> = [
+  asem,
+  Tree { id: 2, name: "Dukuh", girth: 140, height: 70 },
+  Tree { id: 3, name: "Waru", girth: 128, height: 80 },
+]
+
+pub fn plot_of(trees: [Tree], need: Rupiah) -> Plot {
+  Plot { need, trees: Trees.of(trees), buyers: Buyers.only(Market.example()), horizon: 5 }
+}
+
 // One tree, for a buyer who takes just one length.
 pub fn spare_plot(tree: Tree, length: LogLength, spare: Spare) -> Plot {
   market = Market { ..Market.example(), lengths: Lengths.of([length]), spare }
