@@ -1,6 +1,7 @@
 // The slider under a finger, which may only be there to scroll.
 import json
-import test_tabs { BrowserTab, css, open_blank_tab }
+import random
+import test_tabs { BrowserTab, css, open_blank_tab, wait }
 import ./entry { read_rupiah }
 import ./page { plot_of, read, three_trees }
 import ./plot { Plot }
@@ -60,4 +61,35 @@ test "dragging the knob sideways sets the sum as it goes" {
   tab.finger_up()
   tab.reload()
   expect sum(tab) == dragged
+}
+
+// Any change to the sum is saved, so while nothing is, the example's sum is still the example's.
+test "no swipe, wheel or resting finger changes anything, wherever on the first screen it starts" {
+  set_time_limit(120s)
+  var rng = random.new(each(1, 2))
+  tab = open_blank_tab()
+  tab.add_touch_screen()
+  tab.resize(360, 740)
+  tab.visit("/")
+  for step in 0..12 {
+    tab.scroll_by(css("html"), 0.0, -2000.0)
+    wait(1s)
+
+    // Most of them start on the slider, and a finger may wander sideways before it sets off.
+    box = tab.bounding_box(if step % 4 == 3 { css(".hero") } else { slider })
+    x = if step % 4 == 0 { box.x + knob(tab) } else { box.x + box.width * rng.float() }
+    y = box.y + min(box.height, 740.0 - box.y) * rng.float()
+    wander = F64(rng.below(25) - 12)
+    down = F64(40 + rng.below(160)) * if rng.below(4) == 0 { 1.0 } else { -1.0 }
+    right = down * (rng.float() - 0.5)
+
+    tab.finger_down(css("html"), x, y)
+    tab.finger_move(css("html"), x + wander, y)
+    expect tab.stored(:unsent, "plot") is none
+    tab.finger_move(css("html"), x + wander + right, y + down)
+    tab.finger_up()
+    tab.scroll_by(slider, 0.0, down)
+    expect tab.stored(:unsent, "plot") is none
+    expect sum(tab) == 4_500_000 and tab.value(slider) == "4500000"
+  }
 }
