@@ -91,6 +91,11 @@ Nothing checks the assumptions below against real trees. No native speaker has r
 - **If two tabs change the same measurement,** the later save wins. The browser asks before a reload loses what's typed in a tree's dialog.
 - **Undo** brings a removed tree back as "Dukuh (2)" if another has taken its name. If another tab has saved it again, those measurements stay, and it's kept if either copy was.
 
+## The slider
+
+- **Reading or scrolling the page never changes the sum,** wherever a swipe starts, and the example's sum stays the example's. This is only tested, with Chromium's emulated touch and not on a real phone.
+- **A finger sets the sum once it has gone 16 px, and more sideways than up or down.** A tap on the line does nothing. If the browser then takes the finger over, as for an incoming call, the sum goes back to what it was. The mouse and the keys set it at once.
+
 ## Buyers
 
 - **There are one to four,** shown one at a time under Prices. Each has its own name, grades, costs, lengths, spare, discounts and tick box. The example, and a plot that was saved before, have one, "Buyer 1", with the figures and the tick that they had.

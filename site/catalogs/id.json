@@ -135,7 +135,6 @@
   "site/src/need.Say.unreadable: Write a sum in rupiah, such as 4,500,000 or 4.5 juta.": "Tulis jumlah dalam rupiah, misalnya 4.500.000 atau 4,5 juta.",
   "site/src/need.Say.fell: {count, plural, one {Fell # tree} other {Fell # trees}}": "Tebang {count} pohon",
   "site/src/need.Say.question: How much do you need?": "Berapa yang Anda butuhkan?",
-  "site/src/need.Say.slider: Slide to try another sum": "Geser untuk mencoba jumlah lain",
   "site/src/need.Say.no_sum: Start with the sum": "Mulai dari jumlahnya",
   "site/src/need.Say.no_sum_detail: Say what the fees come to, and measure a few trees that look promising.": "Isi besar biayanya, lalu ukur beberapa pohon yang tampak layak dijual.",
   "site/src/need.Say.no_trees: Now measure your trees": "Sekarang ukur pohon Anda",
@@ -184,6 +183,7 @@
   "site/src/sawing_view.Say.net: Left for you": "Bersih",
   "site/src/setting.Say.refused: Give a number from {low} to {high}. Until then, {kept} is used.": "Isi angka dari {low} sampai {high}. Sementara itu, yang dipakai {kept}.",
   "site/src/setting.Say.fits_now: That fits now, so enter it again. Until then, {kept} is used.": "Sekarang angka itu bisa dipakai, jadi isi sekali lagi. Sementara itu, yang dipakai {kept}.",
+  "site/src/slider.Say.label: Slide to try another sum": "Geser untuk mencoba jumlah lain",
   "site/src/spare_field.Say.label: Spare on each log": "Lebihan tiap gelondong",
   "site/src/spare_field.Say.no_spare: None": "Tidak ada",
   "site/src/spare_field.Say.hint: Each log is sawn this much longer, for the buyer to trim. It isn't paid for.": "Tiap gelondong dipotong lebih panjang sebanyak ini, untuk dirapikan pembeli. Lebihan itu tidak dibayar.",

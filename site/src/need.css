@@ -2,7 +2,6 @@
 .question label { font: 700 1.25rem var(--font-heading) }
 .question .input { height: 3.25rem; font-size: 1.6rem; font-weight: 600 }
 .question .input input { font: inherit; font-variant-numeric: tabular-nums }
-.question [type=range] { width: 100% }
 
 /* The answer keeps its height as the sum changes, so that the trees below don't jump. */
 .verdict { min-height: 7rem }

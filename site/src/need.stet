@@ -5,11 +5,10 @@ import ./buyer_name { name_of }
 import ./entry { read_rupiah }
 import ./family
 import ./figures { rupiah, whole }
-import ./market { Rupiah, max_rupiah }
+import ./slider { Slider }
 
 table Say                                        | text: Literal? {
   question                                       | `How much do you need?`
-  slider                                         | `Slide to try another sum`
   unreadable                                     | `Write a sum in rupiah, such as 4,500,000 or 4.5 juta.`
   no_sum                                         | `Start with the sum`
   no_sum_detail                                  | `Say what the fees come to, and measure a few trees that look promising.`
@@ -25,8 +24,6 @@ table Say                                        | text: Literal? {
 
 Say is translated
 
-const slider_step = 100_000
-
 pub view Question() {
   // What's in the field while it's being edited, or while it isn't a sum.
   var typed: Text? = none
@@ -34,18 +31,10 @@ pub view Question() {
   live is_unreadable = @typed is some(text) and not text.is_blank() and read_rupiah(text) is none
   live shown = @typed else if family.need == 0 { "" } else { whole(family.need) }
 
-  // The slider goes a little past all that the trees could raise from any buyer.
-  live most = min((family.survey.most_raised() / slider_step + 10) * slider_step, max_rupiah)
-
   // Advice for the part that was readable would mislead, so unreadable text counts as no sum.
   fn enter(text: Str) {
     @typed = text
     family.set_need(read_rupiah(text) else 0)
-  }
-
-  fn slide(sum: Int) {
-    @typed = none
-    family.set_need(Rupiah.of(sum) else return)
   }
 
   <div class="question">
@@ -63,17 +52,7 @@ pub view Question() {
         on.blur={if not @is_unreadable { @typed = none }}
       />
     </div>
-    <input
-      type="range"
-      class="screen-only"
-      aria-label={say(:slider)}
-      aria-valuetext={rupiah(family.need)}
-      min="0"
-      max={@most}
-      step={slider_step}
-      value={Int(family.need)}
-      on.input={slide(value)}
-    />
+    <Slider on.slide={@typed = none}/>
     <small id="need-problem" class="field-error">
       if @is_unreadable { {say(:unreadable)} }
     </small>

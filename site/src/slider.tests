@@ -3,7 +3,7 @@ import json
 import random
 import test_tabs { BrowserTab, css, open_blank_tab, wait }
 import ./entry { read_rupiah }
-import ./page { plot_of, read, three_trees }
+import ./page { plot_of, read, saved_plot, three_trees }
 import ./plot { Plot }
 
 with test_tabs
@@ -52,6 +52,17 @@ test "a swipe up from the slider scrolls the page, and leaves the sum and the ad
     == ["Asem: Rp 1,843,000 after cutting costs, which covers Rp {need.with_commas()}."]
 }
 
+test "a second finger that lands on the slider while the page scrolls leaves the sum" {
+  set_time_limit(120s)
+  tab = open_phone(plot_of(three_trees, 1_000_000))
+  tab.finger_down(css("html"), 100.0, 650.0, finger: 2)
+  tab.finger_move(css("html"), 100.0, 590.0, finger: 2)
+  touch(tab, tab.bounding_box(slider).width * 0.8, [(0.0, -60.0)])
+  tab.finger_up()
+  tab.finger_up(finger: 2)
+  expect sum(tab) == 1_000_000
+}
+
 test "dragging the knob sideways sets the sum as it goes" {
   set_time_limit(120s)
   tab = open_phone(plot_of(three_trees, 1_000_000))
@@ -61,6 +72,31 @@ test "dragging the knob sideways sets the sum as it goes" {
   tab.finger_up()
   tab.reload()
   expect sum(tab) == dragged
+}
+
+test "a drag that the browser takes over puts back the sum, and the example's is the example's" {
+  set_time_limit(120s)
+  tab = open_phone(Plot.example())
+  touch(tab, knob(tab), [(60.0, 0.0), (100.0, 0.0)])
+  expect sum(tab) > 4_500_000
+  tab.cancel_touch()
+  expect saved_plot(tab) == Plot.example()
+}
+
+test "a tap leaves the sum, and the keys and the mouse still set it after a tap or a swipe" {
+  set_time_limit(120s)
+  tab = open_phone(plot_of(three_trees, 1_000_000))
+  box = tab.bounding_box(slider)
+  touch(tab, box.width * 0.8, [(0.0, each(0.0, -60.0))])
+  tab.finger_up()
+  wait(1s)
+  expect sum(tab) == 1_000_000
+  tab.press_in(slider, "right")
+  expect sum(tab) == 1_100_000
+  tab.point_at(slider, box.width * 0.8, box.height / 2.0)
+  tab.pointer_down()
+  tab.pointer_up()
+  expect sum(tab) == 9_100_000
 }
 
 // Any change to the sum is saved, so while nothing is, the example's sum is still the example's.
@@ -84,9 +120,13 @@ test "no swipe, wheel or resting finger changes anything, wherever on the first 
     right = down * (rng.float() - 0.5)
 
     tab.finger_down(css("html"), x, y)
-    tab.finger_move(css("html"), x + wander, y)
+    tab.finger_move(css("html"), (x + wander).clamp(1.0, 359.0), y)
     expect tab.stored(:unsent, "plot") is none
-    tab.finger_move(css("html"), x + wander + right, y + down)
+    tab.finger_move(
+      css("html"),
+      (x + wander + right).clamp(1.0, 359.0),
+      (y + down).clamp(1.0, 739.0),
+    )
     tab.finger_up()
     tab.scroll_by(slider, 0.0, down)
     expect tab.stored(:unsent, "plot") is none
