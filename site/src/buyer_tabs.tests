@@ -213,3 +213,14 @@ test "no clicking or typing at random among several buyers makes the page panic"
   set_time_limit(120s)
   open_small(3).run_random_steps(80)
 }
+
+test "a buyer can't have a name that reads as another's, in either language" {
+  set_time_limit(120s)
+  tab = open_small(3)
+  tab.type(name_field, "Pak Darmo")
+  look_at(tab, "Buyer 1")
+  tab.type(name_field, each("Pak  Darmo", "Pembeli  2"))
+  expect read(tab, ".naming .field-error")
+    == ["Another buyer has this name. Until it's changed, Buyer 1 is used."]
+  expect names(tab) == ["Buyer 1", "Buyer 2", "Pak Darmo"]
+}

@@ -1,5 +1,5 @@
 import test_tabs { BrowserTab, css, open_tab }
-import ./page { open_with, read, small_plot }
+import ./page { open_with, plot_of, read, small_plot }
 
 with test_tabs
 
@@ -163,4 +163,29 @@ test "the browser asks before a reload loses measurements, and only then" {
   measure(tab, "98", "5")
   tab.reload()
   expect tab.browser_messages() == ["Leave site?"]
+}
+
+const kept_jati = Tree { id: 1, name: "Jati 1", girth: 165, height: 90, is_kept: true }
+
+test "a new tree can't have a name that reads as a kept tree's" {
+  set_time_limit(120s)
+  tab = open_with(plot_of([kept_jati], 1_000_000))
+  start_adding(tab)
+  measure(tab, "115", "5")
+  for name in ["Jati  1", "Jati\u{a0}1", "Jati 1\u{200b}"] {
+    tab.type("Name or painted number", name)
+    tab.click("Save")
+    expect read(tab, ".editor .field-error") == ["Another tree has this name."]
+  }
+
+  different = each("Jati1", "Jati 11")
+  tab.type("Name or painted number", different)
+  tab.click("Save")
+  expect read(tab, ".grove .name") == ["Jati 1", different]
+}
+
+test "the name that a new tree starts with doesn't read as another's" {
+  tab = open_with(plot_of([Tree { ..kept_jati, name: each("Tree  2", "tree 2") }], 0))
+  start_adding(tab)
+  expect tab.value("Name or painted number") == "Tree 3"
 }

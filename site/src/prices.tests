@@ -246,3 +246,12 @@ test "refused text stays with its own grade when Undo brings one back below it" 
   expect tab.value(of_grade("A3", "Price per m³")) == "6 jut"
   expect read(tab, "[aria-label=A4] .field-error") == []
 }
+
+test "a grade keeps its name if it's given one that can't be seen" {
+  tab = open_with(small_plot(150_000))
+  tab.click("Prices")
+  tab.type(of_grade("A2", "Grade"), " \u{200b}")
+  tab.press("tab")
+  tab.click("Advice")
+  expect read(tab, ".to-fell .log") == ["A2"]
+}
