@@ -55,13 +55,13 @@ The choice of buyer:
 What's entered:
 
 - **A tree stays marked to keep until that mark is cleared, or the tree is removed,** alone or with the other made-up trees. Undo brings a removed tree back with its mark.
-- **Changing one tree leaves the others as they were,** and changing one grade leaves the other grades. No tree is listed twice, and no change gives two trees one name. Names can still look alike: see "At names" below.
+- **Changing one tree leaves the others as they were,** and changing one grade leaves the other grades. No tree is listed twice, and no change gives two trees names that count as one, even in a plot that was saved with such a pair.
 - **A tree's form never drops its keep mark or a fault.** It accepts the measurements unless it finds a problem with one. It never says that a fault is above the trunk if part of it is in the trunk.
 - **Saving a form changes just what was changed in it.** Any other measurement or fault stays as it is, even if another tab has saved it meanwhile. A changed fault counts as a new one, so if two tabs change the same fault, the tree ends up with both (bug 2 in REVIEWS.md).
 - **A made-up tree becomes the family's own just when its name, its pace or a measurement is changed.** Removing the example never clears a sum that they've given.
-- **There are one to four buyers, and changing one leaves the others as they were.** No change gives two of them one name, and a new name that's blank is refused. A new buyer is an unticked copy, at the end, with the lowest free number. A buyer's list of lengths has one to eight different ones, from 0.5 to 4.0 m.
+- **There are one to four buyers, and changing one leaves the others as they were.** No change gives two of them names that count as one, and a new name that's blank is refused. A new buyer is an unticked copy, at the end, with the lowest free number. A buyer's list of lengths has one to eight different ones, from 0.5 to 4.0 m.
 - **A pick outlasts every change to the buyers,** until another is made, it's cleared or that buyer is removed.
-- **An Undo straight after removing a buyer puts back just what was saved before,** with the order and the pick. A later Undo adds only that buyer, and picks it again if it was picked and no other is now. It's refused just when the name is taken or there are four buyers.
+- **An Undo straight after removing a buyer puts back just what was saved before,** with the order and the pick, unless two buyers were saved with names that count as one. A later Undo adds only that buyer, and picks it again if it was picked and no other is now. It's refused just when the name is taken or there are four buyers.
 - **The warning covers just the prices, costs, lengths and discounts that still have the example's amounts.** It leaves out the shortest log if the buyer lists lengths, and it never covers the widths at which the grades start. A buyer isn't warned of while its box is ticked, or while every tree is made up.
 - **Ticking a box changes no figure and no advice.** Removing the example leaves the buyers, their boxes and the pick as they are.
 - **An Undo straight after trying the hint's sum puts back just what was saved before.** A later Undo changes only the sum, and is refused just when the sum has changed since.
@@ -73,7 +73,7 @@ What's entered:
 - **At earlier versions.** That every answer with no spare is as it was before there were spares is only tested, by the older tests and the recorded totals of 288 sawings.
 - **At the controls and the screen.** That each button and field makes its change, and to the right tree, grade or buyer, is only tested. So is all that the page shows, such as the comparison's rows and the warning's words. Page tests read back its figures, lists and drawings, and one compares two tabs with a plain model.
 - **At what's typed.** Reading a name, a sum, a girth, a height or a length from text is only tested. So is what counts as a problem with a measurement, and that a form opens with the tree's own name and measurements.
-- **At names.** The proofs compare names as they're typed, apart from capitals and spaces at the ends, and not as they look. So a second space inside a name lets two trees, or two buyers, show the same name (bug 1 in REVIEWS.md). That "Buyer 2" and "Pembeli 2" count as one name is only tested.
+- **At names.** Which names count as one, and which are blank, is only tested, on generated spellings. So is that "Buyer 2" and "Pembeli 2" count as one.
 - **At the browser's storage.** Saving is only tested, as is opening a plot from before there were buyers or spares. What's read back is checked at run time, for its ranges, the order of the grades, lengths and buyers, a pick of no buyer and a tree that's there twice. If it fails, the page shows the example. If two tabs save within a few milliseconds, one change can be lost, even a keep mark. That saves outlast a killed browser was tried by hand, and a test only checks where they're kept.
 - **At a panic.** The sums over many trees are checked for overflow at run time, and no proof limits how long the search takes.
 
@@ -96,10 +96,16 @@ Nothing checks the assumptions below against real trees. No native speaker has r
 - **Reading or scrolling the page never changes the sum,** wherever a swipe starts, and the example's sum stays the example's. This is only tested, with Chromium's emulated touch and not on a real phone.
 - **A finger sets the sum once it has gone 16 px, and more sideways than up or down.** A tap on the line does nothing. If the browser then takes the finger over, as for an incoming call, the sum goes back to what it was. The mouse and the keys set it at once.
 
+## Names
+
+- **Two names count as one if they differ only in capitals, in the kind or number of spaces in a gap, or in zero-width characters.** That goes wherever a tree's or a buyer's name is checked or given, Undo included. "Jati1" and "Jati 1" are two names.
+- **A name with only spaces and zero-width characters is blank,** also a grade's.
+- **A plot that was saved with such a pair opens with both,** as they were. The dialog of either tree asks for another name before it saves. If one of the pair is removed, Undo numbers a tree, and refuses a buyer until the other has been renamed.
+
 ## Buyers
 
 - **There are one to four,** shown one at a time under Prices. Each has its own name, grades, costs, lengths, spare, discounts and tick box. The example, and a plot that was saved before, have one, "Buyer 1", with the figures and the tick that they had.
-- **A blank name is refused, and so is another buyer's,** whatever its capitals. "Buyer 2" is shown as "Pembeli 2" in Indonesian, so those count as one name.
+- **A blank name is refused, and so is another buyer's.** "Buyer 2" is shown as "Pembeli 2" in Indonesian, so those count as one name.
 - **Adding a buyer copies the one on show,** unticked, to the end of the list, as "Buyer N" with the lowest free N.
 - **A buyer takes any length, or only listed ones:** one to eight, from 0.5 to 4.0 m in steps of 10 cm. They're added one at a time, and anything else is refused. Until the first is listed, any length is used. A list replaces the shortest log, which is then neither used nor warned of. The discounts still apply.
 - **One of several can be removed, with Undo.** Straight away, that leaves everything as it was. Later, the buyer comes back in its old order, unless its name is taken or there are four, and then the page says why. It's picked again if it was, unless another is picked by then.
@@ -139,6 +145,7 @@ Nothing checks the assumptions below against real trees. No native speaker has r
 
 - **The page is meant for up to 100 trees.** More are allowed, but slow. The search stays exact, and is run again when a tree or a price changes, but not when the sum does. On a desktop, a test build took under half a second for 100 ordinary trees, 5 s for 200 of much the same girth, and 13 s for 300 mixed ones.
 - **Four buyers make the search about three times as long, and sliding the sum no slower.** With them and 100 trees, the built page in Chromium on a desktop took 0.04 to 0.1 s for a step of the slider, 0.3 s for a pick, and 0.3 to 0.6 s for each key typed in a price. That was measured by hand.
+- **Letters that only look alike,** such as O and 0, or a Latin and a Cyrillic A, make different names.
 - **A save that can't be read shows the example.** A version from before there were buyers can't read this one's saves, be it after a rollback or in a tab that was left open. If it then saves, the plot is set aside under the key "plot.unread".
 - **A version from before there were spares ignores them,** be it after a rollback or in a tab that was left open. If it then saves, every buyer's spare goes back to none.
 - **Two tabs that save at the same instant may lose a change.**
@@ -151,7 +158,7 @@ It's all in site/src, with each file's tests beside it. proofs/found holds the p
 |-|-|
 | The rules, with their claims | `trunk`, `market`, `logs`, `cutting`, `appraisal`, `choices`, `plan`, `comparison`, `asking` |
 | The brief's rules, from what's saved to the advice | `promises` |
-| What's entered | `tree`, `trees`, `buyers`, `plot`, `entry`, `tree_form` |
+| What's entered | `names`, `tree`, `trees`, `buyers`, `plot`, `entry`, `tree_form` |
 | The state | `family` |
 | The views, each with its own words | `app` and the rest. The Indonesian is in site/catalogs/id.json |
 

@@ -2,6 +2,7 @@
 import json { Json }
 import unicode
 import ./market { Grade, Market, Restored }
+import ./names
 
 pub const max_buyers = 4
 
@@ -30,11 +31,20 @@ pub type Buyers { pub readonly all: List<Buyer>, pub readonly picked: Int?, last
   }
 
   // As with the trees, this isn't asked of a saved list, which would then be thrown out whole.
-  claim every method {
-    if have_different_names(old self) { have_different_names(self) }
-  }
+  claim every method { has_no_new_namesakes(self, old self) }
 
 pub Buyers is Json
+
+// Any buyer whose name counts as another's had that name before, and so had the other.
+spec fn has_no_new_namesakes(now: Buyers, before: Buyers) -> Bool {
+  every a in now.all {
+    every b in now.all {
+      if a.id != b.id and key_of(a.name) == key_of(b.name) {
+        any earlier in before.all { earlier.id == a.id and earlier.name == a.name }
+      }
+    }
+  }
+}
 
 spec fn have_different_names(buyers: Buyers) -> Bool {
   every a in buyers.all {
@@ -47,7 +57,7 @@ pub fn numbered(number: Int) -> Text { "Buyer {number}" }
 
 // Two names with the same key would look alike, in one language or the other.
 fn key_of(name: Str) -> Text {
-  key = unicode.name_key(name)
+  key = names.key_of(name)
   number = key.strip_prefix("pembeli ")?.to_int() else return key
   "buyer {number}"
 }
@@ -121,13 +131,13 @@ pub type BadName = blank | taken
 
 pub fn Buyers.check_name(self, id: Int, typed: Str) -> BadName? {
   name = unicode.trim(typed)
-  if name.is_empty() { return :blank }
+  if names.is_blank(name) { return :blank }
   if is_name_taken(name, id, @all) { :taken } else { none }
 }
 
 pub fn Buyers.rename(edit self, id: Int, typed: Str) {
   spec name = unicode.trim(typed)
-  claim if name.is_empty() or is_name_taken(name, id, old @all) {
+  claim if names.is_blank(name) or is_name_taken(name, id, old @all) {
     self == old self
   } else {
     @all == (old @all).map(buyer => if buyer.id == id { Buyer { ..buyer, name } } else { buyer })

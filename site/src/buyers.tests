@@ -79,3 +79,11 @@ test "saved buyers aren't read if two have one id, or the pick is none of them" 
   (sound, damaged) = each((`"id":1`, `"id":2`), (`"picked":2`, `"picked":3`))
   expect json.try_decode<Buyers>(saved.replace(sound, damaged)) is none
 }
+
+test "saved buyers whose names now count as one are both read, and either can be renamed" {
+  saved = json.encode(buyers_of(2)).replace("Buyer 1", "Pak Darmo").replace("Buyer 2", "Pak  Darmo")
+  var buyers = json.decode<Buyers>(saved)
+  expect names(buyers) == ["Pak Darmo", "Pak  Darmo"]
+  buyers.rename(1, "Sawmill")
+  expect names(buyers) == ["Sawmill", "Pak  Darmo"]
+}

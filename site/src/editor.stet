@@ -11,6 +11,7 @@ import ./figures { metres, rupiah }
 import ./sawing_view { Sawing }
 import ./tree { Pace, Tree, max_girth, min_girth }
 import ./tree_form { TreeForm }
+import ./trees { is_name_taken }
 import ./trunk { max_height }
 
 table Say                              | text: Literal? {
@@ -55,11 +56,11 @@ var opened: TreeForm? = none
 pub fn edit_tree(tree: Tree) { @opened = TreeForm.of(tree, metres) }
 
 pub fn add_tree() {
-  var number = family.trees.size + 1
-  while family.trees.any(tree => tree.name == say(:numbered(number))) { number += 1 }
-
   // A random id can't clash with one that another tab gives out, or that Undo brings back.
-  @opened = TreeForm { id: Random.below(1 << 50), name: say(:numbered(number)) }
+  id = Random.below(1 << 50)
+  var number = family.trees.size + 1
+  while is_name_taken(say(:numbered(number)), id, family.trees) { number += 1 }
+  @opened = TreeForm { id, name: say(:numbered(number)) }
 }
 
 pub view Editor() {

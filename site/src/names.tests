@@ -17,6 +17,7 @@ const zero_widths: List<Text> = [
   "\u{feff}",
   "\u{ad}",
   "\u{fe0f}",
+  "\u{fffc}",
 ]
 
 // No two of these read alike.

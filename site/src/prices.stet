@@ -9,6 +9,7 @@ import ./family
 import ./field { Field }
 import ./lengths_field { LengthsField }
 import ./market { Grade, longest_log, max_grades, max_rupiah, shortest_allowed }
+import ./names
 import ./setting { Setting }
 import ./spare_field { SpareField }
 
@@ -131,7 +132,7 @@ view GradeFields(buyer: Buyer, rank: Size, grade: Grade) {
 
   fn rename(typed: Str) {
     name = unicode.trim(typed)
-    if not name.is_empty() { family.change_grade(buyer.id, rank, it => it.name = name) }
+    if not names.is_blank(name) { family.change_grade(buyer.id, rank, it => it.name = name) }
   }
 
   <div class="grade" role="group" aria-label={grade.name} data-rank={rank}>

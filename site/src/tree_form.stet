@@ -1,6 +1,7 @@
 // A tree's measurements as they're being typed, and what's wrong with them.
 import unicode
 import ./entry { read_metres, read_whole }
+import ./names
 import ./tree { Girth, Pace, Tree }
 import ./trees { is_name_taken }
 import ./trunk { Fault, FaultKind, Height, max_height }
@@ -44,7 +45,7 @@ pub fn TreeForm.of(tree: Tree, show_metres: fn(Int) -> Text) -> TreeForm {
 
 // Two trees with one name could get the wrong one felled.
 pub fn TreeForm.name_problem(self, trees: [Tree]) -> NameProblem? {
-  if unicode.trim(@name).is_empty() { return :missing }
+  if names.is_blank(@name) { return :missing }
   if is_name_taken(@name, @id, trees) { :taken } else { none }
 }
 

@@ -1,6 +1,6 @@
 // The family's list of trees.
 import json { Json }
-import unicode
+import ./names
 import ./tree { Tree }
 
 // No tree is listed twice, so none can be sold twice.
@@ -20,9 +20,7 @@ pub type Trees { pub readonly all: List<Tree> }
 
   // Two trees with one name could get the wrong one felled, so no change gives them one. This isn't
   // asked of a saved list, which would then be thrown out whole.
-  claim every method {
-    if have_different_names(old self) { have_different_names(self) }
-  }
+  claim every method { has_no_new_namesakes(self, old self) }
 
 pub Trees is Json
 
@@ -36,18 +34,21 @@ spec fn is_listed(trees: Trees, id: Int) -> Bool {
 
 spec fn others(trees: Trees, id: Int) -> [Tree] { trees.all.filter(tree => tree.id != id) }
 
-spec fn have_different_names(trees: Trees) -> Bool {
-  every a in trees.all {
-    every b in trees.all {
-      a.id == b.id or unicode.name_key(a.name) != unicode.name_key(b.name)
+// Any tree whose name counts as another's had that name before, and so had the other.
+spec fn has_no_new_namesakes(now: Trees, before: Trees) -> Bool {
+  every a in now.all {
+    every b in now.all {
+      if a.id != b.id and names.key_of(a.name) == names.key_of(b.name) {
+        any earlier in before.all { earlier.id == a.id and earlier.name == a.name }
+      }
     }
   }
 }
 
 // Whether a tree other than the one with this id has the name.
 pub fn is_name_taken(name: Str, id: Int, trees: [Tree]) -> Bool {
-  key = unicode.name_key(name)
-  trees.any(tree => tree.id != id and unicode.name_key(tree.name) == key)
+  key = names.key_of(name)
+  trees.any(tree => tree.id != id and names.key_of(tree.name) == key)
 }
 
 // The tree's own name if that's free, and otherwise one such as "Dukuh (2)".

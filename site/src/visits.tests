@@ -3,7 +3,7 @@ import json
 import random
 import test_tabs { BrowserTab, css, open_blank_tab, open_tab }
 import ./entry { read_metres, read_rupiah }
-import ./page { open_with, read, small_plot }
+import ./page { open_with, read, saved_plot, small_plot }
 import ./plot { Plot }
 
 with test_tabs
@@ -99,6 +99,16 @@ test "a keep mark that was saved on an earlier visit still holds" {
   tab.reload()
   expect read(tab, ".grove .fate") == ["Fell", "Keep"]
   expect read(tab, ".verdict h2") == ["You are Rp 1,744,000 short"]
+}
+
+test "a plot that was saved with two names that now count as one opens with both, as they were" {
+  tab = open_tab("/")
+  tab.store(:unsent, "plot", saved.replace("Asem", "Jati  1").replace("Dukuh", "Jati 1"))
+  tab.reload()
+  expect read(tab, ".grove .fate") == ["Fell", "Keep"]
+  tab.click(css(".to-fell header button"))
+  expect saved_plot(tab).trees.all.map(tree => (tree.name, tree.is_kept))
+    == [("Jati  1", true), ("Jati 1", true)]
 }
 
 test "a plot that was saved before there was a box starts unticked, and is warned of" {
