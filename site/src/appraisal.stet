@@ -3,13 +3,14 @@ import ./cutting { Cutting, cut, is_sawn_fairly }
 import ./logs { Log }
 import ./market { Market }
 import ./tree { Tree, Years }
+import ./trunk { Trunk, TrunkGirth }
 
 // A tree is close to a better grade if it gets there within this many years.
 pub const close_years = 3
 
 // The first year in which a tree gives a log of a better grade than it can today, with its girth
 // then and what it will have gained.
-pub data Upgrade { years: Years, rank: Size, girth: Int, gain: Int }
+pub data Upgrade { years: Years, rank: Size, girth: TrunkGirth, gain: Int }
 
 pub data Appraisal {
   tree: Tree,
@@ -77,9 +78,26 @@ spec fn is_first_upgrade(found: Upgrade?, tree: Tree, market: Market) -> Bool {
   1 <= upgrade.years <= 3
     and is_better_after(upgrade.years, tree, market)
     and (every sooner in 1..upgrade.years { not is_better_after(sooner, tree, market) })
-    and upgrade.girth == trunk.girth
+    and upgrade.girth <= trunk.girth
+    and is_least_girth(upgrade.girth, upgrade.rank, tree, market)
     and upgrade.gain == worth_after(upgrade.years, tree, market) - worth_after(0, tree, market)
     and is_best_rank(upgrade.rank, cut(trunk, market).logs)
+}
+
+// A family that goes by the tape neither fells too soon for the grade, nor waits longer than it
+// must.
+spec fn is_least_girth(girth: TrunkGirth, rank: Size, tree: Tree, market: Market) -> Bool {
+  girth > tree.girth and will_do(girth, rank, tree, market) and every less: TrunkGirth {
+    if tree.girth < less < girth { not will_do(less, rank, tree, market) }
+  }
+}
+
+// At this girth, the best sawing has a log of the grade or a larger one, and the tree is worth
+// more.
+spec fn will_do(girth: TrunkGirth, rank: Size, tree: Tree, market: Market) -> Bool {
+  then = cut(Trunk { girth, height: tree.height, faults: tree.faults }, market)
+  then.net - market.felling_per_tree > worth_after(0, tree, market)
+    and any log in then.logs { log.rank >= rank }
 }
 
 spec fn is_best_rank(rank: Size, logs: [Log]) -> Bool {
