@@ -41,6 +41,7 @@ The advice, for each buyer:
 - **Trees marked to keep are never proposed.** Nor is a tree that doesn't pay for its cutting, or one without which the sum would still be covered.
 - **Each saved tree is in just one list, once:** to fell, to wait for, to leave or to keep. Its label, such as Fell or Wait, matches that list.
 - **The trees to wait for** are just those that are worth waiting for, as given below, and aren't felled or kept. Each has the first year that will do, and the soonest comes first.
+- **The girth that's given for a better grade is the least that will do.** It's the least whole girth above today's at which the tree's best sawing for that buyer has a log of the named grade or larger, and the tree is worth more than today.
 - **The asking price is the fair price and a tenth,** rounded up to Rp 50,000. The fair price is as given below, for each way of selling.
 - **An offer's distance from the fair price, and from the sum, is exact.** One that's called fair never leaves the family shorter than the advice said.
 
@@ -84,7 +85,7 @@ Nothing checks the assumptions below against real trees. No native speaker has r
 - **Growth** is what a tree gives up, as under "The choice of buyer", at today's prices. Its girth gains 1, 3 or 5 cm a year, as the family chooses. Its height and its faults stay as they are. Of two choices that give up the same growth, the one with fewer trees wins.
 - **A trunk** has 2 cm of bark across its width, narrows by 1.2 cm a metre above chest height, and leaves a stump of 20 cm. Its width is rounded down to a whole centimetre. The saw's own width, and branches, aren't counted.
 - **A log** is at most 4 m long, apart from any spare, and is measured in whole litres, as a cylinder as wide as its narrow end. The discounts for a short log and for knots or holes come off one after the other. Its price is then rounded down to Rp 1,000, and its hauling is rounded up.
-- **A tree is worth waiting for** if, within 3 years, its best log is of a larger grade than today's and the tree is worth more. One that has to be felled anyway says so.
+- **A tree is worth waiting for** if, within 3 years, its best log is of a larger grade than today's and the tree is worth more. One that has to be felled anyway says so. The tree may reach the grade's girth before that year is out, so its card says that the gain and the later amount are for the year, and not for the girth.
 - **The fair price** is the logs' price if the family cuts and hauls, and that less the cutting costs if the buyer does.
 - **If the trees can't cover the sum,** all that pay for their cutting are listed, so the shortfall is the least possible. Each tree says what growth it gives up, and can be kept instead.
 - **A made-up tree that has been changed is the family's,** and stays when the example is removed. Removing the example also clears its sum, unless the family has given one.

@@ -214,7 +214,8 @@
   "site/src/waiting.Say.nothing: None of the trees that you could still sell reaches a better size grade within {years} years.": "Dari pohon yang masih bisa dijual, tidak ada yang naik kelas ukuran dalam {years} tahun.",
   "site/src/waiting.Say.reaches: Reaches grade {grade} in about {years, plural, one {a year} other {# years}}, at {girth} cm round. That's {more} cm more.": "Masuk kelas {grade} sekitar {years} tahun lagi, pada keliling {girth} cm. Tinggal {more} cm lagi.",
   "site/src/waiting.Say.now: Now": "Kini",
-  "site/src/waiting.Say.then: Then": "Nanti",
+  "site/src/waiting.Say.then: In {years, plural, one {a year} other {# years}}": "{years} tahun lagi",
+  "site/src/waiting.Say.for_that_year: The gain and the later amount are for that year, not for that girth.": "Kenaikan dan nilai nanti itu berlaku pada tahun tersebut, bukan pada keliling tersebut.",
   "site/src/what_if.Say.near_miss: If you can find {gap} elsewhere, you could fell {names} instead, and save {saved} of growth.": "Kalau {gap} bisa dicari dari tempat lain, cukup tebang {names}, dan pertumbuhan senilai {saved} terselamatkan.",
   "site/src/what_if.Say.try_sum: Try {sum}": "Coba {sum}",
   "site/src/what_if.Say.tried: Your sum is now {sum}.": "Jumlah yang Anda butuhkan sekarang {sum}.",

@@ -3,13 +3,13 @@ import ./cutting { Cutting, cut, is_sawn_fairly }
 import ./logs { Log }
 import ./market { Market }
 import ./tree { Tree, Years }
-import ./trunk { Trunk, TrunkGirth }
+import ./trunk { Trunk, TrunkGirth, stump_height }
 
 // A tree is close to a better grade if it gets there within this many years.
 pub const close_years = 3
 
-// The first year in which a tree gives a log of a better grade than it can today, with its girth
-// then and what it will have gained.
+// The first year in which a tree gives a log of a better grade than it can today, and what it
+// will have gained by then. `girth` is the least that gives that grade, which it may reach sooner.
 pub data Upgrade { years: Years, rank: Size, girth: TrunkGirth, gain: Int }
 
 pub data Appraisal {
@@ -140,8 +140,50 @@ fn find_upgrade(tree: Tree, market: Market, now: Cutting) -> Upgrade? {
     rank = best_rank(then) else continue
     gain = worth_of(then, market) - worth_of(now, market)
     if best_rank(now) is some(rank_now) and rank <= rank_now { continue }
-    if gain > 0 { return Upgrade { years, rank, girth: trunk.girth, gain } }
+    if gain > 0 {
+      return Upgrade { years, rank, girth: least_girth(rank, trunk.girth, tree, market, now), gain }
+    }
   }
 
   none
+}
+
+// Each girth below `enough` is tried in turn, since a grade that the best sawing has at one girth
+// may be missing at the next.
+fn least_girth(
+  rank: Size,
+  enough: TrunkGirth,
+  tree: Tree,
+  market: Market,
+  now: Cutting,
+) -> TrunkGirth {
+  proved require now == cut(tree.trunk_after(0), market)
+  proved require enough > tree.girth and will_do(enough, rank, tree, market)
+  claim result <= enough and is_least_girth(result, rank, tree, market)
+
+  var trunk = tree.trunk_after(0)
+  for girth in tree.girth + 1..enough {
+    invariant every less: TrunkGirth {
+      if tree.girth < less < girth { not will_do(less, rank, tree, market) }
+    }
+
+    trunk.girth = girth
+    if is_too_thin_for(rank, trunk, market) { continue }
+    then = cut(trunk, market)
+    has_grade = then.logs.any(log => log.rank >= rank)
+    if has_grade and worth_of(then, market) > worth_of(now, market) { return girth }
+  }
+
+  enough
+}
+
+// Even the shortest log from the stump would miss the grade. This saves most of the sawing.
+fn is_too_thin_for(rank: Size, trunk: Trunk, market: Market) -> Bool {
+  require rank < market.grades.all.size
+  claim if result {
+    every log in cut(trunk, market).logs { log.rank < rank }
+  }
+
+  shortest = market.lengths?.all.min() else market.shortest_log
+  trunk.diameter_at(stump_height + shortest + market.spare) < market.grades.all[rank].from
 }

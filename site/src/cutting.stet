@@ -8,6 +8,7 @@ pub data Cutting { logs: List<Log> = [], net: Int = 0 }
 
 pub fn cut(trunk: Trunk, market: Market) -> Cutting {
   claim never panics
+  claim terminates
   claim is_best_below(trunk.height, result, trunk, market)
   claim is_sawn_fairly(result.logs, trunk, market)
 
@@ -102,8 +103,10 @@ spec fn can_be_sawn_below(top: Int, logs: [Log], trunk: Trunk, market: Market) -
 
 spec fn net_of(logs: [Log]) -> Int { logs.sum(log => log.price - log.hauling) }
 
-// Each log pays for its hauling, and none so much that adding them up could overflow.
+// Each log pays for its hauling, and none so much that adding them up could overflow. Nor are there
+// too many to list.
 spec fn pays_within_reason(cutting: Cutting, top: Int) -> Bool {
   0 <= cutting.net <= top * 1_000_000_000_000
+    and cutting.logs.size <= top
     and every log in cutting.logs { log.price > log.hauling }
 }

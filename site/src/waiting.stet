@@ -10,7 +10,8 @@ table Say             | text: Literal? {
   nothing(years: Int) | `None of the trees that you could still sell reaches a better size grade within {years} years.`
   reaches(grade: Text, years: Int, girth: Int, more: Int) | `Reaches grade {grade} in about {years, plural, one {a year} other {# years}}, at {girth} cm round. That's {more} cm more.`
   now                 | `Now`
-  then                | `Then`
+  then(years: Int)    | `In {years, plural, one {a year} other {# years}}`
+  for_that_year       | `The gain and the later amount are for that year, not for that girth.`
 }
 
 Say is translated
@@ -52,9 +53,10 @@ view WaitingTree(found: Appraisal, upgrade: Upgrade) {
       <dt>{say(:now)}</dt>
       <dd><span class="bar" style.width="{found.worth() * 100 / @then}%"></span></dd>
       <dd>{rupiah(found.worth())}</dd>
-      <dt>{say(:then)}</dt>
+      <dt>{say(:then(upgrade.years))}</dt>
       <dd><span class="bar grown"></span></dd>
       <dd>{rupiah(@then)}</dd>
     </dl>
+    <small class="muted">{say(:for_that_year)}</small>
   </article>
 }

@@ -60,3 +60,15 @@ test "the least girth may fall between two years" {
       "Reaches grade A4 in about 2 years, at 132 cm round. That's 4 cm more.",
     ]
 }
+
+test "the card says in both languages that its later amount is for the year, and not the girth" {
+  tab = open_with(plot_of(three_trees, 1_000_000))
+  expect read(tab, ".waiting :is(dt, small)")
+    == ["Now", "In 2 years", "The gain and the later amount are for that year, not for that girth."]
+  tab.click("Bahasa Indonesia")
+  expect read(tab, ".waiting :is(dt, small)") == [
+    "Kini",
+    "2 tahun lagi",
+    "Kenaikan dan nilai nanti itu berlaku pada tahun tersebut, bukan pada keliling tersebut.",
+  ]
+}
