@@ -1,5 +1,6 @@
 import test_tabs { BrowserTab, css, open_tab }
 import ./page { open_with, plot_of, read, small_plot }
+import ./trunk { Fault }
 
 with test_tabs
 
@@ -188,4 +189,61 @@ test "the name that a new tree starts with doesn't read as another's" {
   tab = open_with(plot_of([Tree { ..kept_jati, name: each("Tree  2", "tree 2") }], 0))
   start_adding(tab)
   expect tab.value("Name or painted number") == "Tree 3"
+}
+
+// Opens a tree with rot from 0 to 1.2 m in two tabs, and ends the rot at 3 m in the first.
+fn open_rot_twice() -> (BrowserTab, BrowserTab) {
+  rot = Fault { kind: :rot, from: 0, to: 12 }
+  tree = Tree { id: 1, name: "Elo", girth: 115, height: 60, faults: [rot] }
+  (first, second) = (open_with(plot_of([tree], 2_000_000)), open_tab("/"))
+  for tab in [first, second] { tab.click("Elo: Fell") }
+  first.type("To", "3")
+  (first, second)
+}
+
+fn faults_and_verdict(tab: BrowserTab) -> List<Text> {
+  read(tab, ".to-fell figcaption span") + read(tab, ".verdict h2")
+}
+
+type LaterChange = shorten | remove | girth
+
+test "if two tabs change one fault the later save wins, unless it left the fault alone" {
+  set_time_limit(120s)
+  (first, second) = open_rot_twice()
+  first.click("Save")
+  expected: List<Text> = match each(LaterChange.shorten, :remove, :girth) {
+    :shorten => {
+      second.type("To", "0.5")
+      ["Rot or hollow from 0.0 to 0.5 m", "You are Rp 165,000 short"]
+    }
+    :remove => {
+      second.click("Remove fault 1")
+      ["You are Rp 30,000 short"]
+    }
+    :girth => {
+      second.type("Girth", "120")
+      ["Rot or hollow from 0.0 to 3.0 m", "You are Rp 998,000 short"]
+    }
+  }
+
+  second.click("Save")
+  for tab in [first, second] { expect faults_and_verdict(tab) == expected }
+}
+
+test "a fault that the other tab added stays, beside the one that both changed" {
+  set_time_limit(120s)
+  (first, second) = open_rot_twice()
+  first.click("Add a fault")
+  first.type(css(".fault:last-of-type select"), "knots")
+  first.type(css(".fault:last-of-type [aria-label=From]"), "4")
+  first.type(css(".fault:last-of-type [aria-label=To]"), "5")
+  first.click("Save")
+  second.type("To", "0.5")
+  second.click("Save")
+  expect faults_and_verdict(first) == [
+    "Rot or hollow from 0.0 to 0.5 m",
+    "Big knots from 4.0 to 5.0 m",
+    "You are Rp 420,000 short",
+  ]
+  expect first.has_text(css(".verdict p"), "1,580,000")
 }
