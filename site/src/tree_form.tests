@@ -1,4 +1,6 @@
+import random
 import ./plot { Plot }
+import ./trees { Trees }
 
 fn filled() -> TreeForm {
   TreeForm { id: 1, name: " Elo ", girth: "110", height: "6,5" }
@@ -73,4 +75,55 @@ test "a tree needs a name that no other has" {
   expect filled().name_problem([elo]) is none
   expect filled().name_problem([Tree { ..elo, id: 2 }]) == :taken
   expect TreeForm { ..filled(), name: " " }.name_problem([]) == :missing
+}
+
+fn show_metres(tenths: Int) -> Text { "{tenths / 10}.{tenths % 10}" }
+
+// `marks` says which fault on the real trunk each row is. `touched` has those changed or removed.
+data OpenDialog { opened: Tree, form: TreeForm, marks: List<Int>, touched: Set<Int> = Set() }
+
+// The model has the top of each fault, by its mark. No two faults are ever given the same top.
+fn open_dialog(trees: Trees, model: Map<Int, Int>) -> OpenDialog {
+  tree = trees.all[0]
+  marks =
+    tree.faults.flat_map(fault => model.keys().filter(mark => model.get(mark) == Int(fault.to)))
+  OpenDialog { opened: tree, form: TreeForm.of(tree, show_metres), marks }
+}
+
+test "however three dialogs overlap, each fault is as the last one to touch it had it" (seed: u32) {
+  var rng = random.new(seed)
+  faults = [Fault { kind: :rot, from: 0, to: 1 }, Fault { kind: :knots, from: 0, to: 2 }]
+  var trees = Trees.of([Tree { id: 1, name: "Elo", girth: 90, height: 300, faults }])
+  var model = Map.of([1, 2], top => (top, top))
+  var dialogs = List.filled(3, open_dialog(trees, model))
+  for top in 10..50 {
+    edit dialog = dialogs[rng.below(3)]
+    at = rng.below(max(dialog.marks.size, 1))
+    match rng.below(5) {
+      0 | 1 if at < dialog.marks.size => {
+        dialog.form.faults[at].to = show_metres(top)
+        _ = dialog.touched.add(dialog.marks[at])
+      }
+      2 if at < dialog.marks.size => {
+        _ = dialog.form.faults.remove(at)
+        _ = dialog.touched.add(dialog.marks.remove(at))
+      }
+      3 => {
+        dialog.form.faults.push(FaultForm { row: top, from: "0", to: show_metres(top) })
+        dialog.marks.push(top)
+        _ = dialog.touched.add(top)
+      }
+      else => {
+        typed = dialog.form.read() else panic("the form has a mistake")
+        trees.save(dialog.opened, typed)
+        for mark in dialog.touched {
+          _ = model.swap_remove(mark)
+          if dialog.marks.find(mark) is some(row) { model[mark] = typed.faults[row].to }
+        }
+
+        expect trees.all[0].faults.map(fault => Int(fault.to)).sorted() == model.values().sorted()
+        dialog = open_dialog(trees, model)
+      }
+    }
+  }
 }
