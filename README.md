@@ -58,7 +58,7 @@ What's entered:
 - **A tree stays marked to keep until that mark is cleared, or the tree is removed,** alone or with the other made-up trees. Undo brings a removed tree back with its mark.
 - **Changing one tree leaves the others as they were,** and changing one grade leaves the other grades. No tree is listed twice, and no change gives two trees names that count as one, even in a plot that was saved with such a pair.
 - **A tree's form never drops its keep mark or a fault.** It accepts the measurements unless it finds a problem with one. It never says that a fault is above the trunk if part of it is in the trunk.
-- **Saving a form changes just what was changed in it.** Any other measurement or fault stays as it is, even if another tab has saved it meanwhile. A changed fault counts as a new one, so if two tabs change the same fault, the tree ends up with both (bug 2 in REVIEWS.md).
+- **Saving a form changes just what was changed in it.** Any other measurement or fault stays as it is, even if another tab has saved it meanwhile. A fault that was changed or removed in it is just as the form had it, or gone, whatever another tab did to that fault.
 - **A made-up tree becomes the family's own just when its name, its pace or a measurement is changed.** Removing the example never clears a sum that they've given.
 - **There are one to four buyers, and changing one leaves the others as they were.** No change gives two of them names that count as one, and a new name that's blank is refused. A new buyer is an unticked copy, at the end, with the lowest free number. A buyer's list of lengths has one to eight different ones, from 0.5 to 4.0 m.
 - **A pick outlasts every change to the buyers,** until another is made, it's cleared or that buyer is removed.
@@ -73,7 +73,7 @@ What's entered:
 - **At the page's state.** The proofs run from the saved trees, marks, buyers, pick and sum to the advice. That the page uses that same advice is only tested: the trees and the buyer after each event of every page test, and the hint and the asking price by their own tests. The compiler does check that the page never rebuilds the list of trees, other than the example's, or chooses from figures that aren't the trees' own.
 - **At earlier versions.** That every answer with no spare is as it was before there were spares is only tested, by the older tests and the recorded totals of 288 sawings.
 - **At the controls and the screen.** That each button and field makes its change, and to the right tree, grade or buyer, is only tested. So is all that the page shows, such as the comparison's rows and the warning's words. Page tests read back its figures, lists and drawings, and one compares two tabs with a plain model.
-- **At what's typed.** Reading a name, a sum, a girth, a height or a length from text is only tested. So is what counts as a problem with a measurement, and that a form opens with the tree's own name and measurements.
+- **At what's typed.** Reading a name, a sum, a girth, a height or a length from text is only tested. So is what counts as a problem with a measurement, that a form opens with the tree's own name and measurements, and that a fault has the same id in every tab, which is how a save knows it.
 - **At names.** Which names count as one, and which are blank, is only tested, on generated spellings. So is that "Buyer 2" and "Pembeli 2" count as one.
 - **At the browser's storage.** Saving is only tested, as is opening a plot from before there were buyers or spares. What's read back is checked at run time, for its ranges, the order of the grades, lengths and buyers, a pick of no buyer and a tree that's there twice. If it fails, the page shows the example. If two tabs save within a few milliseconds, one change can be lost, even a keep mark. That saves outlast a killed browser was tried by hand, and a test only checks where they're kept.
 - **At a panic.** The sums over many trees are checked for overflow at run time, and no proof limits how long the search takes.
@@ -89,7 +89,7 @@ Nothing checks the assumptions below against real trees. No native speaker has r
 - **The fair price** is the logs' price if the family cuts and hauls, and that less the cutting costs if the buyer does.
 - **If the trees can't cover the sum,** all that pay for their cutting are listed, so the shortfall is the least possible. Each tree says what growth it gives up, and can be kept instead.
 - **A made-up tree that has been changed is the family's,** and stays when the example is removed. Removing the example also clears its sum, unless the family has given one.
-- **If two tabs change the same measurement,** the later save wins. The browser asks before a reload loses what's typed in a tree's dialog.
+- **If two tabs change the same measurement,** the later save wins. So it does if both change or remove the same fault, which counts as one measurement. If both add just the same fault, it's saved once. The browser asks before a reload loses what's typed in a tree's dialog.
 - **Undo** brings a removed tree back as "Dukuh (2)" if another has taken its name. If another tab has saved it again, those measurements stay, and it's kept if either copy was.
 
 ## The slider
@@ -149,6 +149,7 @@ Nothing checks the assumptions below against real trees. No native speaker has r
 - **Letters that only look alike,** such as O and 0, or a Latin and a Cyrillic A, make different names.
 - **A save that can't be read shows the example.** A version from before there were buyers can't read this one's saves, be it after a rollback or in a tab that was left open. If it then saves, the plot is set aside under the key "plot.unread".
 - **A version from before there were spares ignores them,** be it after a rollback or in a tab that was left open. If it then saves, every buyer's spare goes back to none.
+- **A version from before faults had ids drops them when it saves,** and keeps the faults. If a tab that was left open does so while a tree's dialog is open in this version, a change to a fault there may miss it, or go to another.
 - **Two tabs that save at the same instant may lose a change.**
 
 ## The code

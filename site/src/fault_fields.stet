@@ -31,13 +31,9 @@ table explain(problem: FaultProblem) -> Text {
 }
 
 pub view FaultFields(edit typed: TreeForm, shows_problems: Bool) {
-  // A row's key is never used again, so a double click on Remove takes only one.
-  var next_row = @typed.faults.size
-
-  fn add() {
-    @typed.faults.push(FaultForm { row: @next_row })
-    @next_row += 1
-  }
+  // A random id can't clash with one that another tab gives out. Nor is a row's key used again, so
+  // a double click on Remove takes only one.
+  fn add() { @typed.faults.push(FaultForm { id: Random.below(1 << 50) }) }
 
   <fieldset class="faults" tabindex="-1">
     <legend>{say(:faults)}</legend>
@@ -60,7 +56,7 @@ pub view FaultFields(edit typed: TreeForm, shows_problems: Bool) {
           type="button"
           class="ghost icon"
           aria-label={say(:remove(i + 1))}
-          on.click={@typed.faults.retain(other => other.row != fault.row)}
+          on.click={@typed.faults.retain(other => other.id != fault.id)}
         >
           <Icon name={icons.x}/>
         </button>

@@ -6,7 +6,7 @@ import ./tree { Girth, Pace, Tree }
 import ./trees { is_name_taken }
 import ./trunk { Fault, FaultKind, Height, max_height }
 
-pub data FaultForm { key row: Int, kind: FaultKind = :rot, from: Text = "", to: Text = "" }
+pub data FaultForm { key id: Int, kind: FaultKind = :rot, from: Text = "", to: Text = "" }
 
 pub data TreeForm {
   id: Int,
@@ -25,11 +25,17 @@ pub type FaultProblem = unreadable | upside_down | past_top | above_trunk
 pub fn TreeForm.of(tree: Tree, show_metres: fn(Int) -> Text) -> TreeForm {
   claim result.id == tree.id and result.is_kept == tree.is_kept and result.pace == tree.pace
   claim result.faults.map(fault => fault.kind) == tree.faults.map(fault => fault.kind)
+  claim every at, fault in tree.faults { result.faults[at].id == fault.id_at(at) }
 
   var faults = List<FaultForm>()
-  for row, fault in tree.faults {
+  for at, fault in tree.faults {
     to = if fault.kind is :bend { "" } else { show_metres(fault.to) }
-    faults.push(FaultForm { row, kind: fault.kind, from: show_metres(fault.from), to })
+    faults.push(FaultForm {
+      id: fault.id_at(at),
+      kind: fault.kind,
+      from: show_metres(fault.from),
+      to,
+    })
   }
 
   TreeForm {
@@ -63,7 +69,7 @@ fn FaultForm.read(self, trunk_height: Height?) -> Fault fails FaultProblem {
   top = trunk_height else max_height
   if from < top < to { fail FaultProblem.past_top }
   if to > top { fail FaultProblem.above_trunk }
-  Fault { kind: @kind, from, to }
+  Fault { kind: @kind, from, to, id: @id }
 }
 
 pub fn TreeForm.fault_problem(self, fault: FaultForm) -> FaultProblem? {
@@ -115,7 +121,8 @@ pub fn TreeForm.read(self) -> Tree? {
 }
 
 spec fn is_read_as(typed: FaultForm, fault: Fault) -> Bool {
-  fault.kind == typed.kind
+  fault.id == typed.id
+    and fault.kind == typed.kind
     and read_metres(typed.from) == Int(fault.from)
     and read_metres(if typed.kind is :bend { typed.from } else { typed.to }) == Int(fault.to)
 }

@@ -7,13 +7,13 @@ fn filled() -> TreeForm {
 }
 
 fn problem_with(kind: FaultKind, from: Str, to: Str) -> FaultProblem? {
-  filled().fault_problem(FaultForm { row: 0, kind, from, to })
+  filled().fault_problem(FaultForm { id: 0, kind, from, to })
 }
 
 test "a filled form is read as a tree" {
   form = TreeForm {
     ..filled(),
-    faults: [FaultForm { row: 0, kind: :bend, from: "3", to: "left over" }],
+    faults: [FaultForm { id: 0, kind: :bend, from: "3", to: "left over" }],
   }
 
   expect form.read() == Tree {
@@ -21,25 +21,26 @@ test "a filled form is read as a tree" {
     name: "Elo",
     girth: 110,
     height: 65,
-    faults: [Fault { kind: :bend, from: 30, to: 30 }],
+    faults: [Fault { kind: :bend, from: 30, to: 30, id: 0 }],
   }
 }
 
 test "a tree's form reads back as that tree" {
   for tree in Plot.example().trees.all {
     form = TreeForm.of(tree, tenths => "{tenths / 10}.{tenths % 10}")
-    expect form.read() == Tree { ..tree, is_example: false }
+    faults = tree.faults.map(fault => Fault { ..fault, id: 0 })
+    expect form.read() == Tree { ..tree, faults, is_example: false }
   }
 }
 
 test "any tree's form reads back with each measurement and each fault where it was" (
   girth: Girth,
   pace: Pace,
-  stretches: List<(FaultKind, Height, Height)>,
+  stretches: List<(FaultKind, Height, Height, Int)>,
 ) {
   var tree = Tree { id: 1, name: "Elo", girth, height: 1, pace }
-  for (kind, a, b) in stretches {
-    fault = Fault { kind: if a == b { :bend } else { kind }, from: min(a, b), to: max(a, b) }
+  for (kind, a, b, id) in stretches {
+    fault = Fault { kind: if a == b { :bend } else { kind }, from: min(a, b), to: max(a, b), id }
     tree.faults.push(if kind is :bend { Fault { ..fault, to: fault.from } } else { fault })
     tree.height = max(tree.height, fault.to)
   }
@@ -67,7 +68,7 @@ test "a fault has to be a stretch of the straight trunk" {
 }
 
 test "a half-entered fault isn't dropped in silence" {
-  expect TreeForm { ..filled(), faults: [FaultForm { row: 0, from: "1" }] }.read() is none
+  expect TreeForm { ..filled(), faults: [FaultForm { id: 0, from: "1" }] }.read() is none
 }
 
 test "a tree needs a name that no other has" {
@@ -109,7 +110,7 @@ test "however three dialogs overlap, each fault is as the last one to touch it h
         _ = dialog.touched.add(dialog.marks.remove(at))
       }
       3 => {
-        dialog.form.faults.push(FaultForm { row: top, from: "0", to: show_metres(top) })
+        dialog.form.faults.push(FaultForm { id: top, from: "0", to: show_metres(top) })
         dialog.marks.push(top)
         _ = dialog.touched.add(top)
       }
