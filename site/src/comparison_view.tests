@@ -1,7 +1,9 @@
 import test_tabs { BrowserTab, css }
 import ./helpers { three_buyers }
-import ./market { Grade }
-import ./page { open_with, read, small_plot }
+import ./market { Grade, Rupiah }
+import ./page { open_with, plot_of, read, small_plot, three_trees }
+import ./plot { Plot }
+import ./tree { Tree }
 
 with test_tabs
 
@@ -135,4 +137,31 @@ test "each tree's figures, grades and waiting are the advised buyer's, and say s
   tab.click("Change Cagak")
   expect read(tab, ".preview .log, .preview > p")
     == [grade, "Left standing, it gains about Rp {gain} in 5 years.", whose]
+}
+
+// Buyer 2 pays double for each grade.
+fn with_dear_buyer(trees: [Tree], need: Rupiah) -> Plot {
+  var plot = plot_of(trees, need)
+  _ = plot.buyers.add_copy(1)
+  plot.buyers.change_market(2, (edit market) => {
+    for rank in 0..4 { market.grades.change(rank, (edit grade) => grade.price *= 2) }
+  })
+
+  plot
+}
+
+test "no buyer is marked as the best until there's a tree to fell" {
+  set_time_limit(120s)
+  tab = open_with(with_dear_buyer(three_trees, 0))
+  expect read(tab, ".marked *") == ["Buyer 1", "Buyer 2"]
+  tab.type(field, "1 juta")
+  expect read(tab, ".marked *") == ["Buyer 1", "Buyer 2", "Best"]
+  expect (column(tab, 2)[1], column(tab, 3)[1]) == ("Asem", "Rp 3,901,000")
+
+  for _ in three_trees {
+    tab.click(css(".to-fell article:first-of-type header button"))
+  }
+
+  expect read(tab, ".marked *") == ["Buyer 1", "Buyer 2"]
+  expect read(tab, ".sell-to") == ["This is for Buyer 1, and no buyer does better."]
 }

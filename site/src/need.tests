@@ -1,6 +1,7 @@
 import test_tabs { open_blank_tab, open_tab }
-import ./page { open_with, read, small_plot }
+import ./page { asem, open_with, plot_of, read, small_plot }
 import ./plot { Plot }
+import ./tree { Tree }
 import ./trees { Trees }
 
 with test_tabs
@@ -67,4 +68,21 @@ test "a sum can be mended on a phone that's set to Indian English" {
   tab.visit("/")
   tab.type(field, tab.value(field).replace("4", "3"))
   expect read(tab, "#need-problem") == [""]
+}
+
+test "if every tree is kept, the shortfall is put down to that, and not to the cost of cutting" {
+  tab = open_with(plot_of([Tree { ..asem, is_kept: true }], 1_000_000))
+  expect read(tab, ".verdict *") == ["You are Rp 1,000,000 short", "Every tree is marked to keep."]
+  tab.click("Bahasa Indonesia")
+  expect read(tab, ".verdict *")
+    == ["Masih kurang Rp 1.000.000", "Semua pohon ditandai untuk dijaga."]
+}
+
+test "if the only tree that isn't kept doesn't pay for its cutting, the page says that" {
+  cilik = Tree { id: 2, name: "Cilik", girth: 40, height: 30 }
+  expect read(open_with(plot_of([Tree { ..asem, is_kept: true }, cilik], 1_000_000)), ".verdict *")
+    == [
+      "You are Rp 1,000,000 short",
+      "None of the trees that you would sell pays for its own cutting.",
+    ]
 }
