@@ -1,7 +1,7 @@
-import test_tabs { BrowserTab, css }
+import test_tabs { BrowserTab, css, role }
 import ./helpers { three_buyers }
 import ./market { Grade, Rupiah }
-import ./page { open_with, plot_of, read, small_plot, three_trees }
+import ./page { asem, open_with, plot_of, read, small_plot, three_trees }
 import ./plot { Plot }
 import ./tree { Tree }
 
@@ -164,4 +164,34 @@ test "no buyer is marked as the best until there's a tree to fell" {
 
   expect read(tab, ".marked *") == ["Buyer 1", "Buyer 2"]
   expect read(tab, ".sell-to") == ["This is for Buyer 1, and no buyer does better."]
+}
+
+// Asem pays for its cutting only with Buyer 2, and Cilik with neither.
+test "whatever is there, kept or picked, the reason for felling nothing and the best mark are true" {
+  set_time_limit(120s)
+  cilik = Tree { id: 2, name: "Cilik", girth: 40, height: 30 }
+  var trees = List<Tree>()
+  for tree in [asem, cilik] {
+    if each(none, some(false), some(true)) is some(is_kept) { trees.push(Tree { ..tree, is_kept }) }
+  }
+
+  var plot = with_dear_buyer(trees, 0)
+  plot.buyers.change_market(1, (edit market) => market.felling_per_tree = 5_000_000)
+  tab = open_with(plot)
+  tab.click(role(:tab, "Advice"))
+  expect read(tab, ".marked *") == ["Buyer 1", "Buyer 2"]
+
+  tab.type(field, "1 juta")
+  tab.click("Pick Buyer 1")
+  can_sell = trees.has(asem)
+  expect read(tab, ".marked .success") == if can_sell { ["Best"] } else { [] }
+  reason = if trees.is_empty() {
+    "Add each one that you might sell. The more you add, the better the choice."
+  } else if trees.any(tree => not tree.is_kept) {
+    "None of the trees that you would sell pays for its own cutting."
+  } else {
+    "Every tree is marked to keep."
+  }
+
+  expect read(tab, ".verdict p")[0] == reason
 }
