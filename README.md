@@ -87,7 +87,7 @@ Nothing checks the assumptions below against real trees. No native speaker has r
 - **A log** is at most 4 m long, apart from any spare, and is measured in whole litres, as a cylinder as wide as its narrow end. The discounts for a short log and for knots or holes come off one after the other. Its price is then rounded down to Rp 1,000, and its hauling is rounded up.
 - **A tree is worth waiting for** if, within 3 years, its best log is of a larger grade than today's and the tree is worth more. One that has to be felled anyway says so. The tree may reach the grade's girth before that year is out, so its card says that the gain and the later amount are for the year, and not for the girth.
 - **The fair price** is the logs' price if the family cuts and hauls, and that less the cutting costs if the buyer does.
-- **If the trees can't cover the sum,** all that pay for their cutting are listed, so the shortfall is the least possible. Each tree says what growth it gives up, and can be kept instead.
+- **If the trees can't cover the sum,** all that pay for their cutting are listed, so the shortfall is the least possible. Each tree says what growth it gives up, and can be kept instead. If every tree is kept, the short answer gives the shortfall and says so.
 - **A made-up tree that has been changed is the family's,** and stays when the example is removed. Removing the example also clears its sum, unless the family has given one.
 - **If two tabs change the same measurement,** the later save wins. So it does if both change or remove the same fault, which counts as one measurement. If both add just the same fault, it's saved once. The browser asks before a reload loses what's typed in a tree's dialog.
 - **Undo** brings a removed tree back as "Dukuh (2)" if another has taken its name. If another tab has saved it again, those measurements stay, and it's kept if either copy was.
@@ -123,7 +123,7 @@ Nothing checks the assumptions below against real trees. No native speaker has r
 
 - **All the felled trees go to one buyer.** A tree gives up the most that it would bring from any one buyer in 5 years (or 3, or 10), less what it brings from this buyer today. None of the three counts as less than 0. With several buyers, the page says that this includes a better price elsewhere.
 - **The best buyer leaves the least shortfall, and then gives up least.** Ties go to fewer trees, then more money after costs, then the earlier buyer.
-- **With several buyers, Advice compares them** in the list's order and marks the best, on paper too. The short answer at the top names the buyer.
+- **With several buyers, Advice compares them** in the list's order and marks the best, on paper too. While no row has a tree to fell, none is marked, though the advice is still for the first buyer, or the pick. The short answer at the top names the buyer.
 - **The family may pick a buyer there.** The pick is saved, and outlasts a change of name, figures or sum, until they go back to the best or remove that buyer. It doesn't change the comparison.
 - **The advice is for the picked buyer, or else the best,** and so are each tree's figures under Trees and in its dialog. Trees worth waiting for go by that buyer's figures alone. Looking at a buyer under Prices changes no advice.
 - **The hint about a smaller sum looks at every buyer,** unless one is picked, and names the buyer if it's another.

@@ -142,6 +142,7 @@
   "site/src/need.Say.covered: {names}: {raised} after cutting costs, which covers {need}.": "{names}: {raised} setelah biaya tebang dan angkut, cukup untuk {need}.",
   "site/src/need.Say.short: You are {amount} short": "Masih kurang {amount}",
   "site/src/need.Say.short_detail: {count, plural, =0 {None of the trees that you would sell pays for its own cutting.} one {The one tree that can be sold brings {raised} after cutting costs.} other {All # trees that can be sold bring {raised} after cutting costs.}}": "{count, plural, =0 {Tidak ada pohon yang boleh dijual yang menutup biaya tebangnya sendiri.} other {Hasil dari # pohon yang bisa dijual hanya {raised} setelah biaya tebang dan angkut.}}",
+  "site/src/need.Say.all_kept: Every tree is marked to keep.": "Semua pohon ditandai untuk dijaga.",
   "site/src/need.Say.to_best: {count, plural, =0 {This is for {name}, and no buyer does better.} other {Sell to {name}, the best buyer.}}": "{count, plural, =0 {Ini untuk {name}, dan tidak ada pembeli yang lebih baik.} other {Jual ke {name}, pembeli terbaik.}}",
   "site/src/need.Say.to_picked: {count, plural, =0 {This is for {name}, whom you picked.} other {Sell to {name}, whom you picked.}}": "{count, plural, =0 {Ini untuk {name}, pilihan Anda.} other {Jual ke {name}, pilihan Anda.}}",
   "site/src/prices.Say.title: Local prices": "Harga setempat",

@@ -57,9 +57,16 @@ fn BuyerRow.of(buyer: Buyer, plan: Plan, is_best: Bool) -> BuyerRow {
 
 pub view BuyerTable() {
   live plans = family.comparison.plans
+
+  // With nothing to fell, the rows all tie, and the first is only the best by its place.
+  live has_best = @plans.any(plan => not plan.fell.is_empty())
   live rows = List.filled_by(
     @plans.size,
-    at => BuyerRow.of(family.buyers.all[at], @plans[at], at == family.comparison.best),
+    at => BuyerRow.of(
+      family.buyers.all[at],
+      @plans[at],
+      @has_best and at == family.comparison.best,
+    ),
   )
   live is_any_short = @plans.any(plan => plan.shortfall > 0)
   live columns = [

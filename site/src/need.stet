@@ -18,6 +18,7 @@ table Say                                        | text: Literal? {
   covered(names: Text, raised: Text, need: Text) | `{names}: {raised} after cutting costs, which covers {need}.`
   short(amount: Text)                            | `You are {amount} short`
   short_detail(count: Int, raised: Text)         | `{count, plural, =0 {None of the trees that you would sell pays for its own cutting.} one {The one tree that can be sold brings {raised} after cutting costs.} other {All # trees that can be sold bring {raised} after cutting costs.}}`
+  all_kept                                       | `Every tree is marked to keep.`
   to_best(count: Int, name: Text)                | `{count, plural, =0 {This is for {name}, and no buyer does better.} other {Sell to {name}, the best buyer.}}`
   to_picked(count: Int, name: Text)              | `{count, plural, =0 {This is for {name}, whom you picked.} other {Sell to {name}, whom you picked.}}`
 }
@@ -72,7 +73,11 @@ pub view Verdict() {
       <p>{say(:no_trees_detail)}</p>
     } else if @plan.shortfall > 0 {
       <h2 class="danger">{say(:short(rupiah(@plan.shortfall)))}</h2>
-      <p>{say(:short_detail(@plan.fell.size, rupiah(@plan.raised)))}</p>
+      if family.trees.all(tree => tree.is_kept) {
+        <p>{say(:all_kept)}</p>
+      } else {
+        <p>{say(:short_detail(@plan.fell.size, rupiah(@plan.raised)))}</p>
+      }
       <SellTo/>
     } else {
       <h2>{say(:fell(@plan.fell.size))}</h2>
