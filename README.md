@@ -32,7 +32,7 @@ The logs:
 - **The spare is never counted in a log's volume, price or hauling.** But it can change the price in two ways: knots or holes in it take their discount, and the narrow end is measured at its top, which can cost a centimetre and a grade. It never adds to the volume or the hauling.
 - **Each log is graded by its narrow end.** It has the largest grade that its top reaches, and it's nowhere thinner than that. That width follows from the girth, the bark and the taper given below, and is never rounded up.
 - **A log's volume, discounts, price and hauling are exactly as given below.** No log costs as much to haul as it brings.
-- **No other way of sawing brings more** after hauling, in steps of 10 cm, in that buyer's lengths and with that buyer's spare. Sawing a trunk never panics.
+- **No other way of sawing brings more** after hauling, in steps of 10 cm, in that buyer's lengths and with that buyer's spare. Sawing a trunk always ends, and never panics.
 
 The advice, for each buyer:
 
@@ -75,7 +75,7 @@ What's entered:
 - **At the controls and the screen.** That each button and field makes its change, and to the right tree, grade or buyer, is only tested. So is all that the page shows, such as the comparison's rows and the warning's words. Page tests read back its figures, lists and drawings, and one compares two tabs with a plain model.
 - **At what's typed.** Reading a name, a sum, a girth, a height or a length from text is only tested. So is what counts as a problem with a measurement, that a form opens with the tree's own name and measurements, and that a fault has the same id in every tab, which is how a save knows it.
 - **At names.** Which names count as one, and which are blank, is only tested, on generated spellings. So is that "Buyer 2" and "Pembeli 2" count as one.
-- **At the browser's storage.** Saving is only tested, as is opening a plot from before there were buyers or spares. What's read back is checked at run time, for its ranges, the order of the grades, lengths and buyers, a pick of no buyer and a tree that's there twice. If it fails, the page shows the example. If two tabs save within a few milliseconds, one change can be lost, even a keep mark. That saves outlast a killed browser was tried by hand, and a test only checks where they're kept.
+- **At the browser's storage.** Saving is only tested, as is opening a plot from before there were buyers, spares or ids for faults. What's read back is checked at run time, for its ranges, the order of the grades, lengths and buyers, a pick of no buyer and a tree that's there twice. If it fails, the page shows the example. If two tabs save within a few milliseconds, one change can be lost, even a keep mark. That saves outlast a killed browser was tried by hand, and a test only checks where they're kept.
 - **At a panic.** The sums over many trees are checked for overflow at run time, and no proof limits how long the search takes.
 
 Nothing checks the assumptions below against real trees. No native speaker has read the Indonesian.
@@ -95,13 +95,13 @@ Nothing checks the assumptions below against real trees. No native speaker has r
 ## The slider
 
 - **Reading or scrolling the page never changes the sum,** wherever a swipe starts, and the example's sum stays the example's. This is only tested, with Chromium's emulated touch and not on a real phone.
-- **A finger sets the sum once it has gone 16 px, and more sideways than up or down.** A tap on the line does nothing. If the browser then takes the finger over, as for an incoming call, the sum goes back to what it was. The mouse and the keys set it at once.
+- **A finger sets the sum once it has gone 16 px, and more sideways than up or down.** If the browser then takes the finger over, as for an incoming call, the sum goes back to what it was. A tap on the line does nothing. The mouse and the keys set the sum at once.
 
 ## Names
 
 - **Two names count as one if they differ only in capitals, in the kind or number of spaces in a gap, or in zero-width characters.** That goes wherever a tree's or a buyer's name is checked or given, Undo included. "Jati1" and "Jati 1" are two names.
 - **A name with only spaces and zero-width characters is blank,** also a grade's.
-- **A plot that was saved with such a pair opens with both,** as they were. The dialog of either tree asks for another name before it saves. If one of the pair is removed, Undo numbers a tree, and refuses a buyer until the other has been renamed.
+- **A plot that was saved with such a pair opens with both,** as they were. The dialog of either tree asks for another name before it saves. If one of the pair is removed, Undo numbers a tree, and refuses a buyer, unless the other has been renamed by then. So rename one of two such buyers before removing either.
 
 ## Buyers
 
