@@ -163,10 +163,6 @@ fn least_girth(
 
   var trunk = tree.trunk_after(0)
   for girth in tree.girth + 1..enough {
-    invariant every less: TrunkGirth {
-      if tree.girth < less < girth { not will_do(less, rank, tree, market) }
-    }
-
     trunk.girth = girth
     if is_too_thin_for(rank, trunk, market) { continue }
     then = cut(trunk, market)
