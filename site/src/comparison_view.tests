@@ -1,5 +1,5 @@
 import test_tabs { BrowserTab, css, role }
-import ./helpers { three_buyers }
+import ./helpers { priced, three_buyers }
 import ./market { Grade, Rupiah }
 import ./page { asem, open_with, plot_of, read, small_plot, three_trees }
 import ./plot { Plot }
@@ -143,10 +143,8 @@ test "each tree's figures, grades and waiting are the advised buyer's, and say s
 fn with_dear_buyer(trees: [Tree], need: Rupiah) -> Plot {
   var plot = plot_of(trees, need)
   _ = plot.buyers.add_copy(1)
-  plot.buyers.change_market(2, (edit market) => {
-    for rank in 0..4 { market.grades.change(rank, (edit grade) => grade.price *= 2) }
-  })
-
+  dear = priced([3_600_000, 6_400_000, 11_000_000, 16_000_000])
+  plot.buyers.change_market(2, (edit market) => market = dear)
   plot
 }
 

@@ -16,7 +16,7 @@ pub fn grove_of(take trees: List<Appraisal>) -> Grove {
   Grove.of(trees)
 }
 
-fn priced(prices: [Rupiah], lengths: Lengths? = none) -> Market {
+pub fn priced(prices: [Rupiah], lengths: Lengths? = none) -> Market {
   var market = Market { ..Market.example(), lengths }
   for rank, price in prices {
     market.grades.change(rank, (edit grade) => grade.price = price)
