@@ -152,6 +152,13 @@ Nothing checks the assumptions below against real trees. No native speaker has r
 - **A version from before faults had ids drops them when it saves,** and keeps the faults. If a tab that was left open does so while a tree's dialog is open in this version, a change to a fault there may miss it, or go to another.
 - **Two tabs that save at the same instant may lose a change.**
 
+The owner has decided that these four stay as they're built:
+
+- A plot that was saved with two names that count as one isn't warned of.
+- If one of two such buyers is removed, its Undo is refused.
+- With several buyers, the short answer names one even though every tree is kept.
+- A tap just above the slider's line may be taken as a click, and set the sum.
+
 ## The code
 
 It's all in site/src, with each file's tests beside it. proofs/found holds the proofs that took a long search.
