@@ -1,7 +1,7 @@
-import test_tabs { css }
+import test_tabs { css, role, wait }
 import ./buyers { Buyers }
 import ./market { Market }
-import ./page { open_with, read, small_plot }
+import ./page { open_with, plot_of, read, small_plot, three_trees, undo, undo_removal }
 import ./plot { Plot }
 import ./tree { Tree }
 import ./trees { Trees }
@@ -66,4 +66,28 @@ test "keeping a proposed tree brings other advice, and Undo brings the first bac
   expect read(tab, ".to-fell h3") == ["Beji"]
   tab.click("Undo")
   expect read(tab, ".to-fell h3") == ["Cagak"]
+}
+
+const fell_waru = "Waru: Rp 3,491,000 after cutting costs, which covers Rp 1,000,000."
+
+test "a keep mark's Undo neither brings back a tree that's been removed, nor lifts its mark" {
+  tab = open_with(plot_of(three_trees, 1_000_000))
+  tab.click("Keep it instead: Asem")
+  expect read(tab, ".verdict p") == [fell_waru]
+  tab.click(role(:tab, "Trees"))
+  tab.click("Remove Asem")
+  undo(tab, "Asem is marked to keep.")
+  expect read(tab, ".tree-list strong") == ["Dukuh", "Waru"]
+  undo_removal(tab, "Asem")
+  expect read(tab, ".tree-list strong") == ["Dukuh", "Waru", "Asem"]
+  expect tab.is_checked("Keep Asem") and read(tab, ".verdict p") == [fell_waru]
+}
+
+test "Undo is offered for ten seconds, and then the tree stays kept" {
+  tab = open_with(plot_of(three_trees, 1_000_000))
+  tab.click("Keep it instead: Asem")
+  wait(9s)
+  expect tab.is_visible("Undo")
+  wait(3s)
+  expect not tab.is_visible("Undo") and read(tab, ".grove [data-fate=keep] .name") == ["Asem"]
 }

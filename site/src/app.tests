@@ -5,6 +5,35 @@ import ./tree { Tree }
 
 with test_tabs
 
+test "the README's example runs as shown" {
+  tab = open_tab("/")
+  tab.click("Start with my own trees")
+  tab.type("How much do you need?", "1 juta")
+  for (name, girth, height) in [("Asem", "115", "5"), ("Dukuh", "140", "7"), ("Waru", "128", "8")] {
+    tab.click("Add a tree")
+    tab.type("Name or painted number", name)
+    tab.type("Girth", girth)
+    tab.type("Straight height", height)
+    tab.click("Save")
+  }
+
+  tab.click(role(:tab, "Advice"))
+  expect read(tab, ".verdict *")
+    == ["Fell 1 tree", "Asem: Rp 1,843,000 after cutting costs, which covers Rp 1,000,000."]
+  expect read(tab, ".to-fell td") == [
+    "0.2–2.6 m", "33 cm", "A3", "0.205", "Rp 1,127,000",
+    "2.6–5.0 m", "30 cm", "A3", "0.169", "Rp 929,000",
+  ]
+  expect read(tab, ".to-fell dd") == ["Rp 2,056,000", "Rp 213,000", "Rp 1,843,000"]
+  expect read(tab, ".waiting h3") == ["Waru"] and tab.count(css(".example-prices")) == 1
+  expect read(tab, ".opening strong") == ["Rp 2,050,000"]
+
+  tab.click("I cut and haul")
+  tab.type("Had an offer? Try it here", "2 juta")
+  expect read(tab, ".opening strong, .offer p")
+    == ["Rp 2,300,000", "That's Rp 56,000 below the fair price. It covers your sum."]
+}
+
 test "the page says what it takes for granted" {
   tab = open_tab("/")
   tab.click("How this is worked out")

@@ -1,5 +1,5 @@
-import test_tabs { css }
-import ./page { open_with, read, small_plot }
+import test_tabs { css, role }
+import ./page { open_with, plot_of, read, small_plot, three_trees }
 
 with test_tabs
 
@@ -38,4 +38,21 @@ test "a fair offer may still leave the family short" {
 
 test "there's no asking price while there's nothing to sell" {
   expect open_with(small_plot(0)).count(css(".asking")) == 0
+}
+
+test "who cuts, and the offer, outlast a look at the other steps but not a reload" {
+  tab = open_with(plot_of(three_trees, 1_000_000))
+  tab.click("I cut and haul")
+  tab.type(offer_field, "2 juta")
+  for step in ["Trees", "Prices", "Advice"] { tab.click(role(:tab, step)) }
+  shown = ".asking :is([aria-pressed=true], strong, .offer p)"
+  expect tab.value(offer_field) == "2 juta"
+  expect read(tab, shown) == [
+    "I cut and haul",
+    "Rp 2,300,000",
+    "That's Rp 56,000 below the fair price. It covers your sum.",
+  ]
+
+  tab.reload()
+  expect tab.value(offer_field) == "" and read(tab, shown) == ["The buyer cuts", "Rp 2,050,000"]
 }

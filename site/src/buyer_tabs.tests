@@ -1,6 +1,10 @@
+import json
 import test_tabs { BrowserTab, css, open_tab, role }
 import ./helpers { three_buyers }
-import ./page { of_grade, open_with, read, saved_plot, small_plot, undo_removal }
+import ./page {
+  of_grade, open_saved, open_with, read, saved_plot, small_plot, three_trees, undo_removal,
+  with_dear_buyer,
+}
 
 with test_tabs
 
@@ -223,4 +227,16 @@ test "a buyer can't have a name that reads as another's, in either language" {
   expect read(tab, ".naming .field-error")
     == ["Another buyer has this name. Until it's changed, Buyer 1 is used."]
   expect names(tab) == ["Buyer 1", "Buyer 2", "Pak Darmo"]
+}
+
+test "of two buyers that were saved with the same name, one that's removed can't come back" {
+  saved = json.encode(with_dear_buyer(three_trees, 1_000_000))
+  tab = open_saved(saved.replace("Buyer 1", "Pak Darmo").replace("Buyer 2", "Pak  Darmo"))
+  tab.click(role(:tab, "Prices"))
+  tab.click("Remove this buyer")
+  undo_removal(tab, "Pak Darmo")
+  expect tab.is_visible("Pak Darmo can't come back, since another buyer has that name.")
+  expect saved_plot(tab).buyers.all.map(buyer => buyer.name) == ["Pak  Darmo"]
+  expect read(tab, ".verdict p")
+    == ["Asem: Rp 3,901,000 after cutting costs, which covers Rp 1,000,000."]
 }

@@ -1,8 +1,7 @@
 import test_tabs { BrowserTab, css, role }
 import ./helpers { priced, three_buyers }
 import ./market { Grade, Rupiah }
-import ./page { asem, open_with, plot_of, read, small_plot, three_trees }
-import ./plot { Plot }
+import ./page { asem, open_with, plot_of, read, small_plot, three_trees, with_dear_buyer }
 import ./tree { Tree }
 
 with test_tabs
@@ -139,15 +138,6 @@ test "each tree's figures, grades and waiting are the advised buyer's, and say s
     == [grade, "Left standing, it gains about Rp {gain} in 5 years.", whose]
 }
 
-// Buyer 2 pays double for each grade.
-fn with_dear_buyer(trees: [Tree], need: Rupiah) -> Plot {
-  var plot = plot_of(trees, need)
-  _ = plot.buyers.add_copy(1)
-  dear = priced([3_600_000, 6_400_000, 11_000_000, 16_000_000])
-  plot.buyers.change_market(2, (edit market) => market = dear)
-  plot
-}
-
 test "no buyer is marked as the best until there's a tree to fell" {
   set_time_limit(120s)
   tab = open_with(with_dear_buyer(three_trees, 0))
@@ -162,6 +152,18 @@ test "no buyer is marked as the best until there's a tree to fell" {
 
   expect read(tab, ".marked *") == ["Buyer 1", "Buyer 2"]
   expect read(tab, ".sell-to") == ["This is for Buyer 1, and no buyer does better."]
+}
+
+test "with every tree kept, the short answer names the pick, and no buyer is marked as the best" {
+  var plot = with_dear_buyer(three_trees.map(tree => Tree { ..tree, is_kept: true }), 1_000_000)
+  plot.buyers.pick(2)
+  tab = open_with(plot)
+  expect read(tab, ".verdict *") == [
+    "You are Rp 1,000,000 short",
+    "Every tree is marked to keep.",
+    "This is for Buyer 2, whom you picked.",
+  ]
+  expect read(tab, ".marked *") == ["Buyer 1", "Buyer 2", "Your pick"]
 }
 
 // Asem pays for its cutting only with Buyer 2, and Cilik with neither.

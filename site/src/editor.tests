@@ -1,5 +1,6 @@
+import json
 import test_tabs { BrowserTab, css, open_tab }
-import ./page { open_with, plot_of, read, small_plot }
+import ./page { asem, open_saved, open_with, plot_of, read, saved_plot, small_plot }
 import ./trunk { Fault }
 
 with test_tabs
@@ -189,6 +190,27 @@ test "the name that a new tree starts with doesn't read as another's" {
   tab = open_with(plot_of([Tree { ..kept_jati, name: each("Tree  2", "tree 2") }], 0))
   start_adding(tab)
   expect tab.value("Name or painted number") == "Tree 3"
+}
+
+test "a new tree's number is the first free one above the count of trees" {
+  names = ["Asem", "Tree 3", "Tree 4", "TREE 5"]
+  tab = open_with(plot_of(List.filled_by(4, id => Tree { ..asem, id, name: names[id] }), 1_000_000))
+  start_adding(tab)
+  expect tab.value("Name or painted number") == "Tree 6"
+}
+
+test "one of two trees that were saved with the same name has to be renamed before it's saved" {
+  plot = plot_of([kept_jati, Tree { ..asem, id: 2 }], 1_000_000)
+  tab = open_saved(json.encode(plot).replace("Asem", "Jati  1"))
+  tab.click("Jati 1: Keep")
+  tab.type("Girth", "166")
+  tab.click("Save")
+  expect read(tab, ".editor .field-error") == ["Another tree has this name."]
+  tab.type("Name or painted number", "Jati tua")
+  tab.click("Save")
+  expect saved_plot(tab).trees.all
+    == [Tree { ..kept_jati, name: "Jati tua", girth: 166 }, Tree { ..asem, id: 2, name: "Jati  1" }]
+  expect read(tab, ".grove .fate") == ["Keep", "Fell"]
 }
 
 // Opens a tree with rot from 0 to 1.2 m in two tabs, and ends the rot at 3 m in the first.

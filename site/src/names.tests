@@ -98,6 +98,11 @@ test "a new buyer's number isn't one that a name reads as, in either language" (
   expect buyers.find(id)?.name == "Buyer 3"
 }
 
+test "Buyer 2 and Pembeli 2 are one name for buyers, and two for trees" {
+  expect TreeForm { id: 2, name: "Pembeli 2" }.name_problem([named(1, "Buyer 2")]) is none
+  expect two_buyers("Buyer 2").check_name(1, "Pembeli 2") == :taken
+}
+
 test "a name with nothing to read in it is blank" (seed: u32) {
   typed = respell("", seed)
   expect TreeForm { id: 1, name: typed }.name_problem([]) == :missing

@@ -2,6 +2,7 @@
 import json
 import test_tabs { BrowserTab, css, open_blank_tab }
 import ./buyers { Buyers }
+import ./helpers { priced }
 import ./market { Lengths, LogLength, Market, Rupiah, Spare }
 import ./plot { Plot }
 import ./tree { Tree }
@@ -42,16 +43,27 @@ pub fn plot_of(trees: [Tree], need: Rupiah) -> Plot {
   Plot { need, trees: Trees.of(trees), buyers: Buyers.only(Market.example()), horizon: 5 }
 }
 
+// Buyer 2 pays double for each grade.
+pub fn with_dear_buyer(trees: [Tree], need: Rupiah) -> Plot {
+  var plot = plot_of(trees, need)
+  _ = plot.buyers.add_copy(1)
+  dear = priced([3_600_000, 6_400_000, 11_000_000, 16_000_000])
+  plot.buyers.change_market(2, (edit market) => market = dear)
+  plot
+}
+
 // One tree, for a buyer who takes just one length.
 pub fn spare_plot(tree: Tree, length: LogLength, spare: Spare) -> Plot {
   market = Market { ..Market.example(), lengths: Lengths.of([length]), spare }
   Plot { need: 500_000, trees: Trees.of([tree]), buyers: Buyers.only(market), horizon: 5 }
 }
 
+pub fn open_with(plot: Plot) -> BrowserTab { open_saved(json.encode(plot)) }
+
 // A test can't fill `:unsent` before the page loads, so this saves where earlier versions did.
-pub fn open_with(plot: Plot) -> BrowserTab {
+pub fn open_saved(saved: Str) -> BrowserTab {
   tab = open_blank_tab()
-  tab.store(:local, "plot", json.encode(plot))
+  tab.store(:local, "plot", saved)
   tab.visit("/")
   tab
 }
@@ -69,8 +81,11 @@ pub fn saved_plot(tab: BrowserTab) -> Plot {
   json.decode<Plot>(tab.stored(:unsent, "plot") else panic("nothing is saved"))
 }
 
-pub fn undo_removal(tab: BrowserTab, name: Str) {
-  at = read(tab, ".toast").find_where(text => text.starts_with("Removed {name}."))
-    else panic("{name} has no Undo")
+pub fn undo_removal(tab: BrowserTab, name: Str) { undo(tab, "Removed {name}.") }
+
+// Presses Undo on the toast that has this message.
+pub fn undo(tab: BrowserTab, message: Str) {
+  at = read(tab, ".toast").find_where(text => text.starts_with(message))
+    else panic("there's no toast that says: {message}")
   tab.click(css(".toast:nth-child({at + 1} of .toast) button", text: "Undo"))
 }
