@@ -1,6 +1,7 @@
 // The part of a tree's form that lists its faults.
 import icons { Icon }
 import messages
+import ./fault_ids
 import ./field { Field }
 import ./tree_form { FaultForm, FaultProblem, TreeForm }
 import ./trunk { FaultKind }
@@ -31,9 +32,8 @@ table explain(problem: FaultProblem) -> Text {
 }
 
 pub view FaultFields(edit typed: TreeForm, shows_problems: Bool) {
-  // A random id can't clash with one that another tab gives out. Nor is a row's key used again, so
-  // a double click on Remove takes only one.
-  fn add() { @typed.faults.push(FaultForm { id: Random.below(1 << 50) }) }
+  // The id is the row's key, and is never used again, so a double click on Remove takes only one.
+  fn add() { @typed.faults.push(FaultForm { id: fault_ids.new_id() }) }
 
   <fieldset class="faults" tabindex="-1">
     <legend>{say(:faults)}</legend>

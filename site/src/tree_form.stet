@@ -1,6 +1,7 @@
 // A tree's measurements as they're being typed, and what's wrong with them.
 import unicode
 import ./entry { read_metres, read_whole }
+import ./fault_ids { id_at }
 import ./names
 import ./tree { Girth, Pace, Tree }
 import ./trees { is_name_taken }
@@ -25,13 +26,13 @@ pub type FaultProblem = unreadable | upside_down | past_top | above_trunk
 pub fn TreeForm.of(tree: Tree, show_metres: fn(Int) -> Text) -> TreeForm {
   claim result.id == tree.id and result.is_kept == tree.is_kept and result.pace == tree.pace
   claim result.faults.map(fault => fault.kind) == tree.faults.map(fault => fault.kind)
-  claim every at, fault in tree.faults { result.faults[at].id == fault.id_at(at) }
+  claim every at in 0..tree.faults.size { result.faults[at].id == id_at(at, tree.faults) }
 
   var faults = List<FaultForm>()
   for at, fault in tree.faults {
     to = if fault.kind is :bend { "" } else { show_metres(fault.to) }
     faults.push(FaultForm {
-      id: fault.id_at(at),
+      id: id_at(at, tree.faults),
       kind: fault.kind,
       from: show_metres(fault.from),
       to,

@@ -1,5 +1,6 @@
 // The family's list of trees.
 import json { Json }
+import ./merging { merge }
 import ./names
 import ./tree { Tree }
 
@@ -90,11 +91,11 @@ pub fn Trees.put(edit self, tree: Tree) {
 // removed it, it's added.
 pub fn Trees.save(edit self, opened: Tree, typed: Tree) {
   spec now = (old @all).first_where(tree => tree.id == opened.id) else opened
-  spec saved = now.with_changes(opened, typed)
+  spec saved = merge(now, opened, typed)
   claim @all.has(Tree { ..saved, name: free_name(saved, old @all) })
   claim others(self, opened.id) == others(old self, opened.id)
 
-  tree = (@find(opened.id) else opened).with_changes(opened, typed)
+  tree = merge(@find(opened.id) else opened, opened, typed)
   @put(tree)
   @set_kept(tree.id, tree.is_kept)
 }

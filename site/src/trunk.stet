@@ -32,15 +32,11 @@ pub data Fault {
   kind: FaultKind,
   from: Height,
   to: Height,
-  // It stays when the fault is measured again. The example and earlier versions give none.
+  // This is only for merging two tabs' saves, and fault_ids.stet says how it's given.
   id: Int? = none,
 } where from <= to
 
 pub Fault is Json
-
-// A fault that has no id goes by its place among the tree's. Every tab agrees on that, and the
-// first to save the tree's form makes it the fault's id for good.
-pub fn Fault.id_at(self, place: Size) -> Int { @id else place }
 
 // Whether the stretch includes any of the fault. Ending right at its edge doesn't count.
 pub fn Fault.is_within(self, from: Height, to: Height) -> Bool { from < @to and @from < to }
