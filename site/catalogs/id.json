@@ -60,7 +60,7 @@
   "site/src/comparison_view.Say.pick_buyer: Pick {name}": "Pilih {name}",
   "site/src/comparison_view.Say.unpick: Back to the best": "Kembali ke yang terbaik",
   "site/src/editor.Say.new_tree: Measure a tree": "Ukur pohon",
-  "site/src/editor.Say.numbered: Tree {number}": "Pohon {number}",
+  "site/src/editor.Say.before_number: Tree": "Pohon",
   "site/src/editor.Say.name: Name or painted number": "Nama atau nomor cat",
   "site/src/editor.Say.name_missing: Give it a name, so that you can find it again.": "Beri nama, supaya mudah dicari lagi.",
   "site/src/editor.Say.name_taken: Another tree has this name.": "Nama ini sudah dipakai pohon lain.",

@@ -3,6 +3,7 @@ import messages
 import ./buyers { Buyer, max_buyers, numbered }
 import ./family
 
+// A translation of `numbered` has to be known to buyers.stet, which counts it as the same name.
 table Say               | text: Literal? {
   numbered(number: Int) | `Buyer {number}`
   whose(name: Text)     | `These figures are for {name}. The gain from standing includes a better price elsewhere.`

@@ -4,9 +4,10 @@ import messages
 import widgets/tabs
 import widgets/toasts
 import ./buyer_name { name_of }
-import ./buyers { BadName, Buyer, max_buyers }
+import ./buyers { Buyer, max_buyers }
 import ./family
 import ./field { Field }
+import ./names { NameProblem }
 
 table Say                          | text: Literal? {
   buyers                           | `Buyers`
@@ -88,7 +89,7 @@ pub view BuyerTabs(children: view()) {
 view NameField(buyer: Buyer) {
   var typed: Text? = none
   var before: Text? = none
-  var refused: BadName? = none
+  var refused: NameProblem? = none
 
   live problem: Text? = match @refused {
     some(:blank) => say(:blank(name_of(buyer)))
@@ -101,7 +102,7 @@ view NameField(buyer: Buyer) {
     fallback = @before else buyer.name
     @before = fallback
     @typed = text
-    @refused = family.buyers.check_name(buyer.id, text)
+    @refused = family.buyers.name_problem(buyer.id, text)
     family.rename_buyer(buyer.id, if @refused is none { text } else { fallback })
   }
 

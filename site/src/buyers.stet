@@ -2,7 +2,7 @@
 import json { Json }
 import unicode
 import ./market { Grade, Market, Restored }
-import ./names
+import ./names { NameProblem, Named }
 
 pub const max_buyers = 4
 
@@ -12,6 +12,25 @@ pub data Buyer {
   market: Market,
   // A local figure may well be the same as the example's, and only the family can tell.
   has_checked_figures: Bool = false,
+}
+
+// The name that a buyer starts with. It's saved in English, and shown in the reader's language.
+pub fn numbered(number: Int) -> Text { "Buyer {number}" }
+
+// The key of "Pembeli ", which is how catalogs/id.json starts buyer_name.stet's `numbered`. The two
+// have to match, or two buyers could look alike in Indonesian, and buyer_tabs.tests checks that.
+const numbered_in_indonesian = "pembeli "
+
+pub Buyer is Named {
+  fn id(self) -> Int { @id }
+  fn name(self) -> Str { @name }
+
+  // "Pembeli 2" counts as "Buyer 2".
+  fn key(name: Str) -> Text {
+    plain = names.key_of(name)
+    number = plain.strip_prefix(numbered_in_indonesian)?.to_int() else return plain
+    "buyer {number}"
+  }
 }
 
 // The ids rise along the list, and none is given out twice. So an Undo finds its own buyer, and a
@@ -30,41 +49,14 @@ pub type Buyers { pub readonly all: List<Buyer>, pub readonly picked: Int?, last
     if (old self).picked is not none { @picked == (old self).picked }
   }
 
-  // As with the trees, this isn't asked of a saved list, which would then be thrown out whole.
-  claim every method { has_no_new_namesakes(self, old self) }
+  claim every method { names.has_no_new_namesakes(@all, (old self).all) }
 
 pub Buyers is Json
 
-// Any buyer whose name counts as another's had that name before, and so had the other.
-spec fn has_no_new_namesakes(now: Buyers, before: Buyers) -> Bool {
-  every a in now.all {
-    every b in now.all {
-      if a.id != b.id and key_of(a.name) == key_of(b.name) {
-        any earlier in before.all { earlier.id == a.id and earlier.name == a.name }
-      }
-    }
-  }
-}
-
 spec fn have_different_names(buyers: Buyers) -> Bool {
   every a in buyers.all {
-    every b in buyers.all { a.id == b.id or key_of(a.name) != key_of(b.name) }
+    every b in buyers.all { a.id == b.id or Buyer.key(a.name) != Buyer.key(b.name) }
   }
-}
-
-// The name that a buyer starts with. It's saved in English, and shown in the reader's language.
-pub fn numbered(number: Int) -> Text { "Buyer {number}" }
-
-// Two names with the same key would look alike, in one language or the other.
-fn key_of(name: Str) -> Text {
-  key = names.key_of(name)
-  number = key.strip_prefix("pembeli ")?.to_int() else return key
-  "buyer {number}"
-}
-
-// Whether a buyer other than the one with this id has the name.
-fn is_name_taken(name: Str, id: Int, buyers: [Buyer]) -> Bool {
-  buyers.any(buyer => buyer.id != id and key_of(buyer.name) == key_of(name))
 }
 
 pub fn Buyers.only(market: Market, has_checked_figures: Bool = false) -> Buyers {
@@ -101,7 +93,7 @@ pub fn Buyers.pick(edit self, id: Int?) {
 pub fn Buyers.add_copy(edit self, of: Int) -> Int? {
   claim (result is none) == (old @all.size == 4 or (old self).find(of) is none)
   claim if result is some(id) and (old self).find(of) is some(original) {
-    name = numbered(lowest_free_number(id, old @all))
+    name = numbered(names.free_number(1, numbered, id, old @all))
     id > old @last_id
       and @all
         == old @all + [Buyer { id, name, market: original.market, has_checked_figures: false }]
@@ -113,37 +105,25 @@ pub fn Buyers.add_copy(edit self, of: Int) -> Int? {
   if @all.size == max_buyers { return none }
   at = try @position_of(of)
   id = @last_id + 1
-  @all.push(Buyer { id, name: numbered(lowest_free_number(id, @all)), market: @all[at].market })
+  number = names.free_number(1, numbered, id, @all)
+  @all.push(Buyer { id, name: numbered(number), market: @all[at].market })
   @last_id = id
   id
 }
 
-fn lowest_free_number(id: Int, buyers: [Buyer]) -> Int {
-  claim result >= 1 and not is_name_taken(numbered(result), id, buyers)
-  claim every lower in 1..result { is_name_taken(numbered(lower), id, buyers) }
-
-  var number = 1
-  while is_name_taken(numbered(number), id, buyers) { number += 1 }
-  number
-}
-
-pub type BadName = blank | taken
-
-pub fn Buyers.check_name(self, id: Int, typed: Str) -> BadName? {
-  name = unicode.trim(typed)
-  if names.is_blank(name) { return :blank }
-  if is_name_taken(name, id, @all) { :taken } else { none }
+pub fn Buyers.name_problem(self, id: Int, typed: Str) -> NameProblem? {
+  names.problem_with(unicode.trim(typed), id, @all)
 }
 
 pub fn Buyers.rename(edit self, id: Int, typed: Str) {
   spec name = unicode.trim(typed)
-  claim if names.is_blank(name) or is_name_taken(name, id, old @all) {
+  claim if names.is_blank(name) or names.is_taken(name, id, old @all) {
     self == old self
   } else {
     @all == (old @all).map(buyer => if buyer.id == id { Buyer { ..buyer, name } } else { buyer })
   }
 
-  if @check_name(id, typed) is not none { return }
+  if @name_problem(id, typed) is not none { return }
   if @position_of(id) is some(at) { @all[at].name = unicode.trim(typed) }
 }
 
@@ -224,7 +204,7 @@ pub type Comeback = back | name_taken | too_many
 // Undoes a removal. The buyer may be back already, if two tabs' saves have crossed.
 pub fn Buyers.restore(edit self, removed: Removed) -> Comeback {
   spec is_gone = (old self).find(removed.buyer.id) is none
-  spec is_taken = any buyer in old @all { key_of(buyer.name) == key_of(removed.buyer.name) }
+  spec is_taken = any buyer in old @all { Buyer.key(buyer.name) == Buyer.key(removed.buyer.name) }
   claim (result is :name_taken) == (is_gone and is_taken)
   claim (result is :too_many) == (is_gone and not is_taken and old @all.size == 4)
   claim if is_gone and result is :back {
@@ -242,7 +222,7 @@ pub fn Buyers.restore(edit self, removed: Removed) -> Comeback {
 
   id = removed.buyer.id
   if @position_of(id) is not none { return :back }
-  if is_name_taken(removed.buyer.name, id, @all) { return :name_taken }
+  if names.is_taken(removed.buyer.name, id, @all) { return :name_taken }
   if @all.size == max_buyers { return :too_many }
   @all.insert(@all.find_where(buyer => buyer.id > id) else @all.size, removed.buyer)
   @last_id = max(@last_id, id)

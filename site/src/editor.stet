@@ -11,12 +11,11 @@ import ./figures { metres, rupiah }
 import ./sawing_view { Sawing }
 import ./tree { Pace, Tree, max_girth, min_girth }
 import ./tree_form { TreeForm }
-import ./trees { is_name_taken }
 import ./trunk { max_height }
 
 table Say                              | text: Literal? {
   new_tree                             | `Measure a tree`
-  numbered(number: Int)                | `Tree {number}`
+  before_number                        | `Tree`
   name                                 | `Name or painted number`
   name_missing                         | `Give it a name, so that you can find it again.`
   name_taken                           | `Another tree has this name.`
@@ -58,9 +57,7 @@ pub fn edit_tree(tree: Tree) { @opened = TreeForm.of(tree, metres) }
 pub fn add_tree() {
   // A random id can't clash with one that another tab gives out, or that Undo brings back.
   id = Random.below(1 << 50)
-  var number = family.trees.size + 1
-  while is_name_taken(say(:numbered(number)), id, family.trees) { number += 1 }
-  @opened = TreeForm { id, name: say(:numbered(number)) }
+  @opened = TreeForm.for_new_tree(id, family.trees, say(:before_number))
 }
 
 pub view Editor() {
@@ -139,7 +136,7 @@ view TreeDialog(start: TreeForm) {
 
 view Measurements(edit typed: TreeForm, shows_problems: Bool, is_new: Bool) {
   live name_problem: Text? = match @typed.name_problem(family.trees) {
-    some(:missing) if shows_problems => say(:name_missing)
+    some(:blank) if shows_problems => say(:name_missing)
     some(:taken) if shows_problems => say(:name_taken)
     else => none
   }

@@ -197,6 +197,12 @@ test "a new tree's number is the first free one above the count of trees" {
   tab = open_with(plot_of(List.filled_by(4, id => Tree { ..asem, id, name: names[id] }), 1_000_000))
   start_adding(tab)
   expect tab.value("Name or painted number") == "Tree 6"
+
+  tab.click("Cancel")
+  tab.click("Bahasa Indonesia")
+  tab.click("Pohon")
+  tab.click("Tambah pohon")
+  expect tab.value("Nama atau nomor cat") == "Pohon 5"
 }
 
 test "one of two trees that were saved with the same name has to be renamed before it's saved" {

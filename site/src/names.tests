@@ -100,11 +100,11 @@ test "a new buyer's number isn't one that a name reads as, in either language" (
 
 test "Buyer 2 and Pembeli 2 are one name for buyers, and two for trees" {
   expect TreeForm { id: 2, name: "Pembeli 2" }.name_problem([named(1, "Buyer 2")]) is none
-  expect two_buyers("Buyer 2").check_name(1, "Pembeli 2") == :taken
+  expect two_buyers("Buyer 2").name_problem(1, "Pembeli 2") == :taken
 }
 
 test "a name with nothing to read in it is blank" (seed: u32) {
   typed = respell("", seed)
-  expect TreeForm { id: 1, name: typed }.name_problem([]) == :missing
-  expect two_buyers("Sawmill").check_name(1, typed) == :blank
+  expect TreeForm { id: 1, name: typed }.name_problem([]) == :blank
+  expect two_buyers("Sawmill").name_problem(1, typed) == :blank
 }

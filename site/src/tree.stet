@@ -1,5 +1,6 @@
 // A tree, as the family has measured it.
 import json { Json }
+import ./names { Named }
 import ./trunk { Fault, Height, Trunk }
 
 pub const min_girth = 20
@@ -28,6 +29,11 @@ pub data Tree {
 }
 
 pub Tree is Json
+
+pub Tree is Named {
+  fn id(self) -> Int { @id }
+  fn name(self) -> Str { @name }
+}
 
 // A trunk only thickens. Its straight part gets no longer, and its faults stay where they are.
 pub fn Tree.trunk_after(self, years: Years) -> Trunk {

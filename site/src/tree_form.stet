@@ -2,9 +2,8 @@
 import unicode
 import ./entry { read_metres, read_whole }
 import ./fault_ids { id_at }
-import ./names
+import ./names { NameProblem }
 import ./tree { Girth, Pace, Tree }
-import ./trees { is_name_taken }
 import ./trunk { Fault, FaultKind, Height, max_height }
 
 pub data FaultForm { key id: Int, kind: FaultKind = :rot, from: Text = "", to: Text = "" }
@@ -19,8 +18,15 @@ pub data TreeForm {
   is_kept: Bool = false,
 }
 
-pub type NameProblem = missing | taken
 pub type FaultProblem = unreadable | upside_down | past_top | above_trunk
+
+// It starts with a name such as "Tree 5", where `word` is "Tree" in the reader's language.
+pub fn TreeForm.for_new_tree(id: Int, trees: [Tree], word: Str) -> TreeForm {
+  free = names.free_number(trees.size + 1, number => numbered(word, number), id, trees)
+  TreeForm { id, name: numbered(word, free) }
+}
+
+fn numbered(word: Str, number: Int) -> Text { "{word} {number}" }
 
 // `show_metres` writes tenths of a metre in the reader's way.
 pub fn TreeForm.of(tree: Tree, show_metres: fn(Int) -> Text) -> TreeForm {
@@ -52,8 +58,7 @@ pub fn TreeForm.of(tree: Tree, show_metres: fn(Int) -> Text) -> TreeForm {
 
 // Two trees with one name could get the wrong one felled.
 pub fn TreeForm.name_problem(self, trees: [Tree]) -> NameProblem? {
-  if names.is_blank(@name) { return :missing }
-  if is_name_taken(@name, @id, trees) { :taken } else { none }
+  names.problem_with(@name, @id, trees)
 }
 
 pub fn TreeForm.read_girth(self) -> Girth? { Girth.of(try read_whole(@girth)) }

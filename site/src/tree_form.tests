@@ -75,7 +75,7 @@ test "a tree needs a name that no other has" {
   elo = Tree { id: 1, name: "elo", girth: 50, height: 50 }
   expect filled().name_problem([elo]) is none
   expect filled().name_problem([Tree { ..elo, id: 2 }]) == :taken
-  expect TreeForm { ..filled(), name: " " }.name_problem([]) == :missing
+  expect TreeForm { ..filled(), name: " " }.name_problem([]) == :blank
 }
 
 fn show_metres(tenths: Int) -> Text { "{tenths / 10}.{tenths % 10}" }

@@ -19,9 +19,8 @@ pub type Trees { pub readonly all: List<Tree> }
     }
   }
 
-  // Two trees with one name could get the wrong one felled, so no change gives them one. This isn't
-  // asked of a saved list, which would then be thrown out whole.
-  claim every method { has_no_new_namesakes(self, old self) }
+  // Two trees with one name could get the wrong one felled, so no change gives them one.
+  claim every method { names.has_no_new_namesakes(@all, (old self).all) }
 
 pub Trees is Json
 
@@ -35,33 +34,16 @@ spec fn is_listed(trees: Trees, id: Int) -> Bool {
 
 spec fn others(trees: Trees, id: Int) -> [Tree] { trees.all.filter(tree => tree.id != id) }
 
-// Any tree whose name counts as another's had that name before, and so had the other.
-spec fn has_no_new_namesakes(now: Trees, before: Trees) -> Bool {
-  every a in now.all {
-    every b in now.all {
-      if a.id != b.id and names.key_of(a.name) == names.key_of(b.name) {
-        any earlier in before.all { earlier.id == a.id and earlier.name == a.name }
-      }
-    }
-  }
-}
-
-// Whether a tree other than the one with this id has the name.
-pub fn is_name_taken(name: Str, id: Int, trees: [Tree]) -> Bool {
-  key = names.key_of(name)
-  trees.any(tree => tree.id != id and names.key_of(tree.name) == key)
-}
-
 // The tree's own name if that's free, and otherwise one such as "Dukuh (2)".
 fn free_name(tree: Tree, trees: [Tree]) -> Text {
-  claim not is_name_taken(result, tree.id, trees)
-  claim if not is_name_taken(tree.name, tree.id, trees) { result == tree.name }
+  claim not names.is_taken(result, tree.id, trees)
+  claim if not names.is_taken(tree.name, tree.id, trees) { result == tree.name }
 
-  if not is_name_taken(tree.name, tree.id, trees) { return tree.name }
-  var number = 2
-  while is_name_taken("{tree.name} ({number})", tree.id, trees) { number += 1 }
-  "{tree.name} ({number})"
+  if not names.is_taken(tree.name, tree.id, trees) { return tree.name }
+  numbered(tree.name, names.free_number(2, number => numbered(tree.name, number), tree.id, trees))
 }
+
+fn numbered(name: Str, number: Int) -> Text { "{name} ({number})" }
 
 pub fn Trees.of(given: [Tree]) -> Trees {
   var trees = Trees { all: [] }
