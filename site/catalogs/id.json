@@ -84,20 +84,10 @@
   "site/src/editor.Say.discard_question: Throw away what you've typed?": "Buang yang sudah Anda ketik?",
   "site/src/editor.Say.discard: Throw it away": "Buang",
   "site/src/editor.Say.go_back: Go back": "Kembali",
-  "site/src/examples.Say.example_trees: These are a made-up family's trees. Slide the sum, or tap a tree, to see how it works.": "Ini pohon milik keluarga rekaan. Geser jumlahnya, atau ketuk sebuah pohon, untuk mencoba.",
-  "site/src/examples.Say.mixed_trees: {count, plural, one {One made-up tree is} other {# made-up trees are}} still counted along with yours.": "{count} pohon contoh masih ikut dihitung bersama pohon Anda.",
-  "site/src/examples.Say.start: Start with my own trees": "Mulai dengan pohon saya",
-  "site/src/examples.Say.clear: Remove the made-up trees": "Hapus pohon contoh",
-  "site/src/examples.Say.example_figures: This advice uses the example's made-up figures for {names}. Enter your own before you cut anything. Figures that are right can be ticked off under Prices.": "Saran ini memakai angka contoh untuk {names}. Isi angka setempat sebelum menebang. Angka yang sudah benar bisa dicentang di bagian Harga.",
-  "site/src/examples.Say.felling: felling": "biaya tebang",
-  "site/src/examples.Say.hauling: hauling": "biaya angkut",
-  "site/src/examples.Say.shortest_log: the shortest log": "gelondong terpendek",
-  "site/src/examples.Say.full_log: the length for full price": "panjang untuk harga penuh",
-  "site/src/examples.Say.short_discount: the discount for a shorter log": "potongan kayu pendek",
-  "site/src/examples.Say.blemish_discount: the discount for knots or holes": "potongan kayu cacat",
-  "site/src/examples.Say.enter_prices: Enter local prices": "Isi harga setempat",
-  "site/src/examples.Say.buyer_figures: For {buyer}, this advice uses the example's made-up figures for {names}.": "Pada {buyer}, saran ini memakai angka contoh untuk {names}.",
-  "site/src/examples.Say.what_to_do: Enter your own before you cut anything. Figures that are right can be ticked off under Prices.": "Isi angka setempat sebelum menebang. Angka yang sudah benar bisa dicentang di bagian Harga.",
+  "site/src/example_view.Say.example_trees: These are a made-up family's trees. Slide the sum, or tap a tree, to see how it works.": "Ini pohon milik keluarga rekaan. Geser jumlahnya, atau ketuk sebuah pohon, untuk mencoba.",
+  "site/src/example_view.Say.mixed_trees: {count, plural, one {One made-up tree is} other {# made-up trees are}} still counted along with yours.": "{count} pohon contoh masih ikut dihitung bersama pohon Anda.",
+  "site/src/example_view.Say.start: Start with my own trees": "Mulai dengan pohon saya",
+  "site/src/example_view.Say.clear: Remove the made-up trees": "Hapus pohon contoh",
   "site/src/fault_fields.Say.unreadable: Give its height in metres, such as 1.5, or remove it.": "Isi tingginya dalam meter, misalnya 1,5, atau hapus.",
   "site/src/fault_fields.Say.faults: Faults": "Cacat",
   "site/src/fault_fields.Say.hint: Logs are cut around rot and at bends. Knots and holes only lower the price. Measure from the ground.": "Bagian lapuk dibuang, dan batang dipotong di bengkokan. Mata kayu dan lubang hanya menurunkan harga. Ukur dari tanah.",
@@ -217,6 +207,16 @@
   "site/src/waiting.Say.now: Now": "Kini",
   "site/src/waiting.Say.then: In {years, plural, one {a year} other {# years}}": "{years} tahun lagi",
   "site/src/waiting.Say.for_that_year: The gain and the later amount are for that year, not for that girth.": "Kenaikan dan nilai nanti itu berlaku pada tahun tersebut, bukan pada keliling tersebut.",
+  "site/src/warning_view.Say.example_figures: This advice uses the example's made-up figures for {names}. Enter your own before you cut anything. Figures that are right can be ticked off under Prices.": "Saran ini memakai angka contoh untuk {names}. Isi angka setempat sebelum menebang. Angka yang sudah benar bisa dicentang di bagian Harga.",
+  "site/src/warning_view.Say.felling: felling": "biaya tebang",
+  "site/src/warning_view.Say.hauling: hauling": "biaya angkut",
+  "site/src/warning_view.Say.shortest_log: the shortest log": "gelondong terpendek",
+  "site/src/warning_view.Say.full_log: the length for full price": "panjang untuk harga penuh",
+  "site/src/warning_view.Say.short_discount: the discount for a shorter log": "potongan kayu pendek",
+  "site/src/warning_view.Say.blemish_discount: the discount for knots or holes": "potongan kayu cacat",
+  "site/src/warning_view.Say.enter_prices: Enter local prices": "Isi harga setempat",
+  "site/src/warning_view.Say.buyer_figures: For {buyer}, this advice uses the example's made-up figures for {names}.": "Pada {buyer}, saran ini memakai angka contoh untuk {names}.",
+  "site/src/warning_view.Say.what_to_do: Enter your own before you cut anything. Figures that are right can be ticked off under Prices.": "Isi angka setempat sebelum menebang. Angka yang sudah benar bisa dicentang di bagian Harga.",
   "site/src/what_if.Say.near_miss: If you can find {gap} elsewhere, you could fell {names} instead, and save {saved} of growth.": "Kalau {gap} bisa dicari dari tempat lain, cukup tebang {names}, dan pertumbuhan senilai {saved} terselamatkan.",
   "site/src/what_if.Say.try_sum: Try {sum}": "Coba {sum}",
   "site/src/what_if.Say.tried: Your sum is now {sum}.": "Jumlah yang Anda butuhkan sekarang {sum}.",

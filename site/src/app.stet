@@ -10,7 +10,7 @@ import ./advice { Advice }
 import ./buyer_tabs
 import ./comparison { Survey }
 import ./editor { Editor }
-import ./examples { ExamplePrices, ExampleTrees }
+import ./example_view { ExampleTrees }
 import ./family
 import ./grove_view { GroveView }
 import ./method { Method }
@@ -20,6 +20,7 @@ import ./plot { Plot }
 import ./prices { Prices }
 import ./tree_list { TreeList }
 import ./trees { Trees }
+import ./warning_view { ExamplePrices }
 
 // Rebuilding the list of trees would get round its claims about keep marks.
 claim never uses Trees.of except [Plot.example]

@@ -6,6 +6,7 @@ import ./comparison { Survey }
 import ./market { Grade, Market, Restored, Rupiah }
 import ./plot { Plot, Trial }
 import ./tree { Tree, Years }
+import ./warning { warnings_for }
 
 var first_plot = plot_of_earlier_version() else Plot.example()
 
@@ -20,7 +21,7 @@ pub live has_several_buyers = @buyers.all.size > 1
 pub live markets = @buyers.markets()
 pub live picked = @buyers.picked_position()
 pub live horizon = @store.value.horizon
-pub live warnings = @store.value.warnings()
+pub live warnings = warnings_for(@store.value)
 
 pub live survey = Survey.of(@listed, @markets, @horizon)
 pub live comparison = @survey.compare(@need, @picked)

@@ -89,3 +89,11 @@ pub fn undo(tab: BrowserTab, message: Str) {
     else panic("there's no toast that says: {message}")
   tab.click(css(".toast:nth-child({at + 1} of .toast) button", text: "Undo"))
 }
+
+// Adds a tree of 110 cm and 5.8 m, starting from this button.
+pub fn add_a_tree(tab: BrowserTab, button: Str) {
+  tab.click(button)
+  tab.type("Girth", "110")
+  tab.type("Straight height", "5.8")
+  tab.click("Save")
+}

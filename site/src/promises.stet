@@ -8,6 +8,7 @@ import ./plan { Plan }
 import ./plot { Plot }
 import ./tree { Years }
 import ./trees { Trees }
+import ./warning { warnings_for }
 
 // These make the same calls as the page does, in family.stet.
 pub proof fn advice_keeps_the_brief(plot: Plot) {
@@ -76,7 +77,7 @@ pub proof fn no_made_up_price_passes_for_local(plot: Plot, buyer: Buyer) {
     every grade in buyer.market.grades.all {
       every made_up in Market.example().grades.all {
         if grade.price == made_up.price {
-          any warning in plot.warnings() {
+          any warning in warnings_for(plot) {
             warning.buyer == buyer and warning.figures.has(:price(grade))
           }
         }

@@ -1,15 +1,11 @@
-// Notices that keep the made-up trees and figures from being taken for the family's own.
+// The notice that names the made-up figures on which the advice still rests.
 import locale
 import messages
 import ./buyer_name { name_of }
 import ./family
-import ./plot { Figure, Warning }
+import ./warning { Figure, Warning }
 
 table Say                                 | text: Literal? {
-  example_trees                           | `These are a made-up family's trees. Slide the sum, or tap a tree, to see how it works.`
-  mixed_trees(count: Int)                 | `{count, plural, one {One made-up tree is} other {# made-up trees are}} still counted along with yours.`
-  start                                   | `Start with my own trees`
-  clear                                   | `Remove the made-up trees`
   example_figures(names: Text)            | `This advice uses the example's made-up figures for {names}. Enter your own before you cut anything. Figures that are right can be ticked off under Prices.`
   buyer_figures(buyer: Text, names: Text) | `For {buyer}, this advice uses the example's made-up figures for {names}.`
   what_to_do                              | `Enter your own before you cut anything. Figures that are right can be ticked off under Prices.`
@@ -23,28 +19,6 @@ table Say                                 | text: Literal? {
 }
 
 Say is translated
-
-pub view ExampleTrees(on.clear) {
-  live count = family.trees.count(tree => tree.is_example)
-  live is_mixed = @count < family.trees.size
-
-  fn clear() {
-    on.clear()
-    family.clear_example()
-    Window.focus("need")
-  }
-
-  if @count > 0 {
-    <div class="notice example-trees" class.caution={@is_mixed}>
-      <p>
-        if @is_mixed { {say(:mixed_trees(@count))} } else { {say(:example_trees)} }
-      </p>
-      <button class="primary screen-only" on.click={clear()}>
-        if @is_mixed { {say(:clear)} } else { {say(:start)} }
-      </button>
-    </div>
-  }
-}
 
 table figure_name(figure: Figure) -> Text {
   :price(grade)     => grade.name
