@@ -10,20 +10,20 @@ import ./advice { Advice }
 import ./buyer_tabs
 import ./comparison { Survey }
 import ./editor { Editor }
+import ./example { example_plot }
 import ./example_view { ExampleTrees }
 import ./family
 import ./grove_view { GroveView }
 import ./method { Method }
 import ./need { Question, Verdict }
 import ./plan { Grove }
-import ./plot { Plot }
 import ./prices { Prices }
 import ./tree_list { TreeList }
 import ./trees { Trees }
 import ./warning_view { ExamplePrices }
 
 // Rebuilding the list of trees would get round its claims about keep marks.
-claim never uses Trees.of except [Plot.example]
+claim never uses Trees.of except [example_plot]
 
 // Nor is advice ever worked out from figures that aren't the trees' own.
 claim never uses Grove.of except [Grove.survey]

@@ -3,12 +3,14 @@ import json
 import storage
 import ./buyers { Comeback, Removed }
 import ./comparison { Survey }
+import ./example { example_plot }
 import ./market { Grade, Market, Restored, Rupiah }
-import ./plot { Plot, Trial }
+import ./plot { Plot }
+import ./sum_change { SumChange }
 import ./tree { Tree, Years }
 import ./warning { warnings_for }
 
-var first_plot = plot_of_earlier_version() else Plot.example()
+var first_plot = plot_in_old_area() else example_plot()
 
 // Of the browser's areas, only this one keeps the latest saves if the browser is killed.
 live store = storage.slot("plot", @first_plot, area: :unsent)
@@ -40,17 +42,19 @@ tested claim @comparison
 tested claim @buyer.id == (@buyers.picked else @buyers.all[@comparison.best].id)
   and @plan == @comparison.plans[@comparison.advised]
 
-// Earlier versions saved in another area, which is out of date once this one has saved anything.
-fn plot_of_earlier_version() -> Plot? {
+// The plot used to be saved in `:local`. A copy there is out of date once `:unsent` has one.
+fn plot_in_old_area() -> Plot? {
   if Storage.get(:unsent, "plot") is not none { return none }
   json.try_decode<Plot>(try Storage.get(:local, "plot"))
 }
 
 pub fn set_need(sum: Rupiah) { @store.change(plot => plot.set_need(sum)) }
 
-pub fn try_need(sum: Rupiah) -> Trial { @store.change(plot => plot.try_need(sum)) }
+pub fn change_sum(sum: Rupiah) -> SumChange {
+  @store.change(plot => sum_change.change_sum(edit plot, sum))
+}
 
-pub fn undo_trial(trial: Trial) -> Bool { @store.change(plot => plot.undo_trial(trial)) }
+pub fn undo_sum(change: SumChange) -> Bool { @store.change(plot => change.undo(edit plot)) }
 
 pub fn grade_name(rank: Size) -> Text { @buyer.market.grades.all.get(rank)?.name else "" }
 
@@ -98,6 +102,6 @@ pub fn set_checked(buyer_id: Int, is_checked: Bool) {
   @store.change(plot => plot.buyers.set_checked(buyer_id, is_checked))
 }
 
-pub fn clear_example() { @store.change(plot => plot.clear_example()) }
+pub fn clear_example() { @store.change(plot => example.clear_example(edit plot)) }
 
 pub fn set_horizon(years: Years) { @store.change(plot => plot.horizon = years) }

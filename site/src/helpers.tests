@@ -1,4 +1,5 @@
 import ./appraisal { Appraisal }
+import ./example { example_plot }
 import ./market { Lengths, Market, Rupiah }
 import ./plan { Grove }
 import ./plot { Plot }
@@ -28,7 +29,7 @@ pub fn priced(prices: [Rupiah], lengths: Lengths? = none) -> Market {
 // The example, with two more buyers. The sawmill pays more for large logs, but only takes 2 and 3
 // m.
 pub fn three_buyers(need: Rupiah) -> Plot {
-  var plot = Plot { ..Plot.example(), need }
+  var plot = Plot { ..example_plot(), need }
   others = [
     (
       "Sawmill",

@@ -60,7 +60,7 @@ pub fn spare_plot(tree: Tree, length: LogLength, spare: Spare) -> Plot {
 
 pub fn open_with(plot: Plot) -> BrowserTab { open_saved(json.encode(plot)) }
 
-// A test can't fill `:unsent` before the page loads, so this saves where earlier versions did.
+// A test can't fill `:unsent` before the page loads, so this uses the old area, `:local`.
 pub fn open_saved(saved: Str) -> BrowserTab {
   tab = open_blank_tab()
   tab.store(:local, "plot", saved)

@@ -1,6 +1,6 @@
 import test_tabs { css, open_tab }
+import ./example { example_plot }
 import ./page { asem, open_with, read, saved_plot, spare_plot }
-import ./plot { Plot }
 import ./tree { Tree }
 import ./trunk { Fault }
 
@@ -17,7 +17,7 @@ test "the example has no spare, even if it was saved before, and no table gives 
   if each(false, true) {
     tab.store(:unsent, "plot", saved)
     tab.reload()
-    expect saved_plot(tab) == Plot.example()
+    expect saved_plot(tab) == example_plot()
   }
 
   expect read(tab, ".verdict p")

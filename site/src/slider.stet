@@ -4,7 +4,7 @@ import messages
 import ./family
 import ./figures { rupiah }
 import ./market { Rupiah, max_rupiah }
-import ./plot { Trial }
+import ./sum_change { SumChange }
 
 table Say | text: Literal? {
   label   | `Slide to try another sum`
@@ -18,7 +18,7 @@ const slider_step = 100_000
 const deciding_distance = 16.0
 
 // A finger that's sliding has what it takes to put the sum back, once it has changed it.
-type Finger = landed(x: F64, y: F64) | sliding(Trial?) | scrolling
+type Finger = landed(x: F64, y: F64) | sliding(SumChange?) | scrolling
 
 pub view Slider(on.slide) {
   var finger: Finger? = none
@@ -42,7 +42,7 @@ pub view Slider(on.slide) {
 
   // The browser has taken the finger for itself, perhaps after the sum began to follow it.
   fn give_up() {
-    if @finger is some(:sliding(some(trial))) { _ = family.undo_trial(trial) }
+    if @finger is some(:sliding(some(change))) { _ = family.undo_sum(change) }
     if @finger is not none { @finger = :scrolling }
   }
 
@@ -50,9 +50,9 @@ pub view Slider(on.slide) {
     sum = Rupiah.of(position) else return
     match @finger {
       none => family.set_need(sum)
-      some(:sliding(earlier)) => {
-        latest = family.try_need(sum)
-        @finger = :sliding(Trial { ..(earlier else latest), sum })
+      some(:sliding(so_far)) => {
+        latest = family.change_sum(sum)
+        @finger = :sliding(so_far?.followed_by(latest) else latest)
       }
       else => return
     }

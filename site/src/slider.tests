@@ -3,6 +3,7 @@ import json
 import random
 import test_tabs { BrowserTab, css, open_blank_tab, wait }
 import ./entry { read_rupiah }
+import ./example { example_plot }
 import ./page { plot_of, read, saved_plot, three_trees }
 import ./plot { Plot }
 
@@ -76,11 +77,11 @@ test "dragging the knob sideways sets the sum as it goes" {
 
 test "a drag that the browser takes over puts back the sum, and the example's is the example's" {
   set_time_limit(120s)
-  tab = open_phone(Plot.example())
+  tab = open_phone(example_plot())
   touch(tab, knob(tab), [(60.0, 0.0), (100.0, 0.0)])
   expect sum(tab) > 4_500_000
   tab.cancel_touch()
-  expect saved_plot(tab) == Plot.example()
+  expect saved_plot(tab) == example_plot()
 }
 
 test "a tap leaves the sum, and the keys and the mouse still set it after a tap or a swipe" {

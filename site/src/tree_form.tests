@@ -1,5 +1,5 @@
 import random
-import ./plot { Plot }
+import ./example { example_plot }
 import ./trees { Trees }
 
 fn filled() -> TreeForm {
@@ -26,7 +26,7 @@ test "a filled form is read as a tree" {
 }
 
 test "a tree's form reads back as that tree" {
-  for tree in Plot.example().trees.all {
+  for tree in example_plot().trees.all {
     form = TreeForm.of(tree, tenths => "{tenths / 10}.{tenths % 10}")
     faults = tree.faults.map(fault => Fault { ..fault, id: 0 })
     expect form.read() == Tree { ..tree, faults, is_example: false }

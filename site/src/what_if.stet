@@ -26,9 +26,9 @@ const horizons: List<Years> = [3, 5, 10]
 action try_sum(sum: Rupiah) {
   overlap if running
 
-  trial = family.try_need(sum)
+  change = family.change_sum(sum)
   if await toasts.show_with_button(say(:tried(rupiah(sum))), say(:undo)) {
-    if not family.undo_trial(trial) { toasts.show(say(:changed_since), kind: :warning) }
+    if not family.undo_sum(change) { toasts.show(say(:changed_since), kind: :warning) }
   }
 }
 

@@ -1,5 +1,6 @@
 import json
 import test_tabs { BrowserTab, css, open_tab }
+import ./example { example_plot }
 import ./helpers { three_buyers }
 import ./page { open_with, read, small_plot }
 import ./plot { Plot }
@@ -63,7 +64,7 @@ test "Undo is still offered on another step, and leaves what was changed there" 
 
 test "after Undo the example's sum is the example's again, and one that was typed isn't" {
   // With these costs, the example's own sum gets a hint.
-  var plot = Plot.example()
+  var plot = example_plot()
   plot.buyers.change_market(1, (edit market) => market.felling_per_tree = 250_000)
   plot.has_given_need = each(false, true)
   tab = open_with(plot)
