@@ -7,7 +7,7 @@ import ./asking_view { Asking }
 import ./buyer_name { WhoseFigures }
 import ./comparison_view { BuyerTable }
 import ./family
-import ./figures { rupiah }
+import ./numbers { rupiah }
 import ./sawing_view { Sawing }
 import ./tree { Tree }
 import ./waiting { Waiting, describe_upgrade }

@@ -3,7 +3,7 @@ import messages
 import ./asking { Judgement, Sale, quote, room_to_bargain }
 import ./entry { read_rupiah }
 import ./family
-import ./figures { rupiah }
+import ./numbers { rupiah }
 
 table Say                   | text: Literal? {
   title                     | `Your asking price`

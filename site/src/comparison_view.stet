@@ -6,7 +6,7 @@ import extra/data_table
 import ./buyer_name { name_of }
 import ./buyers { Buyer }
 import ./family
-import ./figures { rupiah }
+import ./numbers { rupiah }
 import ./plan { Plan }
 
 table Say                | text: Literal? {

@@ -7,7 +7,7 @@ import ./buyer_name { WhoseFigures }
 import ./family
 import ./fault_fields { FaultFields }
 import ./field { Field }
-import ./figures { metres, rupiah }
+import ./numbers { metres, rupiah }
 import ./sawing_view { Sawing }
 import ./tree { Pace, Tree, max_girth, min_girth }
 import ./tree_form { TreeForm }

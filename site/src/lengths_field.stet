@@ -2,8 +2,8 @@
 import messages
 import widgets/combobox { MultiSelect, Option }
 import ./entry { read_metres }
-import ./figures { metres }
 import ./market { Lengths, LogLength, longest_log, max_lengths, shortest_allowed }
+import ./numbers { metres }
 
 table Say                        | text: Literal? {
   takes                          | `Lengths bought`

@@ -1,8 +1,8 @@
 // What the figures take for granted, so that the family can judge how far to trust them.
 import locale
 import messages
-import ./figures { metres }
 import ./market { longest_log }
+import ./numbers { metres }
 import ./trunk { bark_mm, stump_height, taper_mm_per_metre }
 
 table Say                                   | text: Literal? {

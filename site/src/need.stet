@@ -4,7 +4,7 @@ import messages
 import ./buyer_name { name_of }
 import ./entry { read_rupiah }
 import ./family
-import ./figures { rupiah, whole }
+import ./numbers { rupiah, whole }
 import ./slider { Slider }
 
 table Say                                        | text: Literal? {

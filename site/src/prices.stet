@@ -48,11 +48,11 @@ pub view Prices() {
       <h2>{say(:title)}</h2>
       <p>{say(:summary)}</p>
     </hgroup>
-    <BuyerTabs><Figures buyer={buyer_tabs.shown}/></BuyerTabs>
+    <BuyerTabs><BuyerSheets buyer={buyer_tabs.shown}/></BuyerTabs>
   </section>
 }
 
-view Figures(buyer: Buyer) {
+view BuyerSheets(buyer: Buyer) {
   <div class="sheets">
     <SizeGrades buyer={buyer}/>
     <Costs buyer={buyer}/>

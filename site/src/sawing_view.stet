@@ -4,8 +4,8 @@ import messages
 import extra/data_table { Query }
 import ./appraisal { Appraisal }
 import ./family
-import ./figures { cubic_metres, metres, rupiah }
 import ./logs { Log }
+import ./numbers { cubic_metres, metres, rupiah }
 import ./trunk_view { TrunkView }
 
 table Say                | text: Literal? {

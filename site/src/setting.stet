@@ -2,7 +2,7 @@
 import messages
 import ./entry { read_metres, read_rupiah, read_whole }
 import ./field { Field }
-import ./figures { metres, whole }
+import ./numbers { metres, whole }
 
 table Say                                    | text: Literal? {
   refused(low: Text, high: Text, kept: Text) | `Give a number from {low} to {high}. Until then, {kept} is used.`

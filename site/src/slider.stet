@@ -2,8 +2,8 @@
 // only followed once it has shown that it isn't there to scroll.
 import messages
 import ./family
-import ./figures { rupiah }
 import ./market { Rupiah, max_rupiah }
+import ./numbers { rupiah }
 import ./sum_change { SumChange }
 
 table Say | text: Literal? {

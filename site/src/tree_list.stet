@@ -8,8 +8,8 @@ import ./appraisal { Appraisal }
 import ./buyer_name { WhoseFigures }
 import ./editor { add_tree, edit_tree }
 import ./family
-import ./figures { metres, rupiah }
 import ./grove_view { FateBadge }
+import ./numbers { metres, rupiah }
 import ./plan { Fate }
 
 table Say                        | text: Literal? {

@@ -1,8 +1,8 @@
 // A trunk lying on its side, with where to saw it.
 import messages
 import ./family
-import ./figures { metres }
 import ./logs { Log }
+import ./numbers { metres }
 import ./trunk { Fault, FaultKind, Height, Trunk }
 
 table Say                         | text: Literal? {

@@ -2,7 +2,7 @@
 import messages
 import ./appraisal { Appraisal, Upgrade, close_years }
 import ./family
-import ./figures { rupiah }
+import ./numbers { rupiah }
 
 table Say             | text: Literal? {
   title               | `Worth waiting for`

@@ -4,8 +4,8 @@ import messages
 import widgets/toasts
 import ./buyer_name { name_of }
 import ./family
-import ./figures { rupiah }
 import ./market { Rupiah }
+import ./numbers { rupiah }
 import ./tree { Years }
 
 table Say            | text: Literal? {
