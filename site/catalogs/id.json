@@ -8,7 +8,6 @@
   "site/src/advice.Say.keep_instead: Keep it instead": "Jaga saja",
   "site/src/advice.Say.keep_instead_of: Keep it instead: {name}": "Jaga saja: {name}",
   "site/src/advice.Say.kept: {name} is marked to keep.": "{name} ditandai untuk dijaga.",
-  "site/src/advice.Say.undo: Undo": "Urungkan",
   "site/src/advice.Say.print: Print": "Cetak",
   "site/src/advice.Say.least_for_pick: These would have gained {growth} in {years} years. No other choice covers your sum from this buyer and gives up less.": "Kalau dibiarkan, nilainya naik {growth} dalam {years} tahun. Pada pembeli ini, tidak ada pilihan lain yang mencukupi kebutuhan Anda dengan pengorbanan lebih kecil.",
   "site/src/app.Say.title: Which Teak to Cut": "Jati Mana yang Ditebang",
@@ -41,8 +40,6 @@
   "site/src/buyer_tabs.Say.blank: Give the buyer a name. Until then, {kept} is used.": "Beri nama pembeli ini. Sementara itu, yang dipakai {kept}.",
   "site/src/buyer_tabs.Say.taken: Another buyer has this name. Until it's changed, {kept} is used.": "Nama ini sudah dipakai pembeli lain. Sementara itu, yang dipakai {kept}.",
   "site/src/buyer_tabs.Say.remove: Remove this buyer": "Hapus pembeli ini",
-  "site/src/buyer_tabs.Say.removed: Removed {name}.": "{name} dihapus.",
-  "site/src/buyer_tabs.Say.undo: Undo": "Urungkan",
   "site/src/buyer_tabs.Say.name_taken: {name} can't come back, since another buyer has that name.": "{name} tidak bisa dikembalikan, karena namanya sudah dipakai pembeli lain.",
   "site/src/buyer_tabs.Say.too_many: {name} can't come back, since there are already {count} buyers.": "{name} tidak bisa dikembalikan, karena sudah ada {count} pembeli.",
   "site/src/comparison_view.Say.title: Whom to sell to": "Dijual ke siapa",
@@ -147,8 +144,6 @@
   "site/src/prices.Say.pays_less: That's less than the smaller grade pays. Is a zero missing?": "Itu lebih murah daripada kelas di bawahnya. Kurang satu nol?",
   "site/src/prices.Say.add_grade: Add a larger grade": "Tambah kelas lebih besar",
   "site/src/prices.Say.remove_grade: Remove {name}": "Hapus {name}",
-  "site/src/prices.Say.removed: Removed {name}.": "{name} dihapus.",
-  "site/src/prices.Say.undo: Undo": "Urungkan",
   "site/src/prices.Say.width_taken: {name} can't come back, since a grade already starts at {cm} cm.": "{name} tidak bisa dikembalikan, karena sudah ada kelas yang mulai dari {cm} cm.",
   "site/src/prices.Say.too_many: {name} can't come back, since there are already {count} grades.": "{name} tidak bisa dikembalikan, karena sudah ada {count} kelas.",
   "site/src/prices.Say.felling: Felling, per tree": "Tebang, per pohon",
@@ -191,7 +186,6 @@
   "site/src/tree_list.Say.keep_tree: Keep {name}": "Jaga {name}",
   "site/src/tree_list.Say.actions: Change or remove": "Ubah atau hapus",
   "site/src/tree_list.Say.edit_tree: Change {name}": "Ubah {name}",
-  "site/src/tree_list.Say.removed: Removed {name}.": "{name} dihapus.",
   "site/src/tree_list.Say.total: {count, plural, one {# tree} other {# trees}}, worth {worth} in all after cutting costs.": "{count} pohon, seluruhnya senilai {worth} setelah biaya tebang dan angkut.",
   "site/src/trunk_view.Say.label: A trunk of {length} m, sawn into {count, plural, =0 {no logs} one {# log} other {# logs}}": "Batang {length} m, dipotong menjadi {count} gelondong",
   "site/src/trunk_view.Say.rot: Rot or hollow": "Lapuk atau gerowong",
@@ -200,6 +194,8 @@
   "site/src/trunk_view.Say.holes: Borer holes": "Lubang gerek",
   "site/src/trunk_view.Say.fault_at: {kind} at {at} m": "{kind} pada {at} m",
   "site/src/trunk_view.Say.fault_between: {kind} from {from} to {to} m": "{kind} dari {from} sampai {to} m",
+  "site/src/undo.Say.undo: Undo": "Urungkan",
+  "site/src/undo.Say.removed: Removed {name}.": "{name} dihapus.",
   "site/src/waiting.Say.title: Worth waiting for": "Layak ditunggu",
   "site/src/waiting.Say.summary: These reach a better size grade within {years} years.": "Pohon ini naik kelas ukuran dalam {years} tahun.",
   "site/src/waiting.Say.nothing: None of the trees that you could still sell reaches a better size grade within {years} years.": "Dari pohon yang masih bisa dijual, tidak ada yang naik kelas ukuran dalam {years} tahun.",
@@ -220,7 +216,6 @@
   "site/src/what_if.Say.near_miss: If you can find {gap} elsewhere, you could fell {names} instead, and save {saved} of growth.": "Kalau {gap} bisa dicari dari tempat lain, cukup tebang {names}, dan pertumbuhan senilai {saved} terselamatkan.",
   "site/src/what_if.Say.try_sum: Try {sum}": "Coba {sum}",
   "site/src/what_if.Say.tried: Your sum is now {sum}.": "Jumlah yang Anda butuhkan sekarang {sum}.",
-  "site/src/what_if.Say.undo: Undo": "Urungkan",
   "site/src/what_if.Say.changed_since: The sum has been changed since, so it stays as it is.": "Jumlahnya sudah diubah lagi, jadi tetap seperti sekarang.",
   "site/src/what_if.Say.horizon: Count growth over": "Pertumbuhan selama",
   "site/src/what_if.Say.years: {count} years": "{count} tahun",

@@ -1,7 +1,6 @@
 // The advice in full: the trees to fell, and those that are better left.
 import icons { Icon }
 import messages
-import widgets/toasts
 import ./appraisal { Appraisal }
 import ./asking_view { Asking }
 import ./buyer_name { WhoseFigures }
@@ -10,6 +9,7 @@ import ./family
 import ./numbers { rupiah }
 import ./sawing_view { Sawing }
 import ./tree { Tree }
+import ./undo
 import ./waiting { Waiting, describe_upgrade }
 import ./what_if { Horizon, NearMiss }
 
@@ -24,7 +24,6 @@ table Say                                  | text: Literal? {
   keep_instead                             | `Keep it instead`
   keep_instead_of(name: Text)              | `Keep it instead: {name}`
   kept(name: Text)                         | `{name} is marked to keep.`
-  undo                                     | `Undo`
   print                                    | `Print`
 }
 
@@ -77,9 +76,7 @@ action keep_instead(take tree: Tree) {
   overlap if running
 
   family.set_kept(tree.id, true)
-  if await toasts.show_with_button(say(:kept(tree.name)), say(:undo)) {
-    family.set_kept(tree.id, false)
-  }
+  if await undo.offer(say(:kept(tree.name))) { family.set_kept(tree.id, false) }
 }
 
 view FelledTree(found: Appraisal) {

@@ -2,12 +2,12 @@
 import icons { Icon }
 import messages
 import widgets/tabs
-import widgets/toasts
 import ./buyer_name { name_of }
 import ./buyers { Buyer, max_buyers }
 import ./family
 import ./field { Field }
 import ./names { NameProblem }
+import ./undo
 
 table Say                          | text: Literal? {
   buyers                           | `Buyers`
@@ -16,8 +16,6 @@ table Say                          | text: Literal? {
   blank(kept: Text)                | `Give the buyer a name. Until then, {kept} is used.`
   taken(kept: Text)                | `Another buyer has this name. Until it's changed, {kept} is used.`
   remove                           | `Remove this buyer`
-  removed(name: Text)              | `Removed {name}.`
-  undo                             | `Undo`
   name_taken(name: Text)           | `{name} can't come back, since another buyer has that name.`
   too_many(name: Text, count: Int) | `{name} can't come back, since there are already {count} buyers.`
 }
@@ -45,11 +43,11 @@ action remove_buyer(id: Int) {
 
   removed = family.remove_buyer(id) else return
   name = name_of(removed.buyer)
-  if await toasts.show_with_button(say(:removed(name)), say(:undo)) {
+  if await undo.offer_for_removal(name) {
     match family.restore_buyer(removed) {
       :back => show(id)
-      :name_taken => toasts.show(say(:name_taken(name)), kind: :warning)
-      :too_many => toasts.show(say(:too_many(name, max_buyers)), kind: :warning)
+      :name_taken => undo.refuse(say(:name_taken(name)))
+      :too_many => undo.refuse(say(:too_many(name, max_buyers)))
     }
   }
 }

@@ -2,7 +2,6 @@
 import icons { Icon }
 import messages
 import unicode
-import widgets/toasts
 import ./buyer_tabs { BuyerTabs }
 import ./buyers { Buyer }
 import ./family
@@ -12,6 +11,7 @@ import ./market { Grade, longest_log, max_grades, max_rupiah, shortest_allowed }
 import ./names
 import ./setting { Setting }
 import ./spare_field { SpareField }
+import ./undo
 
 table Say                          | text: Literal? {
   title                            | `Local prices`
@@ -24,8 +24,6 @@ table Say                          | text: Literal? {
   pays_less                        | `That's less than the smaller grade pays. Is a zero missing?`
   add_grade                        | `Add a larger grade`
   remove_grade(name: Text)         | `Remove {name}`
-  removed(name: Text)              | `Removed {name}.`
-  undo                             | `Undo`
   width_taken(name: Text, cm: Int) | `{name} can't come back, since a grade already starts at {cm} cm.`
   too_many(name: Text, count: Int) | `{name} can't come back, since there are already {count} grades.`
   buyer_gone(name: Text)           | `{name} can't come back, since its buyer has gone.`
@@ -76,14 +74,12 @@ action remove_largest_grade(buyer_id: Int) {
   overlap if running
 
   grade = family.remove_largest_grade(buyer_id) else return
-  if await toasts.show_with_button(say(:removed(grade.name)), say(:undo)) {
-    restore_grade(buyer_id, grade)
-  }
+  if await undo.offer_for_removal(grade.name) { restore_grade(buyer_id, grade) }
 }
 
 fn restore_grade(buyer_id: Int, grade: Grade) {
   restored = family.restore_grade(buyer_id, grade) else {
-    toasts.show(say(:buyer_gone(grade.name)), kind: :warning)
+    undo.refuse(say(:buyer_gone(grade.name)))
     return
   }
 
@@ -93,8 +89,8 @@ fn restore_grade(buyer_id: Int, grade: Grade) {
       unused = @row_keys.remove(max_grades - 1)
       @row_keys.insert(rank, unused)
     }
-    :width_taken => toasts.show(say(:width_taken(grade.name, grade.from)), kind: :warning)
-    :too_many => toasts.show(say(:too_many(grade.name, max_grades)), kind: :warning)
+    :width_taken => undo.refuse(say(:width_taken(grade.name, grade.from)))
+    :too_many => undo.refuse(say(:too_many(grade.name, max_grades)))
   }
 }
 

@@ -3,7 +3,6 @@ import fields
 import icons { Icon }
 import messages
 import extra/data_table
-import widgets/toasts
 import ./appraisal { Appraisal }
 import ./buyer_name { WhoseFigures }
 import ./editor { add_tree, edit_tree }
@@ -11,6 +10,7 @@ import ./family
 import ./grove_view { FateBadge }
 import ./numbers { metres, rupiah }
 import ./plan { Fate }
+import ./undo
 
 table Say                        | text: Literal? {
   title                          | `Your trees`
@@ -28,8 +28,6 @@ table Say                        | text: Literal? {
   actions                        | `Change or remove`
   edit_tree(name: Text)          | `Change {name}`
   remove(name: Text)             | `Remove {name}`
-  removed(name: Text)            | `Removed {name}.`
-  undo                           | `Undo`
   total(count: Int, worth: Text) | `{count, plural, one {# tree} other {# trees}}, worth {worth} in all after cutting costs.`
 }
 
@@ -66,9 +64,7 @@ action remove_tree(id: Int) {
   overlap if running
 
   tree = family.remove_tree(id) else return
-  if await toasts.show_with_button(say(:removed(tree.name)), say(:undo)) {
-    family.restore_tree(tree)
-  }
+  if await undo.offer_for_removal(tree.name) { family.restore_tree(tree) }
 }
 
 pub view TreeList() {

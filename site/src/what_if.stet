@@ -1,22 +1,21 @@
 // Ways to try the advice again: with a slightly smaller sum, or looking further ahead.
 import locale
 import messages
-import widgets/toasts
 import ./buyer_name { name_of }
 import ./family
 import ./market { Rupiah }
 import ./numbers { rupiah }
 import ./tree { Years }
+import ./undo
 
-table Say            | text: Literal? {
+table Say                                        | text: Literal? {
   near_miss(gap: Text, names: Text, saved: Text) | `If you can find {gap} elsewhere, you could fell {names} instead, and save {saved} of growth.`
   near_miss_with(gap: Text, names: Text, buyer: Text, saved: Text) | `If you can find {gap} elsewhere, you could sell {names} to {buyer} instead, and save {saved} of growth.`
-  try_sum(sum: Text) | `Try {sum}`
-  tried(sum: Text)   | `Your sum is now {sum}.`
-  undo               | `Undo`
-  changed_since      | `The sum has been changed since, so it stays as it is.`
-  horizon            | `Count growth over`
-  years(count: Int)  | `{count} years`
+  try_sum(sum: Text)                             | `Try {sum}`
+  tried(sum: Text)                               | `Your sum is now {sum}.`
+  changed_since                                  | `The sum has been changed since, so it stays as it is.`
+  horizon                                        | `Count growth over`
+  years(count: Int)                              | `{count} years`
 }
 
 Say is translated
@@ -27,8 +26,8 @@ action try_sum(sum: Rupiah) {
   overlap if running
 
   change = family.change_sum(sum)
-  if await toasts.show_with_button(say(:tried(rupiah(sum))), say(:undo)) {
-    if not family.undo_sum(change) { toasts.show(say(:changed_since), kind: :warning) }
+  if await undo.offer(say(:tried(rupiah(sum)))) {
+    if not family.undo_sum(change) { undo.refuse(say(:changed_since)) }
   }
 }
 
