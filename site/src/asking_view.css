@@ -1,6 +1,3 @@
-.segmented { display: flex }
-.segmented button { flex: 1 }
-
 .opening { display: grid; padding-block: 0.25rem; text-align: center }
 .opening strong { color: var(--primary-text); font: 700 clamp(1.8rem, 7vw, 2.5rem) / 1.15 var(--font-heading) }
 .opening :is(span, small) { color: var(--muted-foreground) }

@@ -4,6 +4,7 @@ import ./asking { Judgement, Sale, quote, room_to_bargain }
 import ./entry { read_rupiah }
 import ./family
 import ./numbers { rupiah }
+import ./segmented { Segmented }
 
 table Say                   | text: Literal? {
   title                     | `Your asking price`
@@ -44,13 +45,14 @@ pub view Asking() {
       <p>{say(:summary(family.plan.fell.size))}</p>
     </hgroup>
     <div class="sheet">
-      <div class="segmented" role="group" aria-label={say(:who_cuts)}>
-        for choice in Sale.all {
-          <button aria-pressed={choice == @sale} on.click={@sale = choice}>
-            {sale_name(choice)}
-          </button>
-        }
-      </div>
+      <Segmented
+        aria-label={say(:who_cuts)}
+        choices={Sale.all}
+        chosen={@sale}
+        on.choose={@sale = value}
+      >
+        view label(choice) { {sale_name(choice)} }
+      </Segmented>
       <p class="opening">
         <span>{say(:open_at)}</span>
         <strong>{rupiah(@prices.asking)}</strong>

@@ -4,6 +4,7 @@ import widgets/combobox { MultiSelect, Option }
 import ./entry { read_metres }
 import ./market { Lengths, LogLength, longest_log, max_lengths, shortest_allowed }
 import ./numbers { metres }
+import ./segmented { Segmented }
 
 table Say                        | text: Literal? {
   takes                          | `Lengths bought`
@@ -51,10 +52,16 @@ pub view LengthsField(lengths: Lengths?, on.set: Lengths?) {
     on.set(@earlier)
   }
 
-  <div class="segmented" role="group" aria-label={say(:takes)}>
-    <button aria-pressed={not @is_listing} on.click={take_any()}>{say(:any_length)}</button>
-    <button aria-pressed={@is_listing} on.click={take_listed()}>{say(:only_listed)}</button>
-  </div>
+  <Segmented
+    aria-label={say(:takes)}
+    choices={[false, true]}
+    chosen={@is_listing}
+    on.choose={if value { take_listed() } else { take_any() }}
+  >
+    view label(is_listed) {
+      if is_listed { {say(:only_listed)} } else { {say(:any_length)} }
+    }
+  </Segmented>
   if @is_listing {
     <LengthList listed={lengths?.all else []} on.set={on.set(value)}/>
   }

@@ -1,3 +1,1 @@
 .spare-field { display: grid; grid-template-columns: minmax(0, 1fr); gap: 0.4rem }
-.segmented { display: flex }
-.segmented button { flex: 1 }

@@ -1,6 +1,7 @@
 // Where the family says how much spare a buyer wants on each log.
 import messages
 import ./market { Spare, max_spare }
+import ./segmented { Segmented }
 
 table Say  | text: Literal? {
   label    | `Spare on each log`
@@ -10,16 +11,22 @@ table Say  | text: Literal? {
 
 Say is translated
 
+const spares = List.filled_by(max_spare + 1, at => Spare(at))
+
 pub view SpareField(spare: Spare, on.set: Spare) {
   <div class="spare-field">
     <span id="spare">{say(:label)}</span>
-    <div class="segmented" role="group" aria-labelledby="spare" aria-describedby="spare-hint">
-      for choice in 0..=max_spare {
-        <button aria-pressed={choice == spare} on.click={on.set(choice)}>
-          if choice == 0 { {say(:no_spare)} } else { "{choice * 10} cm" }
-        </button>
+    <Segmented
+      aria-labelledby="spare"
+      aria-describedby="spare-hint"
+      choices={spares}
+      chosen={spare}
+      on.choose={on.set(value)}
+    >
+      view label(choice) {
+        if choice == 0 { {say(:no_spare)} } else { "{choice * 10} cm" }
       }
-    </div>
+    </Segmented>
     <small id="spare-hint" class="muted">{say(:hint)}</small>
   </div>
 }

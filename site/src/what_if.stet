@@ -5,6 +5,7 @@ import ./buyer_name { name_of }
 import ./family
 import ./market { Rupiah }
 import ./numbers { rupiah }
+import ./segmented { Segmented }
 import ./tree { Years }
 import ./undo
 
@@ -57,12 +58,14 @@ pub view NearMiss() {
 pub view Horizon() {
   <div class="row">
     <span id="horizon" class="muted">{say(:horizon)}</span>
-    <div class="segmented" role="group" aria-labelledby="horizon">
-      for years in horizons {
-        <button aria-pressed={years == family.horizon} on.click={family.set_horizon(years)}>
-          {say(:years(years))}
-        </button>
-      }
-    </div>
+    <Segmented
+      aria-labelledby="horizon"
+      is_compact={true}
+      choices={horizons}
+      chosen={family.horizon}
+      on.choose={family.set_horizon(value)}
+    >
+      view label(years) { {say(:years(years))} }
+    </Segmented>
   </div>
 }

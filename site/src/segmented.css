@@ -1,0 +1,2 @@
+.stretched { display: flex }
+.stretched button { flex: 1 }
