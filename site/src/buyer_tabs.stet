@@ -7,6 +7,7 @@ import ./buyers { Buyer, max_buyers }
 import ./family
 import ./field { Field }
 import ./names { NameProblem }
+import ./typing { typing }
 import ./undo
 
 table Say                          | text: Literal? {
@@ -83,37 +84,28 @@ pub view BuyerTabs(children: view()) {
   </tabs.Panel>
 }
 
-// The name is saved as it's typed, as an amount is in setting.stet.
 view NameField(buyer: Buyer) {
-  var typed: Text? = none
-  var before: Text? = none
   var refused: NameProblem? = none
 
+  live field = typing(buyer.name)
   live problem: Text? = match @refused {
     some(:blank) => say(:blank(name_of(buyer)))
     some(:taken) => say(:taken(name_of(buyer)))
     none => none
   }
 
-  // Rubbing out a name passes through its first letter, which mustn't be what's left in use.
   fn enter(text: Str) {
-    fallback = @before else buyer.name
-    @before = fallback
-    @typed = text
     @refused = family.buyers.name_problem(buyer.id, text)
-    family.rename_buyer(buyer.id, if @refused is none { text } else { fallback })
+    family.rename_buyer(buyer.id, @field.enter(text, if @refused is none { text } else { none }))
   }
 
-  fn finish() {
-    @before = none
-    if @refused is none { @typed = none }
-  }
+  fn finish() { @field.finish(is_refused: @refused is not none) }
 
   <Field
     id="buyer-name"
     label={say(:name)}
     problem={@problem}
-    value={@typed else name_of(buyer)}
+    value={@field.text else name_of(buyer)}
     on.input={enter(value)}
     on.change={finish()}
     on.blur={finish()}

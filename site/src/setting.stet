@@ -3,6 +3,7 @@ import messages
 import ./entry { read_metres, read_rupiah, read_whole }
 import ./field { Field }
 import ./numbers { metres, whole }
+import ./typing { typing }
 
 table Say                                    | text: Literal? {
   refused(low: Text, high: Text, kept: Text) | `Give a number from {low} to {high}. Until then, {kept} is used.`
@@ -34,42 +35,25 @@ fn Measure.show(self, amount: Int) -> Text {
 
 // `on.set` is given an amount from `low` to `high`, or else the one from before.
 pub view Setting(label: Str, measure: Measure, amount: Int, low: Int = 0, high: Int, on.set: Int) {
-  // Text that's turned down stays in the field, to be mended. Waiting to say so until the field is
-  // left would move the page under the click that left it.
-  var typed: Text? = none
-
-  // The amount when the typing began. Once the field is left, another tab may change it.
-  var before: Int? = none
-
-  live shown = @typed else measure.show(amount)
+  live field = typing(amount)
 
   // A neighbouring grade may since have made room for text that was turned down. That isn't taken
   // unasked, since the neighbour may be only half typed.
-  live problem: Text? = match @typed.map(text => measure.read_between(text, low, high)) {
+  live problem: Text? = match @field.text.map(text => measure.read_between(text, low, high)) {
     some(none) => say(:refused(measure.show(low), measure.show(high), measure.show(amount)))
     some(some(entered)) if entered != amount => say(:fits_now(measure.show(amount)))
     else => none
   }
 
-  // Rubbing out 3,200,000 passes through 3, which mustn't be what's left in use.
-  fn enter(text: Str) {
-    fallback = @before else amount
-    @before = fallback
-    @typed = text
-    on.set(measure.read_between(text, low, high) else fallback)
-  }
+  fn enter(text: Str) { on.set(@field.enter(text, measure.read_between(text, low, high))) }
 
   fn enter_again() {
-    entered = measure.read_between(@typed else return, low, high) else return
+    entered = measure.read_between(@field.text else return, low, high) else return
     on.set(entered)
-    @before = none
-    @typed = none
+    @field.finish()
   }
 
-  fn finish() {
-    @before = none
-    if @problem is none { @typed = none }
-  }
+  fn finish() { @field.finish(is_refused: @problem is not none) }
 
   <Field
     label={label}
@@ -77,7 +61,7 @@ pub view Setting(label: Str, measure: Measure, amount: Int, low: Int = 0, high: 
     is_money={measure is :money}
     problem={@problem}
     inputmode="decimal"
-    value={@shown}
+    value={@field.text else measure.show(amount)}
     on.input={enter(value)}
     on.keydown.enter={enter_again()}
     on.change={finish()}
