@@ -136,16 +136,6 @@
   "site/src/prices.Say.summary: Ask two or three buyers, or a neighbour who has just sold. The advice is only as good as these.": "Tanyakan kepada dua atau tiga pembeli, atau tetangga yang baru menjual. Sarannya hanya setepat harga ini.",
   "site/src/prices.Say.costs: Cutting costs": "Biaya tebang dan angkut",
   "site/src/prices.Say.logs: Lengths and blemishes": "Panjang dan cacat",
-  "site/src/prices.Say.grades: Size grades": "Kelas ukuran",
-  "site/src/prices.Say.grades_hint: A log's grade goes by its narrow end, under the bark.": "Kelas gelondong mengikuti diameter ujung kecilnya, tanpa kulit.",
-  "site/src/prices.Say.grade_name: Grade": "Kelas",
-  "site/src/prices.Say.grade_from: Narrow end from": "Ujung kecil mulai",
-  "site/src/prices.Say.grade_price: Price per m³": "Harga per m³",
-  "site/src/prices.Say.pays_less: That's less than the smaller grade pays. Is a zero missing?": "Itu lebih murah daripada kelas di bawahnya. Kurang satu nol?",
-  "site/src/prices.Say.add_grade: Add a larger grade": "Tambah kelas lebih besar",
-  "site/src/prices.Say.remove_grade: Remove {name}": "Hapus {name}",
-  "site/src/prices.Say.width_taken: {name} can't come back, since a grade already starts at {cm} cm.": "{name} tidak bisa dikembalikan, karena sudah ada kelas yang mulai dari {cm} cm.",
-  "site/src/prices.Say.too_many: {name} can't come back, since there are already {count} grades.": "{name} tidak bisa dikembalikan, karena sudah ada {count} kelas.",
   "site/src/prices.Say.felling: Felling, per tree": "Tebang, per pohon",
   "site/src/prices.Say.hauling: Hauling, per m³": "Angkut, per m³",
   "site/src/prices.Say.shortest: Shortest log bought": "Terpendek yang laku",
@@ -153,7 +143,6 @@
   "site/src/prices.Say.short_discount: Off for a shorter log": "Potongan kayu pendek",
   "site/src/prices.Say.blemish_discount: Off for knots or holes": "Potongan kayu cacat",
   "site/src/prices.Say.checked: We have checked all these figures locally": "Semua angka ini sudah kami periksa di daerah kami",
-  "site/src/prices.Say.buyer_gone: {name} can't come back, since its buyer has gone.": "{name} tidak bisa dikembalikan, karena pembelinya sudah dihapus.",
   "site/src/sawing_view.Say.costs: Cutting costs": "Biaya",
   "site/src/sawing_view.Say.logs: Logs": "Gelondong",
   "site/src/sawing_view.Say.short: {grade}, short": "{grade}, pendek",
@@ -169,6 +158,17 @@
   "site/src/sawing_view.Say.net: Left for you": "Bersih",
   "site/src/setting.Say.refused: Give a number from {low} to {high}. Until then, {kept} is used.": "Isi angka dari {low} sampai {high}. Sementara itu, yang dipakai {kept}.",
   "site/src/setting.Say.fits_now: That fits now, so enter it again. Until then, {kept} is used.": "Sekarang angka itu bisa dipakai, jadi isi sekali lagi. Sementara itu, yang dipakai {kept}.",
+  "site/src/size_grades.Say.grades: Size grades": "Kelas ukuran",
+  "site/src/size_grades.Say.grades_hint: A log's grade goes by its narrow end, under the bark.": "Kelas gelondong mengikuti diameter ujung kecilnya, tanpa kulit.",
+  "site/src/size_grades.Say.grade_name: Grade": "Kelas",
+  "site/src/size_grades.Say.grade_from: Narrow end from": "Ujung kecil mulai",
+  "site/src/size_grades.Say.grade_price: Price per m³": "Harga per m³",
+  "site/src/size_grades.Say.pays_less: That's less than the smaller grade pays. Is a zero missing?": "Itu lebih murah daripada kelas di bawahnya. Kurang satu nol?",
+  "site/src/size_grades.Say.add_grade: Add a larger grade": "Tambah kelas lebih besar",
+  "site/src/size_grades.Say.remove_grade: Remove {name}": "Hapus {name}",
+  "site/src/size_grades.Say.width_taken: {name} can't come back, since a grade already starts at {cm} cm.": "{name} tidak bisa dikembalikan, karena sudah ada kelas yang mulai dari {cm} cm.",
+  "site/src/size_grades.Say.too_many: {name} can't come back, since there are already {count} grades.": "{name} tidak bisa dikembalikan, karena sudah ada {count} kelas.",
+  "site/src/size_grades.Say.buyer_gone: {name} can't come back, since its buyer has gone.": "{name} tidak bisa dikembalikan, karena pembelinya sudah dihapus.",
   "site/src/slider.Say.label: Slide to try another sum": "Geser untuk mencoba jumlah lain",
   "site/src/spare_field.Say.label: Spare on each log": "Lebihan tiap gelondong",
   "site/src/spare_field.Say.no_spare: None": "Tidak ada",
