@@ -41,7 +41,8 @@ pub fn most_after(years: Years, tree: Tree, markets: [Market]) -> Int {
 pub fn appraise(tree: Tree, market: Market, later: Int) -> Appraisal {
   claim is_appraisal_of(result, tree, market, later)
 
-  // Nobody is told to wait for nothing, or for a grade that buyers don't have.
+  // Nobody is told to wait for nothing, or for a grade that buyers don't have. This follows from
+  // `is_first_upgrade`, and stays since it would catch a slip in that long definition.
   claim if result.upgrade is some(upgrade) {
     upgrade.gain > 0 and upgrade.girth > tree.girth and upgrade.rank < market.grades.all.size
   }

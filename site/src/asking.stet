@@ -19,7 +19,8 @@ pub fn quote(plan: Plan, sale: Sale) -> Quote {
     :as_logs => result.fair == logs_price and result.costs == cutting_costs
   }
 
-  // However the wood is sold, the fair price leaves the family with what the plan promised.
+  // However the wood is sold, the fair price leaves the family with what the plan promised. This
+  // follows from the claim above and the plan's own, and stays since it would catch a slip there.
   claim result.fair - result.costs == plan.raised
   claim result.asking % 50_000 == 0
   claim result.asking * 100 >= result.fair * 110

@@ -51,7 +51,8 @@ pub fn Survey.compare(self, need: Rupiah, picked: Size?) -> Comparison {
   }
 
   // Nobody is sent to a buyer while another would cover the sum for less, or told of a shortfall
-  // that another would spare them.
+  // that another would spare them. This follows from the claims above and the plan's own, and
+  // stays since it would catch a slip in the order of `beats`.
   claim every grove in @groves {
     every rival: List<Size> {
       best = result.plans[result.best]

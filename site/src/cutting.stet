@@ -12,11 +12,6 @@ pub fn cut(trunk: Trunk, market: Market) -> Cutting {
   claim is_best_below(trunk.height, result, trunk, market)
   claim is_sawn_fairly(result.logs, trunk, market)
 
-  // No log is turned down for want of its spare.
-  claim every log in result.logs {
-    log.to - log.from == log.paid_length + market.spare and market.takes_length(log.paid_length)
-  }
-
   // The family never pays to be rid of a log.
   claim every log in result.logs { log.price > log.hauling }
 

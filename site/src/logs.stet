@@ -87,7 +87,8 @@ pub fn log_between(trunk: Trunk, market: Market, from: Height, to: Height) -> Lo
 
   claim if result is some(log) { is_priced_by_volume(log, trunk, market) }
 
-  // Nobody is led to expect more than the grade's price for the wood.
+  // Nobody is led to expect more than the grade's price for the wood. This follows from
+  // `is_priced_by_volume`, and stays since it would catch a slip in that formula.
   claim if result is some(log) {
     0 <= log.price * 1000 <= log.litres * market.grades.all[log.rank].price
   }

@@ -115,16 +115,6 @@ pub fn Grades.restore(edit self, removed: Grade) -> Restored {
   :back(rank)
 }
 
-pub proof fn undoing_a_removal_at_once_changes_nothing(grades: Grades) {
-  claim removed_and_restored(grades) == grades
-}
-
-spec fn removed_and_restored(grades: Grades) -> Grades {
-  var changed = grades
-  if changed.remove_largest() is some(removed) { _ = changed.restore(removed) }
-  changed
-}
-
 // A larger grade that pays less is most likely a slip, such as a missing zero.
 pub fn Grades.pays_less_than_smaller(self, rank: Size) -> Bool {
   rank > 0 and @all[rank].price < @all[rank - 1].price

@@ -45,7 +45,9 @@ pub view Setting(label: Str, measure: Measure, amount: Int, low: Int = 0, high: 
     else => none
   }
 
-  fn enter(text: Str) { on.set(@field.enter(text, measure.read_between(text, low, high))) }
+  fn enter(text: Str) {
+    on.set(@field.enter(text, measure.read_between(text, low, high)))
+  }
 
   fn enter_again() {
     entered = measure.read_between(@field.text else return, low, high) else return

@@ -11,7 +11,7 @@ import ./names
 import ./setting { Setting }
 import ./undo
 
-table Say | text: Literal? {
+table Say                          | text: Literal? {
   grades                           | `Size grades`
   grades_hint                      | `A log's grade goes by its narrow end, under the bark.`
   grade_name                       | `Grade`
