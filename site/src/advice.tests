@@ -1,10 +1,7 @@
 import test_tabs { css, role, wait }
-import ./buyers { Buyers }
-import ./market { Market }
-import ./page { open_with, plot_of, read, small_plot, three_trees, undo, undo_removal }
-import ./plot { Plot }
+import ./helpers { plot_of, small_plot, three_trees }
+import ./page { open_with, read, undo, undo_removal }
 import ./tree { Tree }
-import ./trees { Trees }
 import ./trunk { Fault }
 
 with test_tabs
@@ -39,12 +36,7 @@ test "a trunk is drawn with its logs and its faults where they are" {
     Fault { kind: :knots, from: 32, to: 38 },
   ]
   tree = Tree { id: 1, name: "Elo", girth: 108, height: 40, faults }
-  tab = open_with(Plot {
-    need: 1,
-    trees: Trees.of([tree]),
-    buyers: Buyers.only(Market.example()),
-    horizon: 5,
-  })
+  tab = open_with(plot_of([tree], 1))
 
   // The upper log is 29 cm by 1 m, or 66 litres. That's Rp 211,200, less 25% and then 30%.
   expect read(tab, ".to-fell td") == [

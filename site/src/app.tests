@@ -1,6 +1,7 @@
 import test_tabs { css, open_tab, role }
+import ./helpers { small_plot }
 import ./market { max_rupiah }
-import ./page { open_with, read, small_plot }
+import ./page { open_with, read }
 import ./tree { Tree }
 
 with test_tabs

@@ -1,3 +1,4 @@
+import ./helpers { sawo }
 import ./market { Grade, Grades, Lengths }
 import ./tree { Girth, Pace }
 
@@ -58,17 +59,15 @@ test "growing into a grade that pays less is neither a gain nor worth waiting fo
   expect found.growth == 0 and found.upgrade is none
 }
 
-const asem = Tree { id: 1, name: "Asem", girth: 120, height: 70 }
-
 test "a buyer who lists lengths gets only those" {
-  expect appraise_alone(asem, example, 5).net() == 2_545_000
-  found = appraise_alone(asem, Market { ..example, lengths: Lengths.of([25, 40]) }, 5)
+  expect appraise_alone(sawo, example, 5).net() == 2_545_000
+  found = appraise_alone(sawo, Market { ..example, lengths: Lengths.of([25, 40]) }, 5)
   expect found.net() == 2_052_000
   expect found.logs.map(log => (log.to - log.from, Int(log.narrow_end))) == [(25, 34), (25, 31)]
 }
 
 test "a list replaces the shortest log, and a short log still loses its discount" {
-  found = appraise_alone(asem, Market { ..example, lengths: Lengths.of([8]) }, 5)
+  found = appraise_alone(sawo, Market { ..example, lengths: Lengths.of([8]) }, 5)
   expect found.net() == 1_828_000
   expect found.logs.all(log => log.is_short and log.to - log.from == 8)
 }

@@ -1,5 +1,6 @@
 import test_tabs { css, role }
-import ./page { open_with, plot_of, read, small_plot, three_trees }
+import ./helpers { plot_of, small_plot, three_trees }
+import ./page { open_with, read }
 
 with test_tabs
 

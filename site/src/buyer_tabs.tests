@@ -1,10 +1,7 @@
 import json
 import test_tabs { BrowserTab, css, open_tab, role }
-import ./helpers { three_buyers }
-import ./page {
-  of_grade, open_saved, open_with, read, saved_plot, small_plot, three_trees, undo_removal,
-  with_dear_buyer,
-}
+import ./helpers { small_plot, three_buyers, three_trees, with_dear_buyer }
+import ./page { of_grade, open_saved, open_with, read, saved_plot, undo_removal }
 
 with test_tabs
 

@@ -1,4 +1,4 @@
-import ./helpers { grove_of, three_buyers, valued }
+import ./helpers { Small, SmallSum, grove_of, three_buyers, valued }
 
 fn survey_of_three() -> Survey {
   plot = three_buyers(0)
@@ -43,9 +43,6 @@ test "shortfall comes first, then what's given up, fewer trees, more money and t
   expect best_for_100([[(100, 8)], [(101, 8)]]) == 1
   expect best_for_100([[(100, 9)], [(100, 8)], [(100, 8)]]) == 1
 }
-
-type Small = Int where 0 <= it <= 12
-type SmallSum = Int where 0 <= it <= 40
 
 // Deals the figures out to three buyers, for up to five trees.
 fn dealt(figures: [(Small, Small)]) -> List<List<(Int, Int)>> {

@@ -1,7 +1,9 @@
 import test_tabs { BrowserTab, css, role }
-import ./helpers { priced, three_buyers }
+import ./helpers {
+  asem, cilik, plot_of, priced, small_plot, three_buyers, three_trees, with_dear_buyer,
+}
 import ./market { Grade, Rupiah }
-import ./page { asem, open_with, plot_of, read, small_plot, three_trees, with_dear_buyer }
+import ./page { open_with, read }
 import ./tree { Tree }
 
 with test_tabs
@@ -114,7 +116,7 @@ test "each tree's figures, grades and waiting are the advised buyer's, and say s
     market.grades.change(2, (edit grade) => grade.from = 35)
   })
 
-  // Cagak's 90 litres bring 233,000 from Buyer 2, and its 98 in 5 years bring 262,000. Asem's log
+  // Cagak's 90 litres bring 233,000 from Buyer 2, and its 98 in 5 years bring 262,000. Aren's log
   // reaches A3 only with Buyer 1, which would then leave 732,000.
   is_first = each(false, true)
   tab = open_with(plot)
@@ -128,7 +130,7 @@ test "each tree's figures, grades and waiting are the advised buyer's, and say s
   whose = "These figures are for {name}. The gain from standing includes a better price elsewhere."
   expect read(tab, ".to-fell .whose, .to-fell header p, .to-fell .log")
     == [whose, "Gives up Rp {gain} of growth", grade]
-  expect read(tab, ".waiting h3").has("Asem") == is_first
+  expect read(tab, ".waiting h3").has("Aren") == is_first
 
   tab.click("Trees")
   expect read(tab, ".tree-list tr:nth-child(3) td")[4..6] == ["Rp {worth}", "Rp {gain}"]
@@ -169,7 +171,6 @@ test "with every tree kept, the short answer names the pick, and no buyer is mar
 // Asem pays for its cutting only with Buyer 2, and Cilik with neither.
 test "whatever is there, kept or picked, the reason for felling nothing and the best mark are true" {
   set_time_limit(120s)
-  cilik = Tree { id: 2, name: "Cilik", girth: 40, height: 30 }
   var trees = List<Tree>()
   for tree in [asem, cilik] {
     if each(none, some(false), some(true)) is some(is_kept) { trees.push(Tree { ..tree, is_kept }) }

@@ -1,6 +1,7 @@
 import json
 import test_tabs { BrowserTab, css, open_tab }
-import ./page { asem, open_saved, open_with, plot_of, read, saved_plot, small_plot }
+import ./helpers { asem, plot_of, small_plot }
+import ./page { open_saved, open_with, read, saved_plot }
 import ./trunk { Fault }
 
 with test_tabs
@@ -26,14 +27,14 @@ test "a new tree is shown in logs as it's typed, and joins the advice once it's 
   expect read(tab, ".preview > p") == ["Left standing, it gains about Rp 476,000 in 5 years."]
   tab.click("Save")
   tab.reload()
-  expect read(tab, ".grove .name") == ["Asem", "Beji", "Cagak", "Dukuh", "Tree 5"]
+  expect read(tab, ".grove .name") == ["Aren", "Beji", "Cagak", "Duren", "Tree 5"]
   expect read(tab, ".verdict h2") == ["You are Rp 429,000 short"]
 }
 
 test "a form with mistakes says what each is, and saves nothing" {
   tab = open_with(small_plot(0))
   start_adding(tab)
-  tab.type("Name or painted number", " asem")
+  tab.type("Name or painted number", " aren")
   measure(tab, "1.1", "650")
   tab.click("Add a fault")
   expect read(tab, ".editor .field-error") == []

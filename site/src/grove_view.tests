@@ -1,11 +1,12 @@
 import test_tabs { css }
-import ./page { open_with, read, small_plot }
+import ./helpers { small_plot }
+import ./page { open_with, read }
 
 with test_tabs
 
 test "each tree in the picture is marked with what's to become of it" {
   tab = open_with(small_plot(150_000))
-  expect read(tab, ".grove .name") == ["Asem", "Beji", "Cagak", "Dukuh"]
+  expect read(tab, ".grove .name") == ["Aren", "Beji", "Cagak", "Duren"]
   expect read(tab, ".grove .fate") == ["Wait", "Leave", "Fell", "Keep"]
   expect tab.count(css(".grove .cloth")) == 1
     and tab.count(css(".grove li:nth-child(4) .cloth")) == 1

@@ -1,18 +1,13 @@
 import test_tabs { BrowserTab, css }
-import ./buyers { Buyers }
-import ./market { Market }
+import ./helpers { plot_of, sawo }
 import ./page { open_with, read }
-import ./plot { Plot }
-import ./tree { Tree }
-import ./trees { Trees }
 
 with test_tabs
 
 const field = "Add a length, in metres"
 
 fn open_list() -> BrowserTab {
-  trees = Trees.of([Tree { id: 1, name: "Asem", girth: 120, height: 70 }])
-  tab = open_with(Plot { need: 10_000, trees, buyers: Buyers.only(Market.example()), horizon: 5 })
+  tab = open_with(plot_of([sawo], 10_000))
   tab.click("Prices")
   tab.click("Only listed lengths")
   tab
@@ -32,7 +27,7 @@ fn listed(tab: BrowserTab) -> List<Text> {
 fn note(tab: BrowserTab) -> Text { read(tab, "#lengths-note").join("") }
 
 fn brings(tab: BrowserTab, amount: Str) -> Bool {
-  read(tab, ".verdict p") == ["Asem: Rp {amount} after cutting costs, which covers Rp 10,000."]
+  read(tab, ".verdict p") == ["Sawo: Rp {amount} after cutting costs, which covers Rp 10,000."]
 }
 
 test "listed lengths change the sawing, and are there after a reload" {

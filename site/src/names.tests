@@ -1,8 +1,8 @@
 // Every way of checking or giving a name goes by how it reads, however it was typed.
 import random
 import ./buyers { Buyers }
+import ./helpers { named }
 import ./market { Market }
-import ./tree { Tree }
 import ./tree_form { TreeForm }
 import ./trees { Trees }
 
@@ -42,8 +42,6 @@ fn respell(reading: Str, seed: u32) -> Text {
 
   typed
 }
-
-fn named(id: Int, name: Str) -> Tree { Tree { id, name, girth: 50, height: 50 } }
 
 fn two_buyers(second: Str) -> Buyers {
   var buyers = Buyers.only(Market.example())

@@ -1,5 +1,6 @@
 import test_tabs { open_blank_tab, open_tab }
-import ./page { asem, open_with, plot_of, read, small_plot }
+import ./helpers { asem, cilik, plot_of, small_plot }
+import ./page { open_with, read }
 import ./plot { Plot }
 import ./tree { Tree }
 import ./trees { Trees }
@@ -79,7 +80,6 @@ test "if every tree is kept, the shortfall is put down to that, and not to the c
 }
 
 test "if the only tree that isn't kept doesn't pay for its cutting, the page says that" {
-  cilik = Tree { id: 2, name: "Cilik", girth: 40, height: 30 }
   expect read(open_with(plot_of([Tree { ..asem, is_kept: true }, cilik], 1_000_000)), ".verdict *")
     == [
       "You are Rp 1,000,000 short",

@@ -1,5 +1,5 @@
 import ./appraisal { Upgrade }
-import ./helpers { grove_of, valued }
+import ./helpers { Small, SmallSum, grove_of, valued }
 
 fn names(trees: [Appraisal]) -> Text { trees.map(found => found.tree.name).join(" ") }
 
@@ -48,9 +48,6 @@ test "trees that are close to a better grade are listed soonest first, unless fe
   ]).plan(10)
   expect names(plan.wait) == "sooner later" and plan.stand == []
 }
-
-type Small = Int where 0 <= it <= 12
-type SmallSum = Int where 0 <= it <= 40
 
 test "the plan matches the best of every possible set" (
   given: List<(Small, Small, Bool)>,

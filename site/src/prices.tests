@@ -1,7 +1,8 @@
 import random
 import test_tabs { BrowserTab, css, open_tab }
+import ./helpers { small_plot }
 import ./market { Market }
-import ./page { of_grade, open_with, read, saved_plot, small_plot, undo_removal }
+import ./page { of_grade, open_with, read, saved_plot, undo_removal }
 
 with test_tabs
 

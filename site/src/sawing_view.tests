@@ -1,6 +1,7 @@
 import test_tabs { css, open_tab }
 import ./example { example_plot }
-import ./page { asem, open_with, read, saved_plot, spare_plot }
+import ./helpers { asem, spare_plot }
+import ./page { open_with, read, saved_plot }
 import ./tree { Tree }
 import ./trunk { Fault }
 
@@ -55,7 +56,7 @@ test "with no spare, the same knots are above the log" {
 }
 
 test "the spare doesn't bring a short log up to the full price" {
-  tab = open_with(spare_plot(Tree { id: 1, name: "Waru", girth: 114, height: 30 }, 19, 2))
+  tab = open_with(spare_plot(Tree { id: 1, name: "Elo", girth: 114, height: 30 }, 19, 2))
   expect read(tab, ".to-fell td")
     == ["0.2–2.3 m paid as 1.9 m", "33 cm", "A3, short", "0.162", "Rp 668,000"]
   expect read(tab, ".to-fell dd").last() == "Rp 519,000"
@@ -63,8 +64,8 @@ test "the spare doesn't bring a short log up to the full price" {
 }
 
 test "a trunk that's too short for the spare has no log, and its dialog names the spare" {
-  tab = open_with(spare_plot(Tree { ..asem, height: 42 }, 40, 1))
-  tab.click("Asem: Leave")
+  tab = open_with(spare_plot(Tree { id: 1, name: "Elo", girth: 115, height: 42 }, 40, 1))
+  tab.click("Elo: Leave")
   expect read(tab, ".preview .sawing p")
     == [line, "No part of this trunk makes a log that pays for its hauling."]
 }
@@ -86,7 +87,8 @@ test "the spare and the paid length are given in Indonesian" {
 
 // Its table is wide, with high cuts, long prices and a blemish.
 const stout = Tree {
-  ..asem,
+  id: 1,
+  name: "Elo",
   girth: 250,
   height: 170,
   faults: [Fault { kind: :knots, from: 100, to: 115 }],

@@ -4,7 +4,8 @@ import random
 import test_tabs { BrowserTab, css, open_blank_tab, wait }
 import ./entry { read_rupiah }
 import ./example { example_plot }
-import ./page { plot_of, read, saved_plot, three_trees }
+import ./helpers { plot_of, three_trees }
+import ./page { read, saved_plot }
 import ./plot { Plot }
 
 with test_tabs

@@ -1,5 +1,6 @@
 import test_tabs { BrowserTab, open_tab, role }
-import ./page { asem, open_with, read, spare_plot, undo_removal }
+import ./helpers { asem, spare_plot }
+import ./page { open_with, read, undo_removal }
 
 with test_tabs
 

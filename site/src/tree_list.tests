@@ -1,5 +1,6 @@
 import test_tabs { BrowserTab, css, open_tab }
-import ./page { open_with, read, small_plot }
+import ./helpers { small_plot }
+import ./page { open_with, read }
 import ./plot { Plot }
 import ./tree { Tree }
 import ./trees { Trees }
@@ -18,7 +19,7 @@ fn column(tab: BrowserTab, number: Int) -> List<Text> {
 
 test "each tree is listed with its measurements, its worth and its growth" {
   tab = open_list(150_000)
-  expect column(tab, 1) == ["Asem", "Beji", "Cagak", "Dukuh"]
+  expect column(tab, 1) == ["Aren", "Beji", "Cagak", "Duren"]
   expect column(tab, 2) == ["Wait", "Leave", "Fell", "Keep"]
   expect column(tab, 3) == ["98 cm", "122 cm", "86 cm", "149 cm"]
   expect column(tab, 4) == ["2.2 m", "2.2 m", "2.2 m", "2.2 m"]
@@ -30,26 +31,26 @@ test "each tree is listed with its measurements, its worth and its growth" {
 test "the list sorts by an amount, and not by how that's written" {
   tab = open_list(0)
   tab.click("Worth now")
-  expect column(tab, 1) == ["Cagak", "Asem", "Beji", "Dukuh"]
+  expect column(tab, 1) == ["Cagak", "Aren", "Beji", "Duren"]
 }
 
 test "a tree is proposed only while it isn't marked to keep" {
   tab = open_list(2_000_000)
-  expect tab.is_checked("Keep Dukuh") and column(tab, 2) == ["Fell", "Fell", "Fell", "Keep"]
-  tab.click("Keep Dukuh")
+  expect tab.is_checked("Keep Duren") and column(tab, 2) == ["Fell", "Fell", "Fell", "Keep"]
+  tab.click("Keep Duren")
   expect column(tab, 2) == ["Wait", "Leave", "Leave", "Fell"]
-  tab.click("Keep Dukuh")
+  tab.click("Keep Duren")
   tab.click("Keep Beji")
   expect read(tab, ".verdict h2") == ["You are Rp 1,583,000 short"]
 }
 
 test "a removed tree comes back as it was" {
   tab = open_list(0)
-  tab.click("Remove Dukuh")
-  expect column(tab, 1) == ["Asem", "Beji", "Cagak"]
+  tab.click("Remove Duren")
+  expect column(tab, 1) == ["Aren", "Beji", "Cagak"]
   tab.click("Undo")
-  expect tab.is_checked("Keep Dukuh")
-  tab.click("Change Dukuh")
+  expect tab.is_checked("Keep Duren")
+  tab.click("Change Duren")
   expect tab.value("Girth") == "149"
 }
 
@@ -64,34 +65,34 @@ test "Undo doesn't lift a keep mark, or lose a girth, that another tab has saved
   second.click("Save")
 
   first.click("Undo")
-  expect column(first, 1) == ["Asem", "Beji", "Dukuh", "Cagak"]
+  expect column(first, 1) == ["Aren", "Beji", "Duren", "Cagak"]
   expect column(first, 2) == ["Wait", "Fell", "Keep", "Keep"] and column(first, 3)[3] == "87 cm"
 }
 
 test "Undo doesn't leave a kept tree with the name of one that's to be felled" {
   tab = open_list(2_000_000)
-  tab.click("Remove Dukuh")
+  tab.click("Remove Duren")
   tab.click("Change Beji")
-  tab.type("Name or painted number", "dukuh")
+  tab.type("Name or painted number", "duren")
   tab.click("Save")
   tab.click("Undo")
-  expect column(tab, 1) == ["Asem", "dukuh", "Cagak", "Dukuh (2)"]
+  expect column(tab, 1) == ["Aren", "duren", "Cagak", "Duren (2)"]
   expect column(tab, 2) == ["Fell", "Fell", "Fell", "Keep"]
 }
 
 test "a double click removes only one tree" {
   tab = open_list(0)
-  tab.double_click("Remove Asem")
-  expect column(tab, 1) == ["Beji", "Cagak", "Dukuh"]
+  tab.double_click("Remove Aren")
+  expect column(tab, 1) == ["Beji", "Cagak", "Duren"]
 }
 
 test "changes from two tabs are both saved" {
   first = open_list(0)
   second = open_tab("/")
   second.click("Trees")
-  first.click("Remove Asem")
+  first.click("Remove Aren")
   second.click("Keep Beji")
-  expect column(second, 1) == ["Beji", "Cagak", "Dukuh"] and first.is_checked("Keep Beji")
+  expect column(second, 1) == ["Beji", "Cagak", "Duren"] and first.is_checked("Keep Beji")
 }
 
 test "a family with no trees starts at the list, which says how to measure" {

@@ -1,4 +1,4 @@
-fn named(id: Int, name: Str) -> Tree { Tree { id, name, girth: 50, height: 50 } }
+import ./helpers { named }
 
 test "a tree that's put again keeps its place" {
   trees = Trees.of([named(1, "a"), named(2, "b"), named(1, "c")])

@@ -3,7 +3,8 @@ import json
 import random
 import test_tabs { BrowserTab, css, open_blank_tab, open_tab }
 import ./entry { read_metres, read_rupiah }
-import ./page { open_with, read, saved_plot, small_plot }
+import ./helpers { small_plot }
+import ./page { open_with, read, saved_plot }
 import ./plot { Plot }
 
 with test_tabs
@@ -39,10 +40,10 @@ test "whatever is done in two tabs, both advise from the trees, the marks and th
   var rng = random.new(each(1, 2))
   var need = 1_000_000
   var trees: List<Believed> = [
-    Believed { name: "Asem", net: 256_000, growth: 476_000 },
+    Believed { name: "Aren", net: 256_000, growth: 476_000 },
     Believed { name: "Beji", net: 898_000, growth: 119_000 },
     Believed { name: "Cagak", net: 161_000, growth: 22_000 },
-    Believed { name: "Dukuh", net: 2_240_000, growth: 108_000, is_kept: true },
+    Believed { name: "Duren", net: 2_240_000, growth: 108_000, is_kept: true },
   ]
   tabs = [open_with(small_plot(need)), open_tab("/")]
   for tab in tabs { tab.click("Trees") }
@@ -91,7 +92,7 @@ test "whatever is done in two tabs, both advise from the trees, the marks and th
 }
 
 // Written out, so that a change to how a plot is saved can't change this with it.
-const saved = `{"need":2000000,"trees":{"all":[{"id":1,"name":"Asem","girth":98,"height":22},{"id":4,"name":"Dukuh","girth":149,"height":22,"faults":[],"pace":"slow","is_kept":true,"is_example":false}]},"market":{"grades":{"all":[{"name":"A2","from":20,"price":3200000}]},"shortest_log":20,"full_log":20,"short_discount":25,"blemish_discount":30,"felling_per_tree":100000,"hauling_per_cubic_metre":300000},"horizon":5}`
+const saved = `{"need":2000000,"trees":{"all":[{"id":1,"name":"Aren","girth":98,"height":22},{"id":4,"name":"Duren","girth":149,"height":22,"faults":[],"pace":"slow","is_kept":true,"is_example":false}]},"market":{"grades":{"all":[{"name":"A2","from":20,"price":3200000}]},"shortest_log":20,"full_log":20,"short_discount":25,"blemish_discount":30,"felling_per_tree":100000,"hauling_per_cubic_metre":300000},"horizon":5}`
 
 test "a keep mark that was saved on an earlier visit still holds" {
   tab = open_tab("/")
@@ -103,7 +104,7 @@ test "a keep mark that was saved on an earlier visit still holds" {
 
 test "a plot that was saved with two names that now count as one opens with both, as they were" {
   tab = open_tab("/")
-  tab.store(:unsent, "plot", saved.replace("Asem", "Jati  1").replace("Dukuh", "Jati 1"))
+  tab.store(:unsent, "plot", saved.replace("Aren", "Jati  1").replace("Duren", "Jati 1"))
   tab.reload()
   expect read(tab, ".grove .fate") == ["Fell", "Keep"]
   tab.click(css(".to-fell header button"))
@@ -129,7 +130,7 @@ test "a plot that was saved before there were buyers has one, with its figures a
   tab = open_tab("/")
   tab.store(:unsent, "plot", earlier)
   tab.reload()
-  tab.click("Keep it instead: Asem")
+  tab.click("Keep it instead: Aren")
 
   plot = json.decode<Plot>(tab.stored(:unsent, "plot") else "")
   expect (plot.need, plot.has_given_need, plot.horizon, plot.trees.all.size)
@@ -145,7 +146,7 @@ test "what an earlier version saved is carried on, and never comes back over lat
   first.store(:local, "plot", saved)
   first.visit("/")
   second = open_tab("/")
-  first.click("Keep it instead: Asem")
+  first.click("Keep it instead: Aren")
   second.type("How much do you need?", "7")
   first.reload()
   expect read(first, ".grove .fate") == ["Keep", "Keep"]

@@ -1,11 +1,10 @@
 import test_tabs { BrowserTab, css, open_tab, role }
 import ./buyers { Buyers }
-import ./helpers { three_buyers }
+import ./helpers { plot_of, sawo, small_plot, three_buyers }
 import ./market { Lengths, Market }
-import ./page { add_a_tree, open_with, read, small_plot }
+import ./page { add_a_tree, open_with, read }
 import ./plot { Plot }
 import ./tree { Tree }
-import ./trees { Trees }
 
 with test_tabs
 
@@ -31,15 +30,8 @@ fn warning(tab: BrowserTab) -> List<Text> {
 }
 
 // One tree and four local prices, with the rest as in the example.
-fn open_asem() -> BrowserTab {
-  trees = Trees.of([Tree { id: 1, name: "Asem", girth: 120, height: 70 }])
-  tab = open_with(Plot {
-    need: 2_700_000,
-    trees,
-    buyers: Buyers.only(Market.example()),
-    horizon: 5,
-  })
-
+fn open_sawo() -> BrowserTab {
+  tab = open_with(plot_of([sawo], 2_700_000))
   tab.click("Enter local prices")
   for (grade, price) in [("A1", "2jt"), ("A2", "3,5jt"), ("A3", "6jt"), ("A4", "9jt")] {
     set_price(tab, grade, price)
@@ -109,17 +101,17 @@ test "the warning goes with the last made-up price, even one that a new grade ha
 }
 
 test "a made-up price is named even if a smaller grade has it" {
-  tab = open_asem()
+  tab = open_sawo()
   set_local_costs(tab)
   set_price(tab, "A3", "8,000,000")
   expect warning(tab) == [made_up_for("A3, {lengths_and_discounts}")]
 }
 
 test "local prices don't hide that the costs, lengths and discounts are made up" {
-  tab = open_asem()
+  tab = open_sawo()
   expect warning(tab) == [made_up_for("felling, hauling, {lengths_and_discounts}")]
   expect read(tab, ".verdict p")
-    == ["Asem: Rp 2,800,000 after cutting costs, which covers Rp 2,700,000."]
+    == ["Sawo: Rp 2,800,000 after cutting costs, which covers Rp 2,700,000."]
 
   set_local_costs(tab)
   expect warning(tab) == [made_up_for(lengths_and_discounts)]
@@ -137,7 +129,7 @@ test "each figure that's entered leaves the warning, and the others stay in it" 
     ("Off for knots or holes", "the discount for knots or holes"),
   ]
   entered = each(0..6)
-  tab = open_asem()
+  tab = open_sawo()
   tab.type(figures[entered].0, "3")
   [text] = warning(tab) else panic("there's no warning")
   for at, (_, name) in figures { expect text.contains(name) == (at != entered) }
@@ -156,7 +148,7 @@ test "the warning is shown and printed on every step, as the short answer is" {
 }
 
 test "the warning names the same figures in Indonesian" {
-  tab = open_asem()
+  tab = open_sawo()
   tab.click("Bahasa Indonesia")
   expect read(tab, ".example-prices p") == [
     "Saran ini memakai angka contoh untuk biaya tebang, biaya angkut, gelondong terpendek, panjang untuk harga penuh, potongan kayu pendek, dan potongan kayu cacat. Isi angka setempat sebelum menebang. Angka yang sudah benar bisa dicentang di bagian Harga.",
@@ -168,7 +160,7 @@ test "the warning names the same figures in Indonesian" {
 }
 
 test "a real price that's the same as the example's can be ticked off, and unticked" {
-  tab = open_asem()
+  tab = open_sawo()
   set_local_costs(tab)
   set_price(tab, "A4", "8,000,000")
   expect warning(tab) == [made_up_for("A4, {lengths_and_discounts}")]
@@ -211,15 +203,15 @@ fn made_up_at(buyer: Str, names: Str) -> Text {
   "For {buyer}, this advice uses the example's made-up figures for {names}."
 }
 
-fn open_three_with_asem() -> BrowserTab {
+fn open_three_with_sawo() -> BrowserTab {
   var plot = three_buyers(4_500_000)
-  plot.trees.put(Tree { id: 9, name: "Asem", girth: 120, height: 70 })
+  plot.trees.put(Tree { ..sawo, id: 9 })
   open_with(plot)
 }
 
 test "the warning names each unticked buyer, whichever is picked" {
   set_time_limit(120s)
-  tab = open_three_with_asem()
+  tab = open_three_with_sawo()
   sawmill = made_up_at("Sawmill", "felling, hauling, the length for full price, {discounts}")
   expect warning(tab) == [
     made_up_at("Buyer 1", "A1, A2, A3, A4, felling, hauling, {lengths_and_discounts}"),
@@ -246,7 +238,7 @@ test "the warning names each unticked buyer, whichever is picked" {
 }
 
 test "the warning names the buyers in Indonesian" {
-  tab = open_three_with_asem()
+  tab = open_three_with_sawo()
   tab.click("Bahasa Indonesia")
   expect tab.has_text(
     css(".example-prices"),

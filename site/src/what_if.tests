@@ -1,8 +1,8 @@
 import json
 import test_tabs { BrowserTab, css, open_tab }
 import ./example { example_plot }
-import ./helpers { three_buyers }
-import ./page { open_with, read, small_plot }
+import ./helpers { small_plot, three_buyers }
+import ./page { open_with, read }
 import ./plot { Plot }
 
 with test_tabs
@@ -19,7 +19,7 @@ fn try_hint_in_example() -> BrowserTab {
 
 test "a sum that's just over what two trees bring gets a hint, which can be tried" {
   tab = open_with(small_plot(1_100_000))
-  expect read(tab, ".to-fell h3") == ["Asem", "Beji"]
+  expect read(tab, ".to-fell h3") == ["Aren", "Beji"]
   expect read(tab, ".near-miss p") == [
     "If you can find Rp 41,000 elsewhere, you could fell Beji and Cagak instead, and save Rp 454,000 of growth.",
   ]
