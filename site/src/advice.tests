@@ -1,6 +1,6 @@
 import test_tabs { css, role, wait }
 import ./helpers { plot_of, small_plot, three_trees }
-import ./page { open_with, read, undo, undo_removal }
+import ./page { open_with, read, sum_field, undo, undo_removal }
 import ./tree { Tree }
 import ./trunk { Fault }
 
@@ -25,7 +25,7 @@ test "trees that fall short aren't said to cover the sum" {
   tab = open_with(small_plot(9_000_000))
   expect read(tab, ".to-fell > hgroup p")
     == ["These don't cover your sum, and would have gained Rp 617,000 in 5 years."]
-  tab.type("How much do you need?", "")
+  tab.type(sum_field, "")
   expect read(tab, ".to-fell > hgroup p") == ["There's no tree to fell."]
 }
 

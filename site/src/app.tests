@@ -1,7 +1,7 @@
 import test_tabs { css, open_tab, role }
 import ./helpers { small_plot }
 import ./market { max_rupiah }
-import ./page { open_with, read }
+import ./page { open_with, read, sum_field }
 import ./tree { Tree }
 
 with test_tabs
@@ -9,7 +9,7 @@ with test_tabs
 test "the README's example runs as shown" {
   tab = open_tab("/")
   tab.click("Start with my own trees")
-  tab.type("How much do you need?", "1 juta")
+  tab.type(sum_field, "1 juta")
   for (name, girth, height) in [("Asem", "115", "5"), ("Dukuh", "140", "7"), ("Waru", "128", "8")] {
     tab.click("Add a tree")
     tab.type("Name or painted number", name)

@@ -1,20 +1,15 @@
 import json
 import test_tabs { BrowserTab, css, open_tab, role }
 import ./helpers { small_plot, three_buyers, three_trees, with_dear_buyer }
-import ./page { of_grade, open_saved, open_with, read, saved_plot, undo_removal }
+import ./page { look_at_buyer, of_grade, open_saved, open_with, read, saved_plot, undo_removal }
 
 with test_tabs
 
 const name_field = "Buyer's name"
 const price = "Price per m³"
 
-fn look_at(tab: BrowserTab, name: Str) {
-  tab.click(role(:tab, "Prices"))
-  tab.click(role(:tab, name))
-}
-
 fn remove(tab: BrowserTab, name: Str) {
-  look_at(tab, name)
+  look_at_buyer(tab, name)
   tab.click("Remove this buyer")
 }
 
@@ -48,7 +43,7 @@ test "each field changes the buyer on show alone, and that's the one that's copi
   set_time_limit(120s)
   tab = open_small(3)
   first = saved_plot(tab).buyers.all[0]
-  look_at(tab, "Buyer 2")
+  look_at_buyer(tab, "Buyer 2")
   for field in [
     "Felling, per tree",
     "Hauling, per m³",
@@ -85,10 +80,10 @@ test "each field changes the buyer on show alone, and that's the one that's copi
 test "looking at a buyer changes no advice, and shows none of another's refused text" {
   tab = open_with(three_buyers(4_500_000))
   advice = read(tab, ".hero")
-  look_at(tab, "Buyer 1")
+  look_at_buyer(tab, "Buyer 1")
   tab.type("Felling, per tree", "?")
   tab.type(name_field, "")
-  look_at(tab, "Trader")
+  look_at_buyer(tab, "Trader")
   expect tab.value(of_grade("A4", price)) == "6,000,000"
     and tab.value("Felling, per tree") == "100,000"
   expect read(tab, ".prices .field-error") == [] and read(tab, ".hero") == advice
@@ -110,7 +105,7 @@ test "a pick outlasts a new name and a reload, goes with its buyer, and comes ba
   set_time_limit(120s)
   tab = open_with(three_buyers(4_500_000))
   tab.click("Pick Trader")
-  look_at(tab, "Trader")
+  look_at_buyer(tab, "Trader")
   tab.type(name_field, "Pak Darmo")
   tab.reload()
   picked = "Buyer 1, Sawmill, Best, Pak Darmo, Your pick, Rp 2,358,000, Rp 2,021,000, Rp 3,250,000"
@@ -133,13 +128,13 @@ test "removing a buyer changes what the others give up, and a grade's Undo finds
   undo_removal(tab, "Sawmill")
   expect compared(tab) == "Buyer 1, Sawmill, Best, Trader, Rp 2,358,000, Rp 2,021,000, Rp 3,250,000"
 
-  look_at(tab, "Sawmill")
+  look_at_buyer(tab, "Sawmill")
   tab.click("Remove A4")
-  look_at(tab, "Trader")
+  look_at_buyer(tab, "Trader")
   tab.type(of_grade("A4", price), "6 jut")
   undo_removal(tab, "A4")
   expect tab.value(of_grade("A4", price)) == "6 jut" and saved_plot(tab) == three_buyers(4_500_000)
-  look_at(tab, "Sawmill")
+  look_at_buyer(tab, "Sawmill")
   expect tab.value(of_grade("A4", price)) == "9,500,000"
 }
 
@@ -219,7 +214,7 @@ test "a buyer can't have a name that reads as another's, in either language" {
   set_time_limit(120s)
   tab = open_small(3)
   tab.type(name_field, "Pak Darmo")
-  look_at(tab, "Buyer 1")
+  look_at_buyer(tab, "Buyer 1")
   tab.type(name_field, each("Pak  Darmo", "Pembeli  2"))
   expect read(tab, ".naming .field-error")
     == ["Another buyer has this name. Until it's changed, Buyer 1 is used."]

@@ -3,18 +3,16 @@ import ./helpers {
   asem, cilik, plot_of, priced, small_plot, three_buyers, three_trees, with_dear_buyer,
 }
 import ./market { Grade, Rupiah }
-import ./page { open_with, read }
+import ./page { column, open_with, read, sum_field }
 import ./tree { Tree }
 
 with test_tabs
 
-const field = "How much do you need?"
+const table = ".comparison"
 
-fn column(tab: BrowserTab, number: Int) -> List<Text> {
-  read(tab, ".comparison td:nth-child({number})")
+fn figures(tab: BrowserTab) -> List<Text> {
+  column(tab, table, 2) + column(tab, table, 3) + column(tab, table, 4)
 }
-
-fn figures(tab: BrowserTab) -> List<Text> { column(tab, 2) + column(tab, 3) + column(tab, 4) }
 
 test "the buyers are compared in the list's order, and the advice is for the best" {
   tab = open_with(three_buyers(4_500_000))
@@ -42,7 +40,7 @@ test "with one buyer there's no comparison, and no buyer is named" {
 test "each buyer's shortfall is given" {
   tab = open_with(three_buyers(12_000_000))
   expect tab.is_visible("Short by")
-  expect column(tab, 5) == ["Rp 2,234,000", "Rp 1,863,000", "Rp 3,267,000"]
+  expect column(tab, table, 5) == ["Rp 2,234,000", "Rp 1,863,000", "Rp 3,267,000"]
   expect read(tab, ".verdict *") == [
     "You are Rp 1,863,000 short",
     "All 7 trees that can be sold bring Rp 10,137,000 after cutting costs.",
@@ -62,13 +60,13 @@ test "a pick changes the advice and not the comparison, until the family goes ba
   expect read(tab, ".grove [data-fate=fell] .name") == read(tab, ".to-fell h3")
   expect tab.has_text(css(".to-fell > hgroup"), "No other choice covers your sum from this buyer")
 
-  tab.type(field, "9 juta")
+  tab.type(sum_field, "9 juta")
   tab.reload()
   expect read(tab, ".sell-to") == ["Sell to Trader, whom you picked."]
   expect read(tab, ".verdict h2") == ["You are Rp 267,000 short"]
-  expect column(tab, 5) == ["–", "–", "Rp 267,000"]
+  expect column(tab, table, 5) == ["–", "–", "Rp 267,000"]
 
-  tab.type(field, "4,5 juta")
+  tab.type(sum_field, "4,5 juta")
   tab.click("Back to the best")
   expect read(tab, ".hero, .advice") == advice
 }
@@ -144,9 +142,9 @@ test "no buyer is marked as the best until there's a tree to fell" {
   set_time_limit(120s)
   tab = open_with(with_dear_buyer(three_trees, 0))
   expect read(tab, ".marked *") == ["Buyer 1", "Buyer 2"]
-  tab.type(field, "1 juta")
+  tab.type(sum_field, "1 juta")
   expect read(tab, ".marked *") == ["Buyer 1", "Buyer 2", "Best"]
-  expect (column(tab, 2)[1], column(tab, 3)[1]) == ("Asem", "Rp 3,901,000")
+  expect (column(tab, table, 2)[1], column(tab, table, 3)[1]) == ("Asem", "Rp 3,901,000")
 
   for _ in three_trees {
     tab.click(css(".to-fell article:first-of-type header button"))
@@ -182,7 +180,7 @@ test "whatever is there, kept or picked, the reason for felling nothing and the 
   tab.click(role(:tab, "Advice"))
   expect read(tab, ".marked *") == ["Buyer 1", "Buyer 2"]
 
-  tab.type(field, "1 juta")
+  tab.type(sum_field, "1 juta")
   tab.click("Pick Buyer 1")
   can_sell = trees.has(asem)
   expect read(tab, ".marked .success") == if can_sell { ["Best"] } else { [] }

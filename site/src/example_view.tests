@@ -1,18 +1,18 @@
 import test_tabs { css, open_tab, role }
-import ./page { add_a_tree, read }
+import ./page { add_a_tree, read, sum_field }
 
 with test_tabs
 
 test "clearing the example leaves the sum and the trees that the family has entered" {
   tab = open_tab("/")
-  tab.type("How much do you need?", "1 juta")
+  tab.type(sum_field, "1 juta")
   tab.click("Trees")
   add_a_tree(tab, "Add a tree")
   expect read(tab, ".example-trees p") == ["8 made-up trees are still counted along with yours."]
   tab.click("Remove the made-up trees")
   tab.reload()
   expect read(tab, ".grove .name") == ["Tree 9"]
-  expect tab.value("How much do you need?") == "1,000,000"
+  expect tab.value(sum_field) == "1,000,000"
 }
 
 test "a made-up tree that's only looked at, or marked to keep, goes with the example" {
@@ -51,7 +51,7 @@ test "a made-up tree isn't the family's for having its fault entered again, but 
   expect read(tab, ".example-trees p") == ["7 made-up trees are still counted along with yours."]
 
   tab.click("Remove the made-up trees")
-  tab.type("How much do you need?", "1,000,000")
+  tab.type(sum_field, "1,000,000")
   tab.click(role(:tab, "Advice"))
   expect read(tab, ".verdict p")
     == ["Kandang: Rp 2,238,000 after cutting costs, which covers Rp 1,000,000."]
@@ -61,8 +61,8 @@ test "a made-up tree isn't the family's for having its fault entered again, but 
 
 test "a sum that the family typed outlasts the example, even if it's the example's" {
   tab = open_tab("/")
-  tab.type("How much do you need?", "4,5 juta")
+  tab.type(sum_field, "4,5 juta")
   tab.reload()
   tab.click("Start with my own trees")
-  expect tab.value("How much do you need?") == "4,500,000"
+  expect tab.value(sum_field) == "4,500,000"
 }

@@ -1,6 +1,6 @@
 import test_tabs { css }
 import ./helpers { small_plot }
-import ./page { open_with, read }
+import ./page { open_with, read, sum_field }
 
 with test_tabs
 
@@ -11,7 +11,7 @@ test "each tree in the picture is marked with what's to become of it" {
   expect tab.count(css(".grove .cloth")) == 1
     and tab.count(css(".grove li:nth-child(4) .cloth")) == 1
 
-  tab.type("How much do you need?", "50 juta")
+  tab.type(sum_field, "50 juta")
   expect read(tab, ".grove .fate") == ["Fell", "Fell", "Fell", "Keep"]
 }
 

@@ -1,6 +1,6 @@
 import test_tabs { BrowserTab, css }
 import ./helpers { plot_of, sawo }
-import ./page { open_with, read }
+import ./page { brings, open_with, read }
 
 with test_tabs
 
@@ -26,15 +26,12 @@ fn listed(tab: BrowserTab) -> List<Text> {
 
 fn note(tab: BrowserTab) -> Text { read(tab, "#lengths-note").join("") }
 
-fn brings(tab: BrowserTab, amount: Str) -> Bool {
-  read(tab, ".verdict p") == ["Sawo: Rp {amount} after cutting costs, which covers Rp 10,000."]
-}
-
 test "listed lengths change the sawing, and are there after a reload" {
   tab = open_list()
-  expect note(tab) == "Until one is listed, any length is used." and brings(tab, "2,545,000")
+  expect note(tab) == "Until one is listed, any length is used."
+    and brings(tab, "Sawo", "2,545,000")
   add(tab, ["4", "2,5"])
-  expect listed(tab) == ["2.5", "4.0"] and note(tab) == "" and brings(tab, "2,052,000")
+  expect listed(tab) == ["2.5", "4.0"] and note(tab) == "" and brings(tab, "Sawo", "2,052,000")
   tab.reload()
   expect read(tab, ".to-fell td:nth-child(-n + 2)") == ["0.2–2.7 m", "34 cm", "2.7–5.2 m", "31 cm"]
 }
@@ -42,11 +39,11 @@ test "listed lengths change the sawing, and are there after a reload" {
 test "a list takes the place of the shortest log, which comes back with any length" {
   tab = open_list()
   add(tab, ["0.8"])
-  expect brings(tab, "1,828,000") and not tab.is_visible("Shortest log bought")
+  expect brings(tab, "Sawo", "1,828,000") and not tab.is_visible("Shortest log bought")
   tab.click("Any length")
-  expect brings(tab, "2,545,000") and tab.value("Shortest log bought") == "1.0"
+  expect brings(tab, "Sawo", "2,545,000") and tab.value("Shortest log bought") == "1.0"
   tab.click("Only listed lengths")
-  expect listed(tab) == ["0.8"] and brings(tab, "1,828,000")
+  expect listed(tab) == ["0.8"] and brings(tab, "Sawo", "1,828,000")
 }
 
 test "a length that's out of range, between steps or no length at all is refused" {
@@ -79,7 +76,7 @@ test "a length can be removed, unless it's the last" {
   add(tab, ["0.8", "3"])
   tab.click("Remove: 3.0 m")
   tab.click("Remove: 0.8 m")
-  expect listed(tab) == ["0.8"] and brings(tab, "1,828,000")
+  expect listed(tab) == ["0.8"] and brings(tab, "Sawo", "1,828,000")
   expect note(tab) == "The list needs a length. Add another first, or choose Any length."
 }
 

@@ -1,21 +1,19 @@
 import test_tabs { open_blank_tab, open_tab }
 import ./helpers { asem, cilik, plot_of, small_plot }
-import ./page { open_with, read }
+import ./page { open_with, read, sum_field }
 import ./plot { Plot }
 import ./tree { Tree }
 import ./trees { Trees }
 
 with test_tabs
 
-const field = "How much do you need?"
-
 test "the answer follows the sum as it's typed" {
   tab = open_with(small_plot(0))
   expect read(tab, ".verdict h2") == ["Start with the sum"]
-  tab.type(field, "150 ribu")
+  tab.type(sum_field, "150 ribu")
   expect read(tab, ".verdict *")
     == ["Fell 1 tree", "Cagak: Rp 161,000 after cutting costs, which covers Rp 150,000."]
-  tab.type(field, "1.000.000")
+  tab.type(sum_field, "1.000.000")
   expect read(tab, ".verdict *") == [
     "Fell 2 trees",
     "Beji and Cagak: Rp 1,059,000 after cutting costs, which covers Rp 1,000,000.",
@@ -25,7 +23,7 @@ test "the answer follows the sum as it's typed" {
 test "a shortfall is stated to the rupiah, and the kept tree isn't counted on" {
   tab = open_with(small_plot(1_315_000))
   expect read(tab, ".verdict h2") == ["Fell 3 trees"]
-  tab.type(field, "1315001")
+  tab.type(sum_field, "1315001")
   expect read(tab, ".verdict *") == [
     "You are Rp 1 short",
     "All 3 trees that can be sold bring Rp 1,315,000 after cutting costs.",
@@ -34,24 +32,24 @@ test "a shortfall is stated to the rupiah, and the kept tree isn't counted on" {
 
 test "text that isn't a sum gets a hint and no advice, and stays to be mended" {
   tab = open_with(small_plot(150_000))
-  tab.type(field, "7.5")
+  tab.type(sum_field, "7.5")
   tab.press("tab")
-  expect tab.value(field) == "7.5"
+  expect tab.value(sum_field) == "7.5"
   expect read(tab, "#need-problem") == ["Write a sum in rupiah, such as 4,500,000 or 4.5 juta."]
   expect read(tab, ".verdict h2") == ["Start with the sum"]
 
   tab.type("Slide to try another sum", "900000")
-  expect tab.value(field) == "900,000" and read(tab, "#need-problem") == [""]
+  expect tab.value(sum_field) == "900,000" and read(tab, "#need-problem") == [""]
   expect read(tab, ".verdict h2") == ["Fell 2 trees"]
 }
 
 test "the sum is written out once the field is left, and is there after a reload" {
   tab = open_tab("/")
-  tab.type(field, "2,5 jt")
+  tab.type(sum_field, "2,5 jt")
   tab.press("tab")
-  expect tab.value(field) == "2,500,000"
+  expect tab.value(sum_field) == "2,500,000"
   tab.reload()
-  expect tab.value(field) == "2,500,000"
+  expect tab.value(sum_field) == "2,500,000"
 }
 
 test "with a sum and no trees, the page asks for trees" {
@@ -67,7 +65,7 @@ test "a sum can be mended on a phone that's set to Indian English" {
   tab = open_blank_tab()
   tab.set_language("en-IN")
   tab.visit("/")
-  tab.type(field, tab.value(field).replace("4", "3"))
+  tab.type(sum_field, tab.value(sum_field).replace("4", "3"))
   expect read(tab, "#need-problem") == [""]
 }
 

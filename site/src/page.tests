@@ -1,21 +1,39 @@
-// What the page tests share.
+// The steps and questions that the page tests share. Their trees and plots are in helpers.tests.
 import json
-import test_tabs { BrowserTab, css, open_blank_tab }
+import test_tabs { BrowserTab, css, open_blank_tab, role }
 import ./plot { Plot }
+
+pub const sum_field = "How much do you need?"
 
 pub fn open_with(plot: Plot) -> BrowserTab { open_saved(json.encode(plot)) }
 
+pub fn open_saved(saved: Str) -> BrowserTab { open_in(open_blank_tab(), saved) }
+
 // A test can't fill `:unsent` before the page loads, so this uses the old area, `:local`.
-pub fn open_saved(saved: Str) -> BrowserTab {
-  tab = open_blank_tab()
-  tab.store(:local, "plot", saved)
-  tab.visit("/")
-  tab
+pub fn open_in(blank: BrowserTab, saved: Str) -> BrowserTab {
+  blank.store(:local, "plot", saved)
+  blank.visit("/")
+  blank
 }
 
 // The text of each element that matches, with ordinary spaces.
 pub fn read(tab: BrowserTab, selector: Str) -> List<Text> {
   tab.texts(css(selector)).map(text => text.replace("\u{a0}", " "))
+}
+
+// The cells of one column, counting from 1, of the table that matches the selector.
+pub fn column(tab: BrowserTab, selector: Str, number: Int) -> List<Text> {
+  read(tab, "{selector} td:nth-child({number})")
+}
+
+// Whether the advice for a sum of Rp 10,000 is this one tree, for this amount.
+pub fn brings(tab: BrowserTab, name: Str, amount: Str) -> Bool {
+  read(tab, ".verdict p") == ["{name}: Rp {amount} after cutting costs, which covers Rp 10,000."]
+}
+
+pub fn look_at_buyer(tab: BrowserTab, name: Str) {
+  tab.click(role(:tab, "Prices"))
+  tab.click(role(:tab, name))
 }
 
 pub fn of_grade(name: Str, label: Str) -> Text {

@@ -2,7 +2,7 @@ import random
 import test_tabs { BrowserTab, css, open_tab }
 import ./helpers { small_plot }
 import ./market { Market }
-import ./page { of_grade, open_with, read, saved_plot, undo_removal }
+import ./page { brings, of_grade, open_with, read, saved_plot, sum_field, undo_removal }
 
 with test_tabs
 
@@ -18,24 +18,21 @@ fn enter(tab: BrowserTab, field: Str, text: Str) {
   tab.press("enter")
 }
 
-fn brings(tab: BrowserTab, amount: Str) -> Bool {
-  read(tab, ".verdict p") == ["Cagak: Rp {amount} after cutting costs, which covers Rp 10,000."]
-}
-
 test "each price and cost changes what the trees bring, and is there after a reload" {
   tab = open_prices()
   enter(tab, of_grade("A2", "Price per m³"), "4 juta")
-  expect tab.value(of_grade("A2", "Price per m³")) == "4,000,000" and brings(tab, "233,000")
+  expect tab.value(of_grade("A2", "Price per m³")) == "4,000,000"
+    and brings(tab, "Cagak", "233,000")
   enter(tab, "Felling, per tree", "50.000")
-  expect brings(tab, "283,000")
+  expect brings(tab, "Cagak", "283,000")
   enter(tab, "Hauling, per m³", "0")
-  expect brings(tab, "310,000")
+  expect brings(tab, "Cagak", "310,000")
   enter(tab, "Full price from", "2,5")
-  expect brings(tab, "220,000")
+  expect brings(tab, "Cagak", "220,000")
   enter(tab, "Off for a shorter log", "50")
-  expect brings(tab, "130,000")
+  expect brings(tab, "Cagak", "130,000")
   tab.reload()
-  expect brings(tab, "130,000")
+  expect brings(tab, "Cagak", "130,000")
 }
 
 test "logs that are too short for the buyers bring nothing" {
@@ -62,7 +59,7 @@ test "a price that's typed is saved by going straight to the advice" {
   tab = open_prices()
   tab.type("Felling, per tree", "0")
   tab.click("Advice")
-  expect brings(tab, "261,000")
+  expect brings(tab, "Cagak", "261,000")
 }
 
 test "a number that can't be used stays in its field, and the page says what's used instead" {
@@ -71,7 +68,7 @@ test "a number that can't be used stays in its field, and the page says what's u
   enter(tab, field, "30")
   expect read(tab, ".prices .field-error")
     == ["Give a number from 14 to 29. Until then, 20 is used."]
-  expect tab.value(field) == "30" and brings(tab, "161,000")
+  expect tab.value(field) == "30" and brings(tab, "Cagak", "161,000")
   enter(tab, field, "24")
   expect read(tab, ".prices .field-error") == [] and tab.value(field) == "24"
   expect tab.value(of_grade("A1", "Narrow end from")) == "13"
@@ -105,7 +102,7 @@ test "rubbing out a price goes back to the one from before, and not to its first
   tab.click("How this is worked out")
   expect read(tab, ".prices .field-error")
     == ["Give a number from 0 to 10,000,000,000. Until then, 3,200,000 is used."]
-  expect brings(tab, "161,000")
+  expect brings(tab, "Cagak", "161,000")
 }
 
 test "text that's refused doesn't bring back a cost that another tab has changed since" {
@@ -119,7 +116,7 @@ test "text that's refused doesn't bring back a cost that another tab has changed
   enter(second, "Felling, per tree", "150.000")
 
   first.type("Felling, per tree", "??")
-  expect brings(first, "111,000") and second.value("Felling, per tree") == "150,000"
+  expect brings(first, "Cagak", "111,000") and second.value("Felling, per tree") == "150,000"
 }
 
 test "a width that was refused can be entered once its neighbour has made room" {
@@ -132,7 +129,7 @@ test "a width that was refused can be entered once its neighbour has made room" 
 
   // Cagak's log is 24 cm wide, so it's now A1, and doesn't pay as much.
   tab.press_in(field, "enter")
-  expect read(tab, ".prices .field-error") == [] and brings(tab, "35,000")
+  expect read(tab, ".prices .field-error") == [] and brings(tab, "Cagak", "35,000")
 }
 
 fn widths_in_use(tab: BrowserTab) -> List<Int> {
@@ -171,7 +168,7 @@ fn open_example_prices() -> BrowserTab {
 
 test "Undo brings a removed grade back, and the advice with it" {
   tab = open_example_prices()
-  tab.type("How much do you need?", "6,000,000")
+  tab.type(sum_field, "6,000,000")
   before = saved_plot(tab)
   tab.click("Remove A4")
   expect tab.is_visible("Removed A4.") and read(tab, ".verdict h2") == ["Fell 3 trees"]

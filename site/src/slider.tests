@@ -5,21 +5,21 @@ import test_tabs { BrowserTab, css, open_blank_tab, wait }
 import ./entry { read_rupiah }
 import ./example { example_plot }
 import ./helpers { plot_of, three_trees }
-import ./page { read, saved_plot }
+import ./page { open_in, read, saved_plot }
 import ./plot { Plot }
 
 with test_tabs
 
 const slider = "Slide to try another sum"
 
-fn open_phone(plot: Plot) -> BrowserTab {
+fn blank_phone() -> BrowserTab {
   tab = open_blank_tab()
   tab.add_touch_screen()
   tab.resize(360, 740)
-  tab.store(:local, "plot", json.encode(plot))
-  tab.visit("/")
   tab
 }
+
+fn open_phone(plot: Plot) -> BrowserTab { open_in(blank_phone(), json.encode(plot)) }
 
 fn sum(tab: BrowserTab) -> Int { read_rupiah(tab.value(css("#need"))) else 0 }
 
@@ -105,9 +105,7 @@ test "a tap leaves the sum, and the keys and the mouse still set it after a tap 
 test "no swipe, wheel or resting finger changes anything, wherever on the first screen it starts" {
   set_time_limit(120s)
   var rng = random.new(each(1, 2))
-  tab = open_blank_tab()
-  tab.add_touch_screen()
-  tab.resize(360, 740)
+  tab = blank_phone()
   tab.visit("/")
   for step in 0..12 {
     tab.scroll_by(css("html"), 0.0, -2000.0)

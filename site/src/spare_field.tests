@@ -1,14 +1,13 @@
 import test_tabs { BrowserTab, open_tab, role }
 import ./helpers { asem, spare_plot }
-import ./page { open_with, read, undo_removal }
+import ./page { look_at_buyer, open_with, read, undo_removal }
 
 with test_tabs
 
 fn chosen(tab: BrowserTab) -> Text { read(tab, ".spare-field [aria-pressed=true]").join(", ") }
 
 fn spare_of(tab: BrowserTab, name: Str) -> Text {
-  tab.click(role(:tab, "Prices"))
-  tab.click(role(:tab, name))
+  look_at_buyer(tab, name)
   chosen(tab)
 }
 

@@ -27,7 +27,7 @@ test "a filled form is read as a tree" {
 
 test "a tree's form reads back as that tree" {
   for tree in example_plot().trees.all {
-    form = TreeForm.of(tree, tenths => "{tenths / 10}.{tenths % 10}")
+    form = TreeForm.of(tree, show_metres)
     faults = tree.faults.map(fault => Fault { ..fault, id: 0 })
     expect form.read() == Tree { ..tree, faults, is_example: false }
   }

@@ -4,7 +4,7 @@ import random
 import test_tabs { BrowserTab, css, open_blank_tab, open_tab }
 import ./entry { read_metres, read_rupiah }
 import ./helpers { small_plot }
-import ./page { open_with, read, saved_plot }
+import ./page { open_with, read, saved_plot, sum_field }
 import ./plot { Plot }
 
 with test_tabs
@@ -55,7 +55,7 @@ test "whatever is done in two tabs, both advise from the trees, the marks and th
     match step % 6 {
       0 => {
         need = 1 + rng.below(2_500_000)
-        tab.type("How much do you need?", "{need}")
+        tab.type(sum_field, "{need}")
       }
       1 => {
         tab.click("Keep {name}")
@@ -132,7 +132,7 @@ test "a plot that was saved before there were buyers has one, with its figures a
   tab.reload()
   tab.click("Keep it instead: Aren")
 
-  plot = json.decode<Plot>(tab.stored(:unsent, "plot") else "")
+  plot = saved_plot(tab)
   expect (plot.need, plot.has_given_need, plot.horizon, plot.trees.all.size)
     == (2_000_000, true, 10, 2)
   [buyer] = plot.buyers.all else panic("there isn't one buyer")
@@ -147,7 +147,7 @@ test "what an earlier version saved is carried on, and never comes back over lat
   first.visit("/")
   second = open_tab("/")
   first.click("Keep it instead: Aren")
-  second.type("How much do you need?", "7")
+  second.type(sum_field, "7")
   first.reload()
   expect read(first, ".grove .fate") == ["Keep", "Keep"]
   expect read(first, ".verdict h2") == ["You are Rp 7 short"]
@@ -161,8 +161,7 @@ test "what an earlier version saved is carried on, and never comes back over lat
 test "a keep mark is saved where it outlasts a killed browser" {
   tab = open_with(small_plot(150_000))
   tab.click("Keep it instead: Cagak")
-  plot = json.try_decode<Plot>(tab.stored(:unsent, "plot") else "")
-  expect plot?.trees.all.map(tree => tree.is_kept) == [false, false, true, true]
+  expect saved_plot(tab).trees.all.map(tree => tree.is_kept) == [false, false, true, true]
 }
 
 test "a saved list that has one tree twice isn't read" {

@@ -1,6 +1,6 @@
 import test_tabs { css, open_tab }
 import ./helpers { plot_of, small_plot, spare_plot, three_trees }
-import ./page { open_with, read }
+import ./page { open_with, read, sum_field }
 import ./plot { Plot }
 import ./tree { Tree }
 
@@ -35,7 +35,7 @@ test "the girth that's given is the least that reaches the grade, though the gai
   expect read(tab, ".waiting article p") == [reaches]
   expect read(tab, ".waiting strong, .waiting dd")
     == ["+Rp 1,586,000", "", "Rp 2,379,000", "", "Rp 3,965,000"]
-  tab.type("How much do you need?", "1 juta")
+  tab.type(sum_field, "1 juta")
   expect read(tab, ".to-fell .alert") == ["This one is close to a better price. {reaches}"]
 }
 

@@ -2,14 +2,14 @@ import test_tabs { BrowserTab, css, open_tab, role }
 import ./buyers { Buyers }
 import ./helpers { plot_of, sawo, small_plot, three_buyers }
 import ./market { Lengths, Market }
-import ./page { add_a_tree, open_with, read }
+import ./page { add_a_tree, of_grade, open_with, read, sum_field }
 import ./plot { Plot }
 import ./tree { Tree }
 
 with test_tabs
 
 fn set_price(tab: BrowserTab, grade: Str, price: Str) {
-  tab.type(css("[aria-label={grade}] [aria-label='Price per m³']"), price)
+  tab.type(of_grade(grade, "Price per m³"), price)
 }
 
 const box = "We have checked all these figures locally"
@@ -55,10 +55,10 @@ test "a family goes from the example to advice on its own tree, at its own price
   tab = open_tab("/")
   expect tab.count(css(".grove li")) == 8 and tab.count(css(".example-prices")) == 0
   tab.click("Start with my own trees")
-  expect tab.is_focused("How much do you need?") and tab.value("How much do you need?") == ""
+  expect tab.is_focused(sum_field) and tab.value(sum_field) == ""
   expect tab.count(css(".grove li")) == 0 and tab.count(css(".example-trees")) == 0
 
-  tab.type("How much do you need?", "1 juta")
+  tab.type(sum_field, "1 juta")
   add_a_tree(tab, "Measure your first tree")
   tab.click(role(:tab, "Advice"))
   tab.click("Enter local prices")

@@ -1,18 +1,15 @@
-import json
 import test_tabs { BrowserTab, css, open_tab }
 import ./example { example_plot }
 import ./helpers { small_plot, three_buyers }
-import ./page { open_with, read }
-import ./plot { Plot }
+import ./page { open_with, read, saved_plot, sum_field }
 
 with test_tabs
 
-const field = "How much do you need?"
 const changed_since = "The sum has been changed since, so it stays as it is."
 
 fn try_hint_in_example() -> BrowserTab {
   tab = open_tab("/")
-  tab.type(field, "5,200,000")
+  tab.type(sum_field, "5,200,000")
   tab.click("Try Rp\u{a0}4,823,000")
   tab
 }
@@ -24,16 +21,17 @@ test "a sum that's just over what two trees bring gets a hint, which can be trie
     "If you can find Rp 41,000 elsewhere, you could fell Beji and Cagak instead, and save Rp 454,000 of growth.",
   ]
   tab.click(css(".near-miss button"))
-  expect tab.value("How much do you need?") == "1,059,000"
+  expect tab.value(sum_field) == "1,059,000"
   expect read(tab, ".to-fell h3") == ["Beji", "Cagak"] and read(tab, ".near-miss") == []
 }
 
 test "trying the hint says what the sum now is, and Undo puts back the one from before" {
   tab = try_hint_in_example()
-  expect tab.value(field) == "4,823,000" and tab.is_visible("Your sum is now Rp\u{a0}4,823,000.")
+  expect tab.value(sum_field) == "4,823,000"
+    and tab.is_visible("Your sum is now Rp\u{a0}4,823,000.")
   expect read(tab, ".to-fell h3") == ["Kandang", "Lereng", "Tegal"]
   tab.click("Undo")
-  expect tab.value(field) == "5,200,000" and not tab.is_visible(changed_since)
+  expect tab.value(sum_field) == "5,200,000" and not tab.is_visible(changed_since)
   expect read(tab, ".verdict p") == [
     "Sumur, Kandang, Lereng, and Tegal: Rp 5,683,000 after cutting costs, which covers Rp 5,200,000.",
   ]
@@ -42,16 +40,16 @@ test "trying the hint says what the sum now is, and Undo puts back the one from 
 test "Undo leaves a sum that has been changed since, in this tab or another, and says so" {
   tab = try_hint_in_example()
   typist = if each(false, true) { open_tab("/") } else { tab }
-  typist.type(field, "4,000,000")
+  typist.type(sum_field, "4,000,000")
   tab.click("Undo")
-  expect tab.value(field) == "4,000,000" and tab.is_visible(changed_since)
+  expect tab.value(sum_field) == "4,000,000" and tab.is_visible(changed_since)
 }
 
 test "Undo shows in the field, even if the hint's sum has just been typed there again" {
   tab = try_hint_in_example()
-  tab.type(field, "4823000")
+  tab.type(sum_field, "4823000")
   tab.click("Undo")
-  expect tab.value(field) == "5,200,000"
+  expect tab.value(sum_field) == "5,200,000"
 }
 
 test "Undo is still offered on another step, and leaves what was changed there" {
@@ -59,7 +57,7 @@ test "Undo is still offered on another step, and leaves what was changed there" 
   tab.click("Trees")
   tab.click("Keep Sumur")
   tab.click("Undo")
-  expect tab.value(field) == "5,200,000" and tab.is_checked("Keep Sumur")
+  expect tab.value(sum_field) == "5,200,000" and tab.is_checked("Keep Sumur")
 }
 
 test "after Undo the example's sum is the example's again, and one that was typed isn't" {
@@ -70,9 +68,9 @@ test "after Undo the example's sum is the example's again, and one that was type
   tab = open_with(plot)
   tab.click(css(".near-miss button"))
   tab.click("Undo")
-  expect json.try_decode<Plot>(tab.stored(:unsent, "plot") else "") == plot
+  expect saved_plot(tab) == plot
   tab.click("Start with my own trees")
-  expect tab.value(field) == if plot.has_given_need { "4,500,000" } else { "" }
+  expect tab.value(sum_field) == if plot.has_given_need { "4,500,000" } else { "" }
 }
 
 test "growth is counted over the years that are chosen" {
