@@ -1,8 +1,6 @@
 import test_tabs { BrowserTab, css, role }
-import ./helpers {
-  asem, cilik, plot_of, priced, small_plot, three_buyers, three_trees, with_dear_buyer,
-}
-import ./market { Grade, Rupiah }
+import ./helpers { asem, cilik, small_plot, three_buyers, three_trees, with_dear_buyer }
+import ./market { Grade }
 import ./page { column, open_with, read, sum_field }
 import ./tree { Tree }
 

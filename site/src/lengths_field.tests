@@ -1,4 +1,4 @@
-import test_tabs { BrowserTab, css }
+import test_tabs { BrowserTab }
 import ./helpers { plot_of, sawo }
 import ./page { brings, open_with, read }
 

@@ -1,6 +1,7 @@
 // The steps and questions that the page tests share. Their trees and plots are in helpers.tests.
 import json
 import test_tabs { BrowserTab, css, open_blank_tab, role }
+import ./helpers { small_plot }
 import ./plot { Plot }
 
 pub const sum_field = "How much do you need?"
@@ -59,4 +60,16 @@ pub fn add_a_tree(tab: BrowserTab, button: Str) {
   tab.type("Girth", "110")
   tab.type("Straight height", "5.8")
   tab.click("Save")
+}
+
+// Cagak, whose one log is 90 litres of A2, is the tree to fell for any small sum.
+pub fn open_small_prices() -> BrowserTab {
+  tab = open_with(small_plot(10_000))
+  tab.click("Prices")
+  tab
+}
+
+pub fn enter(tab: BrowserTab, field: Str, text: Str) {
+  tab.type(field, text)
+  tab.press("enter")
 }

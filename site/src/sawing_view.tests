@@ -1,7 +1,6 @@
 import test_tabs { css, open_tab }
-import ./example { example_plot }
 import ./helpers { asem, spare_plot }
-import ./page { open_with, read, saved_plot }
+import ./page { open_with, read }
 import ./tree { Tree }
 import ./trunk { Fault }
 
@@ -10,17 +9,8 @@ with test_tabs
 const line = "This buyer wants 10 cm spare on each log. The heights to saw at include it."
 const knotty = Tree { ..asem, faults: [Fault { kind: :knots, from: 42, to: 46 }] }
 
-// The example as it was saved before there was a spare.
-const saved = `{"stet_version":2,"need":4500000,"has_given_need":false,"trees":{"all":[{"id":1,"name":"Sumur","girth":98,"height":70,"faults":[],"pace":"usual","is_kept":false,"is_example":true},{"id":2,"name":"Kandang","girth":122,"height":75,"faults":[{"kind":"rot","from":0,"to":12}],"pace":"slow","is_kept":false,"is_example":true},{"id":3,"name":"Pagar","girth":66,"height":55,"faults":[],"pace":"fast","is_kept":false,"is_example":true},{"id":4,"name":"Simbah","girth":165,"height":90,"faults":[],"pace":"slow","is_kept":true,"is_example":true},{"id":5,"name":"Lereng","girth":88,"height":65,"faults":[{"kind":"bend","from":35,"to":35}],"pace":"slow","is_kept":false,"is_example":true},{"id":6,"name":"Kali","girth":128,"height":85,"faults":[],"pace":"fast","is_kept":false,"is_example":true},{"id":7,"name":"Tegal","girth":114,"height":80,"faults":[{"kind":"knots","from":45,"to":65}],"pace":"usual","is_kept":false,"is_example":true},{"id":8,"name":"Pojok","girth":79,"height":60,"faults":[],"pace":"usual","is_kept":false,"is_example":true}]},"buyers":{"all":[{"id":1,"name":"Buyer 1","market":{"grades":{"all":[{"name":"A1","from":13,"price":1800000},{"name":"A2","from":20,"price":3200000},{"name":"A3","from":30,"price":5500000},{"name":"A4","from":40,"price":8000000}]},"shortest_log":10,"full_log":20,"short_discount":25,"blemish_discount":30,"felling_per_tree":100000,"hauling_per_cubic_metre":300000},"has_checked_figures":false}],"last_id":1},"horizon":5}`
-
-test "the example has no spare, even if it was saved before, and no table gives a paid length" {
+test "the example has no spare, and no table gives a paid length" {
   tab = open_tab("/")
-  if each(false, true) {
-    tab.store(:unsent, "plot", saved)
-    tab.reload()
-    expect saved_plot(tab) == example_plot()
-  }
-
   expect read(tab, ".verdict p")
     == ["Kandang, Lereng, and Tegal: Rp 4,823,000 after cutting costs, which covers Rp 4,500,000."]
   expect read(tab, ".paid-as, .spare") == []

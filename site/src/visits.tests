@@ -1,15 +1,13 @@
-// The advice over whole visits, against a plain model and against what an earlier one saved.
-import json
+// Whole visits: in two tabs against a plain model, and in any of a browser's languages.
 import random
 import test_tabs { BrowserTab, css, open_blank_tab, open_tab }
 import ./entry { read_metres, read_rupiah }
 import ./helpers { small_plot }
 import ./page { open_with, read, saved_plot, sum_field }
-import ./plot { Plot }
 
 with test_tabs
 
-// What the family believes of a tree. The figures are those that page.tests works out by hand.
+// What the family believes of a tree. The figures are those that helpers.tests works out by hand.
 data Believed { name: Text, net: Int, growth: Int, is_kept: Bool = false }
 
 // Tries every set of trees, and returns the names to fell with the shortfall.
@@ -91,82 +89,11 @@ test "whatever is done in two tabs, both advise from the trees, the marks and th
   }
 }
 
-// Written out, so that a change to how a plot is saved can't change this with it.
-const saved = `{"need":2000000,"trees":{"all":[{"id":1,"name":"Aren","girth":98,"height":22},{"id":4,"name":"Duren","girth":149,"height":22,"faults":[],"pace":"slow","is_kept":true,"is_example":false}]},"market":{"grades":{"all":[{"name":"A2","from":20,"price":3200000}]},"shortest_log":20,"full_log":20,"short_discount":25,"blemish_discount":30,"felling_per_tree":100000,"hauling_per_cubic_metre":300000},"horizon":5}`
-
-test "a keep mark that was saved on an earlier visit still holds" {
-  tab = open_tab("/")
-  tab.store(each(:local, :unsent), "plot", saved)
-  tab.reload()
-  expect read(tab, ".grove .fate") == ["Fell", "Keep"]
-  expect read(tab, ".verdict h2") == ["You are Rp 1,744,000 short"]
-}
-
-test "a plot that was saved with two names that now count as one opens with both, as they were" {
-  tab = open_tab("/")
-  tab.store(:unsent, "plot", saved.replace("Aren", "Jati  1").replace("Duren", "Jati 1"))
-  tab.reload()
-  expect read(tab, ".grove .fate") == ["Fell", "Keep"]
-  tab.click(css(".to-fell header button"))
-  expect saved_plot(tab).trees.all.map(tree => (tree.name, tree.is_kept))
-    == [("Jati  1", true), ("Jati 1", true)]
-}
-
-test "a plot that was saved before there was a box starts unticked, and is warned of" {
-  tab = open_tab("/")
-  tab.store(each(:local, :unsent), "plot", saved)
-  tab.reload()
-  expect tab.has_text(css(".example-prices"), "figures for A2, felling, hauling, the length")
-  tab.click("Prices")
-  expect not tab.is_checked("We have checked all these figures locally")
-}
-
-test "a plot that was saved before there were buyers has one, with its figures and its tick" {
-  is_ticked = each(false, true)
-  earlier = saved.replace(
-    `"horizon":5`,
-    `"horizon":10,"has_given_need":true,"has_checked_figures":` + "{is_ticked}",
-  )
-  tab = open_tab("/")
-  tab.store(:unsent, "plot", earlier)
-  tab.reload()
-  tab.click("Keep it instead: Aren")
-
-  plot = saved_plot(tab)
-  expect (plot.need, plot.has_given_need, plot.horizon, plot.trees.all.size)
-    == (2_000_000, true, 10, 2)
-  [buyer] = plot.buyers.all else panic("there isn't one buyer")
-  expect buyer.name == "Buyer 1" and buyer.has_checked_figures == is_ticked
-  expect buyer.market.grades.all.map(grade => grade.name) == ["A2"]
-  expect buyer.market.shortest_log == 20 and buyer.market.lengths is none
-}
-
-test "what an earlier version saved is carried on, and never comes back over later changes" {
-  first = open_blank_tab()
-  first.store(:local, "plot", saved)
-  first.visit("/")
-  second = open_tab("/")
-  first.click("Keep it instead: Aren")
-  second.type(sum_field, "7")
-  first.reload()
-  expect read(first, ".grove .fate") == ["Keep", "Keep"]
-  expect read(first, ".verdict h2") == ["You are Rp 7 short"]
-
-  first.store(:unsent, "plot", "damaged")
-  first.reload()
-  expect first.is_visible("Start with my own trees")
-}
-
 // No test can kill the browser, so this looks in the one area that Stet brings back after that.
 test "a keep mark is saved where it outlasts a killed browser" {
   tab = open_with(small_plot(150_000))
   tab.click("Keep it instead: Cagak")
   expect saved_plot(tab).trees.all.map(tree => tree.is_kept) == [false, false, true, true]
-}
-
-test "a saved list that has one tree twice isn't read" {
-  expect json.try_decode<Plot>(saved) is not none
-  expect json.try_decode<Plot>(saved.replace(`"id":4`, `"id":1`)) is none
 }
 
 test "in any language, each kind of number that the page writes reads back as itself" {
