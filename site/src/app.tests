@@ -72,7 +72,9 @@ test "saved text that can't be read gives the example, marked as such" {
 }
 
 test "no clicking or typing at random makes the page panic" {
+  // 120 steps in Chromium can outlast a run's usual 30 s on a slow machine.
   set_time_limit(120s)
+
   open_tab("/").run_random_steps(120)
 }
 

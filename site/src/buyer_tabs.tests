@@ -40,7 +40,6 @@ test "a buyer that's added to the example ties with the first, which is the best
 }
 
 test "each field changes the buyer on show alone, and that's the one that's copied" {
-  set_time_limit(120s)
   tab = open_small(3)
   first = saved_plot(tab).buyers.all[0]
   look_at_buyer(tab, "Buyer 2")
@@ -102,7 +101,6 @@ test "a blank name or another buyer's is refused, and the one from before is use
 }
 
 test "a pick outlasts a new name and a reload, goes with its buyer, and comes back with Undo" {
-  set_time_limit(120s)
   tab = open_with(three_buyers(4_500_000))
   tab.click("Pick Trader")
   look_at_buyer(tab, "Trader")
@@ -121,7 +119,6 @@ test "a pick outlasts a new name and a reload, goes with its buyer, and comes ba
 }
 
 test "removing a buyer changes what the others give up, and a grade's Undo finds its own buyer" {
-  set_time_limit(120s)
   tab = open_with(three_buyers(4_500_000))
   remove(tab, "Sawmill")
   expect compared(tab) == "Buyer 1, Best, Trader, Rp 1,729,000, Rp 2,621,000"
@@ -139,7 +136,6 @@ test "removing a buyer changes what the others give up, and a grade's Undo finds
 }
 
 test "an Undo that can't be done changes nothing, and says why" {
-  set_time_limit(120s)
   tab = open_small(4)
   tab.click("Remove A4")
   tab.click("Remove this buyer")
@@ -156,7 +152,6 @@ test "an Undo that can't be done changes nothing, and says why" {
 }
 
 test "two tabs each change the buyer that they show, even as the list changes" {
-  set_time_limit(120s)
   first = open_small(3)
   second = open_tab("/")
   remove(second, "Buyer 1")
@@ -181,7 +176,6 @@ test "in Indonesian a buyer is Pembeli, and two can't look alike" {
 }
 
 test "four buyers with long names fit a phone" {
-  set_time_limit(120s)
   tab = open_small(4)
   tab.resize(360, 740)
   tab.type(name_field, "Penggergajian".repeat(5))
@@ -191,7 +185,6 @@ test "four buyers with long names fit a phone" {
 }
 
 test "the advice follows when another tab removes the buyer that's picked, or that's in the hint" {
-  set_time_limit(120s)
   var plot = three_buyers(5_000_000)
   _ = plot.buyers.remove(3)
   if each(false, true) { plot.buyers.pick(2) }
@@ -206,12 +199,13 @@ test "the advice follows when another tab removes the buyer that's picked, or th
 }
 
 test "no clicking or typing at random among several buyers makes the page panic" {
+  // 80 steps in Chromium can outlast a run's usual 30 s on a slow machine.
   set_time_limit(120s)
+
   open_small(3).run_random_steps(80)
 }
 
 test "a buyer can't have a name that reads as another's, in either language" {
-  set_time_limit(120s)
   tab = open_small(3)
   tab.type(name_field, "Pak Darmo")
   look_at_buyer(tab, "Buyer 1")

@@ -48,7 +48,6 @@ test "each buyer's shortfall is given" {
 }
 
 test "a pick changes the advice and not the comparison, until the family goes back to the best" {
-  set_time_limit(120s)
   tab = open_with(three_buyers(4_500_000))
   (compared, advice) = (figures(tab), read(tab, ".hero, .advice"))
   tab.click("Pick Trader")
@@ -70,7 +69,6 @@ test "a pick changes the advice and not the comparison, until the family goes ba
 }
 
 test "the comparison fits a phone, and is printed without its buttons" {
-  set_time_limit(120s)
   var plot = three_buyers(12_000_000)
   plot.buyers.rename(3, "Penggergajian".repeat(4))
   plot.buyers.pick(3)
@@ -99,7 +97,6 @@ test "the buyers are compared in Indonesian" {
 }
 
 test "each tree's figures, grades and waiting are the advised buyer's, and say so" {
-  set_time_limit(120s)
   var plot = small_plot(150_000)
   _ = plot.buyers.add_copy(1)
   plot.buyers.change_market(2, (edit market) => {
@@ -137,7 +134,6 @@ test "each tree's figures, grades and waiting are the advised buyer's, and say s
 }
 
 test "no buyer is marked as the best until there's a tree to fell" {
-  set_time_limit(120s)
   tab = open_with(with_dear_buyer(three_trees, 0))
   expect read(tab, ".marked *") == ["Buyer 1", "Buyer 2"]
   tab.type(sum_field, "1 juta")
@@ -166,7 +162,6 @@ test "with every tree kept, the short answer names the pick, and no buyer is mar
 
 // Asem pays for its cutting only with Buyer 2, and Cilik with neither.
 test "whatever is there, kept or picked, the reason for felling nothing and the best mark are true" {
-  set_time_limit(120s)
   var trees = List<Tree>()
   for tree in [asem, cilik] {
     if each(none, some(false), some(true)) is some(is_kept) { trees.push(Tree { ..tree, is_kept }) }

@@ -122,7 +122,6 @@ test "a tree that's marked to keep in one tab stays kept when another saves its 
 }
 
 test "rot that's found in one tab isn't rubbed out when another saves the tree's name" {
-  set_time_limit(120s)
   first = open_with(small_plot(150_000))
   second = open_tab("/")
   first.click("Cagak: Fell")
@@ -171,7 +170,6 @@ test "the browser asks before a reload loses measurements, and only then" {
 const kept_jati = Tree { id: 1, name: "Jati 1", girth: 165, height: 90, is_kept: true }
 
 test "a new tree can't have a name that reads as a kept tree's" {
-  set_time_limit(120s)
   tab = open_with(plot_of([kept_jati], 1_000_000))
   start_adding(tab)
   measure(tab, "115", "5")
@@ -237,7 +235,6 @@ fn faults_and_verdict(tab: BrowserTab) -> List<Text> {
 type LaterChange = shorten | remove | girth
 
 test "if two tabs change one fault the later save wins, unless it left the fault alone" {
-  set_time_limit(120s)
   (first, second) = open_rot_twice()
   first.click("Save")
   expected: List<Text> = match each(LaterChange.shorten, :remove, :girth) {
@@ -260,7 +257,6 @@ test "if two tabs change one fault the later save wins, unless it left the fault
 }
 
 test "a fault that the other tab added stays, beside the one that both changed" {
-  set_time_limit(120s)
   (first, second) = open_rot_twice()
   first.click("Add a fault")
   first.type(css(".fault:last-of-type select"), "knots")

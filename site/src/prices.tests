@@ -70,7 +70,6 @@ test "rubbing out a price goes back to the one from before, and not to its first
 }
 
 test "text that's refused doesn't bring back a cost that another tab has changed since" {
-  set_time_limit(120s)
   first = open_small_prices()
   first.type("Felling, per tree", "?")
   first.press("tab")

@@ -85,7 +85,6 @@ const stout = Tree {
 }
 
 test "with a spare, the table fits a small phone, under Advice and in the dialog" {
-  set_time_limit(120s)
   tab = open_with(spare_plot(stout, 40, 2))
   if each(false, true) { tab.click("Bahasa Indonesia") }
   tab.resize(360, 740)

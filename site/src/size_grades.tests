@@ -47,7 +47,9 @@ fn widths_in_use(tab: BrowserTab) -> List<Int> {
 }
 
 test "in whatever order the widths are typed, each field says truly what's used and why" {
+  // 40 rounds of reading every grade can outlast a run's usual 30 s on a slow machine.
   set_time_limit(120s)
+
   var rng = random.new(each(1, 2))
   tab = open_small_prices()
   for _ in 0..40 {

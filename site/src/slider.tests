@@ -40,7 +40,6 @@ fn touch(tab: BrowserTab, along: F64, path: [(F64, F64)]) {
 }
 
 test "a swipe up from the slider scrolls the page, and leaves the sum and the advice" {
-  set_time_limit(120s)
   need = each(1_000_000, 1_234_567)
   tab = open_phone(plot_of(three_trees, need))
   box = tab.bounding_box(slider)
@@ -55,7 +54,6 @@ test "a swipe up from the slider scrolls the page, and leaves the sum and the ad
 }
 
 test "a second finger that lands on the slider while the page scrolls leaves the sum" {
-  set_time_limit(120s)
   tab = open_phone(plot_of(three_trees, 1_000_000))
   tab.finger_down(css("html"), 100.0, 650.0, finger: 2)
   tab.finger_move(css("html"), 100.0, 590.0, finger: 2)
@@ -66,7 +64,6 @@ test "a second finger that lands on the slider while the page scrolls leaves the
 }
 
 test "dragging the knob sideways sets the sum as it goes" {
-  set_time_limit(120s)
   tab = open_phone(plot_of(three_trees, 1_000_000))
   touch(tab, knob(tab), [(100.0, 5.0)])
   dragged = sum(tab)
@@ -77,7 +74,6 @@ test "dragging the knob sideways sets the sum as it goes" {
 }
 
 test "a drag that the browser takes over puts back the sum, and the example's is the example's" {
-  set_time_limit(120s)
   tab = open_phone(example_plot())
   touch(tab, knob(tab), [(60.0, 0.0), (100.0, 0.0)])
   expect sum(tab) > 4_500_000
@@ -86,7 +82,6 @@ test "a drag that the browser takes over puts back the sum, and the example's is
 }
 
 test "a tap leaves the sum, and the keys and the mouse still set it after a tap or a swipe" {
-  set_time_limit(120s)
   tab = open_phone(plot_of(three_trees, 1_000_000))
   box = tab.bounding_box(slider)
   touch(tab, box.width * 0.8, [(0.0, each(0.0, -60.0))])
@@ -103,7 +98,9 @@ test "a tap leaves the sum, and the keys and the mouse still set it after a tap 
 
 // Any change to the sum is saved, so while nothing is, the example's sum is still the example's.
 test "no swipe, wheel or resting finger changes anything, wherever on the first screen it starts" {
+  // Twelve swipes in Chromium can outlast a run's usual 30 s on a slow machine.
   set_time_limit(120s)
+
   var rng = random.new(each(1, 2))
   tab = blank_phone()
   tab.visit("/")

@@ -41,7 +41,6 @@ test "choosing a spare moves the cut, in another tab too, and changes no warning
 }
 
 test "a spare is copied to a new buyer, is then its own, and outlasts a reload and an Undo" {
-  set_time_limit(120s)
   tab = open_with(spare_plot(asem, 40, 1))
   tab.click("Prices")
   tab.click("Add a buyer")

@@ -34,7 +34,9 @@ fn expect_advice(tab: BrowserTab, trees: [Believed], need: Int) {
 }
 
 test "whatever is done in two tabs, both advise from the trees, the marks and the sum" {
+  // 24 steps in two tabs can outlast a run's usual 30 s on a slow machine.
   set_time_limit(120s)
+
   var rng = random.new(each(1, 2))
   var need = 1_000_000
   var trees: List<Believed> = [
@@ -97,7 +99,6 @@ test "a keep mark is saved where it outlasts a killed browser" {
 }
 
 test "in any language, each kind of number that the page writes reads back as itself" {
-  set_time_limit(120s)
   tab = open_blank_tab()
   tab.set_language(each("en-US", "en-ID", "en-IN", "en-ZA", "en-CH", "id", "jv", "ar-EG"))
   tab.visit("/")

@@ -119,7 +119,6 @@ test "local prices don't hide that the costs, lengths and discounts are made up"
 }
 
 test "each figure that's entered leaves the warning, and the others stay in it" {
-  set_time_limit(120s)
   figures = [
     ("Felling, per tree", "felling"),
     ("Hauling, per m³", "hauling"),
@@ -136,7 +135,6 @@ test "each figure that's entered leaves the warning, and the others stay in it" 
 }
 
 test "the warning is shown and printed on every step, as the short answer is" {
-  set_time_limit(120s)
   step = each("Trees", "Prices", "Advice")
   tab = open_with(small_plot(1_000_000))
   tab.click(role(:tab, step))
@@ -210,7 +208,6 @@ fn open_three_with_sawo() -> BrowserTab {
 }
 
 test "the warning names each unticked buyer, whichever is picked" {
-  set_time_limit(120s)
   tab = open_three_with_sawo()
   sawmill = made_up_at("Sawmill", "felling, hauling, the length for full price, {discounts}")
   expect warning(tab) == [
