@@ -144,20 +144,38 @@ Nothing checks the assumptions below against real trees. No native speaker has r
 
 ## Limits
 
-- **The page is meant for up to 100 trees.** More are allowed, but slow. The search stays exact, and is run again when a tree or a price changes, but not when the sum does. On a desktop, a test build took under half a second for 100 ordinary trees, 5 s for 200 of much the same girth, and 13 s for 300 mixed ones.
-- **Four buyers make the search about three times as long, and sliding the sum no slower.** With them and 100 trees, the built page in Chromium on a desktop took 0.04 to 0.1 s for a step of the slider, 0.3 s for a pick, and 0.3 to 0.6 s for each key typed in a price. That was measured by hand.
-- **Letters that only look alike,** such as O and 0, or a Latin and a Cyrillic A, make different names.
-- **A save that can't be read shows the example.** A version from before there were buyers can't read this one's saves, be it after a rollback or in a tab that was left open. If it then saves, the plot is set aside under the key "plot.unread".
-- **A version from before there were spares ignores them,** be it after a rollback or in a tab that was left open. If it then saves, every buyer's spare goes back to none.
-- **A version from before faults had ids drops them when it saves,** and keeps the faults. If a tab that was left open does so while a tree's dialog is open in this version, a change to a fault there may miss it, or go to another.
-- **Two tabs that save at the same instant may lose a change.**
-
 The owner has decided that these four stay as they're built:
 
-- A plot that was saved with two names that count as one isn't warned of.
-- If one of two such buyers is removed, its Undo is refused.
+- A plot that was saved with two names that count as one opens with both, and isn't warned of.
+- If one of two such buyers is removed, its Undo is refused, so rename one of them first.
 - With several buyers, the short answer names one even though every tree is kept.
 - A tap just above the slider's line may be taken as a click, and set the sum.
+
+**The advice can mislead.**
+
+- Measuring at the top of the spare can halve a tree's worth. In 4.0 m logs, a tree of 112 cm and 5 m leaves Rp 1,366,000 with no spare, and Rp 664,000 with 20 cm. A buyer who measures after trimming may pay more than the page says.
+- Rounding widths to whole centimetres can double a tree's growth, or bring it to nothing, and so decide which tree is felled.
+- A family that's short anyway is told to fell even its fastest-growing trees, and is left with little or nothing to wait for.
+
+**Some slips get through.**
+
+- A dropped zero can pass as cents, in English too, so `500,00` is Rp 500.
+- An extra zero in a price isn't pointed out. The page asks whether the next larger grade lacks one, and says nothing if there's no such grade.
+- The example's widths for the grades are never warned of.
+- A sum that was only slid to try the example stays as the family's own.
+- Two grades may have one name. Letters that only look alike, such as O and 0, make different names.
+
+**Some work can be lost.**
+
+- Leaving Prices forgets any text that was refused there, a length that was typed without Enter, and a list of lengths if "Any length" was pressed. There's no notice or Undo.
+- A reload loses a grade's new name while its field has the focus.
+- If two tabs save within a few milliseconds, one change can be lost, even a keep mark.
+- A save that can't be read gives the example, with no word of the family's plot.
+- After a rollback, an older version's first save silently drops what that version doesn't know, such as the spares or the faults' ids. One from before there were buyers sets the whole plot aside under the key "plot.unread", which the page has no way to open. An old tab that was only left open is safer, since it refuses such a save and says so.
+
+**The picture can hide which tree is which.** A phone cuts "Pohon 10" to "Pohon…", and a printout may show only some of the trees, with nothing else to say which are kept. Under Trees, long names can push Keep and Remove out of sight.
+
+**The page is meant for up to 100 trees.** The search stays exact, and runs again when a tree, a keep mark or a price changes, but not when the sum does. With 100 mixed trees and four buyers, it takes 0.3 to 0.6 s, for each key typed in a price. Large, slow trees take far longer with four buyers: up to 2.3 s at 150 to 200 cm round, 5.6 s at 200 to 260 cm, and 17 s and 1.3 GB at 450 to 500 cm. With one buyer, those of 200 to 260 cm take about 0.2 s, and a test build took 13 s for 300 mixed trees. These times were measured by hand, on a desktop.
 
 ## The code
 
