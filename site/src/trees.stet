@@ -1,7 +1,7 @@
 // The family's list of trees.
 import json { Json }
 import ./merging { merge }
-import ./names
+import ./names { Named }
 import ./tree { Tree }
 
 // No tree is listed twice, so none can be sold twice.
@@ -62,6 +62,10 @@ pub fn Trees.put(edit self, tree: Tree) {
   claim others(self, tree.id) == others(old self, tree.id)
 
   name = free_name(tree, @all)
+  prove every other in @all {
+    other.id == tree.id or Tree.key(other.name) != Tree.key(name)
+  }
+
   if @position_of(tree.id) is some(at) {
     @all[at] = Tree { ..tree, name, is_kept: tree.is_kept or @all[at].is_kept }
   } else {
